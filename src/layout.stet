@@ -1,8 +1,8 @@
 // Lays out a record as a compiler would under a given set of rules, a member at a time. Each
 // function here fails with a Choice if it needs one that the rules leave undecided.
-import ./machine { Machine }
-import ./record { Element, Member }
-import ./rules { Boundary, Choice, Rules }
+import ./machine { CharBits, Machine, Scalar, ScalarSize }
+import ./record { BitField, Element, Member, Width }
+import ./rules { Boundary, Choice, Packing, Rules }
 
 pub type Offset = Int where it >= 0
 
@@ -10,8 +10,20 @@ pub type Offset = Int where it >= 0
 pub data Shape { size: Offset, boundary: Boundary }
 
 // All that matters about the members that have been placed so far.
-pub data Cursor { end: Offset = 0, boundary: Boundary = 1 }
+pub data Cursor {
+  end: Offset = 0,  // the first char that an ordinary member may use
+  boundary: Boundary = 1,
+  run: Run? = none,  // set if the last member was a bit field
+}
 
+// A run of bit fields. Its current unit ends at `unit_end`, and the next field may use the last
+// `spare_bits` before the cursor's end.
+pub data Run { unit_size: ScalarSize, unit_end: Offset, spare_bits: Offset }
+
+data StorageUnit { size: ScalarSize, boundary: Boundary }
+
+// An ordinary member's position is its offset. A bit field's is that of its lowest bit, as
+// `offset * char_bits + bit`, where bit 0 is a char's lowest. A field with no name has none.
 pub data Placed { position: Offset?, next: Cursor }
 
 pub data Layout { positions: List<Offset?>, shape: Shape }
@@ -43,6 +55,8 @@ pub fn place(
       least = rules.array_boundary else fail Choice.array_boundary
       place_object(cursor, Shape { size: item.size * length, boundary: max(item.boundary, least) })
     }
+    :bits(field) => place_bits(cursor, field, machine, rules)
+    :zero_width(scalar) => Placed { position: none, next: end_run(cursor, scalar, machine, rules) }
   }
 }
 
@@ -81,4 +95,96 @@ fn place_object(cursor: Cursor, shape: Shape) -> Placed {
     position: offset,
     next: Cursor { end: offset + shape.size, boundary: max(cursor.boundary, shape.boundary) },
   }
+}
+
+fn place_bits(cursor: Cursor, field: BitField, machine: Machine, rules: Rules) -> Placed {
+  packing = rules.packing else fail Choice.packing
+  unit = storage_unit(field.scalar, field.width, machine, rules)
+  is_apart = rules.unit is some(:declared_apart)
+    and cursor.run is some(previous)
+    and previous.unit_size != unit.size
+  (start, end, run) = allocate(cursor, field.width, unit, packing, is_apart, machine.char_bits)
+  boundary = record_boundary(cursor, unit, field.is_named, rules)
+  next = Cursor { end, boundary, run }
+  if not field.is_named { return Placed { position: none, next } }
+
+  char_bits = machine.char_bits
+  last = start + field.width - 1
+  (char, bit) = match rules.bit_order else fail Choice.bit_order {
+    :low_first => (start / char_bits, start % char_bits)
+    :high_first => (last / char_bits, char_bits - 1 - last % char_bits)
+  }
+
+  offset = if packing is :mirrored { 2 * run.unit_end - run.unit_size - 1 - char } else { char }
+  Placed { position: offset * char_bits + bit, next }
+}
+
+// Returns a bit field's first bit, counting in the order that bits are handed out, and then the
+// cursor's new end and run. With `is_apart`, it can't share the last field's unit.
+fn allocate(
+  cursor: Cursor,
+  width: Width,
+  unit: StorageUnit,
+  packing: Packing,
+  is_apart: Bool,
+  char_bits: CharBits,
+) -> (Offset, Offset, Run) {
+  free_bit = cursor.end * char_bits - (cursor.run?.spare_bits else 0)
+  fresh_unit = (cursor.run?.unit_end else cursor.end).round_up(unit.boundary)
+  stays = not is_apart and match packing {
+    :tight => true
+    :shared => free_bit % (unit.boundary * char_bits) + width <= unit.size * char_bits
+    :opened | :whole | :mirrored => {
+      cursor.run is some(run) and free_bit + width <= run.unit_end * char_bits
+    }
+  }
+
+  start = if stays { free_bit } else { fresh_unit * char_bits }
+  used = (start + width).ceil_div(char_bits)
+  (unit_size, unit_end) = if packing is :tight | :shared {
+    (unit.size, used)  // These reserve nothing past the field.
+  } else if stays and cursor.run is some(open) {
+    (open.unit_size, Int(open.unit_end))
+  } else {
+    (unit.size, fresh_unit + unit.size)
+  }
+
+  end = if packing is :whole | :mirrored { unit_end } else { used }
+  (start, end, Run { unit_size, unit_end, spare_bits: end * char_bits - start - width })
+}
+
+fn end_run(cursor: Cursor, scalar: Scalar, machine: Machine, rules: Rules) -> Cursor {
+  applies = match rules.zero_width else fail Choice.zero_width {
+    :always => true
+    :after_bits => cursor.run is not none
+    :ignored => false
+  }
+
+  if not applies { return cursor }
+  unit = storage_unit(scalar, 1, machine, rules)
+  Cursor {
+    end: (cursor.run?.unit_end else cursor.end).round_up(unit.boundary),
+    boundary: record_boundary(cursor, unit, false, rules),
+  }
+}
+
+fn storage_unit(declared: Scalar, width: Width, machine: Machine, rules: Rules) -> StorageUnit {
+  scalar = match rules.unit else fail Choice.unit {
+    :fixed(fixed) if width <= machine.bits_in(fixed) => fixed
+    :fixed(_) | :declared | :declared_apart => declared
+  }
+
+  StorageUnit { size: machine.size_of(scalar), boundary: rules.alignment(scalar) }
+}
+
+// Returns the record's boundary once it has a bit field in this unit.
+fn record_boundary(cursor: Cursor, unit: StorageUnit, is_named: Bool, rules: Rules) -> Boundary {
+  if unit.boundary <= cursor.boundary { return cursor.boundary }
+  counts = match rules.aligning else fail Choice.aligning {
+    :named => is_named
+    :all_fields => true
+    :no_fields => false
+  }
+
+  if counts { unit.boundary } else { cursor.boundary }
 }

@@ -1,3 +1,4 @@
+import ./record { BitField, Width }
 import ./machine { Scalar, scalar_count }
 
 fn ilp32() -> Machine {
@@ -58,4 +59,58 @@ test "a layout names the first undecided choice that it needs" {
     ..aligned_to(4, ilp32()),
     tail: none,
   }) fails :tail
+}
+
+fn bits(scalar: Scalar, width: Width) -> Member {
+  :bits(BitField { scalar, width, is_named: true })
+}
+
+fn system_v() -> Rules {
+  Rules {
+    ..aligned_to(8, ilp32()),
+    packing: :shared,
+    unit: :declared,
+    bit_order: :low_first,
+    zero_width: :always,
+    aligning: :named,
+  }
+}
+
+test "each way of packing bit fields" {
+  members = [one(:char), bits(:int, 20), bits(:int, 6), one(:char)]
+  expect numbers(members, Rules { ..system_v(), packing: :tight }) == [0, 8, 28, 5, 8]
+  expect numbers(members, Rules { ..system_v(), packing: :shared }) == [0, 8, 32, 5, 8]
+  expect numbers(members, Rules { ..system_v(), packing: :opened }) == [0, 32, 52, 8, 12]
+  expect numbers(members[..2] + [one(:char)], Rules { ..system_v(), packing: :opened })
+    == [0, 32, 7, 8]
+  expect numbers(members[..2] + [one(:char)], Rules { ..system_v(), packing: :whole })
+    == [0, 32, 8, 12]
+  expect numbers(members, Rules { ..system_v(), packing: :mirrored }) == [0, 56, 44, 8, 12]
+}
+
+test "a big-endian machine has a field's lowest bit at its far end" {
+  rules = Rules { ..system_v(), bit_order: :high_first }
+  expect numbers([bits(:int, 3), bits(:int, 9)], rules) == [5, 8 + 4, 4]
+}
+
+test "the storage unit" {
+  members = [bits(:char, 3), bits(:int, 7)]
+  expect numbers(members, Rules { ..system_v(), unit: :declared }) == [0, 3, 4]
+  expect numbers(members, Rules { ..system_v(), unit: :declared_apart }) == [0, 32, 8]
+  expect numbers(members, Rules { ..system_v(), unit: :fixed(:char) }) == [0, 8, 2]
+  expect numbers([bits(:int, 9)], Rules { ..system_v(), unit: :fixed(:char) }) == [0, 4]
+}
+
+test "fields of zero width, and fields with no name" {
+  members: List<Member> = [one(:char), :zero_width(:int), one(:char)]
+  expect numbers(members, system_v()) == [0, 4, 5]
+  expect numbers(members, Rules { ..system_v(), aligning: :all_fields }) == [0, 4, 8]
+  expect numbers(members, Rules { ..system_v(), zero_width: :after_bits }) == [0, 1, 2]
+  expect numbers([bits(:int, 1), :zero_width(:int), bits(:int, 1)], Rules {
+    ..system_v(),
+    zero_width: :ignored,
+  }) == [0, 1, 4]
+
+  padding: Member = :bits(BitField { scalar: :int, width: 3, is_named: false })
+  expect numbers([padding, one(:char)], system_v()) == [1, 2]
 }

@@ -8,7 +8,39 @@ pub type Boundary = ScalarSize
 // given one if that's larger.
 pub type Tail = unpadded | padded(Boundary)
 
-pub type Choice = alignment(Scalar) | array_boundary | record_boundary | tail
+// How bit fields are packed into storage units.
+pub type Packing =
+  | tight     // at the next free bit, whatever it crosses
+  | shared    // at the next free bit, if it fits in an aligned unit there, which others may share
+  | opened    // a run starts a new unit, and ordinary members may use the chars that it leaves
+  | whole     // a run takes whole units
+  | mirrored  // as whole, but each unit is filled from its last char
+
+// The type of a bit field's storage unit.
+pub type Unit =
+  | declared
+  | declared_apart  // and a new unit starts whenever its size changes
+  | fixed(Scalar)   // unless the field is too wide for it
+
+// Which bits of a char are used first.
+pub type BitOrder = low_first | high_first
+
+// When a field such as `int : 0` moves on to its unit's next boundary.
+pub type ZeroWidth = always | after_bits | ignored
+
+// Which bit fields give the record their unit's boundary, as an ordinary member would.
+pub type Aligning = named | all_fields | no_fields
+
+pub type Choice =
+  | alignment(Scalar)
+  | array_boundary
+  | record_boundary
+  | tail
+  | packing
+  | unit
+  | bit_order
+  | zero_width
+  | aligning
 
 // A set of rules, some of which may be undecided. Code that needs one of those fails with its
 // Choice, which is how the solver learns what a layout depends on.
@@ -17,6 +49,11 @@ pub data Rules {
   array_boundary: Boundary? = none,   // the least boundary of any array
   record_boundary: Boundary? = none,  // the least boundary of a record that's inside another
   tail: Tail? = none,
+  packing: Packing? = none,
+  unit: Unit? = none,
+  bit_order: BitOrder? = none,
+  zero_width: ZeroWidth? = none,
+  aligning: Aligning? = none,
 }
 
 pub fn Rules.alignment(self, scalar: Scalar) -> Boundary {
