@@ -1,3 +1,5 @@
+import random
+import ./model
 import ./record { BitField, Width }
 import ./machine { Scalar, scalar_count }
 
@@ -113,4 +115,22 @@ test "fields of zero width, and fields with no name" {
 
   padding: Member = :bits(BitField { scalar: :int, width: 3, is_named: false })
   expect numbers([padding, one(:char)], system_v()) == [1, 2]
+}
+
+test "layouts match the model's, and no bit is used twice or lies outside its record" (seed: u64) {
+  var rng = random.new(seed)
+  machine = model.random_machine(edit rng)
+  records = model.random_records(edit rng, machine, 3, 8)
+  for _ in 0..5 {
+    rules = model.random_rules(edit rng, machine)
+    var shapes = List<Shape>()
+    for id, expected in model.compile(records, machine, rules) {
+      layout = lay_out(records[id], shapes, machine, rules)
+      expect layout.positions.map(position => position.map(it => Int(it))) == expected.positions
+      expect layout.shape == Shape { size: expected.size, boundary: expected.boundary }
+      expect Set.of(expected.bits).size == expected.bits.size
+      expect expected.bits.all(bit => 0 <= bit < layout.shape.size * machine.char_bits)
+      shapes.push(layout.shape)
+    }
+  }
 }

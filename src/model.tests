@@ -1,0 +1,193 @@
+// A slow, plain compiler for the tests, which follows README.md's words a bit at a time. It shares
+// no code with layout.stet. Also here are random machines, rules and records.
+import random { Rng }
+import ./machine { Machine, Scalar }
+import ./record { BitField, Element, Member }
+import ./rules { Aligning, BitOrder, Packing, Rules, Unit, ZeroWidth }
+
+// `bits` has every bit of memory that a named member uses.
+pub data Compiled { positions: List<Int?>, size: Int, boundary: Int, bits: List<Int> }
+
+fn step_to(from: Int, multiple: Int) -> Int {
+  var at = from
+  while at % multiple != 0 { at += 1 }
+  at
+}
+
+fn known<T: Copy>(answer: T?) -> T { answer else panic("the model needs complete rules") }
+
+// Compiles each record in turn.
+pub fn compile(records: [List<Member>], machine: Machine, rules: Rules) -> List<Compiled> {
+  var done = List<Compiled>()
+  for members in records { done.push(compile_one(members, done, machine, rules)) }
+  done
+}
+
+fn compile_one(members: [Member], done: [Compiled], machine: Machine, rules: Rules) -> Compiled {
+  char = Int(machine.char_bits)
+  packing = known(rules.packing)
+  var out = Compiled { positions: [], size: 0, boundary: 1, bits: [] }
+
+  // These count bits. `unit_bits` is 0 unless the last member was a bit field.
+  var free = 0, unit_from = 0, unit_bits = 0
+  for member in members {
+    if member is :single(_) | :array(_, _) {
+      (size, boundary) = measure(member, done, machine, rules)
+      if unit_bits > 0 and packing is :whole | :mirrored { free = unit_from + unit_bits }
+      free = step_to(free, boundary * char)
+      out.positions.push(free / char)
+      out.boundary = max(out.boundary, boundary)
+      for bit in free..free + size * char { out.bits.push(bit) }
+      free += size * char
+      unit_bits = 0
+      continue
+    }
+
+    (declared, width, is_named) = match member {
+      :bits(field) => (field.scalar, Int(field.width), field.is_named)
+      :zero_width(scalar) => (scalar, 0, false)
+      else => panic("handled above")
+    }
+
+    out.positions.push(none)
+    if width == 0 and rules.zero_width == :ignored { continue }
+    if width == 0 and rules.zero_width == :after_bits and unit_bits == 0 { continue }
+
+    var scalar = declared
+    if rules.unit is some(:fixed(fixed)) and known(machine.sizes[Int(fixed)]) * char >= width {
+      scalar = fixed
+    }
+
+    size = known(machine.sizes[Int(scalar)]) * char
+    boundary = Int(known(rules.alignments[Int(scalar)]))
+    if rules.aligning == :all_fields or (rules.aligning == :named and is_named) {
+      out.boundary = max(out.boundary, boundary)
+    }
+
+    has_units = packing is :opened | :whole | :mirrored
+    moves = width == 0
+      or (rules.unit == :declared_apart and unit_bits > 0 and unit_bits != size)
+      or (packing == :shared and free + width > free - free % (boundary * char) + size)
+      or (has_units and (unit_bits == 0 or free + width > unit_from + unit_bits))
+    if moves {
+      if has_units and unit_bits > 0 { free = unit_from + unit_bits }
+      free = step_to(free, boundary * char)
+      unit_from = free
+    }
+
+    if moves or not has_units {
+      unit_bits = if width == 0 { 0 } else { size }
+    }
+
+    if is_named {
+      high_first = rules.bit_order == :high_first
+      for index in 0..width {
+        var offset = (free + index) / char, bit = (free + index) % char
+        if high_first { bit = char - 1 - bit }
+        if packing == :mirrored {
+          offset = (unit_from + unit_bits) / char - 1 - (offset - unit_from / char)
+        }
+
+        out.bits.push(offset * char + bit)
+        if index == (if high_first { width - 1 } else { 0 }) {
+          out.positions[out.positions.size - 1] = offset * char + bit
+        }
+      }
+    }
+
+    free += width
+  }
+
+  if unit_bits > 0 and packing is :whole | :mirrored { free = unit_from + unit_bits }
+  out.size = step_to(free, char) / char
+  if rules.tail is some(:padded(least)) { out.size = step_to(out.size, max(out.boundary, least)) }
+  out
+}
+
+fn measure(member: Member, done: [Compiled], machine: Machine, rules: Rules) -> (Int, Int) {
+  match member {
+    :single(:scalar(scalar)) =>
+      (known(machine.sizes[Int(scalar)]), known(rules.alignments[Int(scalar)]))
+    :single(:record(id)) => (done[id].size, max(done[id].boundary, known(rules.record_boundary)))
+    :array(element, length) => {
+      (size, boundary) = measure(:single(element), done, machine, rules)
+      (size * length, max(boundary, known(rules.array_boundary)))
+    }
+    else => panic("a bit field has no size of its own")
+  }
+}
+
+pub fn pick<T: Copy>(edit rng: Rng, items: [T]) -> T { known(rng.choice(items)) }
+
+pub fn random_machine(edit rng: Rng) -> Machine {
+  pick(edit rng, [
+    Machine.new(8, [(:int, 2), (:long, 4), (:double, 8), (:pointer, 2)]),
+    Machine.new(8, [(:short, 2), (:int, 4), (:long_long, 8), (:long_double, 10)]),
+    Machine.new(9, [(:short, 2), (:int, 4), (:long, 4), (:double, 8)]),
+    Machine.new(8, [(:int, 3), (:long, 6), (:float, 6)]),
+    Machine.new(16, [(:int, 1), (:long, 2)]),
+  ])
+}
+
+// The boundaries here needn't suit the machine, as a layout has to be sound for any of them.
+pub fn random_rules(edit rng: Rng, machine: Machine) -> Rules {
+  var units: List<Unit> = [:declared, :declared, :declared_apart]
+  var rules = Rules {}
+  for scalar in machine.scalars() {
+    rules.alignments[Int(scalar)] = rng.between(1, 6)
+    if scalar.is_integer { units.push(:fixed(scalar)) }
+  }
+
+  rules.array_boundary = rng.between(1, 4)
+  rules.record_boundary = rng.between(1, 4)
+  rules.tail = if rng.chance(0.3) { :unpadded } else { :padded(rng.between(1, 4)) }
+  rules.packing = pick(edit rng, Packing.all)
+  rules.unit = pick(edit rng, units)
+  rules.bit_order = pick(edit rng, BitOrder.all)
+  rules.zero_width = pick(edit rng, ZeroWidth.all)
+  rules.aligning = pick(edit rng, Aligning.all)
+  rules
+}
+
+// Each record has a named member, and may hold earlier records.
+pub fn random_records(
+  edit rng: Rng,
+  machine: Machine,
+  count: Int,
+  longest: Int,
+) -> List<List<Member>> {
+  var records = List<List<Member>>()
+  while records.size < count {
+    var members = List<Member>()
+    for _ in 0..rng.between(1, longest) {
+      members.push(random_member(edit rng, machine, records.size))
+    }
+
+    if members.any(
+      member => member is :single(_) | :array(_, _) | :bits(BitField { is_named: true, .. })
+    ) {
+      records.push(members)
+    }
+  }
+
+  records
+}
+
+fn random_member(edit rng: Rng, machine: Machine, earlier: Int) -> Member {
+  integer = pick(edit rng, machine.scalars().filter(scalar => scalar.is_integer))
+  element: Element = if earlier > 0 and rng.chance(0.25) {
+    :record(rng.below(earlier))
+  } else {
+    :scalar(pick(edit rng, machine.scalars()))
+  }
+
+  match rng.below(10) {
+    0..=3 => :single(element)
+    4 => :array(element, rng.between(1, 3))
+    5 => :zero_width(integer)
+    else => {
+      widest = if rng.chance(0.5) { 5 } else { machine.bits_in(integer) }
+      :bits(BitField { scalar: integer, width: rng.between(1, widest), is_named: rng.chance(0.8) })
+    }
+  }
+}
