@@ -163,11 +163,7 @@ pub fn random_records(
       members.push(random_member(edit rng, machine, records.size))
     }
 
-    if members.any(
-      member => member is :single(_) | :array(_, _) | :bits(BitField { is_named: true, .. })
-    ) {
-      records.push(members)
-    }
+    if members.any(member => member.is_named()) { records.push(members) }
   }
 
   records

@@ -21,3 +21,15 @@ pub fn Member.inner(self) -> RecordId? {
     else => none
   }
 }
+
+pub fn Member.is_named(self) -> Bool {
+  match self {
+    :single(_) | :array(_, _) => true
+    :bits(field) => field.is_named
+    :zero_width(_) => false
+  }
+}
+
+// A member with no name has an empty text in `names`.
+pub data Record { name: Text, members: List<Member>, names: List<Text> }
+  where members.size == names.size

@@ -1,0 +1,247 @@
+// Reads and writes the C declarations of records.
+import scan { Scanner }
+import ./machine { Machine, Scalar, max_scalar_size }
+import ./record { BitField, Element, Member, Record, RecordId }
+
+// No record may be able to exceed this many chars, so that its bits can be counted in an Int.
+pub const max_record_size = 1 << 40
+
+const word_chars = ascii_set_where(c => c is 'a'..='z' | 'A'..='Z' | '0'..='9' | '_')
+const type_words: List<Text> = ["char", "short", "int", "long", "float", "double", "void"]
+const sign_words: List<Text> = ["signed", "unsigned"]
+const qualifiers: List<Text> = ["const", "volatile"]
+const other_keywords: List<Text> = ["struct", "union", "enum", "typedef", "sizeof", "CHAR_BIT"]
+
+// The records that have been declared, in order.
+pub type Catalog {
+  pub readonly records: List<Record>,
+  ids: Map<Text, RecordId>,
+  largest_sizes: List<Int>,  // for each record, a size that it can't exceed under any rules
+}
+
+// The type at the start of a declaration. Only a pointer can be made from an incomplete one.
+type Base = element(Element) | incomplete(Text)
+
+pub fn scanner(text: Str) -> Scanner {
+  scan.new(text, scan.Comments { line: "//", open: "/*", close: "*/" })
+}
+
+pub fn Catalog.new() -> Catalog { Catalog { records: [], ids: Map(), largest_sizes: [] } }
+
+pub fn Catalog.find(self, name: Str) -> RecordId? { @ids.get(name) }
+
+// Reads `struct name { … };`, and adds it.
+pub fn Catalog.read(edit self, edit input: Scanner, machine: Machine) -> RecordId {
+  if not eat_keyword(edit input, "struct") { fail input.error("expected `struct`") }
+  at = token_offset(edit input)
+  name = read_name(edit input)
+  if name == "pointer" {
+    fail input.error_at(at, "`pointer` is the name of a basic type here")
+  }
+
+  if @ids.has(name) {
+    fail input.error_at(at, "there's already a record called {name}")
+  }
+
+  var members = List<Member>(), names = List<Text>(), taken = Set<Text>()
+  var largest: i128 = 0
+  input.expect_token("\{")
+  while not input.eat_token("}") {
+    base = @read_base(edit input)
+    loop {
+      member_at = token_offset(edit input)
+      (member_name, member) = read_member(edit input, base, machine)
+      if taken.has(member_name) {
+        fail input.error_at(member_at, "{name} already has a member {member_name}")
+      }
+
+      if member.is_named() { taken.add(member_name) }
+
+      // Padding before the member and at the end of the record each take less than a scalar.
+      largest += @largest_size(member) + 2 * max_scalar_size
+      if largest > max_record_size { fail input.error_at(member_at, "{name} is too large") }
+      members.push(member)
+      names.push(member_name)
+      if not input.eat_token(",") { break }
+    }
+
+    input.expect_token(";")
+  }
+
+  input.expect_token(";")
+  if taken.is_empty() { fail input.error_at(at, "{name} has no member with a name") }
+  id = @records.size
+  @ids[name] = id
+  @records.push(Record { name, members, names })
+  @largest_sizes.push(Int(largest))
+  id
+}
+
+fn Catalog.largest_size(self, member: Member) -> i128 {
+  each = member.inner().map(id => @largest_sizes[id]) else max_scalar_size
+  if member is :array(_, length) { i128(each) * length } else { i128(each) }
+}
+
+fn Catalog.read_base(self, edit input: Scanner) -> Base {
+  skip_qualifiers(edit input)
+  if eat_keyword(edit input, "struct") {
+    name = read_name(edit input)
+    id = @find(name) else return :incomplete("struct {name} has to be declared before it's used")
+    return :element(:record(id))
+  }
+
+  at = token_offset(edit input)
+  words = read_type_words(edit input)
+  if words == "void" { return :incomplete("a member can't be void") }
+  :element(
+    :scalar(scalar_named(words) else fail input.error_at(at, "expected a basic type or a struct"))
+  )
+}
+
+// Reads what follows the type: `name`, `*name`, `name[2][3]`, `name : 3` or `: 3`.
+fn read_member(edit input: Scanner, base: Base, machine: Machine) -> (Text, Member) {
+  at = token_offset(edit input)
+  var pointed = base
+  skip_qualifiers(edit input)
+  while input.eat_token("*") {
+    pointed = :element(:scalar(:pointer))
+    skip_qualifiers(edit input)
+  }
+
+  element = match pointed {
+    :element(element) => element
+    :incomplete(why) => fail input.error_at(at, why)
+  }
+
+  if element is :scalar(scalar) and not machine.has(scalar) {
+    fail input.error_at(at, "give `sizeof {scalar.title}` before using that type")
+  }
+
+  name = if input.skip_to_token() == ':' { "" } else { read_name(edit input) }
+  if input.eat_token(":") {
+    return (name, read_bit_field(edit input, element, name != "", machine))
+  }
+
+  if input.skip_to_token() != '[' { return (name, :single(element)) }
+
+  var length = 1
+  while input.eat_token("[") {
+    factor = read_number(edit input, "a length", 1, max_record_size / length)
+    length *= factor
+    input.expect_token("]")
+  }
+
+  (name, :array(element, length))
+}
+
+fn read_bit_field(
+  edit input: Scanner,
+  element: Element,
+  is_named: Bool,
+  machine: Machine,
+) -> Member {
+  :scalar(scalar) = element else fail input.error("a bit field needs an integer type")
+  if not scalar.is_integer { fail input.error("a bit field needs an integer type") }
+  width = read_number(edit input, "a width", Int(is_named), machine.bits_in(scalar))
+  if width == 0 { :zero_width(scalar) } else { :bits(BitField { scalar, width, is_named }) }
+}
+
+// Reads the words of a basic type, and returns them sorted, without any that don't affect layout.
+// It returns an empty text if there are none.
+pub fn read_type_words(edit input: Scanner) -> Text {
+  var words = List<Text>(), has_sign = false
+  loop {
+    var ahead = input
+    word = copy ahead.eat_word(word_chars)
+    if not (type_words.has(word) or sign_words.has(word) or qualifiers.has(word)) { break }
+    if type_words.has(word) { words.push(word) }
+    if sign_words.has(word) { has_sign = true }
+    input = ahead
+  }
+
+  if has_sign and words.is_empty() { return "int" }
+  words.sorted().join(" ")
+}
+
+pub table scalar_named(sorted_words: Str) -> Scalar? {
+  "char"                         => :char
+  "short" or "int short"         => :short
+  "int"                          => :int
+  "long" or "int long"           => :long
+  "long long" or "int long long" => :long_long
+  "float"                        => :float
+  "double" or "float long"       => :double
+  "double long"                  => :long_double
+  else                           => none
+}
+
+fn skip_qualifiers(edit input: Scanner) {
+  while eat_keyword(edit input, "const") or eat_keyword(edit input, "volatile") {}
+}
+
+pub fn eat_keyword(edit input: Scanner, keyword: Str) -> Bool {
+  input.eat_keyword(keyword, word_chars)
+}
+
+pub fn token_offset(edit input: Scanner) -> Size {
+  _ = input.skip_to_token()
+  input.offset()
+}
+
+pub fn read_name(edit input: Scanner) -> Text {
+  at = token_offset(edit input)
+  name = copy input.eat_word(word_chars)
+  if name.is_empty() or name[0].is_digit() { fail input.error_at(at, "expected a name") }
+  if type_words.has(name)
+      or sign_words.has(name)
+      or qualifiers.has(name)
+      or other_keywords.has(name) {
+    fail input.error_at(at, "expected a name, and not `{name}`")
+  }
+
+  name
+}
+
+pub fn read_number(edit input: Scanner, what: Str, low: Int, high: Int) -> Int {
+  at = token_offset(edit input)
+  digits = copy input.eat_word(word_chars)
+
+  // C would read 010 as eight, and someone copying a printout might mean ten.
+  if digits.size > 1 and digits[0] == '0' {
+    fail input.error_at(at, "write numbers in decimal, with no leading zero")
+  }
+
+  if digits.to_int() is some(number) and low <= number <= high { return number }
+  fail input.error_at(at, "expected {what} from {low.with_commas()} to {high.with_commas()}")
+}
+
+// Writes a record on one line, in a form that the first C compilers would accept.
+pub fn declaration(record: Record, records: [Record]) -> Text {
+  var text = "struct {record.name} \{"
+  for index, member in record.members {
+    text.add(" {member_declaration(member, record.names[index], records)};")
+  }
+
+  text + " };"
+}
+
+pub fn member_declaration(member: Member, name: Str, records: [Record]) -> Text {
+  match member {
+    :single(element) => "{element_prefix(element, records)}{name}"
+    :array(element, length) => "{element_prefix(element, records)}{name}[{length}]"
+    :bits(field) => "{unsigned_type(field.scalar)} {name}:{field.width}"
+    :zero_width(scalar) => "{unsigned_type(scalar)} :0"
+  }
+}
+
+fn element_prefix(element: Element, records: [Record]) -> Text {
+  match element {
+    :scalar(:pointer) => "char *"
+    :scalar(scalar) => "{scalar.title} "
+    :record(id) => "struct {records[id].name} "
+  }
+}
+
+fn unsigned_type(scalar: Scalar) -> Text {
+  if scalar is :int { "unsigned" } else { "unsigned {scalar.title}" }
+}

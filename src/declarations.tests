@@ -1,0 +1,62 @@
+import random
+import ./model
+
+fn pdp11() -> Machine {
+  Machine.new(8, [(:int, 2), (:long, 4), (:double, 8), (:pointer, 2)])
+}
+
+// Reads declarations, and writes them out again, or says what's wrong with them.
+fn rewritten(text: Str) -> Text {
+  var catalog = Catalog.new(), input = scanner(text)
+  while input.skip_to_token() is not none {
+    _ = catalog.read(edit input, pdp11()) catch e { return "{e.column}: {e.message}" }
+  }
+
+  catalog.records.map(record => declaration(record, catalog.records)).join("\n")
+}
+
+test "C's ways of writing a member" {
+  expect rewritten("struct a \{ unsigned long int x, *y, z[2][3]; /* note */ const signed w; };")
+    == "struct a \{ long x; char *y; long z[6]; int w; };"
+  expect rewritten("struct a \{ struct a *next; void **p; long float f; float *g; };")
+    == "struct a \{ char *next; char *p; double f; char *g; };"
+  expect rewritten("struct a \{ int x : 16, : 2, : 0; char y : 1; };")
+    == "struct a \{ unsigned x:16; unsigned :2; unsigned :0; unsigned char y:1; };"
+}
+
+test "mistakes in a declaration" {
+  expect rewritten("struct a \{ short x; };") == "18: give `sizeof short` before using that type"
+  expect rewritten("struct a \{ struct a x; };")
+    == "21: struct a has to be declared before it's used"
+  expect rewritten("struct a \{ int x, x; };") == "19: a already has a member x"
+  expect rewritten("struct a \{ int : 3; };") == "8: a has no member with a name"
+  expect rewritten("struct a \{ int x : 17; };") == "20: expected a width from 1 to 16"
+  expect rewritten("struct a \{ int x : 0; };") == "20: expected a width from 1 to 16"
+  expect rewritten("struct a \{ double x : 1; };") == "22: a bit field needs an integer type"
+  expect rewritten("struct a \{ int x[010]; };")
+    == "18: write numbers in decimal, with no leading zero"
+  expect rewritten("struct a \{ union u x; };") == "12: expected a basic type or a struct"
+  expect rewritten("struct a \{ int x; }; struct a \{ int x; };")
+    == "29: there's already a record called a"
+  expect rewritten("struct int \{ int x; };") == "8: expected a name, and not `int`"
+}
+
+test "a record whose size could overflow is refused" {
+  expect rewritten("struct a \{ char x[1048576][1048577]; };")
+    == "28: expected a length from 1 to 1,048,576"
+  expect rewritten("struct a \{ char x[1000000000]; }; struct b \{ struct a x[1099511627776]; };")
+    == "55: b is too large"
+}
+
+test "what's written reads back the same" (seed: u64) {
+  var rng = random.new(seed), catalog = Catalog.new()
+  machine = model.random_machine(edit rng)
+  for id, members in model.random_records(edit rng, machine, 3, 6) {
+    names = List.filled_by(members.size, i => if members[i].is_named() { "m{i}" } else { "" })
+    record = Record { name: "r{id}", members, names }
+    text = declaration(record, catalog.records)
+    var input = scanner(text)
+    expect catalog.read(edit input, machine) == id
+    expect catalog.records[id] == record
+  }
+}
