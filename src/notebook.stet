@@ -1,0 +1,153 @@
+// The notebook: the text in which volunteers keep their declarations, and what the machine printed.
+//
+//   CHAR_BIT = 8
+//   sizeof int = 2
+//   struct t { char a; int b; unsigned c:3; };
+//   t.b = 2
+//   t.c = 4 bit 0
+//   sizeof t = 6
+import scan { Scanner }
+import ./declarations {
+  Catalog, eat_keyword, max_record_size, read_name, read_number, token_offset,
+}
+import ./machine { Machine, Scalar, max_char_bits, max_scalar_size }
+import ./record { Record, RecordId }
+
+pub type Quantity = position(member: Size) | size
+
+// A bit field's value is its position, as layout.stet defines that.
+pub data Measurement { record: RecordId, quantity: Quantity, value: Int, line: Int }
+
+pub data Notebook { machine: Machine, catalog: Catalog, measurements: List<Measurement> }
+
+// Two lines give different values for one fact about the machine, such as `sizeof int`.
+pub data Clash { subject: Text, first: Reading, second: Reading }
+
+pub data Reading { value: Int, line: Int }
+
+type Parser { notebook: Notebook, facts: Map<Text, Reading> }
+
+pub fn parse(text: Str) -> Notebook {
+  var input = declarations.scanner(text.trim_prefix("\u{feff}"))
+  lines = scan.LineIndex.new(input.text)
+  start = token_offset(edit input)
+  var ahead = copy input
+  if not eat_keyword(edit ahead, "CHAR_BIT") {
+    fail input.error_at(start, "a notebook begins with a line such as `CHAR_BIT = 8`")
+  }
+
+  var parser = Parser {
+    notebook: Notebook {
+      machine: Machine.new(read_value(edit ahead, "a number of bits", 1, max_char_bits), []),
+      catalog: Catalog.new(),
+      measurements: [],
+    },
+    facts: Map(),
+  }
+
+  while input.skip_to_token() is not none {
+    parser.read_entry(edit input, lines.line_at(input.offset()))
+  }
+
+  if not parser.notebook.machine.has(:int) {
+    fail input.error("the notebook has to give `sizeof int`")
+  }
+
+  take parser.notebook
+}
+
+fn Parser.read_entry(edit self, edit input: Scanner, line: Int) {
+  var ahead = copy input
+  if eat_keyword(edit ahead, "struct") {
+    _ = @notebook.catalog.read(edit input, @notebook.machine)
+  } else if eat_keyword(edit input, "CHAR_BIT") {
+    @note_fact("CHAR_BIT", read_value(edit input, "a number of bits", 1, max_char_bits), line)
+  } else if eat_keyword(edit input, "sizeof") {
+    @read_size(edit input, line)
+  } else if input.rest.starts_with("/*") {
+    fail input.error("this comment never ends")
+  } else {
+    @read_position(edit input, line)
+  }
+}
+
+fn Parser.read_size(edit self, edit input: Scanner, line: Int) {
+  if read_scalar(edit input) is some(scalar) {
+    size = read_value(edit input, "a size", 1, if scalar is :char { 1 } else { max_scalar_size })
+    @note_fact("sizeof {scalar.title}", size, line)
+    @notebook.machine.sizes[Int(scalar)] = size
+    return
+  }
+
+  _ = eat_keyword(edit input, "struct")
+  record = @read_record(edit input)
+  value = read_value(edit input, "a size", 0, max_record_size)
+  @notebook.measurements.push(Measurement { record, quantity: :size, value, line })
+}
+
+fn Parser.read_position(edit self, edit input: Scanner, line: Int) {
+  id = @read_record(edit input)
+  input.expect_token(".")
+  at = token_offset(edit input)
+  name = read_name(edit input)
+  record = @notebook.catalog.records[id]
+  member =
+    record.names.find(name) else fail input.error_at(at, "{record.name} has no member {name}")
+  var value = read_value(edit input, "an offset", 0, max_record_size)
+  if record.members[member] is :bits(_) {
+    if not eat_keyword(edit input, "bit") {
+      fail input.error_at(
+        at,
+        "{name} is a bit field, so give its lowest bit too, as in `= 2 bit 0`",
+      )
+    }
+
+    char_bits = @notebook.machine.char_bits
+    value = value * char_bits + read_number(edit input, "a bit", 0, char_bits - 1)
+  }
+
+  @notebook.measurements.push(Measurement { record: id, quantity: :position(member), value, line })
+}
+
+fn Parser.read_record(self, edit input: Scanner) -> RecordId {
+  at = token_offset(edit input)
+  name = read_name(edit input)
+  @notebook.catalog.find(name)
+    else fail input.error_at(at, "no record called {name} has been declared")
+}
+
+fn Parser.note_fact(edit self, subject: Str, value: Int, line: Int) {
+  second = Reading { value, line }
+  first = @facts.get_or_insert(subject, second)
+  if first.value != value { fail Clash { subject, first, second } }
+}
+
+fn read_scalar(edit input: Scanner) -> Scalar? {
+  if eat_keyword(edit input, "pointer") { return :pointer }
+  at = token_offset(edit input)
+  words = declarations.read_type_words(edit input)
+  if words.is_empty() { return none }
+  declarations.scalar_named(words) else fail input.error_at(at, "expected a basic type or a record")
+}
+
+fn read_value(edit input: Scanner, what: Str, low: Int, high: Int) -> Int {
+  input.expect_token("=")
+  read_number(edit input, what, low, high)
+}
+
+// Returns what a quantity is called in a notebook.
+pub fn Quantity.label(self, record: Record) -> Text {
+  match self {
+    :position(member) => "{record.name}.{record.names[member]}"
+    :size => "sizeof {record.name}"
+  }
+}
+
+// Returns a quantity's value as it's written in a notebook.
+pub fn Quantity.show(self, value: Int, record: Record, machine: Machine) -> Text {
+  if self is :position(member) and record.members[member] is :bits(_) {
+    "{value / machine.char_bits} bit {value % machine.char_bits}"
+  } else {
+    "{value}"
+  }
+}

@@ -1,0 +1,60 @@
+const header = "CHAR_BIT = 9\nsizeof int = 4\nstruct t \{ char a; int b:3; };\n"
+
+fn complaint(text: Str) -> Text {
+  _ = parse(text) catch scan.ParseError(e) { return "{e.line}:{e.column}: {e.message}" }
+  "none"
+}
+
+test "a notebook has sizes, declarations and measurements" {
+  notebook = parse(
+    header
+      + "sizeof unsigned long = 4 // again\nt.a = 0\nt.b = 1 bit 8\nsizeof struct t = 4\nsizeof pointer = 8"
+  )
+  expect notebook.machine == Machine.new(9, [(:int, 4), (:long, 4), (:pointer, 8)])
+  expect notebook.measurements == [
+    Measurement { record: 0, quantity: :position(0), value: 0, line: 5 },
+    Measurement { record: 0, quantity: :position(1), value: 17, line: 6 },
+    Measurement { record: 0, quantity: :size, value: 4, line: 7 },
+  ]
+
+  record = notebook.catalog.records[0]
+  expect Quantity.position(1).label(record) == "t.b"
+  expect Quantity.position(1).show(17, record, notebook.machine) == "1 bit 8"
+}
+
+test "mistakes in a notebook" {
+  expect complaint("") == "1:1: a notebook begins with a line such as `CHAR_BIT = 8`"
+  expect complaint("CHAR_BIT = 8") == "1:13: the notebook has to give `sizeof int`"
+  expect complaint(header + "sizeof char = 2") == "4:15: expected a size from 1 to 1"
+  expect complaint(header + "sizeof long = 33") == "4:15: expected a size from 1 to 32"
+  expect complaint(header + "sizeof u = 4") == "4:8: no record called u has been declared"
+  expect complaint(header + "t.c = 4") == "4:3: t has no member c"
+  expect complaint(header + "t.b = 4")
+    == "4:3: b is a bit field, so give its lowest bit too, as in `= 2 bit 0`"
+  expect complaint(header + "t.b = 4 bit 9") == "4:13: expected a bit from 0 to 8"
+  expect complaint(header + "t.a = -1") == "4:7: expected an offset from 0 to 1,099,511,627,776"
+}
+
+test "nothing that could change a layout or hide a measurement is skipped" {
+  expect complaint(header + "#pragma pack(1)") == "4:1: expected a name"
+  expect complaint(header + "/* Tuesday\nsizeof t = 4") == "4:1: this comment never ends"
+}
+
+test "a fact about the machine may be repeated, but not changed" {
+  expect parse(header + "CHAR_BIT = 9 sizeof int = 4").machine == parse(header).machine
+  expect parse(header + "sizeof int = 2") fails Clash {
+    subject: "sizeof int",
+    first: Reading { value: 4, line: 2 },
+    second: Reading { value: 2, line: 4 },
+  }
+
+  expect parse(header + "CHAR_BIT = 8") fails Clash { subject: "CHAR_BIT", .. }
+}
+
+test "a damaged notebook is read or refused, and never panics" (position: u16, byte: u8?) {
+  var text =
+    copy (header + "struct u \{ struct t x[2], *y; int :0; };\nt.b = 1 bit 8 sizeof u = 9").bytes
+  at = Int(position) % text.size
+  if byte is some(changed) { text[at] = changed } else { text.truncate(at) }
+  _ = parse(text.utf8_lossy()) catch _ { return }
+}
