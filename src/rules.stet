@@ -59,3 +59,29 @@ pub data Rules {
 pub fn Rules.alignment(self, scalar: Scalar) -> Boundary {
   @alignments[Int(scalar)] else fail Choice.alignment(scalar)
 }
+
+// One way to make a Choice.
+pub type Answer =
+  | alignment(Scalar, Boundary)
+  | array_boundary(Boundary)
+  | record_boundary(Boundary)
+  | tail(Tail)
+  | packing(Packing)
+  | unit(Unit)
+  | bit_order(BitOrder)
+  | zero_width(ZeroWidth)
+  | aligning(Aligning)
+
+pub fn Rules.adopt(edit self, answer: Answer) {
+  match answer {
+    :alignment(scalar, boundary) => @alignments[Int(scalar)] = boundary
+    :array_boundary(boundary) => @array_boundary = boundary
+    :record_boundary(boundary) => @record_boundary = boundary
+    :tail(tail) => @tail = tail
+    :packing(packing) => @packing = packing
+    :unit(unit) => @unit = unit
+    :bit_order(order) => @bit_order = order
+    :zero_width(when) => @zero_width = when
+    :aligning(which) => @aligning = which
+  }
+}
