@@ -51,9 +51,7 @@ test "a record whose size could overflow is refused" {
 test "what's written reads back the same" (seed: u64) {
   var rng = random.new(seed), catalog = Catalog.new()
   machine = model.random_machine(edit rng)
-  for id, members in model.random_records(edit rng, machine, 3, 6) {
-    names = List.filled_by(members.size, i => if members[i].is_named() { "m{i}" } else { "" })
-    record = Record { name: "r{id}", members, names }
+  for id, record in model.named(model.random_records(edit rng, machine, 3, 6)) {
     text = declaration(record, catalog.records)
     var input = scanner(text)
     expect catalog.read(edit input, machine) == id

@@ -2,7 +2,8 @@
 // no code with layout.stet. Also here are random machines, rules and records.
 import random { Rng }
 import ./machine { Machine, Scalar }
-import ./record { BitField, Element, Member }
+import ./notebook { Quantity }
+import ./record { BitField, Element, Member, Record }
 import ./rules { Aligning, BitOrder, Packing, Rules, Unit, ZeroWidth }
 
 // `bits` has every bit of memory that a named member uses.
@@ -182,8 +183,51 @@ fn random_member(edit rng: Rng, machine: Machine, earlier: Int) -> Member {
     4 => :array(element, rng.between(1, 3))
     5 => :zero_width(integer)
     else => {
-      widest = if rng.chance(0.5) { 5 } else { machine.bits_in(integer) }
+      widest = if rng.chance(0.5) { min(5, machine.char_bits) } else { machine.bits_in(integer) }
       :bits(BitField { scalar: integer, width: rng.between(1, widest), is_named: rng.chance(0.8) })
     }
   }
+}
+
+pub fn named(records: [List<Member>]) -> List<Record> {
+  List.filled_by(records.size, id => {
+    members = records[id]
+    names = List.filled_by(members.size, i => if members[i].is_named() { "m{i}" } else { "" })
+    Record { name: "r{id}", members, names }
+  })
+}
+
+// Returns all that could be measured of a compiled record.
+pub fn Compiled.readings(self) -> List<(Quantity, Int)> {
+  var readings = List<(Quantity, Int)>()
+  for index, position in @positions {
+    if position is some(value) { readings.push((:position(index), value)) }
+  }
+
+  readings.push((:size, @size))
+  readings
+}
+
+// A machine whose family is small enough to try in full.
+pub fn small_machine() -> Machine { Machine.new(4, [(:int, 2)]) }
+
+// Lists that family as README.md describes it.
+pub fn small_family() -> List<Rules> {
+  var all = List<Rules>()
+  for n in 0..2 * 2 * 2 * 2 * 3 * 5 * 4 * 2 * 3 * 3 {
+    var rules = Rules {}
+    rules.alignments[Int(Scalar.char)] = 1 + n % 2
+    rules.alignments[Int(Scalar.int)] = 1 + n / 2 % 2
+    rules.array_boundary = 1 + n / 4 % 2
+    rules.record_boundary = 1 + n / 8 % 2
+    rules.tail = if n / 16 % 3 == 0 { :unpadded } else { :padded(n / 16 % 3) }
+    rules.packing = Packing.all[n / 48 % 5]
+    rules.unit = [Unit.declared, :declared_apart, :fixed(:char), :fixed(:int)][n / 240 % 4]
+    rules.bit_order = BitOrder.all[n / 960 % 2]
+    rules.zero_width = ZeroWidth.all[n / 1920 % 3]
+    rules.aligning = Aligning.all[n / 5760]
+    all.push(rules)
+  }
+
+  all
 }

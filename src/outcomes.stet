@@ -1,0 +1,152 @@
+// Lays out a record under a whole subset of the family at once. Rules that have reached the same
+// cursor are merged after each member, so the work depends on the number of different layouts in
+// progress, and not on the number of rules.
+import ./diagram { Subset, nothing }
+import ./family { Cases, Family }
+import ./layout { Cursor, Placed, Shape }
+import ./notebook { Quantity }
+import ./record { Member, Record, RecordId }
+
+// The shapes that each inner record can have.
+type InnerShapes = Map<RecordId, Cases<Shape>>
+
+// Returns the part of `start` under which a record has all the expected values.
+pub fn explaining(
+  edit family: Family,
+  start: Subset,
+  records: [Record],
+  id: RecordId,
+  expected: Map<Quantity, Int>,
+) -> Subset {
+  inner = inner_shapes(edit family, start, records, id)
+  var cursors = first_cursors(start), unchecked = expected.size
+  for index, member in records[id].members {
+    if unchecked == 0 { break }
+    position = expected.get(:position(index))
+    var placements = advance(edit family, cursors, member, inner)
+    if position is some(value) {
+      placements.retain((placed, _) => placed.position is some(found) and found == value)
+      unchecked -= 1
+    }
+
+    cursors = next_cursors(edit family, placements)
+  }
+
+  var kept = nothing
+  size = expected.get(:size)
+  for shape, set in finish(edit family, cursors) {
+    if size is none or size == shape.size { kept = family.sets.unite(kept, set) }
+  }
+
+  kept
+}
+
+// Returns the values that each named member's position, and then the size, can have.
+pub fn each_quantity(
+  edit family: Family,
+  start: Subset,
+  records: [Record],
+  id: RecordId,
+) -> List<(Quantity, Cases<Int>)> {
+  inner = inner_shapes(edit family, start, records, id)
+  var cursors = first_cursors(start), found = List<(Quantity, Cases<Int>)>()
+  for index, member in records[id].members {
+    placements = advance(edit family, cursors, member, inner)
+    var positions = Map<Int, Subset>()
+    for placed, set in placements {
+      if placed.position is some(position) { family.add_case(edit positions, position, set) }
+    }
+
+    if member.is_named() { found.push((:position(index), positions)) }
+    cursors = next_cursors(edit family, placements)
+  }
+
+  var sizes = Map<Int, Subset>()
+  for shape, set in finish(edit family, cursors) { family.add_case(edit sizes, shape.size, set) }
+  found.push((:size, sizes))
+  found
+}
+
+// Returns a record and all those inside it, at any depth, in the order they were declared.
+pub fn with_inner_records(records: [Record], id: RecordId) -> List<RecordId> {
+  var found = Set.of([id]), pending: List<RecordId> = [id]
+  while pending.pop() is some(outer) {
+    for member in records[outer].members {
+      if member.inner() is some(inner) and not found.has(inner) {
+        found.add(inner)
+        pending.push(inner)
+      }
+    }
+  }
+
+  found.keys().sorted()
+}
+
+fn inner_shapes(
+  edit family: Family,
+  start: Subset,
+  records: [Record],
+  outer: RecordId,
+) -> InnerShapes {
+  var shapes: InnerShapes = Map()
+  for id in with_inner_records(records, outer) {
+    if id == outer { continue }
+    var cursors = first_cursors(start)
+    for member in records[id].members {
+      placements = advance(edit family, cursors, member, shapes)
+      cursors = next_cursors(edit family, placements)
+    }
+
+    shapes[id] = finish(edit family, cursors)
+  }
+
+  shapes
+}
+
+fn first_cursors(start: Subset) -> Cases<Cursor> { Map.of_pairs([(Cursor {}, start)]) }
+
+fn advance(
+  edit family: Family,
+  cursors: Cases<Cursor>,
+  member: Member,
+  inner: InnerShapes,
+) -> Cases<Placed> {
+  machine = family.machine
+  var placements = Map<Placed, Subset>()
+  for cursor, set in cursors {
+    id = member.inner() else {
+      family.split(
+        set,
+        edit placements,
+        rules => layout.place(cursor, member, none, machine, rules),
+      )
+      continue
+    }
+
+    for shape, having_shape in inner[id] {
+      part = family.sets.intersect(set, having_shape)
+      family.split(
+        part,
+        edit placements,
+        rules => layout.place(cursor, member, shape, machine, rules),
+      )
+    }
+  }
+
+  placements
+}
+
+fn next_cursors(edit family: Family, placements: Cases<Placed>) -> Cases<Cursor> {
+  var cursors = Map<Cursor, Subset>()
+  for placed, set in placements { family.add_case(edit cursors, placed.next, set) }
+  cursors
+}
+
+fn finish(edit family: Family, cursors: Cases<Cursor>) -> Cases<Shape> {
+  var shapes = Map<Shape, Subset>()
+  for cursor, set in cursors {
+    family.split(set, edit shapes, rules => layout.finish(cursor, rules))
+  }
+
+  shapes
+}
