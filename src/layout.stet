@@ -48,6 +48,9 @@ pub fn place(
   machine: Machine,
   rules: Rules,
 ) -> Placed {
+  // This is what lets the solver leave the other choices out.
+  claim if fails choice { may_need(member, choice) }
+
   match member {
     :single(element) => place_object(cursor, element_shape(element, inner, machine, rules))
     :array(element, length) => {
@@ -60,9 +63,30 @@ pub fn place(
   }
 }
 
+// Whether placing a member may need a choice. It leaves out what an inner record's members need.
+pub fn may_need(member: Member, choice: Choice) -> Bool {
+  match member {
+    :single(element) => element_needs(element, choice)
+    :array(element, _) => element_needs(element, choice) or choice is :array_boundary
+    :bits(_) => unit_needs(choice) or choice is :packing | :bit_order
+    :zero_width(_) => unit_needs(choice) or choice is :zero_width
+  }
+}
+
+fn element_needs(element: Element, choice: Choice) -> Bool {
+  match element {
+    :scalar(scalar) => choice == :alignment(scalar)
+    :record(_) => choice is :record_boundary
+  }
+}
+
+fn unit_needs(choice: Choice) -> Bool {
+  choice is :unit | :aligning or (choice is :alignment(scalar) and scalar.is_integer)
+}
+
 pub fn finish(cursor: Cursor, rules: Rules) -> Shape {
   // The record has room for all of its members.
-  claim if succeeds { result.size >= cursor.end }
+  claim if succeeds { result.size >= cursor.end } else { fails :tail }
 
   size = match rules.tail else fail Choice.tail {
     :unpadded => cursor.end

@@ -19,6 +19,8 @@ pub table Scalar | title: Str    | is_integer: Bool {
   pointer        | "pointer"     | false
 }
 
+pub type Integer = Scalar where it.is_integer
+
 pub const scalar_count = Scalar.all.size
 
 // A type has no size if the compiler lacks it, or nobody has measured it yet.

@@ -2,7 +2,7 @@
 // no code with layout.stet. Also here are random machines, rules and records.
 import random { Rng }
 import ./machine { Machine, Scalar }
-import ./notebook { Quantity }
+import ./notebook { Measurement, Quantity }
 import ./record { BitField, Element, Member, Record }
 import ./rules { Aligning, BitOrder, Packing, Rules, Unit, ZeroWidth }
 
@@ -230,4 +230,36 @@ pub fn small_family() -> List<Rules> {
   }
 
   all
+}
+
+// Returns some of what a compiler with these rules would print, with a line for each.
+pub fn measure_some(
+  edit rng: Rng,
+  records: [List<Member>],
+  machine: Machine,
+  rules: Rules,
+) -> List<Measurement> {
+  var measurements = List<Measurement>()
+  for record, compiled in compile(records, machine, rules) {
+    for (quantity, value) in compiled.readings() {
+      if rng.chance(0.6) {
+        measurements.push(Measurement { record, quantity, value, line: measurements.size + 1 })
+      }
+    }
+  }
+
+  measurements
+}
+
+pub fn explains(
+  rules: Rules,
+  records: [List<Member>],
+  machine: Machine,
+  measurements: [Measurement],
+) -> Bool {
+  compiled = compile(records, machine, rules)
+  measurements.all(it => match it.quantity {
+    :position(member) => compiled[it.record].positions[member] == it.value
+    :size => compiled[it.record].size == it.value
+  })
 }

@@ -1,5 +1,5 @@
 // Declarations of records, as C's `struct` makes them.
-import ./machine { Scalar, max_char_bits, max_scalar_size }
+import ./machine { Integer, Scalar, max_char_bits, max_scalar_size }
 
 // A record's position in its list of declarations. It can only hold records that come before it.
 pub type RecordId = Size
@@ -10,9 +10,9 @@ pub type Element = scalar(Scalar) | record(RecordId)
 pub type Width = Int where 1 <= it <= max_scalar_size * max_char_bits
 
 // A bit field is never wider than its type. One with no name is only padding.
-pub data BitField { scalar: Scalar, width: Width, is_named: Bool }
+pub data BitField { scalar: Integer, width: Width, is_named: Bool }
 
-pub type Member = single(Element) | array(Element, Length) | bits(BitField) | zero_width(Scalar)
+pub type Member = single(Element) | array(Element, Length) | bits(BitField) | zero_width(Integer)
 
 // Returns the record that this member holds, alone or in an array.
 pub fn Member.inner(self) -> RecordId? {

@@ -1,5 +1,5 @@
 // The choices that a compiler's author had to make, and the answers that we know of.
-import ./machine { Scalar, ScalarSize, scalar_count }
+import ./machine { Integer, Scalar, ScalarSize, scalar_count }
 
 // An offset is on a boundary if it's a multiple of it.
 pub type Boundary = ScalarSize
@@ -20,7 +20,7 @@ pub type Packing =
 pub type Unit =
   | declared
   | declared_apart  // and a new unit starts whenever its size changes
-  | fixed(Scalar)   // unless the field is too wide for it
+  | fixed(Integer)  // unless the field is too wide for it
 
 // Which bits of a char are used first.
 pub type BitOrder = low_first | high_first

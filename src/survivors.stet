@@ -1,0 +1,130 @@
+// The rules that explain every measurement, kept as groups of choices that are independent of each
+// other. A record's measurements only touch the groups that its layout may depend on.
+import ./diagram { Diagram, Level, Levels, Subset, everything, nothing }
+import ./family { Family }
+import ./layout
+import ./notebook { Measurement, Quantity }
+import ./outcomes
+import ./record { Record, RecordId }
+
+// The set restricts only the choices at these levels, and isn't empty.
+pub data Group { levels: Levels, set: Subset }
+
+// Each level is in one group. The survivors are the rules that are in every group's set.
+pub type Survivors { pub readonly groups: List<Group> }
+
+// Returns none if no rules explain all the measurements.
+pub fn solve(edit family: Family, records: [Record], measurements: [Measurement]) -> Survivors? {
+  var by_record = Map<RecordId, Map<Quantity, Int>>()
+  for measurement in measurements {
+    edit values = by_record.get_or_insert(measurement.record, Map())
+    if values.get_or_insert(measurement.quantity, measurement.value) != measurement.value {
+      return none
+    }
+  }
+
+  var survivors = Survivors {
+    groups: List.filled_by(family.questions.size, level => Group {
+      levels: bit(level),
+      set: everything,
+    }),
+  }
+
+  // Each member that wasn't measured multiplies the layouts to follow, so those come last, when
+  // there are fewest rules left.
+  for id in by_record.keys().sorted_by(id => records[id].members.size - by_record[id].size) {
+    before = survivors.concerning(edit family, records, id)
+    after = outcomes.explaining(edit family, before.set, records, id, by_record[id])
+    if after == nothing { return none }
+    if after == before.set { continue }
+    survivors.groups.retain(group => group.levels & before.levels == 0)
+    survivors.groups.append(independent_groups(edit family.sets, Group { ..before, set: after }))
+  }
+
+  survivors.groups.sort_by(group => group.levels.trailing_zeros())
+  survivors
+}
+
+// Joins the groups that have a choice that a record's layout may depend on.
+pub fn Survivors.concerning(self, edit family: Family, records: [Record], id: RecordId) -> Group {
+  ids = outcomes.with_inner_records(records, id)
+  var needed: Levels = 0
+  for level, question in family.questions {
+    if question.choice is :tail
+        or ids.any(
+          each => records[each].members.any(member => layout.may_need(member, question.choice))
+        ) {
+      needed |= bit(level)
+    }
+  }
+
+  var joined = Group { levels: 0, set: everything }
+  for group in @groups {
+    if group.levels & needed == 0 { continue }
+    joined = Group {
+      levels: joined.levels | group.levels,
+      set: family.sets.intersect(joined.set, group.set),
+    }
+  }
+
+  joined
+}
+
+// Breaks a group into as many independent ones as it can. It takes in one level at a time, ignoring
+// those that are still to come, and joins that level to each earlier group that it's linked with.
+fn independent_groups(edit sets: Diagram, whole: Group) -> List<Group> {
+  var groups = List<Group>(), to_come = whole.levels
+  for level in whole.level_list() {
+    to_come &= ~bit(level)
+    so_far = sets.forget(whole.set, to_come)
+    var linked = bit(level), apart = List<Group>()
+    for group in groups {
+      others = sets.forget(so_far, group.levels)
+      if sets.intersect(group.set, others) == so_far {
+        apart.push(group)
+      } else {
+        linked |= group.levels
+      }
+    }
+
+    apart.push(Group { levels: linked, set: sets.forget(so_far, whole.levels & ~linked) })
+    groups = apart
+  }
+
+  groups
+}
+
+fn bit(level: Level) -> Levels { Levels(1) << level }
+
+pub fn Group.level_list(self) -> List<Level> {
+  var found = List<Level>()
+  for level in 0..diagram.max_levels {
+    if @levels & bit(level) != 0 { found.push(level) }
+  }
+
+  found
+}
+
+// Returns how many combinations of answers to the group's own questions survive.
+pub fn Group.count(self, family: Family) -> Int {
+  family.count(@set) / (family.count(everything) / @possible_count(family))
+}
+
+pub fn Group.possible_count(self, family: Family) -> Int {
+  var count = 1
+  for level in @level_list() { count *= family.questions[level].answers.size }
+  count
+}
+
+pub fn Survivors.count(self, family: Family) -> Int {
+  var count = 1
+  for group in @groups { count *= group.count(family) }
+  count
+}
+
+// Returns all the survivors as one subset.
+pub fn Survivors.all(self, edit family: Family) -> Subset {
+  var all = everything
+  for group in @groups { all = family.sets.intersect(all, group.set) }
+  all
+}

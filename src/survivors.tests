@@ -1,0 +1,84 @@
+import random
+import ./model
+import ./rules { Rules }
+
+fn listed(survivors: Survivors, edit family: Family) -> Set<Rules> {
+  all = survivors.all(edit family)
+  Set.of(List.filled_by(family.count(all), index => family.rules_at(all, index)))
+}
+
+test "the survivors are exactly the rules that explain the measurements" {
+  seed = each(0..24)
+  var rng = random.new(seed), family = Family.new(model.small_machine())
+  records = model.random_records(edit rng, family.machine, 4, 4)
+  all_rules = model.small_family()
+  truth = model.pick(edit rng, all_rules)
+  var measurements = model.measure_some(edit rng, records, family.machine, truth)
+  if seed % 3 == 0 { measurements[rng.below(measurements.size)].value += 1 }
+
+  expected =
+    Set.of(all_rules.filter(it => model.explains(it, records, family.machine, measurements)))
+  survivors = solve(edit family, model.named(records), measurements) else {
+    expect expected.is_empty()
+    return
+  }
+
+  expect listed(survivors, edit family) == expected
+  expect survivors.count(family) == expected.size
+}
+
+test "on larger machines, the true rules survive, and a sample of the others explain it all" (
+  seed: u64,
+) {
+  var rng = random.new(seed)
+  var family = Family.new(model.random_machine(edit rng))
+  records = model.random_records(edit rng, family.machine, 4, 5)
+  truth_index = rng.below(family.count(everything))
+  truth = family.rules_at(everything, truth_index)
+  measurements = model.measure_some(edit rng, records, family.machine, truth)
+  survivors = solve(edit family, model.named(records), measurements) else panic("nothing survived")
+
+  all = survivors.all(edit family)
+  var with_truth = all
+  for level, option in family.sets.item(everything, truth_index) {
+    with_truth = family.part_giving(with_truth, level, option)
+  }
+
+  expect family.count(with_truth) == 1
+  expect survivors.count(family) == family.count(all)
+  for _ in 0..20 {
+    other = family.rules_at(all, rng.below(family.count(all)))
+    expect model.explains(other, records, family.machine, measurements)
+  }
+}
+
+// Returns the levels of each group that has more than one.
+fn linked_levels(text: Str) -> List<List<Level>> {
+  book = notebook.parse("CHAR_BIT = 8 sizeof int = 4 sizeof long = 4\n" + text)
+  var family = Family.new(book.machine)
+  survivors = solve(edit family, book.catalog.records, book.measurements) else panic("a conflict")
+  survivors.groups.map(group => group.level_list()).filter(levels => levels.size > 1)
+}
+
+test "choices are linked by a measurement, and come apart again when it's explained" {
+  sum = "struct s \{ char a; int b; char c; long d; }; s.d = 8\n"
+  expect linked_levels("struct t \{ char a; int b; }; t.b = 2") == []
+  expect linked_levels(sum) == [[0, 1, 2]]
+  expect linked_levels(sum + "s.b = 1 s.c = 5") == []
+}
+
+test "three choices can be linked though any two are independent" {
+  var sets = Diagram.new([2, 2, 2, 2]), even = nothing
+  for (a, b, c) in [(0, 0, 0), (0, 1, 1), (1, 0, 1), (1, 1, 0)] {
+    var one = everything
+    for (level, option) in [(0, a), (1, b), (3, c)] {
+      only = sets.only(level, option)
+      one = sets.intersect(one, only)
+    }
+
+    even = sets.unite(even, one)
+  }
+
+  expect independent_groups(edit sets, Group { levels: 0b1111, set: even })
+    == [Group { levels: 0b0100, set: everything }, Group { levels: 0b1011, set: even }]
+}
