@@ -1,13 +1,71 @@
 // relic: infers an old C compiler's alignment and packing rules from what it printed.
 import cli
+import io
+import scan
+import system
+import ./family { Family }
+import ./notebook { Clash, Notebook }
+import ./report
+import ./survivors { Survivors }
 
-// Infers an old C compiler's alignment and packing rules from the sizes and offsets that it
-// printed.
-data Options {}
+const contradiction_code = 1
+const error_code = 2
 
-Options is cli.Cli
+// Infers an old C compiler's alignment and packing rules from the offsets that it printed.
+data Options { command: Command }
+
+type Command =
+  | status(notebook: cli.File)  // show which rules are settled, and which are open
+
+Options is cli.Cli { command as "COMMAND" }
+
+// A contradiction holds its report, and a mistake its message.
+type Failure = contradiction(Text) | mistake(Text)
+
+fn read_notebook(file: cli.File) -> Notebook {
+  text = io.read_text(file.path()) catch e { fail Failure.mistake("{e}") }
+  notebook.parse(text) catch e {
+    match e {
+      scan.ParseError(at) =>
+        fail Failure.mistake("line {at.line}, column {at.column}: {at.message}")
+      Clash(clash) => fail Failure.contradiction(report.clash(clash))
+    }
+  }
+}
+
+fn solve(book: Notebook, edit family: Family) -> Survivors {
+  survivors.solve(edit family, book.catalog.records, book.measurements)
+    else fail Failure.contradiction("No set of rules explains all the measurements.\n")
+}
+
+fn status(book: Notebook) -> Text {
+  var family = Family.new(book.machine)
+  left = solve(book, edit family)
+  report.status(book, left, edit family)
+}
+
+fn run(command: Command) -> Text {
+  match command {
+    :status(file) => status(read_notebook(file))
+  }
+}
+
+fn print(text: Str, exit_code: u8) -> u8 {
+  io.with_stdout(add => add(text)) catch e {
+    return io.report(error_code, "relic: output was lost: {e}")
+  }
+
+  exit_code
+}
 
 fn main() -> u8 {
-  _ = cli.read<Options>("relic") catch e { return cli.report(e) }
-  0
+  options = cli.read<Options>("relic") catch e { return cli.report(e) }
+  output = run(options.command) catch failure {
+    return match failure {
+      :contradiction(text) => print(text, contradiction_code)
+      :mistake(message) => io.report(error_code, "relic: {system.unquoted_line(message)}")
+    }
+  }
+
+  print(output, 0)
 }

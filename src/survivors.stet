@@ -6,6 +6,7 @@ import ./layout
 import ./notebook { Measurement, Quantity }
 import ./outcomes
 import ./record { Record, RecordId }
+import ./rules { Answer }
 
 // The set restricts only the choices at these levels, and isn't empty.
 pub data Group { levels: Levels, set: Subset }
@@ -127,4 +128,32 @@ pub fn Survivors.all(self, edit family: Family) -> Subset {
   var all = everything
   for group in @groups { all = family.sets.intersect(all, group.set) }
   all
+}
+
+// Returns the answers to a question that some survivor gives.
+pub fn Survivors.answers(self, edit family: Family, level: Level) -> List<Answer> {
+  group =
+    @groups.first_where(it => it.levels & bit(level) != 0) else panic("each level has a group")
+  var found = List<Answer>()
+  for option in 0..family.questions[level].answers.size {
+    if family.part_giving(group.set, level, option) != nothing {
+      found.push(family.questions[level].answers[option])
+    }
+  }
+
+  found
+}
+
+// Lists the surviving combinations of answers to the group's questions.
+pub fn Group.combinations(self, edit family: Family) -> List<List<Answer>> {
+  // With one answer to each of the other questions, each combination is one item of the set.
+  var pinned = @set
+  for level in 0..family.questions.size {
+    if @levels & bit(level) == 0 { pinned = family.part_giving(pinned, level, 0) }
+  }
+
+  List.filled_by(family.count(pinned), index => {
+    options = family.sets.item(pinned, index)
+    @level_list().map(level => family.questions[level].answers[options[level]])
+  })
 }

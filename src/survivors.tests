@@ -25,6 +25,17 @@ test "the survivors are exactly the rules that explain the measurements" {
 
   expect listed(survivors, edit family) == expected
   expect survivors.count(family) == expected.size
+
+  // An answer is reported if adopting it leaves some survivor as it was.
+  for level, question in copy family.questions {
+    given = question.answers.filter(answer => expected.any(rules => {
+      var adopted = rules
+      adopted.adopt(answer)
+      adopted == rules
+    }))
+
+    expect survivors.answers(edit family, level) == given
+  }
 }
 
 test "on larger machines, the true rules survive, and a sample of the others explain it all" (

@@ -1,0 +1,57 @@
+// These tests run the real main on a simulated machine.
+import server/scenarios { CommandResult, run_command }
+
+const sizes = "CHAR_BIT = 8\nsizeof int = 2\nsizeof long = 4\n"
+
+// Runs a command, where the file `book` has these sizes on its first three lines, and then `text`.
+fn expect_run(arguments: Str, text: Str, expected: CommandResult) {
+  scenarios.run(main, autostart: false, files: [("book", sizes + text)], () => {
+    expect run_command(arguments) == expected
+  })
+}
+
+test "status shows what's settled, open and linked" with scenarios {
+  stdout = """
+    Measurements: 2
+    Surviving sets of rules: 48,600 of 194,400
+
+    Settled
+      char alignment  1
+
+    Open
+      int alignment           1 or 2
+      long alignment          1 or 2
+      array alignment         1, 2 or 4
+      inner record alignment  1, 2 or 4
+      trailing padding        none, 1, 2 or 4
+      bit-field packing       tight, shared, opened, whole or mirrored
+      bit-field unit          declared, apart, int, char or long
+      bit order               low first or high first
+      zero-width fields       always, after bits or ignored
+      fields that align       named, all or none
+
+    Linked, with 3 combinations left
+      int alignment  long alignment
+      1              2
+      2              1
+      2              2
+
+    """
+  text = "struct t \{ char a, b, c; int d; long e; }; t.b = 1 t.e = 6"
+  expect_run("status book", text, CommandResult { stdout })
+}
+
+test "two sizes for one type are a contradiction" with scenarios {
+  stdout =
+    "These lines contradict each other:\n  line 3  sizeof long = 4\n  line 4  sizeof long = 8\n"
+  expect_run("status book", "sizeof long = 8", CommandResult { exit_code: 1, stdout })
+}
+
+test "a notebook that can't be read" with scenarios {
+  stderr = "relic: line 4, column 1: no record called t has been declared\n"
+  expect_run("status book", "t.a = 0", CommandResult { exit_code: 2, stderr })
+  expect_run("status x", "", CommandResult {
+    exit_code: 2,
+    stderr: "relic: \"x\": no such file or folder\n",
+  })
+}

@@ -1,0 +1,54 @@
+// The text that each command prints.
+import unicode
+import ./diagram { everything }
+import ./family { Family }
+import ./notebook { Clash, Notebook }
+import ./survivors { Group, Survivors }
+import ./wording { describe, series, title }
+
+// A longer list of combinations is only counted.
+const most_combinations = 12
+
+pub fn status(notebook: Notebook, survivors: Survivors, edit family: Family) -> Text {
+  var settled = List<List<Text>>(), open = List<List<Text>>()
+  for level in 0..family.questions.size {
+    name = title(family.questions[level].choice)
+    answers = survivors.answers(edit family, level).map(describe)
+    if answers is [(only, meaning)] {
+      settled.push([name, only, meaning])
+    } else {
+      open.push([name, series(answers.map(answer => answer.0), "or")])
+    }
+  }
+
+  var text = "Measurements: {notebook.measurements.size.with_commas()}\n"
+  text.add("Surviving sets of rules: {survivors.count(family).with_commas()}")
+  text.add(" of {family.count(everything).with_commas()}\n")
+  if not settled.is_empty() { text.add("\nSettled\n{indented(settled)}") }
+  if not open.is_empty() { text.add("\nOpen\n{indented(open)}") }
+  for group in survivors.groups {
+    if group.level_list().size > 1 { text.add(linked(group, edit family)) }
+  }
+
+  text
+}
+
+fn linked(group: Group, edit family: Family) -> Text {
+  titles = group.level_list().map(level => title(family.questions[level].choice))
+  count = group.count(family)
+  heading = "\nLinked, with {count.with_commas()} combinations left\n"
+  if count > most_combinations { return heading + indented(titles.map(it => [it])) }
+  rows = group.combinations(edit family).map(answers => answers.map(answer => describe(answer).0))
+  heading + indented([titles] + rows)
+}
+
+pub fn clash(found: Clash) -> Text {
+  "These lines contradict each other:\n" + indented([found.first, found.second].map(it => [
+    "line {it.line}",
+    "{found.subject} = {it.value}",
+  ]))
+}
+
+fn indented(rows: [List<Text>]) -> Text {
+  unicode.format_table(rows, []).lines().map(line => "  {line.trim_end()}\n").join("")
+}
