@@ -3,8 +3,11 @@ import cli
 import io
 import scan
 import system
+import ./declarations
 import ./family { Family }
 import ./notebook { Clash, Notebook }
+import ./prediction
+import ./record { RecordId }
 import ./report
 import ./survivors { Survivors }
 
@@ -15,7 +18,8 @@ const error_code = 2
 data Options { command: Command }
 
 type Command =
-  | status(notebook: cli.File)  // show which rules are settled, and which are open
+  | status(notebook: cli.File)                 // show which rules are settled, and which are open
+  | predict(notebook: cli.File, record: Text)  // lay out a record, given its name or declaration
 
 Options is cli.Cli { command as "COMMAND" }
 
@@ -44,9 +48,50 @@ fn status(book: Notebook) -> Text {
   report.status(book, left, edit family)
 }
 
+// Returns the record with this name, or adds the ones that this text declares.
+fn named_or_declared(edit book: Notebook, text: Str) -> List<RecordId> {
+  if not text.has('{') {
+    return [
+      book.catalog.find(text) else fail Failure.mistake("the notebook has no record called {text}"),
+    ]
+  }
+
+  var input = declarations.scanner(text), ids = List<RecordId>()
+  while input.skip_to_token() is not none {
+    id = book.catalog.read(edit input, book.machine) catch at {
+      fail Failure.mistake("the declaration, line {at.line}, column {at.column}: {at.message}")
+    }
+
+    ids.push(id)
+  }
+
+  if ids.is_empty() {
+    fail Failure.mistake("expected a record's name or declaration")
+  }
+
+  ids
+}
+
+fn predict(take book: Notebook, record: Str) -> Text {
+  ids = named_or_declared(edit book, record)
+  var family = Family.new(book.machine)
+  left = solve(book, edit family)
+  records = book.catalog.records
+  ids
+    .map(
+      id => report.predictions(
+        records[id],
+        prediction.predict(edit family, left, records, id),
+        book.machine,
+      )
+    )
+    .join("\n")
+}
+
 fn run(command: Command) -> Text {
   match command {
     :status(file) => status(read_notebook(file))
+    :predict(file, record) => predict(read_notebook(file), record)
   }
 }
 

@@ -55,3 +55,29 @@ test "a notebook that can't be read" with scenarios {
     stderr: "relic: \"x\": no such file or folder\n",
   })
 }
+
+test "predict says what's certain, and how the survivors divide on the rest" with scenarios {
+  stdout = """
+    struct u
+      u.a       certain  0
+      u.b       certain  2
+      u.c       certain  4
+      sizeof u  open     5 (25%), 6 (50%) or 8 (25%)
+
+    """
+  text = "struct t \{ char a; int b; }; t.b = 2\n"
+  declaration = "struct u \{ char a; int b; char c; };"
+  expect_run("predict book u", text + declaration, CommandResult { stdout })
+  expect_run("predict book '{declaration}'", text, CommandResult { stdout })
+}
+
+test "a record that predict can't find or read" with scenarios {
+  missing = "relic: the notebook has no record called u\n"
+  expect_run("predict book u", "", CommandResult { exit_code: 2, stderr: missing })
+  unsized =
+    "relic: the declaration, line 1, column 18: give `sizeof short` before using that type\n"
+  expect_run("predict book 'struct u \{ short a; };'", "", CommandResult {
+    exit_code: 2,
+    stderr: unsized,
+  })
+}

@@ -2,12 +2,16 @@
 import unicode
 import ./diagram { everything }
 import ./family { Family }
+import ./machine { Machine }
 import ./notebook { Clash, Notebook }
+import ./prediction { Prediction }
+import ./record { Record }
 import ./survivors { Group, Survivors }
 import ./wording { describe, series, title }
 
-// A longer list of combinations is only counted.
+// Longer lists than these are only summarized.
 const most_combinations = 12
+const most_values = 6
 
 pub fn status(notebook: Notebook, survivors: Survivors, edit family: Family) -> Text {
   var settled = List<List<Text>>(), open = List<List<Text>>()
@@ -41,6 +45,41 @@ fn linked(group: Group, edit family: Family) -> Text {
   rows = group.combinations(edit family).map(answers => answers.map(answer => describe(answer).0))
   heading + indented([titles] + rows)
 }
+
+pub fn predictions(record: Record, found: [Prediction], machine: Machine) -> Text {
+  rows: List<List<Text>> = found.map(prediction => {
+    verdict = if prediction.certain() is none { "open" } else { "certain" }
+    [prediction.quantity.label(record), verdict, values(prediction, record, machine)]
+  })
+
+  "struct {record.name}\n{indented(rows)}"
+}
+
+fn values(prediction: Prediction, record: Record, machine: Machine) -> Text {
+  shown = prediction.shares.map(share => prediction.quantity.show(share.value, record, machine))
+  if shown is [only] { return only }
+  if shown.size > most_values {
+    return "{shown.size.with_commas()} values from {shown[0]} to {shown[shown.size - 1]}"
+  }
+
+  total = prediction.survivors
+  series(
+    List.filled_by(
+      shown.size,
+      i => "{shown[i]} ({percent(prediction.shares[i].survivors, total)})",
+    ),
+    "or",
+  )
+}
+
+// Only for a part that's neither none nor all, which rounding mustn't make it seem.
+fn percent(part: Int, total: Int) -> Text {
+  rounded = (i128(part) * 200 + total) / (i128(total) * 2)
+  if rounded == 0 { "<1%" } else if rounded == 100 { ">99%" } else { "{rounded}%" }
+}
+
+expect [percent(1, 1000), percent(1, 3), percent(2, 3), percent(999, 1000)]
+  == ["<1%", "33%", "67%", ">99%"]
 
 pub fn clash(found: Clash) -> Text {
   "These lines contradict each other:\n" + indented([found.first, found.second].map(it => [

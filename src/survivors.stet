@@ -157,3 +157,9 @@ pub fn Group.combinations(self, edit family: Family) -> List<List<Answer>> {
     @level_list().map(level => family.questions[level].answers[options[level]])
   })
 }
+
+// Counts the survivors that are in a part of `joined`, which came from `concerning`. The other
+// groups are independent of it, so the part has the same share of all the survivors.
+pub fn Survivors.count_in(self, family: Family, joined: Group, part: Subset) -> Int {
+  Int(i128(@count(family)) * family.count(part) / family.count(joined.set))
+}
