@@ -3,6 +3,7 @@ import cli
 import io
 import scan
 import system
+import ./conflict
 import ./declarations
 import ./family { Family }
 import ./notebook { Clash, Notebook }
@@ -38,8 +39,10 @@ fn read_notebook(file: cli.File) -> Notebook {
 }
 
 fn solve(book: Notebook, edit family: Family) -> Survivors {
-  survivors.solve(edit family, book.catalog.records, book.measurements)
-    else fail Failure.contradiction("No set of rules explains all the measurements.\n")
+  survivors.solve(edit family, book.catalog.records, book.measurements) else {
+    suspects = conflict.suspects(edit family, book.catalog.records, book.measurements)
+    fail Failure.contradiction(report.contradiction(suspects, book))
+  }
 }
 
 fn status(book: Notebook) -> Text {

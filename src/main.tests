@@ -81,3 +81,34 @@ test "a record that predict can't find or read" with scenarios {
     stderr: unsized,
   })
 }
+
+const blame = "Something was miscopied, or the compiler has a rule that relic doesn't know.\n"
+
+test "a contradiction names only the lines that it needs, and nothing is concluded" with scenarios {
+  text = """
+    struct t \{ char a; long b; }; struct u \{ char a[1]; int b; char c; long d; };
+    t.b = 4
+    u.b = 2
+    u.c = 4
+    u.d = 6
+    """
+  lines = """
+    These lines contradict each other:
+      line 5  t.b = 4  the rest of the notebook gives 2
+      line 8  u.d = 6  the rest of the notebook gives 8
+
+    """
+  expected = CommandResult { exit_code: 1, stdout: lines + blame }
+  expect_run("status book", text, expected)
+  expect_run("predict book t", text, expected)
+}
+
+test "a line can be impossible by itself, and there can be more than one" with scenarios {
+  lines = """
+    No set of rules explains this line:
+      line 5  t.b = 3  the rest has a contradiction even without it
+
+    """
+  text = "struct t \{ char a; long b; };\nt.b = 3\nt.a = 1"
+  expect_run("status book", text, CommandResult { exit_code: 1, stdout: lines + blame })
+}

@@ -1,9 +1,10 @@
 // The text that each command prints.
 import unicode
+import ./conflict { Suspect }
 import ./diagram { everything }
 import ./family { Family }
 import ./machine { Machine }
-import ./notebook { Clash, Notebook }
+import ./notebook { Clash, Measurement, Notebook }
 import ./prediction { Prediction }
 import ./record { Record }
 import ./survivors { Group, Survivors }
@@ -80,6 +81,32 @@ fn percent(part: Int, total: Int) -> Text {
 
 expect [percent(1, 1000), percent(1, 3), percent(2, 3), percent(999, 1000)]
   == ["<1%", "33%", "67%", ">99%"]
+
+pub fn contradiction(suspects: [Suspect], notebook: Notebook) -> Text {
+  rows: List<List<Text>> = suspects.map(suspect => {
+    Measurement { record: id, quantity, value, line } = suspect.measurement
+    record = notebook.catalog.records[id]
+    advice = if suspect.otherwise is some(prediction) {
+      "the rest of the notebook gives {values(prediction, record, notebook.machine)}"
+    } else {
+      "the rest has a contradiction even without it"
+    }
+
+    [
+      "line {line}",
+      "{quantity.label(record)} = {quantity.show(value, record, notebook.machine)}",
+      advice,
+    ]
+  })
+
+  heading = if suspects.size == 1 {
+    "No set of rules explains this line:"
+  } else {
+    "These lines contradict each other:"
+  }
+
+  "{heading}\n{indented(rows)}Something was miscopied, or the compiler has a rule that relic doesn't know.\n"
+}
 
 pub fn clash(found: Clash) -> Text {
   "These lines contradict each other:\n" + indented([found.first, found.second].map(it => [
