@@ -28,8 +28,20 @@ pub data Placed { position: Offset?, next: Cursor }
 
 pub data Layout { positions: List<Offset?>, shape: Shape }
 
+// Lays out each record in turn, under rules that make every choice.
+pub fn lay_out_all(records: [List<Member>], machine: Machine, rules: Rules) -> List<Layout> {
+  var layouts = List<Layout>(), shapes = List<Shape>()
+  for members in records {
+    layout = lay_out(members, shapes, machine, rules) catch _ { panic("the rules are complete") }
+    shapes.push(layout.shape)
+    layouts.push(layout)
+  }
+
+  layouts
+}
+
 // `shapes` has the shapes of the records that the members may hold.
-pub fn lay_out(members: [Member], shapes: [Shape], machine: Machine, rules: Rules) -> Layout {
+fn lay_out(members: [Member], shapes: [Shape], machine: Machine, rules: Rules) -> Layout {
   var cursor = Cursor {}, positions = List<Offset?>()
   for member in members {
     placed = place(cursor, member, member.inner().map(id => shapes[id]), machine, rules)

@@ -123,14 +123,13 @@ test "layouts match the model's, and no bit is used twice or lies outside its re
   records = model.random_records(edit rng, machine, 3, 8)
   for _ in 0..5 {
     rules = model.random_rules(edit rng, machine)
-    var shapes = List<Shape>()
+    layouts = lay_out_all(records, machine, rules)
     for id, expected in model.compile(records, machine, rules) {
-      layout = lay_out(records[id], shapes, machine, rules)
+      layout = layouts[id]
       expect layout.positions.map(position => position.map(it => Int(it))) == expected.positions
       expect layout.shape == Shape { size: expected.size, boundary: expected.boundary }
       expect Set.of(expected.bits).size == expected.bits.size
       expect expected.bits.all(bit => 0 <= bit < layout.shape.size * machine.char_bits)
-      shapes.push(layout.shape)
     }
   }
 }

@@ -1,0 +1,141 @@
+// Looks for small records that a sample of the survivors lay out in many different ways. This is
+// only a heuristic: experiment.stet scores what it finds exactly, and checks the winner.
+import parallel
+import random { Rng }
+import ./layout { Cursor, Shape }
+import ./machine { Integer, Machine }
+import ./record { BitField, Member }
+import ./rules { Rules }
+
+pub const climbs = 8
+pub const steps = 1500
+
+// Early compilers only take bit fields of type int, and the earliest have none.
+pub type FieldTypes = off | int | all
+
+pub type MemberLimit = Int where 1 <= it <= 8
+
+pub data Limits { members: MemberLimit, bit_fields: FieldTypes }
+
+// The records that a candidate may hold. The last two show which bit fields align their record.
+pub const helpers: List<List<Member>> = [
+  [:single(:scalar(:char))],
+  [:bits(BitField { scalar: :int, width: 1, is_named: true })],
+  [:single(:scalar(:char)), :bits(BitField { scalar: :int, width: 1, is_named: false })],
+]
+
+// A set of rules, and the helpers' shapes under it.
+type Compiler { rules: Rules, shapes: List<Shape> }
+
+pub type Search {
+  machine: Machine,
+  limits: Limits,
+  sample: List<Compiler>,
+  field_types: List<Integer>,
+}
+
+pub fn Search.new(machine: Machine, limits: Limits, sample: [Rules]) -> Search {
+  field_types: List<Integer> = match limits.bit_fields {
+    :off => []
+    :int => [:int]
+    :all => machine.scalars().filter_map(scalar => Integer.of(scalar))
+  }
+
+  compilers = sample.map(rules => Compiler {
+    rules,
+    shapes: layout.lay_out_all(helpers, machine, rules).map(it => it.shape),
+  })
+
+  Search { machine, limits, sample: compilers, field_types }
+}
+
+// Returns the best record from each climb, if it separates any of the sample.
+pub fn Search.finalists(self) -> List<List<Member>> {
+  found = parallel.filled_by(climbs, seed => @climb(seed))
+  Set.of(found.filter_map(members => members)).keys()
+}
+
+// Changes a random record a little at a time, keeping each change that does no harm. It stays at
+// full length until the end, as some rules only show in several members together.
+fn Search.climb(self, seed: Int) -> List<Member>? {
+  var rng = random.new(seed)
+  var best = List.filled_by(@limits.members, _ => @random_member(edit rng))
+  var fewest = @ties(best)
+  for _ in 1..steps {
+    var changed = copy best
+    removed = changed.remove(rng.below(changed.size))
+    member = if rng.chance(0.3) { removed } else { @random_member(edit rng) }
+    changed.insert(rng.below(changed.size + 1), member)
+    ties = @ties(changed)
+    if ties <= fewest { (best, fewest) = (changed, ties) }
+  }
+
+  if fewest == @all_tied() { none } else { @shorten(best) }
+}
+
+// Tries every way to leave members out, and returns the best, or the shortest of the best.
+fn Search.shorten(self, members: [Member]) -> List<Member> {
+  var best = copy members, score = (@ties(members), members.size)
+  for kept in 1..1 << members.size {
+    var shorter = List<Member>()
+    for index, member in members {
+      if (kept >> index) & 1 == 1 { shorter.push(member) }
+    }
+
+    new_score = (@ties(shorter), shorter.size)
+    if new_score < score { (best, score) = (shorter, new_score) }
+  }
+
+  best
+}
+
+fn Search.random_member(self, edit rng: Rng) -> Member {
+  kind = rng.below(if @field_types.is_empty() { 6 } else { 11 })
+  if kind < 6 {
+    scalars = @machine.scalars()
+    return match kind {
+      0 => :single(:scalar(:char))
+      1 => :array(:scalar(:char), rng.between(1, 3))
+      2 => :single(:record(if @field_types.is_empty() { 0 } else { rng.below(helpers.size) }))
+      else => :single(:scalar(scalars[rng.below(scalars.size)]))
+    }
+  }
+
+  scalar = @field_types[rng.below(@field_types.size)]
+  if kind == 6 { return :zero_width(scalar) }
+  widest = if rng.chance(0.5) { @machine.char_bits } else { @machine.bits_in(scalar) }
+  :bits(BitField { scalar, width: rng.between(1, widest), is_named: kind > 7 })
+}
+
+fn Search.all_tied(self) -> Int { @sample.size * (@sample.size - 1) / 2 }
+
+// Counts the pairs in the sample that lay a record out alike. Layouts are compared by a hash, so a
+// rare collision can only make a record look worse.
+fn Search.ties(self, members: [Member]) -> Int {
+  if not members.any(member => member.is_named()) { return @all_tied() }  // C doesn't allow it.
+  var seen = Map<u64, Int>(), ties = 0
+  for compiler in @sample {
+    hash = @hash_layout(members, compiler) catch _ { panic("a survivor makes every choice") }
+    edit alike = seen.get_or_insert(hash, 0)
+    ties += alike
+    alike += 1
+  }
+
+  ties
+}
+
+fn Search.hash_layout(self, members: [Member], compiler: Compiler) -> u64 {
+  var cursor = Cursor {}, hash = u64(0)
+  for member in members {
+    inner = member.inner().map(id => compiler.shapes[id])
+    placed = layout.place(cursor, member, inner, @machine, compiler.rules)
+    if placed.position is some(position) { hash = mix(hash, position) }
+    cursor = placed.next
+  }
+
+  mix(hash, layout.finish(cursor, compiler.rules).size)
+}
+
+fn mix(hash: u64, value: Int) -> u64 {
+  (hash.rotate_left(23) ^ u64(value)) *% 0x9e37_79b9_7f4a_7c15
+}

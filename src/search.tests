@@ -1,0 +1,37 @@
+import ./model
+
+fn finalists_for(sample: [Rules], limits: Limits) -> List<List<Member>> {
+  Search.new(model.small_machine(), limits, sample).finalists()
+}
+
+fn plain_rules() -> Rules {
+  var rules = model.small_family()[0]
+  rules.adopt(:alignment(:int, 2))
+  rules
+}
+
+test "a rule that shows only in several members together is found, with nothing to spare" {
+  sample = [
+    Rules { ..plain_rules(), zero_width: :after_bits },
+    Rules { ..plain_rules(), zero_width: :always },
+  ]
+  found = finalists_for(sample, Limits { members: 6, bit_fields: :int })
+  expect not found.is_empty()
+  for members in found {
+    expect members.size <= 3 and members.has(:zero_width(:int))
+    readings = sample.map(
+      rules => model.compile(helpers + [members], model.small_machine(), rules)[3].readings()
+    )
+    expect readings[0] != readings[1]
+  }
+}
+
+test "the search keeps to the bit fields that it's allowed" {
+  sample = [
+    Rules { ..plain_rules(), packing: :whole, unit: :declared },
+    Rules { ..plain_rules(), packing: :whole, unit: :fixed(:int) },
+  ]
+  expect finalists_for(sample, Limits { members: 4, bit_fields: :off }) == []
+  expect finalists_for(sample, Limits { members: 4, bit_fields: :int }) == []
+  expect finalists_for(sample, Limits { members: 4, bit_fields: :all }) != []
+}
