@@ -5,27 +5,37 @@ import scan
 import system
 import ./conflict
 import ./declarations
+import ./experiment
 import ./family { Family }
 import ./notebook { Clash, Notebook }
 import ./prediction
 import ./record { RecordId }
 import ./report
+import ./search { FieldTypes, Limits, MemberLimit, max_members }
 import ./survivors { Survivors }
 
 const contradiction_code = 1
 const error_code = 2
+const nothing_to_try_code = 3
 
 // Infers an old C compiler's alignment and packing rules from the offsets that it printed.
 data Options { command: Command }
 
 type Command =
   | status(notebook: cli.File)                 // show which rules are settled, and which are open
+  | next(notebook: cli.File, Next)             // propose a record to try
   | predict(notebook: cli.File, record: Text)  // lay out a record, given its name or declaration
 
-Options is cli.Cli { command as "COMMAND" }
+data Next {
+  members: MemberLimit = max_members,  // use at most N members
+  bit_fields: FieldTypes = :int,       // the types of bit field that the compiler takes
+}
 
-// A contradiction holds its report, and a mistake its message.
-type Failure = contradiction(Text) | mistake(Text)
+Options is cli.Cli { command as "COMMAND" }
+Next is cli.Cli { members as "--members N", bit_fields as "--bit-fields" }
+
+// A mistake holds a message for standard error, and the others a report.
+type Failure = contradiction(Text) | nothing_to_try(Text) | mistake(Text)
 
 fn read_notebook(file: cli.File) -> Notebook {
   text = io.read_text(file.path()) catch e { fail Failure.mistake("{e}") }
@@ -49,6 +59,15 @@ fn status(book: Notebook) -> Text {
   var family = Family.new(book.machine)
   left = solve(book, edit family)
   report.status(book, left, edit family)
+}
+
+fn next(book: Notebook, options: Next) -> Text {
+  var family = Family.new(book.machine)
+  left = solve(book, edit family)
+  limits = Limits { members: options.members, bit_fields: options.bit_fields }
+  found = experiment.propose(edit family, left, book, limits)
+    else fail Failure.nothing_to_try(report.no_proposal(left.count(family), limits))
+  report.proposal(found, left.count(family), book.machine)
 }
 
 // Returns the record with this name, or adds the ones that this text declares.
@@ -94,6 +113,7 @@ fn predict(take book: Notebook, record: Str) -> Text {
 fn run(command: Command) -> Text {
   match command {
     :status(file) => status(read_notebook(file))
+    :next(file, options) => next(read_notebook(file), options)
     :predict(file, record) => predict(read_notebook(file), record)
   }
 }
@@ -111,6 +131,7 @@ fn main() -> u8 {
   output = run(options.command) catch failure {
     return match failure {
       :contradiction(text) => print(text, contradiction_code)
+      :nothing_to_try(text) => print(text, nothing_to_try_code)
       :mistake(message) => io.report(error_code, "relic: {system.unquoted_line(message)}")
     }
   }

@@ -112,3 +112,36 @@ test "a line can be impossible by itself, and there can be more than one" with s
   text = "struct t \{ char a; long b; };\nt.b = 3\nt.a = 1"
   expect_run("status book", text, CommandResult { exit_code: 1, stdout: lines + blame })
 }
+
+// This settles everything but int's alignment and the five choices about bit fields.
+const nearly_settled = """
+  struct x \{ char x; }; sizeof x = 4
+  struct t \{ char a; long b; char c; struct x d; }; t.b = 4 t.d = 12
+  struct u \{ char a, b[1], c; int d; }; u.b = 1 u.c = 2
+
+  """
+
+test "next proposes a record, and says what it will teach" with scenarios {
+  stdout = """
+    Measure the size of try1, and where each of its named members is:
+
+      struct try1 \{ char a; int b; };
+
+    The 900 survivors lay it out in 2 ways. It will leave 450.0 on average, and at most 450.
+    For example, one says try1.b = 1, and another 2.
+
+    """
+  expect_run("next book --bit-fields off", nearly_settled, CommandResult { stdout })
+}
+
+test "next proposes nothing if it can't separate any survivors" with scenarios {
+  stdout = """
+    Found no record that separates the 450 survivors.
+    If the compiler takes bit fields of every integer type, try --bit-fields all.
+
+    """
+  expect_run("next book --bit-fields off", nearly_settled + "u.d = 4", CommandResult {
+    exit_code: 3,
+    stdout,
+  })
+}

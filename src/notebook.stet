@@ -10,6 +10,7 @@ import scan { Scanner }
 import ./declarations {
   Catalog, eat_keyword, max_record_size, read_name, read_number, token_offset,
 }
+import ./layout { Layout }
 import ./machine { Machine, Scalar, max_char_bits, max_scalar_size }
 import ./record { Record, RecordId }
 
@@ -133,6 +134,23 @@ fn read_scalar(edit input: Scanner) -> Scalar? {
 fn read_value(edit input: Scanner, what: Str, low: Int, high: Int) -> Int {
   input.expect_token("=")
   read_number(edit input, what, low, high)
+}
+
+// Returns all that can be measured of a record: each named member's position, and then its size.
+pub fn quantities(record: Record) -> List<Quantity> {
+  var found = List<Quantity>()
+  for index, member in record.members {
+    if member.is_named() { found.push(:position(index)) }
+  }
+
+  found + [Quantity.size]
+}
+
+pub fn Quantity.value_in(self, layout: Layout) -> Int {
+  match self {
+    :position(member) => layout.positions[member] else panic("only a named member is measured")
+    :size => layout.shape.size
+  }
 }
 
 // Returns what a quantity is called in a notebook.

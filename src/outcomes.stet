@@ -3,7 +3,7 @@
 // progress, and not on the number of rules.
 import ./diagram { Subset, nothing }
 import ./family { Cases, Family }
-import ./layout { Cursor, Placed, Shape }
+import ./layout { Cursor, Offset, Placed, Shape }
 import ./notebook { Quantity }
 import ./record { Member, Record, RecordId }
 
@@ -61,10 +61,37 @@ pub fn each_quantity(
     cursors = next_cursors(edit family, placements)
   }
 
-  var sizes = Map<Int, Subset>()
-  for shape, set in finish(edit family, cursors) { family.add_case(edit sizes, shape.size, set) }
-  found.push((:size, sizes))
+  found.push((:size, sizes(edit family, cursors)))
   found
+}
+
+// Divides `start` into the parts that agree on all of a record's positions and its size.
+pub fn each_layout(
+  edit family: Family,
+  start: Subset,
+  records: [Record],
+  id: RecordId,
+) -> List<Subset> {
+  inner = inner_shapes(edit family, start, records, id)
+  members = records[id].members
+
+  // Each entry has rules that agree on the positions of that many members.
+  var pending: List<(Int, Cases<Cursor>)> = [(0, first_cursors(start))], parts = List<Subset>()
+  while pending.pop() is some((done, cursors)) {
+    if done == members.size {
+      for _, set in sizes(edit family, cursors) { parts.push(set) }
+      continue
+    }
+
+    var by_position = Map<Offset?, Cases<Cursor>>()
+    for placed, set in advance(edit family, cursors, members[done], inner) {
+      by_position.get_or_insert(placed.position, Map())[placed.next] = set
+    }
+
+    for _, next in by_position { pending.push((done + 1, next)) }
+  }
+
+  parts
 }
 
 // Returns a record and all those inside it, at any depth, in the order they were declared.
@@ -149,4 +176,10 @@ fn finish(edit family: Family, cursors: Cases<Cursor>) -> Cases<Shape> {
   }
 
   shapes
+}
+
+fn sizes(edit family: Family, cursors: Cases<Cursor>) -> Cases<Int> {
+  var found = Map<Int, Subset>()
+  for shape, set in finish(edit family, cursors) { family.add_case(edit found, shape.size, set) }
+  found
 }

@@ -1,12 +1,15 @@
 // The text that each command prints.
 import unicode
 import ./conflict { Suspect }
+import ./declarations { declaration }
 import ./diagram { everything }
+import ./experiment { Experiment }
 import ./family { Family }
 import ./machine { Machine }
 import ./notebook { Clash, Measurement, Notebook }
 import ./prediction { Prediction }
 import ./record { Record }
+import ./search { Limits }
 import ./survivors { Group, Survivors }
 import ./wording { describe, series, title }
 
@@ -81,6 +84,42 @@ fn percent(part: Int, total: Int) -> Text {
 
 expect [percent(1, 1000), percent(1, 3), percent(2, 3), percent(999, 1000)]
   == ["<1%", "33%", "67%", ">99%"]
+
+pub fn proposal(found: Experiment, survivors: Int, machine: Machine) -> Text {
+  record = found.records[found.records.size - 1]
+  (quantity, one, other) = experiment.difference(
+    found.records, machine, found.witnesses.0, found.witnesses.1,
+  ) else panic("the witnesses disagree")
+  division = found.division
+  average = (F64(division.sum_of_squares) / F64(survivors)).to_fixed(1)
+
+  var text = "Measure the size of {record.name}, and where each of its named members is:\n\n"
+  for each in found.records { text.add("  {declaration(each, found.records)}\n") }
+  text.add(
+    "\nThe {survivors.with_commas()} survivors lay it out in {division.layouts.with_commas()} ways. "
+  )
+  text.add("It will leave {average} on average, and at most {division.largest.with_commas()}.\n")
+  text.add(
+    "For example, one says {quantity.label(record)} = {quantity.show(one, record, machine)}, "
+  )
+  text + "and another {quantity.show(other, record, machine)}.\n"
+}
+
+pub fn no_proposal(survivors: Int, limits: Limits) -> Text {
+  if survivors == 1 {
+    return "Only one set of rules survives, so there's nothing left to try.\n"
+  }
+
+  advice = if limits.bit_fields is not :all {
+    "If the compiler takes bit fields of every integer type, try --bit-fields all."
+  } else if limits.members < search.max_members {
+    "Try --members {search.max_members}."
+  } else {
+    "They may differ only in ways that no layout shows."
+  }
+
+  "Found no record that separates the {survivors.with_commas()} survivors.\n{advice}\n"
+}
 
 pub fn contradiction(suspects: [Suspect], notebook: Notebook) -> Text {
   rows: List<List<Text>> = suspects.map(suspect => {

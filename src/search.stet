@@ -3,26 +3,21 @@
 import parallel
 import random { Rng }
 import ./layout { Cursor, Shape }
-import ./machine { Integer, Machine }
+import ./machine { Integer, Machine, Scalar }
 import ./record { BitField, Member }
 import ./rules { Rules }
 
-pub const climbs = 8
-pub const steps = 1500
+const climbs = 8
+const steps = 1500
 
 // Early compilers only take bit fields of type int, and the earliest have none.
 pub type FieldTypes = off | int | all
 
-pub type MemberLimit = Int where 1 <= it <= 8
+pub const max_members = 8
+
+pub type MemberLimit = Int where 1 <= it <= max_members
 
 pub data Limits { members: MemberLimit, bit_fields: FieldTypes }
-
-// The records that a candidate may hold. The last two show which bit fields align their record.
-pub const helpers: List<List<Member>> = [
-  [:single(:scalar(:char))],
-  [:bits(BitField { scalar: :int, width: 1, is_named: true })],
-  [:single(:scalar(:char)), :bits(BitField { scalar: :int, width: 1, is_named: false })],
-]
 
 // A set of rules, and the helpers' shapes under it.
 type Compiler { rules: Rules, shapes: List<Shape> }
@@ -32,6 +27,7 @@ pub type Search {
   limits: Limits,
   sample: List<Compiler>,
   field_types: List<Integer>,
+  pub readonly helpers: List<List<Member>>,  // the records that a candidate may hold
 }
 
 pub fn Search.new(machine: Machine, limits: Limits, sample: [Rules]) -> Search {
@@ -41,12 +37,32 @@ pub fn Search.new(machine: Machine, limits: Limits, sample: [Rules]) -> Search {
     :all => machine.scalars().filter_map(scalar => Integer.of(scalar))
   }
 
+  helpers = helpers_for(machine, field_types)
   compilers = sample.map(rules => Compiler {
     rules,
     shapes: layout.lay_out_all(helpers, machine, rules).map(it => it.shape),
   })
 
-  Search { machine, limits, sample: compilers, field_types }
+  Search { machine, limits, sample: compilers, field_types, helpers }
+}
+
+// There's a helper for each basic type, starting with char.
+//
+// If records aren't padded, the boundary that a bit field gives its record only shows when that's
+// inside another. So there's a helper for each type, and for each unit that the width could pick.
+fn helpers_for(machine: Machine, field_types: [Integer]) -> List<List<Member>> {
+  char: Member = :single(:scalar(:char))
+  widths = Set.of(machine.scalars().filter(it => it.is_integer).map(it => machine.bits_in(it)))
+  var helpers: List<List<Member>> = machine.scalars().map(it => [:single(:scalar(it))])
+  for scalar in field_types {
+    for width in widths {
+      if width > machine.bits_in(scalar) { continue }
+      helpers.push([:bits(BitField { scalar, width, is_named: true })])
+      helpers.push([char, :bits(BitField { scalar, width, is_named: false })])
+    }
+  }
+
+  helpers
 }
 
 // Returns the best record from each climb, if it separates any of the sample.
@@ -92,12 +108,15 @@ fn Search.shorten(self, members: [Member]) -> List<Member> {
 fn Search.random_member(self, edit rng: Rng) -> Member {
   kind = rng.below(if @field_types.is_empty() { 6 } else { 11 })
   if kind < 6 {
+    // A char is the usual way to leave the next member off its boundary, so it's the likeliest.
     scalars = @machine.scalars()
+    any_scalar = scalars[rng.below(scalars.size)]
+    likely_char = if rng.chance(0.7) { Scalar.char } else { any_scalar }
     return match kind {
       0 => :single(:scalar(:char))
-      1 => :array(:scalar(:char), rng.between(1, 3))
-      2 => :single(:record(if @field_types.is_empty() { 0 } else { rng.below(helpers.size) }))
-      else => :single(:scalar(scalars[rng.below(scalars.size)]))
+      1 => :array(:scalar(likely_char), rng.between(1, 3))
+      2 => :single(:record(if rng.chance(0.3) { 0 } else { rng.below(@helpers.size) }))
+      else => :single(:scalar(any_scalar))
     }
   }
 

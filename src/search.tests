@@ -15,12 +15,14 @@ test "a rule that shows only in several members together is found, with nothing 
     Rules { ..plain_rules(), zero_width: :after_bits },
     Rules { ..plain_rules(), zero_width: :always },
   ]
-  found = finalists_for(sample, Limits { members: 6, bit_fields: :int })
+  search = Search.new(model.small_machine(), Limits { members: 6, bit_fields: :int }, sample)
+  found = search.finalists()
   expect not found.is_empty()
   for members in found {
     expect members.size <= 3 and members.has(:zero_width(:int))
     readings = sample.map(
-      rules => model.compile(helpers + [members], model.small_machine(), rules)[3].readings()
+      rules => model.compile(search.helpers + [members], search.machine, rules)[search.helpers.size]
+        .readings()
     )
     expect readings[0] != readings[1]
   }
@@ -34,4 +36,25 @@ test "the search keeps to the bit fields that it's allowed" {
   expect finalists_for(sample, Limits { members: 4, bit_fields: :off }) == []
   expect finalists_for(sample, Limits { members: 4, bit_fields: :int }) == []
   expect finalists_for(sample, Limits { members: 4, bit_fields: :all }) != []
+}
+
+test "a unit that only shows in an inner record's boundary is found" {
+  tight = Rules {
+    ..plain_rules(),
+    packing: :tight,
+    tail: :unpadded,
+    zero_width: :ignored,
+    aligning: :named,
+  }
+
+  sample = [Rules { ..tight, unit: :declared }, Rules { ..tight, unit: :fixed(:int) }]
+  expect finalists_for(sample, Limits { members: 2, bit_fields: :all }) != []
+}
+
+test "an array's boundary is found even if a char's own hides it" {
+  var rules = plain_rules()
+  rules.adopt(:alignment(:char, 2))
+  rules.adopt(:alignment(:int, 1))
+  sample = [Rules { ..rules, array_boundary: 1 }, Rules { ..rules, array_boundary: 2 }]
+  expect finalists_for(sample, Limits { members: 2, bit_fields: :off }) != []
 }

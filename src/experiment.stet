@@ -1,0 +1,167 @@
+// Chooses the next record to try on the machine.
+import parallel
+import random
+import ./declarations { declaration }
+import ./diagram { nothing }
+import ./family { Family }
+import ./layout
+import ./machine { Machine }
+import ./notebook { Notebook, Quantity, quantities }
+import ./outcomes
+import ./record { Member, Record }
+import ./rules { Rules }
+import ./search { Limits, Search }
+import ./survivors { Survivors }
+
+const sample_size = 2048
+
+// How a record divides the survivors. If each is equally likely to be the real compiler, then
+// `sum_of_squares` over their number is how many will be left on average.
+pub data Division { layouts: Int = 0, largest: Int = 0, sum_of_squares: i128 = 0 }
+
+// The last record is the one to measure, and any others are inside it. The witnesses are two
+// survivors that disagree about it.
+pub data Experiment { records: List<Record>, division: Division, witnesses: (Rules, Rules) }
+
+// Returns none if no record that it tries separates any survivors.
+pub fn propose(
+  edit family: Family,
+  survivors: Survivors,
+  notebook: Notebook,
+  limits: Limits,
+) -> Experiment? {
+  claim if result is some(found) { is_worth_running(found, notebook) }
+
+  found = try design(edit family, survivors, unused_name(notebook), limits)
+  if not is_worth_running(found, notebook) { panic("an experiment has to separate two survivors") }
+  found
+}
+
+fn design(edit family: Family, survivors: Survivors, name: Str, limits: Limits) -> Experiment? {
+  sample = sample_of(edit family, survivors)
+  finder = Search.new(family.machine, limits, sample)
+  finalists = finder.finalists().map(members => with_names(members, finder.helpers, name))
+  divisions = parallel.map(finalists, records => divide(family, survivors, records))
+  ranks = List.filled_by(finalists.size, i => (divisions[i].sum_of_squares, typing(finalists[i])))
+  best = try ranks.find_min_by(rank => rank)
+
+  records = finalists[best]
+  other = sample.first_where(
+    rules => difference(records, family.machine, sample[0], rules) is not none
+  ) else panic("a finalist separates some of the sample")
+  Experiment { records, division: divisions[best], witnesses: (sample[0], other) }
+}
+
+// Of two records that do equally well, the one with less to type is better.
+fn typing(records: [Record]) -> Int { records.sum(it => declaration(it, records).size) }
+
+// Returns all the survivors if there are few. Otherwise it draws some at random, and adds one for
+// each answer that survives, so that a rare answer isn't overlooked.
+fn sample_of(edit family: Family, survivors: Survivors) -> List<Rules> {
+  all = survivors.all(edit family)
+  count = family.count(all)
+  if count <= sample_size {
+    return List.filled_by(count, index => family.rules_at(all, index))
+  }
+
+  var rng = random.new(0), sample = Set<Rules>()
+  for _ in 0..sample_size { sample.add(family.rules_at(all, rng.below(count))) }
+  for level in 0..family.questions.size {
+    for option in 0..family.questions[level].answers.size {
+      part = family.part_giving(all, level, option)
+      if part != nothing {
+        sample.add(family.rules_at(part, rng.below(family.count(part))))
+      }
+    }
+  }
+
+  sample.keys()
+}
+
+// Works out exactly how the last of these records divides all the survivors. It takes its own copy
+// of the family, so that it can run beside others, and the many subsets that it makes are freed.
+fn divide(take family: Family, survivors: Survivors, records: [Record]) -> Division {
+  start = survivors.concerning(edit family, records, records.size - 1)
+  var division = Division {}
+  for set in outcomes.each_layout(edit family, start.set, records, records.size - 1) {
+    count = survivors.count_in(family, start, set)
+    division.layouts += 1
+    division.largest = max(division.largest, count)
+    division.sum_of_squares += i128(count) * count
+  }
+
+  division
+}
+
+// There's one of each for every member that a candidate can have.
+const member_names = "abcdefgh"
+const helper_names = "stuvwxyz"
+
+fn unused_name(notebook: Notebook) -> Text {
+  var number = 1
+  loop {
+    name = "try{number}"
+    names = helper_names.char_list().map(letter => "{name}{letter}") + [name]
+    if names.all(it => notebook.catalog.find(it) is none) { return name }
+    number += 1
+  }
+}
+
+// Declares a candidate, after the helpers that it uses. No two members have the same name, as the
+// first compilers kept all records' members in one table.
+fn with_names(members: [Member], helpers: [List<Member>], name: Str) -> List<Record> {
+  used = Set.of(members.filter_map(member => member.inner())).keys()
+  var records = List<Record>()
+  for index, id in used {
+    letter = helper_names[index..index + 1]
+    names = helpers[id].map(member => if member.is_named() { copy letter } else { "" })
+    records.push(Record { name: "{name}{letter}", members: helpers[id], names })
+  }
+
+  var renumbered = List<Member>(), names = List<Text>(), named = 0
+  for member in members {
+    id = member.inner().map(inner => used.find(inner) else panic("each helper was listed"))
+    renumbered.push(if id is some(inner) { :single(:record(inner)) } else { member })
+    names.push(if member.is_named() { member_names[named..named + 1] } else { "" })
+    named += Int(member.is_named())
+  }
+
+  records.push(Record { name, members: renumbered, names })
+  records
+}
+
+// Whether both witnesses explain the whole notebook, and the machine can only agree with one of
+// them. It lays records out directly, and uses none of the solver.
+pub fn is_worth_running(experiment: Experiment, notebook: Notebook) -> Bool {
+  (first, second) = experiment.witnesses
+  explains(first, notebook)
+    and explains(second, notebook)
+    and difference(experiment.records, notebook.machine, first, second) is not none
+}
+
+fn explains(rules: Rules, notebook: Notebook) -> Bool {
+  layouts =
+    layout.lay_out_all(notebook.catalog.records.map(it => it.members), notebook.machine, rules)
+  notebook.measurements.all(it => it.quantity.value_in(layouts[it.record]) == it.value)
+}
+
+// Returns the first quantity of the last record on which two sets of rules disagree, and its
+// values.
+pub fn difference(
+  records: [Record],
+  machine: Machine,
+  first: Rules,
+  second: Rules,
+) -> (Quantity, Int, Int)? {
+  members = records.map(it => it.members)
+  last = records.size - 1
+  one = layout.lay_out_all(members, machine, first)[last]
+  other = layout.lay_out_all(members, machine, second)[last]
+  for quantity in quantities(records[last]) {
+    if quantity.value_in(one) != quantity.value_in(other) {
+      return (quantity, quantity.value_in(one), quantity.value_in(other))
+    }
+  }
+
+  none
+}
