@@ -6,7 +6,8 @@ import ./rules { Aligning, Answer, BitOrder, Boundary, Choice, Packing, Rules, U
 
 pub data Question { choice: Choice, answers: List<Answer> }
 
-// The diagram has a level for each question, and an option for each of its answers.
+// The diagram has a level for each question, and an option for each of its answers. Reports list
+// the questions from the last level to the first.
 pub type Family {
   pub readonly machine: Machine,
   pub readonly questions: List<Question>,
@@ -18,7 +19,8 @@ pub type Family {
 pub type Cases<T> = Map<T, Subset>
 
 pub fn Family.new(machine: Machine) -> Family {
-  questions = questions_for(machine)
+  // With the bit fields' choices at the top of the diagram, it's several times smaller.
+  questions = questions_for(machine).reversed()
   var sets = Diagram.new(questions.map(question => question.answers.size))
   var giving = List<List<Subset>>()
   for level, question in questions {

@@ -19,7 +19,7 @@ const most_values = 6
 
 pub fn status(notebook: Notebook, survivors: Survivors, edit family: Family) -> Text {
   var settled = List<List<Text>>(), open = List<List<Text>>()
-  for level in 0..family.questions.size {
+  for level in reverse 0..family.questions.size {
     name = title(family.questions[level].choice)
     answers = survivors.answers(edit family, level).map(describe)
     if answers is [(only, meaning)] {
@@ -34,7 +34,7 @@ pub fn status(notebook: Notebook, survivors: Survivors, edit family: Family) -> 
   text.add(" of {family.count(everything).with_commas()}\n")
   if not settled.is_empty() { text.add("\nSettled\n{indented(settled)}") }
   if not open.is_empty() { text.add("\nOpen\n{indented(open)}") }
-  for group in survivors.groups {
+  for group in reverse survivors.groups {
     if group.level_list().size > 1 { text.add(linked(group, edit family)) }
   }
 
@@ -42,7 +42,7 @@ pub fn status(notebook: Notebook, survivors: Survivors, edit family: Family) -> 
 }
 
 fn linked(group: Group, edit family: Family) -> Text {
-  titles = group.level_list().map(level => title(family.questions[level].choice))
+  titles = group.level_list().reversed().map(level => title(family.questions[level].choice))
   count = group.count(family)
   heading = "\nLinked, with {count.with_commas()} combinations left\n"
   if count > most_combinations { return heading + indented(titles.map(it => [it])) }

@@ -144,7 +144,7 @@ pub fn Survivors.answers(self, edit family: Family, level: Level) -> List<Answer
   found
 }
 
-// Lists the surviving combinations of answers to the group's questions.
+// Lists the surviving combinations of answers to the group's questions, last level first.
 pub fn Group.combinations(self, edit family: Family) -> List<List<Answer>> {
   // With one answer to each of the other questions, each combination is one item of the set.
   var pinned = @set
@@ -152,10 +152,11 @@ pub fn Group.combinations(self, edit family: Family) -> List<List<Answer>> {
     if @levels & bit(level) == 0 { pinned = family.part_giving(pinned, level, 0) }
   }
 
-  List.filled_by(family.count(pinned), index => {
-    options = family.sets.item(pinned, index)
-    @level_list().map(level => family.questions[level].answers[options[level]])
-  })
+  levels = @level_list().reversed()
+  items = List.filled_by(family.count(pinned), index => family.sets.item(pinned, index))
+  items
+    .sorted_by(options => options.reversed())
+    .map(options => levels.map(level => family.questions[level].answers[options[level]]))
 }
 
 // Counts the survivors that are in a part of `joined`, which came from `concerning`. The other

@@ -1,6 +1,6 @@
 import random
 import ./model
-import ./rules { Rules }
+import ./rules { Choice, Rules }
 
 fn listed(survivors: Survivors, edit family: Family) -> Set<Rules> {
   all = survivors.all(edit family)
@@ -63,19 +63,21 @@ test "on larger machines, the true rules survive, and a sample of the others exp
   }
 }
 
-// Returns the levels of each group that has more than one.
-fn linked_levels(text: Str) -> List<List<Level>> {
+// Returns the choices in each group that has more than one.
+fn linked_choices(text: Str) -> List<List<Choice>> {
   book = notebook.parse("CHAR_BIT = 8 sizeof int = 4 sizeof long = 4\n" + text)
   var family = Family.new(book.machine)
   survivors = solve(edit family, book.catalog.records, book.measurements) else panic("a conflict")
-  survivors.groups.map(group => group.level_list()).filter(levels => levels.size > 1)
+  survivors.groups
+    .map(group => group.level_list().map(level => family.questions[level].choice))
+    .filter(choices => choices.size > 1)
 }
 
 test "choices are linked by a measurement, and come apart again when it's explained" {
   sum = "struct s \{ char a; int b; char c; long d; }; s.d = 8\n"
-  expect linked_levels("struct t \{ char a; int b; }; t.b = 2") == []
-  expect linked_levels(sum) == [[0, 1, 2]]
-  expect linked_levels(sum + "s.b = 1 s.c = 5") == []
+  expect linked_choices("struct t \{ char a; int b; }; t.b = 2") == []
+  expect linked_choices(sum) == [[:alignment(:long), :alignment(:int), :alignment(:char)]]
+  expect linked_choices(sum + "s.b = 1 s.c = 5") == []
 }
 
 test "three choices can be linked though any two are independent" {
