@@ -51,6 +51,8 @@ pub fn Diagram.new(option_counts: [OptionCount]) -> Diagram {
 
 pub fn Diagram.count(self, set: Subset) -> Int { @nodes[set].count }
 
+pub fn Diagram.node_count(self) -> Size { @nodes.size }
+
 // Returns the set in which one question has one answer.
 pub fn Diagram.only(edit self, level: Level, option: Size) -> Subset {
   var children = [nothing; max_options]

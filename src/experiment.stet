@@ -15,9 +15,14 @@ import ./survivors { Survivors }
 
 const sample_size = 2048
 
+// Scoring a record may add this many nodes to the diagram, which is about 300 MB.
+const node_budget = 4_000_000
+
 // How a record divides the survivors. If each is equally likely to be the real compiler, then
 // `sum_of_squares` over their number is how many will be left on average.
 pub data Division { layouts: Int = 0, largest: Int = 0, sum_of_squares: i128 = 0 }
+
+data Scored { records: List<Record>, division: Division }
 
 // The last record is the one to measure, and any others are inside it. The witnesses are two
 // survivors that disagree about it.
@@ -32,24 +37,51 @@ pub fn propose(
 ) -> Experiment? {
   claim if result is some(found) { is_worth_running(found, notebook) }
 
-  found = try design(edit family, survivors, unused_name(notebook), limits)
+  found = try design(edit family, survivors, unused_name(notebook), limits, node_budget)
   if not is_worth_running(found, notebook) { panic("an experiment has to separate two survivors") }
   found
 }
 
-fn design(edit family: Family, survivors: Survivors, name: Str, limits: Limits) -> Experiment? {
+// A record with millions of possible layouts is too costly to score. If all the finalists are, it
+// searches again for shorter ones.
+fn design(
+  edit family: Family,
+  survivors: Survivors,
+  name: Str,
+  limits: Limits,
+  budget: Int,
+) -> Experiment? {
   sample = sample_of(edit family, survivors)
-  finder = Search.new(family.machine, limits, sample)
-  finalists = finder.finalists().map(members => with_names(members, finder.helpers, name))
-  divisions = parallel.map(finalists, records => divide(family, survivors, records))
-  ranks = List.filled_by(finalists.size, i => (divisions[i].sum_of_squares, typing(finalists[i])))
-  best = try ranks.find_min_by(rank => rank)
+  for members in reverse 1..=limits.members {
+    finder = Search.new(family.machine, Limits { ..limits, members }, sample)
+    finalists = finder.finalists().map(found => with_names(found, finder.helpers, name))
+    if finalists.is_empty() { return none }
 
-  records = finalists[best]
-  other = sample.first_where(
-    rules => difference(records, family.machine, sample[0], rules) is not none
-  ) else panic("a finalist separates some of the sample")
-  Experiment { records, division: divisions[best], witnesses: (sample[0], other) }
+    scored = parallel.map(finalists, records => score(family, survivors, records, budget))
+    best = best_of(scored.filter_map(it => it)) else continue
+    other = sample.first_where(
+      rules => difference(best.records, family.machine, sample[0], rules) is not none
+    ) else panic("a finalist separates some of the sample")
+    return Experiment {
+      records: best.records,
+      division: best.division,
+      witnesses: (sample[0], other),
+    }
+  }
+
+  panic("a record with one member has few layouts")
+}
+
+fn best_of(finalists: [Scored]) -> Scored? {
+  // No other finalist would leave fewer survivors on average.
+  claim (result is none) == finalists.is_empty()
+  claim if result is some(best) {
+    every other in finalists {
+      best.division.sum_of_squares <= other.division.sum_of_squares
+    }
+  }
+
+  finalists.min_by(it => (it.division.sum_of_squares, typing(it.records)))
 }
 
 // Of two records that do equally well, the one with less to type is better.
@@ -80,17 +112,19 @@ fn sample_of(edit family: Family, survivors: Survivors) -> List<Rules> {
 
 // Works out exactly how the last of these records divides all the survivors. It takes its own copy
 // of the family, so that it can run beside others, and the many subsets that it makes are freed.
-fn divide(take family: Family, survivors: Survivors, records: [Record]) -> Division {
-  start = survivors.concerning(edit family, records, records.size - 1)
+fn score(take family: Family, survivors: Survivors, records: [Record], budget: Int) -> Scored? {
+  id = records.size - 1
+  start = survivors.concerning(edit family, records, id)
+  parts = outcomes.each_layout(edit family, start.set, records, id, budget) catch _ { return none }
   var division = Division {}
-  for set in outcomes.each_layout(edit family, start.set, records, records.size - 1) {
-    count = survivors.count_in(family, start, set)
+  for part in parts {
+    count = survivors.count_in(family, start, part)
     division.layouts += 1
     division.largest = max(division.largest, count)
     division.sum_of_squares += i128(count) * count
   }
 
-  division
+  Scored { records, division }
 }
 
 // There's one of each for every member that a candidate can have.

@@ -87,3 +87,13 @@ test "an experiment's names are new" {
     "struct try3 \{ unsigned :0; struct try3s a; struct try3s b; };",
   ]
 }
+
+test "a shorter record is proposed if a long one is too costly to score" {
+  book = notebook.parse("CHAR_BIT = 8 sizeof int = 4 sizeof double = 8")
+  var family = Family.new(book.machine)
+  survivors = solve(edit family, [], []) else panic("a conflict")
+  found = design(edit family, survivors, "t", Limits { members: 3, bit_fields: :off }, 300)
+    else panic("none")
+  expect found.records[found.records.size - 1].members.size < 3
+  expect is_worth_running(found, book)
+}

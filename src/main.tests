@@ -127,7 +127,8 @@ test "next proposes a record, and says what it will teach" with scenarios {
 
       struct try1 \{ char a; int b; };
 
-    The 900 survivors lay it out in 2 ways. It will leave 450.0 on average, and at most 450.
+    The 900 survivors lay it out in 2 ways.
+    It will leave 450.0 on average, and at most 450.
     For example, one says try1.b = 1, and another 2.
 
     """

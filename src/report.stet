@@ -91,12 +91,13 @@ pub fn proposal(found: Experiment, survivors: Int, machine: Machine) -> Text {
     found.records, machine, found.witnesses.0, found.witnesses.1,
   ) else panic("the witnesses disagree")
   division = found.division
-  average = (F64(division.sum_of_squares) / F64(survivors)).to_fixed(1)
+  tenths = Int((division.sum_of_squares * 20 + survivors) / (i128(survivors) * 2))
+  average = "{(tenths / 10).with_commas()}.{tenths % 10}"
 
   var text = "Measure the size of {record.name}, and where each of its named members is:\n\n"
   for each in found.records { text.add("  {declaration(each, found.records)}\n") }
   text.add(
-    "\nThe {survivors.with_commas()} survivors lay it out in {division.layouts.with_commas()} ways. "
+    "\nThe {survivors.with_commas()} survivors lay it out in {division.layouts.with_commas()} ways.\n"
   )
   text.add("It will leave {average} on average, and at most {division.largest.with_commas()}.\n")
   text.add(
