@@ -9,6 +9,7 @@ import ./experiment
 import ./family { Family }
 import ./notebook { Clash, Notebook }
 import ./prediction
+import ./probe
 import ./record { RecordId }
 import ./report
 import ./search { FieldTypes, Limits, MemberLimit, max_members }
@@ -22,17 +23,22 @@ const nothing_to_try_code = 3
 data Options { command: Command }
 
 type Command =
+  | start                                      // print a C program whose output begins a notebook
   | status(notebook: cli.File)                 // show which rules are settled, and which are open
   | next(notebook: cli.File, Next)             // propose a record to try
   | predict(notebook: cli.File, record: Text)  // lay out a record, given its name or declaration
 
 data Next {
+  program: Bool,                       // print a C program that runs the experiment
   members: MemberLimit = max_members,  // use at most N members
   bit_fields: FieldTypes = :int,       // the types of bit field that the compiler takes
 }
 
 Options is cli.Cli { command as "COMMAND" }
-Next is cli.Cli { members as "--members N", bit_fields as "--bit-fields" }
+
+Next is cli.Cli {
+  program as "--program", members as "--members N", bit_fields as "--bit-fields"
+}
 
 // A mistake holds a message for standard error, and the others a report.
 type Failure = contradiction(Text) | nothing_to_try(Text) | mistake(Text)
@@ -67,6 +73,7 @@ fn next(book: Notebook, options: Next) -> Text {
   limits = Limits { members: options.members, bit_fields: options.bit_fields }
   found = experiment.propose(edit family, left, book, limits)
     else fail Failure.nothing_to_try(report.no_proposal(left.count(family), limits))
+  if options.program { return probe.measuring_program(found.records) }
   report.proposal(found, left.count(family), book.machine)
 }
 
@@ -112,6 +119,7 @@ fn predict(take book: Notebook, record: Str) -> Text {
 
 fn run(command: Command) -> Text {
   match command {
+    :start => probe.sizes_program
     :status(file) => status(read_notebook(file))
     :next(file, options) => next(read_notebook(file), options)
     :predict(file, record) => predict(read_notebook(file), record)

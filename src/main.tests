@@ -146,3 +146,24 @@ test "next proposes nothing if it can't separate any survivors" with scenarios {
     stdout,
   })
 }
+
+test "next can print its experiment as a C program" with scenarios {
+  stdout = """
+    /* Add what this prints to the notebook. */
+    #include <stdio.h>
+
+    struct try1 \{ char a; int b; };
+    struct try1 v;
+
+    int main()
+    \{
+        printf("struct try1 \{ char a; int b; };\\n");
+        printf("try1.a = %d\\n", (int) ((char *) &v.a - (char *) &v));
+        printf("try1.b = %d\\n", (int) ((char *) &v.b - (char *) &v));
+        printf("sizeof try1 = %d\\n", (int) sizeof(v));
+        return 0;
+    }
+
+    """
+  expect_run("next book --bit-fields off --program", nearly_settled, CommandResult { stdout })
+}
