@@ -14,7 +14,7 @@ pub data Cursor {
   end: Offset = 0,  // the first char that an ordinary member may use
   boundary: Boundary = 1,
   run: Run? = none,  // set if the last member was a bit field
-}
+} where not (run is some(open) and open.unit_end < end)
 
 // A run of bit fields. Its current unit ends at `unit_end`, and the next field may use the last
 // `spare_bits` before the cursor's end.
@@ -63,6 +63,12 @@ pub fn place(
   // This is what lets the solver leave the other choices out.
   claim if fails choice { may_need(member, choice) }
 
+  // No member hands back room that an earlier one took, and a bit field takes at least its width.
+  claim if succeeds {
+    width = if member is :bits(field) { Int(field.width) } else { 0 }
+    bits_taken(result.next, machine.char_bits) >= bits_taken(cursor, machine.char_bits) + width
+  }
+
   match member {
     :single(element) => place_object(cursor, element_shape(element, inner, machine, rules))
     :array(element, length) => {
@@ -73,6 +79,29 @@ pub fn place(
     :bits(field) => place_bits(cursor, field, machine, rules)
     :zero_width(scalar) => Placed { position: none, next: end_run(cursor, scalar, machine, rules) }
   }
+}
+
+spec fn bits_taken(cursor: Cursor, char_bits: Int) -> Int {
+  cursor.end * char_bits - if cursor.run is some(run) { run.spare_bits } else { 0 }
+}
+
+// An answer that's reached with some choices undecided stands however those are made. This is what
+// lets the solver lay out a member once for a whole subset of the rules.
+pub proof fn undecided_choices_are_irrelevant(
+  cursor: Cursor,
+  member: Member,
+  inner: Shape?,
+  machine: Machine,
+  partial: Rules,
+  fuller: Rules,
+) {
+  require fuller.extends(partial)
+
+  claim if place(cursor, member, inner, machine, partial) returns placed {
+    place(cursor, member, inner, machine, fuller) == placed
+  }
+
+  claim if finish(cursor, partial) returns shape { finish(cursor, fuller) == shape }
 }
 
 // Whether placing a member may need a choice. It leaves out what an inner record's members need.
@@ -165,6 +194,10 @@ fn allocate(
   is_apart: Bool,
   char_bits: CharBits,
 ) -> (Offset, Offset, Run) {
+  // The field comes after every bit that's taken, and the next one comes after it.
+  claim result.0 >= bits_taken(cursor, char_bits)
+  claim result.0 + width == result.1 * char_bits - result.2.spare_bits
+
   free_bit = cursor.end * char_bits - (cursor.run?.spare_bits else 0)
   fresh_unit = (cursor.run?.unit_end else cursor.end).round_up(unit.boundary)
   stays = not is_apart and match packing {

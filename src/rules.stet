@@ -60,6 +60,21 @@ pub fn Rules.alignment(self, scalar: Scalar) -> Boundary {
   @alignments[Int(scalar)] else fail Choice.alignment(scalar)
 }
 
+// Whether these rules make every choice that `partial` does, and in the same way.
+pub spec fn Rules.extends(self, partial: Rules) -> Bool {
+  (every i in 0..scalar_count {
+    partial.alignments[i] is none or partial.alignments[i] == @alignments[i]
+  })
+    and (partial.array_boundary is none or partial.array_boundary == @array_boundary)
+    and (partial.record_boundary is none or partial.record_boundary == @record_boundary)
+    and (partial.tail is none or partial.tail == @tail)
+    and (partial.packing is none or partial.packing == @packing)
+    and (partial.unit is none or partial.unit == @unit)
+    and (partial.bit_order is none or partial.bit_order == @bit_order)
+    and (partial.zero_width is none or partial.zero_width == @zero_width)
+    and (partial.aligning is none or partial.aligning == @aligning)
+}
+
 // One way to make a Choice.
 pub type Answer =
   | alignment(Scalar, Boundary)
