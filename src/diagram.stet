@@ -1,5 +1,6 @@
 // Sets of ways to answer a list of questions, as a reduced, ordered decision diagram. A set of
 // billions usually takes a few hundred nodes. Equal sets are the same node, so `==` compares them.
+part diagram_meaning
 
 pub const max_levels = 32
 pub const max_options = 40
@@ -33,6 +34,11 @@ pub type Diagram {
   slots: List<Subset>,      // a hash table of the nodes, at most half full, where `nothing` is free
   cache: List<Remembered>,  // recent answers, each of which replaces any with the same hash
 }
+  claim @nodes.size >= 2
+    and @nodes[0].level == @option_counts.size
+    and @nodes[1].level == @option_counts.size
+  claim every id in 2..@nodes.size { leads_down(@nodes[id], id, @edges, @option_counts) }
+  claim every entry in @cache { is_right(entry, @nodes, @edges, @option_counts) }
 
 pub fn Diagram.new(option_counts: [OptionCount]) -> Diagram {
   require option_counts.size <= max_levels
@@ -55,16 +61,38 @@ pub fn Diagram.node_count(self) -> Size { @nodes.size }
 
 // Returns the set in which one question has one answer.
 pub fn Diagram.only(edit self, level: Level, option: Size) -> Subset {
+  require option < @option_counts[level]
+  claim @keeps(old self)
+  claim every item: Item {
+    @has(result, item) == (option_at(item, level, @option_counts) == option)
+  }
+
   var children = [nothing; max_options]
   children[option] = everything
   @node(level, children[..@option_counts[level]])
 }
 
-pub fn Diagram.intersect(edit self, a: Subset, b: Subset) -> Subset { @combine(:intersect, a, b) }
+pub fn Diagram.intersect(edit self, a: Subset, b: Subset) -> Subset {
+  claim @keeps(old self)
+  claim every item: Item { @has(result, item) == (@has(a, item) and @has(b, item)) }
 
-pub fn Diagram.unite(edit self, a: Subset, b: Subset) -> Subset { @combine(:unite, a, b) }
+  @combine(:intersect, a, b)
+}
+
+pub fn Diagram.unite(edit self, a: Subset, b: Subset) -> Subset {
+  claim @keeps(old self)
+  claim every item: Item { @has(result, item) == (@has(a, item) or @has(b, item)) }
+
+  @combine(:unite, a, b)
+}
 
 fn Diagram.combine(edit self, operation: Operation, a: Subset, b: Subset) -> Subset {
+  require a < @nodes.size, b < @nodes.size, operation is not :forget
+  claim @keeps(old self) and result < @nodes.size
+  claim every item: Item {
+    @has(result, item) == combined(operation, @has(a, item), @has(b, item))
+  }
+
   left = min(a, b)
   right = max(a, b)
   if left == right { return left }
@@ -82,6 +110,14 @@ fn Diagram.combine(edit self, operation: Operation, a: Subset, b: Subset) -> Sub
   options = @option_counts[level]
   var children = [nothing; max_options]
   for option in 0..options {
+    invariant @keeps(old self)
+    invariant every done in 0..option { children[done] < @nodes.size }
+    invariant every item: Item {
+      chosen = option_at(item, level, @option_counts)
+      chosen >= option
+        or @has(children[chosen], item) == combined(operation, @has(a, item), @has(b, item))
+    }
+
     children[option] =
       @combine(operation, @child(left, level, option), @child(right, level, option))
   }
@@ -93,6 +129,8 @@ fn Diagram.combine(edit self, operation: Operation, a: Subset, b: Subset) -> Sub
 
 // Returns the set with the questions at these levels freed to have any answer.
 pub fn Diagram.forget(edit self, set: Subset, levels: Levels) -> Subset {
+  claim @keeps(old self) and result < @nodes.size
+
   level = Int(@nodes[set].level)
   if set <= everything or levels >> level == 0 { return set }
   if @recall(:forget, set, levels) is some(known) { return known }
@@ -137,12 +175,25 @@ pub fn Diagram.item(self, set: Subset, index: Int) -> List<Size> {
 }
 
 fn Diagram.child(self, set: Subset, level: Int, option: Int) -> Subset {
+  require 0 <= level < @option_counts.size
+  claim if 0 <= option < @option_counts[level] { result < @nodes.size }
+  claim every item: Item {
+    option_at(item, level, @option_counts) != option or @has(result, item) == @has(set, item)
+  }
+
   node = @nodes[set]
   if node.level == level { @edges[Int(node.first_edge) + option] } else { set }
 }
 
 // Finds or makes the node with these edges.
 fn Diagram.node(edit self, level: Int, children: [Subset]) -> Subset {
+  proved require 0 <= level < @option_counts.size and children.size == @option_counts[level]
+  proved require every child in children { child < @nodes.size }
+  claim @keeps(old self) and result < @nodes.size
+  claim every item: Item {
+    @has(result, item) == @has(children[option_at(item, level, @option_counts)], item)
+  }
+
   if children.all(child => child == children[0]) { return children[0] }
 
   var slot = hash_node(level, children) & (@slots.size - 1)
@@ -163,6 +214,14 @@ fn Diagram.node(edit self, level: Int, children: [Subset]) -> Subset {
   })
 
   @edges.extend(children)
+  prove every set: Subset, item: Item {
+    set >= id or reaches(@nodes, @edges, @option_counts, set, item) == (old self).has(set, item)
+  } by {
+    if set < id {
+      growth_is_harmless(old @nodes, old @edges, @nodes, @edges, @option_counts, set, item)
+    }
+  }
+
   @slots[slot] = id
   if 2 * @nodes.size > @slots.size { @grow() }
   id
@@ -195,6 +254,8 @@ fn Diagram.recall(self, operation: Operation, left: Subset, right: u32) -> Subse
 }
 
 fn Diagram.remember(edit self, entry: Remembered) {
+  proved require is_right(entry, @nodes, @edges, @option_counts)
+
   slot = @cache_slot(entry.operation, entry.left, entry.right)
   @cache[slot] = entry
 }
