@@ -110,7 +110,6 @@ fn Diagram.combine(edit self, operation: Operation, a: Subset, b: Subset) -> Sub
   options = @option_counts[level]
   var children = [nothing; max_options]
   for option in 0..options {
-    invariant @keeps(old self)
     invariant every done in 0..option { children[done] < @nodes.size }
     invariant every item: Item {
       chosen = option_at(item, level, @option_counts)
