@@ -57,7 +57,8 @@ fn design(
     finalists = finder.finalists().map(found => with_names(found, finder.helpers, name))
     if finalists.is_empty() { return none }
 
-    scored = parallel.map(finalists, records => score(family, survivors, records, budget))
+    allowed = if members > 1 { budget } else { Int.max_value() }
+    scored = parallel.map(finalists, records => score(family, survivors, records, allowed))
     best = best_of(scored.filter_map(it => it)) else continue
     other = sample.first_where(
       rules => difference(best.records, family.machine, sample[0], rules) is not none
@@ -69,7 +70,7 @@ fn design(
     }
   }
 
-  panic("a record with one member has few layouts")
+  panic("a record with one member is always scored")
 }
 
 fn best_of(finalists: [Scored]) -> Scored? {
@@ -155,7 +156,12 @@ fn with_names(members: [Member], helpers: [List<Member>], name: Str) -> List<Rec
   var renumbered = List<Member>(), names = List<Text>(), named = 0
   for member in members {
     id = member.inner().map(inner => used.find(inner) else panic("each helper was listed"))
-    renumbered.push(if id is some(inner) { :single(:record(inner)) } else { member })
+    renumbered.push(match (member, id) {
+      (:single(_), some(inner)) => :single(:record(inner))
+      (:array(_, length), some(inner)) => :array(:record(inner), length)
+      else => member
+    })
+
     names.push(if member.is_named() { member_names[named..named + 1] } else { "" })
     named += Int(member.is_named())
   }

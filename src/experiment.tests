@@ -78,13 +78,13 @@ test "an experiment's names are new" {
     notebook.parse("CHAR_BIT = 8 sizeof int = 2 struct try1 \{ int a; }; struct try2z \{ int a; };")
   helpers: List<List<Member>> = [[], [:single(:scalar(:char))]]
   records = with_names(
-    [:zero_width(:int), :single(:record(1)), :single(:record(1))],
+    [:zero_width(:int), :single(:record(1)), :array(:record(1), 2)],
     helpers,
     unused_name(book),
   )
   expect records.map(it => declarations.declaration(it, records)) == [
     "struct try3s \{ char s; };",
-    "struct try3 \{ unsigned :0; struct try3s a; struct try3s b; };",
+    "struct try3 \{ unsigned :0; struct try3s a; struct try3s b[2]; };",
   ]
 }
 

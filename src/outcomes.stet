@@ -76,14 +76,14 @@ pub fn each_layout(
   id: RecordId,
   budget: Int,
 ) -> List<Subset> {
-  most_nodes = family.sets.node_count() + budget
+  nodes_at_first = family.sets.node_count()
   inner = inner_shapes(edit family, start, records, id)
   members = records[id].members
 
   // Each entry has rules that agree on the positions of that many members.
   var pending: List<(Int, Cases<Cursor>)> = [(0, first_cursors(start))], parts = List<Subset>()
   while pending.pop() is some((done, cursors)) {
-    if family.sets.node_count() > most_nodes { fail TooManyLayouts {} }
+    if family.sets.node_count() - nodes_at_first > budget { fail TooManyLayouts {} }
     if done == members.size {
       for _, set in sizes(edit family, cursors) { parts.push(set) }
       continue

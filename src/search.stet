@@ -4,7 +4,7 @@ import parallel
 import random { Rng }
 import ./layout { Cursor, Shape }
 import ./machine { Integer, Machine, Scalar }
-import ./record { BitField, Member }
+import ./record { BitField, Element, Member }
 import ./rules { Rules }
 
 const climbs = 8
@@ -51,14 +51,15 @@ pub fn Search.new(machine: Machine, limits: Limits, sample: [Rules]) -> Search {
 // If records aren't padded, the boundary that a bit field gives its record only shows when that's
 // inside another. So there's a helper for each type, and for each unit that the width could pick.
 fn helpers_for(machine: Machine, field_types: [Integer]) -> List<List<Member>> {
-  char: Member = :single(:scalar(:char))
   widths = Set.of(machine.scalars().filter(it => it.is_integer).map(it => machine.bits_in(it)))
   var helpers: List<List<Member>> = machine.scalars().map(it => [:single(:scalar(it))])
   for scalar in field_types {
     for width in widths {
       if width > machine.bits_in(scalar) { continue }
       helpers.push([:bits(BitField { scalar, width, is_named: true })])
-      helpers.push([char, :bits(BitField { scalar, width, is_named: false })])
+      for beside in [Scalar.char, :int] {
+        helpers.push([:single(:scalar(beside)), :bits(BitField { scalar, width, is_named: false })])
+      }
     }
   }
 
@@ -106,24 +107,26 @@ fn Search.shorten(self, members: [Member]) -> List<Member> {
 }
 
 fn Search.random_member(self, edit rng: Rng) -> Member {
-  kind = rng.below(if @field_types.is_empty() { 6 } else { 11 })
-  if kind < 6 {
-    // A char is the usual way to leave the next member off its boundary, so it's the likeliest.
-    scalars = @machine.scalars()
-    any_scalar = scalars[rng.below(scalars.size)]
-    likely_char = if rng.chance(0.7) { Scalar.char } else { any_scalar }
-    return match kind {
-      0 => :single(:scalar(:char))
-      1 => :array(:scalar(likely_char), rng.between(1, 3))
-      2 => :single(:record(if rng.chance(0.3) { 0 } else { rng.below(@helpers.size) }))
-      else => :single(:scalar(any_scalar))
-    }
-  }
+  if @field_types.is_empty() or rng.chance(0.55) { return @random_object(edit rng) }
 
   scalar = @field_types[rng.below(@field_types.size)]
-  if kind == 6 { return :zero_width(scalar) }
+  if rng.chance(0.2) { return :zero_width(scalar) }
   widest = if rng.chance(0.5) { @machine.char_bits } else { @machine.bits_in(scalar) }
-  :bits(BitField { scalar, width: rng.between(1, widest), is_named: kind > 7 })
+  :bits(BitField { scalar, width: rng.between(1, widest), is_named: rng.chance(0.75) })
+}
+
+// A char is the usual way to leave the next member off its boundary, so it's the likeliest.
+fn Search.random_object(self, edit rng: Rng) -> Member {
+  scalars = @machine.scalars()
+  element: Element = match rng.below(10) {
+    0..=2 => :scalar(:char)
+    3 => :record(0)
+    4 => :record(rng.below(@helpers.size))
+    else => :scalar(scalars[rng.below(scalars.size)])
+  }
+
+  is_array = rng.chance(if element is :scalar(:char) { 0.4 } else { 0.1 })
+  if is_array { :array(element, rng.between(1, 3)) } else { :single(element) }
 }
 
 fn Search.all_tied(self) -> Int { @sample.size * (@sample.size - 1) / 2 }

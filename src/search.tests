@@ -58,3 +58,21 @@ test "an array's boundary is found even if a char's own hides it" {
   sample = [Rules { ..rules, array_boundary: 1 }, Rules { ..rules, array_boundary: 2 }]
   expect finalists_for(sample, Limits { members: 2, bit_fields: :off }) != []
 }
+
+test "an array's boundary is found even if only an array of records shows it" {
+  var rules = Rules { ..plain_rules(), tail: :unpadded, aligning: :no_fields }
+  rules.adopt(:alignment(:char, 2))
+  sample = [Rules { ..rules, array_boundary: 1 }, Rules { ..rules, array_boundary: 2 }]
+  expect finalists_for(sample, Limits { members: 2, bit_fields: :int }) != []
+}
+
+test "an unnamed field's effect is found even if a char beside it would hide that" {
+  var rules = Rules { ..plain_rules(), array_boundary: 2, packing: :opened, unit: :fixed(:char) }
+  rules.adopt(:alignment(:char, 2))
+  rules.adopt(:alignment(:int, 1))
+  sample = [
+    Rules { ..rules, tail: :padded(1), aligning: :all_fields },
+    Rules { ..rules, tail: :padded(2), aligning: :named },
+  ]
+  expect finalists_for(sample, Limits { members: 5, bit_fields: :all }) != []
+}
