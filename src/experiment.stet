@@ -57,7 +57,7 @@ fn design(
     finalists = finder.finalists().map(found => with_names(found, finder.helpers, name))
     if finalists.is_empty() { return none }
 
-    allowed = if members > 1 { budget } else { Int.max_value() }
+    allowed: Int? = if members > 1 { budget } else { none }
     scored = parallel.map(finalists, records => score(family, survivors, records, allowed))
     best = best_of(scored.filter_map(it => it)) else continue
     other = sample.first_where(
@@ -113,10 +113,11 @@ fn sample_of(edit family: Family, survivors: Survivors) -> List<Rules> {
 
 // Works out exactly how the last of these records divides all the survivors. It takes its own copy
 // of the family, so that it can run beside others, and the many subsets that it makes are freed.
-fn score(take family: Family, survivors: Survivors, records: [Record], budget: Int) -> Scored? {
+fn score(take family: Family, survivors: Survivors, records: [Record], budget: Int?) -> Scored? {
   id = records.size - 1
   start = survivors.concerning(edit family, records, id)
-  parts = outcomes.each_layout(edit family, start.set, records, id, budget) catch _ { return none }
+  family.node_limit = budget.map(nodes => family.sets.node_count() + nodes)
+  parts = outcomes.each_layout(edit family, start.set, records, id) catch _ { return none }
   var division = Division {}
   for part in parts {
     count = survivors.count_in(family, start, part)

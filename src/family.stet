@@ -12,8 +12,11 @@ pub type Family {
   pub readonly machine: Machine,
   pub readonly questions: List<Question>,
   pub sets: Diagram,
-  giving: List<List<Subset>>,  // by level and option, the rules that give that answer
+  giving: List<List<Subset>>,   // by level and option, the rules that give that answer
+  pub node_limit: Int? = none,  // `split` fails once the diagram is larger than this
 }
+
+pub data TooManyNodes {}
 
 // The rules that lead to each outcome. The subsets aren't empty, and don't overlap.
 pub type Cases<T> = Map<T, Subset>
@@ -104,6 +107,7 @@ pub fn Family.split<T: Key + Plain>(
   var pending: List<(Rules, Subset)> = [(Rules {}, set)]
   while pending.pop() is some((rules, part)) {
     if part == nothing { continue }
+    if @node_limit is some(limit) and @sets.node_count() > limit { fail TooManyNodes {} }
     outcome = attempt(rules) catch choice {
       level = @questions.find_where(question => question.choice == choice)
         else panic("a record only uses the machine's types")

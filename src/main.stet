@@ -6,7 +6,7 @@ import system
 import ./conflict
 import ./declarations
 import ./experiment
-import ./family { Family }
+import ./family { Family, TooManyNodes }
 import ./notebook { Clash, Notebook }
 import ./prediction
 import ./probe
@@ -106,15 +106,12 @@ fn predict(take book: Notebook, record: Str) -> Text {
   var family = Family.new(book.machine)
   left = solve(book, edit family)
   records = book.catalog.records
-  ids
-    .map(
-      id => report.predictions(
-        records[id],
-        prediction.predict(edit family, left, records, id),
-        book.machine,
-      )
-    )
-    .join("\n")
+  reports = ids.map(id => {
+    found = prediction.predict(edit family, left, records, id)
+    report.predictions(records[id], found, book.machine)
+  })
+
+  reports.join("\n")
 }
 
 fn run(command: Command) -> Text {
@@ -123,6 +120,8 @@ fn run(command: Command) -> Text {
     :status(file) => status(read_notebook(file))
     :next(file, options) => next(read_notebook(file), options)
     :predict(file, record) => predict(read_notebook(file), record)
+  } catch TooManyNodes(_) {
+    panic("only the copy of a family that scores a record has a limit")
   }
 }
 

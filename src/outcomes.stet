@@ -10,8 +10,6 @@ import ./record { Member, Record, RecordId }
 // The shapes that each inner record can have.
 type InnerShapes = Map<RecordId, Cases<Shape>>
 
-pub data TooManyLayouts {}
-
 // Returns the part of `start` under which a record has all the expected values.
 pub fn explaining(
   edit family: Family,
@@ -67,23 +65,19 @@ pub fn each_quantity(
   found
 }
 
-// Divides `start` into the parts that agree on all of a record's positions and its size. It
-// fails if that takes more than about `budget` new nodes.
+// Divides `start` into the parts that agree on all of a record's positions and its size.
 pub fn each_layout(
   edit family: Family,
   start: Subset,
   records: [Record],
   id: RecordId,
-  budget: Int,
 ) -> List<Subset> {
-  nodes_at_first = family.sets.node_count()
   inner = inner_shapes(edit family, start, records, id)
   members = records[id].members
 
   // Each entry has rules that agree on the positions of that many members.
   var pending: List<(Int, Cases<Cursor>)> = [(0, first_cursors(start))], parts = List<Subset>()
   while pending.pop() is some((done, cursors)) {
-    if family.sets.node_count() - nodes_at_first > budget { fail TooManyLayouts {} }
     if done == members.size {
       for _, set in sizes(edit family, cursors) { parts.push(set) }
       continue

@@ -118,6 +118,11 @@ fn Search.random_member(self, edit rng: Rng) -> Member {
 // A char is the usual way to leave the next member off its boundary, so it's the likeliest.
 fn Search.random_object(self, edit rng: Rng) -> Member {
   scalars = @machine.scalars()
+  if @limits.members == 1 {
+    // The shortest records are scored at any cost, so they're kept plain.
+    return :single(:scalar(scalars[rng.below(scalars.size)]))
+  }
+
   element: Element = match rng.below(10) {
     0..=2 => :scalar(:char)
     3 => :record(0)
