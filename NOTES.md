@@ -21,3 +21,22 @@
 5. When our measurements contradict each other, we're shown which lines do, and nothing is concluded
    from them.
 6. No set of rules puts two members in the same place, or a member outside its record.
+
+## Other rules
+
+- All pointers are taken to have one size and alignment. Signed and unsigned types are too.
+- `long float` means `double`. An array with several dimensions is laid out as one long array, and
+  an array's items are `sizeof` apart, even if records aren't padded.
+- A char has at most 64 bits, and a basic type at most 32 chars. A record is refused if it might
+  exceed 2^40 chars. These keep every count and position within 64 bits.
+- Numbers are decimal. One with a leading zero is refused, since C would read it as octal.
+- A measurement may be repeated. Two different values for it are a contradiction.
+- One contradiction is reported at a time. Every line in it is needed, though a smaller one may
+  exist. Its report goes to standard output in place of the command's.
+- If two integer types have the same size, only one is a candidate for the bit-field unit, and int
+  is preferred.
+- `next` proposes the same record each time for the same notebook and options. Its name is one that
+  the notebook doesn't use. Of equally good finalists, it picks the one with least to type.
+- A finalist that would take too much memory to score is dropped. If all are, `next` searches again
+  with one member fewer.
+- A percentage in a prediction is a share of the survivors, and not a probability.

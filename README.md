@@ -1,4 +1,108 @@
 # relic
 
 Infers an old C compiler's alignment and packing rules from the sizes and offsets that it printed,
-and proposes the next record to try on the machine.
+and proposes the next record to try on the machine. Build it with `stet release -o out/relic`, and
+put out/ on your PATH.
+
+| Command | What it prints |
+|-|-|
+| `relic start` | A C program whose output begins a notebook |
+| `relic status NOTEBOOK` | Which rules are settled, which are open, and which depend on each other |
+| `relic next NOTEBOOK` | A small record to try next. With `--program`, a C program that measures it |
+| `relic predict NOTEBOOK RECORD` | The layout of a record, given its name or its declaration |
+
+Run each C program on the old machine, and add what it prints to the notebook, until `next` has
+nothing to propose. With gcc in the old compiler's place and `--bit-fields all`, a handful of
+experiments narrow 8 billion sets of rules to one.
+
+    $ relic predict examples/minicomputer.txt 'struct entry { char kind; long key; double value; };'
+    struct entry
+      entry.kind    certain  0
+      entry.key     certain  2
+      entry.value   open     6 (50%) or 8 (50%)
+      sizeof entry  open     14 (50%) or 16 (50%)
+
+`next` uses at most 8 members (`--members N`), and only `unsigned` bit fields, as early compilers
+take no others. Pass `--bit-fields all` if yours takes every integer type, or `off` if it has none.
+
+The exit code is 1 for a contradiction, 2 for a mistake in the input, and 3 if `next` has nothing to
+propose. For a contradiction, relic lists the lines that clash, and what the rest of the notebook
+says each should be.
+
+## The notebook
+
+It's a text file that relic only reads. See examples/minicomputer.txt.
+
+    CHAR_BIT = 8        // This comes first.
+    sizeof int = 2      // Give int's size, and each other type's before it's used.
+    sizeof pointer = 2
+
+    struct t { char a; int b[2]; unsigned c:3, :0; char *d; };
+    t.b = 2             // an offset, in chars
+    t.c = 6 bit 0       // the char and the bit that change when c goes from 0 to 1
+    sizeof t = 10
+
+Bit 0 is a char's lowest. Enter as much or as little of each record as you know. A member can be a
+basic type, a pointer, an earlier struct, an array or a bit field. Unions, enums, typedefs, function
+pointers and `#pragma` lines are refused.
+
+## The family of rules
+
+A set of rules has one answer to each of these. "Settled" and "certain" assume that the compiler is
+in this family. A *boundary* is any number that divides the size of one of the machine's types, so
+words of 3 or 6 chars work too.
+
+| Choice | Answers |
+|-|-|
+| each type's alignment | any number that divides its size or int's |
+| array alignment | a boundary, used if it's larger than the items' alignment |
+| inner record alignment | a boundary, used if it's larger than the strictest member's alignment |
+| trailing padding | `none`, or up to a multiple of a boundary, or of the strictest member's alignment if that's larger |
+| bit-field packing | `tight`: at the next free bit. `shared`: the same, unless the field wouldn't fit in an aligned unit there (System V). `opened`: a run of fields starts a new unit, and other members may use the chars that it leaves. `whole`: a run takes whole units (Microsoft). `mirrored`: as `whole`, but each unit is filled from its last char |
+| bit-field unit | `declared`: the field's type. `apart`: the same, and a change of size starts a new unit. Or one integer type, for every field that fits in it |
+| bit order | a char's `low` or `high` bit `first` |
+| zero-width fields | they end the unit and move on to its alignment `always`, only `after bits`, or are `ignored` |
+| fields that align | `named`, `all` or `none` of the bit fields give the record their unit's alignment |
+
+## How it works
+
+The survivors are kept as independent groups of choices, each in a decision diagram, so they're
+counted exactly and never listed. A measurement joins only the groups that its record may depend on,
+and they're split again as soon as they can be.
+
+`next` screens 12,000 records against a sample of about 2,000 survivors. It scores up to 8 finalists
+against all the survivors, and proposes the one that leaves fewest on average. The search isn't
+exhaustive, so a better record may exist, even when it finds none.
+
+On four cores, `next` takes about 4 seconds on a new notebook for a 64-bit machine, and up to 80
+seconds and 2 GB if all nine types have unrelated sizes. `status` reads 37,000 measurements in 0.1
+seconds. The slow case is a long record with bit fields of which only the size is known, in an
+otherwise empty notebook: 100 members take 6 seconds, and 200 take 45 seconds and 2 GB.
+
+## What's proved, checked and tested
+
+**Proved**
+- At each step of a layout, an ordinary member goes on its first boundary past the room that's been
+  given out, a bit field gets bits past that room, and a record's size covers it. Chaining the steps,
+  a member's boundary and size, and which bits of memory a field's are, are only tested.
+- Placing a member or padding a record gives the same answer however the choices that it didn't ask
+  for are made. A member only asks for the choices that are listed for its kind.
+- Intersecting or uniting two sets of rules never loses one or adds a stray one, and leaves other
+  sets as they were. Counting them is only tested.
+- A prediction is called certain exactly when one value has the whole count of survivors. Working
+  out those counts, and printing the verdict, are only tested.
+- No scored finalist leaves fewer survivors on average than the one that's picked. The scores are
+  only tested.
+
+**Checked on every call**
+- Before a record is proposed, two sets of rules are laid out directly, without the solver. Both
+  must explain the whole notebook, and they must disagree about the record.
+- A prediction's counts add up to the number of survivors.
+
+**Only tested**
+- The survivors are exactly the rules that explain the notebook. They, the settled answers, the
+  predictions, the scores and the lines in a contradiction are compared with trying all 17,280 sets
+  of rules for a small machine on a separate, plain model. Larger machines are sampled.
+- No two members share a bit of memory, or lie outside their record.
+- Whole investigations are played against gcc under four layout options, and its layouts of other
+  records are then predicted. The C programs have been run on no older compiler.
