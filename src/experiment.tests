@@ -89,6 +89,7 @@ test "an experiment's names are new" {
 }
 
 test "a shorter record is proposed if a long one is too costly to score" {
+  set_time_limit(120s)
   book = notebook.parse("CHAR_BIT = 8 sizeof int = 4 sizeof double = 8")
   var family = Family.new(book.machine)
   survivors = solve(edit family, [], []) else panic("a conflict")

@@ -1,4 +1,5 @@
 import ./diagram { everything }
+import ./model
 
 fn answers_to(family: Family, choice: Choice) -> List<Answer> {
   family.questions.filter(question => question.choice == choice).flat_map(it => it.answers)
@@ -12,6 +13,11 @@ test "the candidates come from the machine's sizes" {
   expect answers_to(family, :unit)
     == [:unit(:declared), :unit(:declared_apart), :unit(:fixed(:int)), :unit(:fixed(:char))]
   expect family.count(everything) == 2 * 2 * 2 * 4 * 4 * 4 * 5 * 5 * 4 * 2 * 3 * 3
+}
+
+test "the questions and their answers are those in README.md's table" {
+  machine = each(model.small_machines() + model.larger_machines())
+  expect Family.new(machine).questions.reversed().map(it => it.answers) == model.choices(machine)
 }
 
 test "the family can be counted whatever the sizes are" {

@@ -4,7 +4,7 @@ import random { Rng }
 import ./machine { Machine, Scalar }
 import ./notebook { Measurement, Quantity }
 import ./record { BitField, Element, Member, Record }
-import ./rules { Aligning, BitOrder, Packing, Rules, Unit, ZeroWidth }
+import ./rules { Aligning, Answer, BitOrder, Packing, Rules, Unit, ZeroWidth }
 
 // `bits` has every bit of memory that a named member uses.
 pub data Compiled { positions: List<Int?>, size: Int, boundary: Int, bits: List<Int> }
@@ -120,15 +120,17 @@ fn measure(member: Member, done: [Compiled], machine: Machine, rules: Rules) -> 
 
 pub fn pick<T: Copy>(edit rng: Rng, items: [T]) -> T { known(rng.choice(items)) }
 
-pub fn random_machine(edit rng: Rng) -> Machine {
-  pick(edit rng, [
+pub fn larger_machines() -> List<Machine> {
+  [
     Machine.new(8, [(:int, 2), (:long, 4), (:double, 8), (:pointer, 2)]),
     Machine.new(8, [(:short, 2), (:int, 4), (:long_long, 8), (:long_double, 10)]),
     Machine.new(9, [(:short, 2), (:int, 4), (:long, 4), (:double, 8)]),
     Machine.new(8, [(:int, 3), (:long, 6), (:float, 6)]),
     Machine.new(16, [(:int, 1), (:long, 2)]),
-  ])
+  ]
 }
+
+pub fn random_machine(edit rng: Rng) -> Machine { pick(edit rng, larger_machines()) }
 
 // The boundaries here needn't suit the machine, as a layout has to be sound for any of them.
 pub fn random_rules(edit rng: Rng, machine: Machine) -> Rules {
@@ -230,6 +232,55 @@ pub fn small_family() -> List<Rules> {
   }
 
   all
+}
+
+// Machines whose families can be tried in full: with words of 2 chars, of 3, and with three types.
+pub fn small_machines() -> List<Machine> {
+  [small_machine(), Machine.new(3, [(:int, 3)]), Machine.new(5, [(:int, 1), (:long, 2)])]
+}
+
+// Lists the answers to each choice, as README.md's table gives them for any machine.
+pub fn choices(machine: Machine) -> List<List<Answer>> {
+  int_size = known(machine.sizes[Int(Scalar.int)])
+  numbers = List.filled_by(32, n => n + 1)
+  var rows = List<List<Answer>>(), units: List<Unit> = [:declared, :declared_apart, :fixed(:int)]
+  var unit_sizes: List<Int> = [int_size]
+  for scalar in Scalar.all {
+    size = machine.sizes[Int(scalar)] else continue
+    dividing = numbers.filter(n => size % n == 0 or int_size % n == 0)
+    rows.push(dividing.map(n => Answer.alignment(scalar, n)))
+    if scalar.is_integer and not unit_sizes.has(size) {
+      units.push(:fixed(scalar))
+      unit_sizes.push(size)
+    }
+  }
+
+  boundaries = numbers.filter(n => machine.sizes.any(it => it is some(size) and size % n == 0))
+  rows + [
+    boundaries.map(n => Answer.array_boundary(n)),
+    boundaries.map(n => Answer.record_boundary(n)),
+    [Answer.tail(:unpadded)] + boundaries.map(n => Answer.tail(:padded(n))),
+    Packing.all.map(it => Answer.packing(it)),
+    units.map(it => Answer.unit(it)),
+    BitOrder.all.map(it => Answer.bit_order(it)),
+    ZeroWidth.all.map(it => Answer.zero_width(it)),
+    Aligning.all.map(it => Answer.aligning(it)),
+  ]
+}
+
+// Lists every way to take one answer from each row.
+pub fn combinations(rows: [List<Answer>]) -> List<Rules> {
+  var all: List<Rules> = [Rules {}]
+  for answers in rows {
+    all = all.flat_map(rules => answers.map(answer => adopting(rules, answer)))
+  }
+
+  all
+}
+
+pub fn adopting(take rules: Rules, answer: Answer) -> Rules {
+  rules.adopt(answer)
+  rules
 }
 
 // Returns some of what a compiler with these rules would print, with a line for each.

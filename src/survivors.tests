@@ -2,16 +2,16 @@ import random
 import ./model
 import ./rules { Choice, Rules }
 
-fn listed(survivors: Survivors, edit family: Family) -> Set<Rules> {
-  all = survivors.all(edit family)
-  Set.of(List.filled_by(family.count(all), index => family.rules_at(all, index)))
+fn rules_in(family: Family, set: Subset) -> Set<Rules> {
+  Set.of(List.filled_by(family.count(set), index => family.rules_at(set, index)))
 }
 
 test "the survivors are exactly the rules that explain the measurements" {
+  machine = each(model.small_machines())
   seed = each(0..24)
-  var rng = random.new(seed), family = Family.new(model.small_machine())
+  var rng = random.new(seed), family = Family.new(machine)
   records = model.random_records(edit rng, family.machine, 4, 4)
-  all_rules = model.small_family()
+  all_rules = model.combinations(model.choices(machine))
   truth = model.pick(edit rng, all_rules)
   var measurements = model.measure_some(edit rng, records, family.machine, truth)
   if seed % 3 == 0 { measurements[rng.below(measurements.size)].value += 1 }
@@ -23,17 +23,13 @@ test "the survivors are exactly the rules that explain the measurements" {
     return
   }
 
-  expect listed(survivors, edit family) == expected
+  all = survivors.all(edit family)
+  expect rules_in(family, all) == expected
   expect survivors.count(family) == expected.size
 
   // An answer is reported if adopting it leaves some survivor as it was.
   for level, question in copy family.questions {
-    given = question.answers.filter(answer => expected.any(rules => {
-      var adopted = rules
-      adopted.adopt(answer)
-      adopted == rules
-    }))
-
+    given = question.answers.filter(it => expected.any(rules => model.adopting(rules, it) == rules))
     expect survivors.answers(edit family, level) == given
   }
 }
@@ -61,6 +57,49 @@ test "on larger machines, the true rules survive, and a sample of the others exp
     other = family.rules_at(all, rng.below(family.count(all)))
     expect model.explains(other, records, family.machine, measurements)
   }
+}
+
+// Returns the rules that take an answer from each row.
+fn subset_of(rows: [List<Answer>], edit family: Family) -> Subset {
+  var set = everything
+  for level, question in copy family.questions {
+    var allowed = nothing
+    for option, answer in question.answers {
+      if rows.any(row => row.has(answer)) {
+        part = family.part_giving(set, level, option)
+        allowed = family.sets.unite(allowed, part)
+      }
+    }
+
+    set = allowed
+  }
+
+  set
+}
+
+// These families are too large to list. So it holds some choices at the truth's answers, and tries
+// every way to make the others.
+test "on larger machines, the survivors are exact in a slice of the family" (seed: u64) {
+  var rng = random.new(seed), family = Family.new(each(model.larger_machines()))
+  var rows = model.choices(family.machine), slice = List<List<Answer>>(), size = 1
+  var truth = Rules {}
+  rng.shuffle(edit rows)
+  for answers in rows {
+    answer = model.pick(edit rng, answers)
+    truth.adopt(answer)
+    slice.push(if size * answers.size <= 500 { answers } else { [answer] })
+    size *= slice[slice.size - 1].size
+  }
+
+  records = model.random_records(edit rng, family.machine, 3, 4)
+  measurements = model.measure_some(edit rng, records, family.machine, truth)
+  survivors = solve(edit family, model.named(records), measurements) else panic("nothing survived")
+  all = survivors.all(edit family)
+  sliced = subset_of(slice, edit family)
+  found = family.sets.intersect(all, sliced)
+  expected = model.combinations(slice)
+    .filter(it => model.explains(it, records, family.machine, measurements))
+  expect rules_in(family, found) == Set.of(expected)
 }
 
 // Returns the choices in each group that has more than one.
