@@ -199,6 +199,12 @@ pub fn named(records: [List<Member>]) -> List<Record> {
   })
 }
 
+// Returns the line that begins a notebook for this machine.
+pub fn sizes_line(machine: Machine) -> Text {
+  sizes = machine.scalars().map(scalar => " sizeof {scalar.title} = {machine.size_of(scalar)}")
+  "CHAR_BIT = {machine.char_bits}{sizes.join("")}\n"
+}
+
 // Returns all that could be measured of a compiled record.
 pub fn Compiled.readings(self) -> List<(Quantity, Int)> {
   var readings = List<(Quantity, Int)>()

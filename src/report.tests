@@ -41,13 +41,9 @@ fn Study.entry(self, it: Measurement) -> Text {
 }
 
 fn Study.run(self, arguments: Str) -> CommandResult {
-  var text = "CHAR_BIT = {@machine.char_bits}"
-  for scalar in @machine.scalars() {
-    text.add(" sizeof {scalar.title} = {@machine.size_of(scalar)}")
-  }
-
   records = model.named(@records)
-  text.add("\n{records.map(it => declaration(it, records)).join(" ")}\n")
+  var text =
+    model.sizes_line(@machine) + "{records.map(it => declaration(it, records)).join(" ")}\n"
   for measurement in @measurements { text.add("{@entry(measurement)}\n") }
 
   var ended = CommandResult {}
