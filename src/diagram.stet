@@ -34,10 +34,12 @@ pub type Diagram {
   slots: List<Subset>,      // a hash table of the nodes, at most half full, where `nothing` is free
   cache: List<Remembered>,  // recent answers, each of which replaces any with the same hash
 }
+  claim @option_counts.size <= max_levels
   claim @nodes.size >= 2
     and @nodes[0].level == @option_counts.size
     and @nodes[1].level == @option_counts.size
   claim every id in 2..@nodes.size { leads_down(@nodes[id], id, @edges, @option_counts) }
+  claim every id in 2..@nodes.size { is_reduced(@nodes[id], @nodes, @edges, @option_counts) }
   claim every entry in @cache { is_right(entry, @nodes, @edges, @option_counts) }
 
 pub fn Diagram.new(option_counts: [OptionCount]) -> Diagram {
@@ -62,7 +64,7 @@ pub fn Diagram.node_count(self) -> Size { @nodes.size }
 // Returns the set in which one question has one answer.
 pub fn Diagram.only(edit self, level: Level, option: Size) -> Subset {
   require option < @option_counts[level]
-  claim @keeps(old self)
+  claim @keeps(old self) and @is_set(result)
   claim every item: Item {
     @has(result, item) == (option_at(item, level, @option_counts) == option)
   }
@@ -73,14 +75,15 @@ pub fn Diagram.only(edit self, level: Level, option: Size) -> Subset {
 }
 
 pub fn Diagram.intersect(edit self, a: Subset, b: Subset) -> Subset {
-  claim @keeps(old self)
+  claim @keeps(old self) and @is_set(result)
   claim every item: Item { @has(result, item) == (@has(a, item) and @has(b, item)) }
 
   @combine(:intersect, a, b)
 }
 
 pub fn Diagram.unite(edit self, a: Subset, b: Subset) -> Subset {
-  claim @keeps(old self)
+  claim @keeps(old self) and @is_set(result)
+  claim @nodes[result].level >= min(@nodes[a].level, @nodes[b].level)
   claim every item: Item { @has(result, item) == (@has(a, item) or @has(b, item)) }
 
   @combine(:unite, a, b)
@@ -89,6 +92,7 @@ pub fn Diagram.unite(edit self, a: Subset, b: Subset) -> Subset {
 fn Diagram.combine(edit self, operation: Operation, a: Subset, b: Subset) -> Subset {
   require a < @nodes.size, b < @nodes.size, operation is not :forget
   claim @keeps(old self) and result < @nodes.size
+  claim @nodes[result].level >= min(@nodes[a].level, @nodes[b].level)
   claim every item: Item {
     @has(result, item) == combined(operation, @has(a, item), @has(b, item))
   }
@@ -110,7 +114,7 @@ fn Diagram.combine(edit self, operation: Operation, a: Subset, b: Subset) -> Sub
   options = @option_counts[level]
   var children = [nothing; max_options]
   for option in 0..options {
-    invariant every done in 0..option { children[done] < @nodes.size }
+    invariant every done in 0..option { @is_below(children[done], level) }
     invariant every item: Item {
       chosen = option_at(item, level, @option_counts)
       chosen >= option
@@ -129,6 +133,7 @@ fn Diagram.combine(edit self, operation: Operation, a: Subset, b: Subset) -> Sub
 // Returns the set with the questions at these levels freed to have any answer.
 pub fn Diagram.forget(edit self, set: Subset, levels: Levels) -> Subset {
   claim @keeps(old self) and result < @nodes.size
+  claim @nodes[result].level >= @nodes[set].level
 
   level = Int(@nodes[set].level)
   if set <= everything or levels >> level == 0 { return set }
@@ -137,13 +142,19 @@ pub fn Diagram.forget(edit self, set: Subset, levels: Levels) -> Subset {
   options = @option_counts[level]
   var children = [nothing; max_options], answer = nothing
   for option in 0..options {
+    invariant every done in 0..option { @is_below(children[done], level) }
+
     children[option] = @forget(@child(set, level, option), levels)
   }
 
   if (levels >> level) & 1 == 0 {
     answer = @node(level, children[..options])
   } else {
-    for child in children[..options] { answer = @unite(answer, child) }
+    for child in children[..options] {
+      invariant @is_below(answer, level)
+
+      answer = @unite(answer, child)
+    }
   }
 
   @remember(Remembered { operation: :forget, left: set, right: levels, answer })
@@ -176,6 +187,10 @@ pub fn Diagram.item(self, set: Subset, index: Int) -> List<Size> {
 fn Diagram.child(self, set: Subset, level: Int, option: Int) -> Subset {
   require 0 <= level < @option_counts.size
   claim if 0 <= option < @option_counts[level] { result < @nodes.size }
+  claim if 0 <= option < @option_counts[level] and level <= @nodes[set].level {
+    @is_below(result, level)
+  }
+
   claim every item: Item {
     option_at(item, level, @option_counts) != option or @has(result, item) == @has(set, item)
   }
@@ -187,8 +202,8 @@ fn Diagram.child(self, set: Subset, level: Int, option: Int) -> Subset {
 // Finds or makes the node with these edges.
 fn Diagram.node(edit self, level: Int, children: [Subset]) -> Subset {
   proved require 0 <= level < @option_counts.size and children.size == @option_counts[level]
-  proved require every child in children { child < @nodes.size }
-  claim @keeps(old self) and result < @nodes.size
+  proved require every child in children { @is_below(child, level) }
+  claim @keeps(old self) and result < @nodes.size and @nodes[result].level >= level
   claim every item: Item {
     @has(result, item) == @has(children[option_at(item, level, @option_counts)], item)
   }

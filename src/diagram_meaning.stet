@@ -2,15 +2,23 @@
 part of diagram
 
 // An item has an option for each level.
-type Item = [Size; max_levels]
+pub type Item = [Size; max_levels]
+
+// Whether the diagram has made this set.
+pub spec fn Diagram.is_set(self, set: Subset) -> Bool { set < @nodes.size }
+
+// Whether a set's node is past a level, so that it ignores that question and those before it.
+spec fn Diagram.is_below(self, set: Subset, level: Int) -> Bool {
+  set < @nodes.size and @nodes[set].level > level
+}
 
 // Whether a set has an item.
-spec fn Diagram.has(self, set: Subset, item: Item) -> Bool {
+pub spec fn Diagram.has(self, set: Subset, item: Item) -> Bool {
   reaches(@nodes, @edges, @option_counts, set, item)
 }
 
 // Whether every set of an earlier diagram is still there, with the same items.
-spec fn Diagram.keeps(self, earlier: Diagram) -> Bool {
+pub spec fn Diagram.keeps(self, earlier: Diagram) -> Bool {
   earlier.nodes.is_prefix_of(@nodes)
     and earlier.edges.is_prefix_of(@edges)
     and earlier.option_counts == @option_counts
@@ -59,6 +67,23 @@ spec fn leads_down(node: Node, id: Int, edges: [Subset], option_counts: [OptionC
     and every at in node.first_edge..node.first_edge + option_counts[node.level] { edges[at] < id }
 }
 
+// A node's edges all lead to later levels, and not all to `nothing`.
+spec fn is_reduced(
+  node: Node,
+  nodes: [Node],
+  edges: [Subset],
+  option_counts: [OptionCount],
+) -> Bool {
+  node.level < option_counts.size
+    and node.first_edge + option_counts[node.level] <= edges.size
+    and (every at in node.first_edge..node.first_edge + option_counts[node.level] {
+      edges[at] < nodes.size and nodes[edges[at]].level > node.level
+    })
+    and any at in node.first_edge..node.first_edge + option_counts[node.level] {
+      edges[at] != nothing
+    }
+}
+
 spec fn combined(operation: Operation, left: Bool, right: Bool) -> Bool {
   if operation is :unite { left or right } else { left and right }
 }
@@ -70,14 +95,17 @@ spec fn is_right(
   edges: [Subset],
   option_counts: [OptionCount],
 ) -> Bool {
-  entry.answer < nodes.size
-    and (entry.operation is :forget
-      or (entry.left < nodes.size and entry.right < nodes.size and every item: Item {
-        left = reaches(nodes, edges, option_counts, entry.left, item)
-        right = reaches(nodes, edges, option_counts, entry.right, item)
-        reaches(nodes, edges, option_counts, entry.answer, item)
-          == combined(entry.operation, left, right)
-      }))
+  if entry.answer >= nodes.size or entry.left >= nodes.size { return false }
+  if entry.operation is :forget { return nodes[entry.answer].level >= nodes[entry.left].level }
+
+  entry.right < nodes.size
+    and nodes[entry.answer].level >= min(nodes[entry.left].level, nodes[entry.right].level)
+    and every item: Item {
+      left = reaches(nodes, edges, option_counts, entry.left, item)
+      right = reaches(nodes, edges, option_counts, entry.right, item)
+      reaches(nodes, edges, option_counts, entry.answer, item)
+        == combined(entry.operation, left, right)
+    }
 }
 
 // New nodes don't change the meaning of old ones.
@@ -100,5 +128,65 @@ proof fn growth_is_harmless(
   if set >= 2 {
     child = edges[nodes[set].first_edge + option_at(item, nodes[set].level, option_counts)]
     growth_is_harmless(nodes, edges, more_nodes, more_edges, option_counts, child, item)
+  }
+}
+
+// The option that an item takes at a level.
+pub spec fn Diagram.option(self, item: Item, level: Int) -> Int {
+  option_at(item, level, @option_counts)
+}
+
+pub spec fn with_option(item: Item, level: Int, option: Int) -> Item {
+  claim every at in 0..max_levels {
+    result[at] == if at == level and 0 <= option < max_options { option } else { item[at] }
+  }
+
+  var changed = item
+  if 0 <= level < max_levels and 0 <= option < max_options { changed[level] = option }
+  changed
+}
+
+// A set ignores the levels before its node's.
+proof fn ignores_earlier_levels(diagram: Diagram, set: Subset, a: Item, b: Item) {
+  require diagram.is_set(set)
+  require every level in Int(diagram.nodes[set].level)..max_levels { a[level] == b[level] }
+  decreases set
+
+  claim diagram.has(set, a) == diagram.has(set, b)
+
+  if set >= 2 {
+    node = diagram.nodes[set]
+    ignores_earlier_levels(
+      diagram,
+      diagram.edges[node.first_edge + diagram.option(a, node.level)],
+      a,
+      b,
+    )
+  }
+}
+
+// So comparing a set with `nothing` tells whether it's empty.
+pub proof fn only_nothing_is_empty(diagram: Diagram, set: Subset) {
+  require diagram.is_set(set)
+  decreases set
+
+  claim (set != nothing) == any item: Item { diagram.has(set, item) }
+
+  if set == everything { prove diagram.has(set, [0; max_levels]) }
+  if set >= 2 {
+    node = diagram.nodes[set]
+    prove every option in 0..diagram.option_counts[node.level] {
+      if diagram.edges[node.first_edge + option] != nothing {
+        any item: Item { diagram.has(set, item) }
+      }
+    } by {
+      child = diagram.edges[node.first_edge + option]
+      only_nothing_is_empty(diagram, child)
+      prove every below: Item {
+        if diagram.has(child, below) { diagram.has(set, with_option(below, node.level, option)) }
+      } by {
+        ignores_earlier_levels(diagram, child, below, with_option(below, node.level, option))
+      }
+    }
   }
 }
