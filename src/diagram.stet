@@ -1,6 +1,6 @@
 // Sets of ways to answer a list of questions, as a reduced, ordered decision diagram. A set of
 // billions usually takes a few hundred nodes. Equal sets are the same node, so `==` compares them.
-part diagram_meaning
+part diagram_meaning, diagram_lemmas
 
 pub const max_levels = 32
 pub const max_options = 40
@@ -132,31 +132,52 @@ fn Diagram.combine(edit self, operation: Operation, a: Subset, b: Subset) -> Sub
 
 // Returns the set with the questions at these levels freed to have any answer.
 pub fn Diagram.forget(edit self, set: Subset, levels: Levels) -> Subset {
+  require set < @nodes.size
   claim @keeps(old self) and result < @nodes.size
   claim @nodes[result].level >= @nodes[set].level
+  claim every item: Item { @has(result, item) == @has_variant(set, levels, item) }
 
   level = Int(@nodes[set].level)
-  if set <= everything or levels >> level == 0 { return set }
+  if set <= everything or levels >> level == 0 {
+    proof nothing_to_forget(self, set, levels)
+    return set
+  }
+
   if @recall(:forget, set, levels) is some(known) { return known }
 
   options = @option_counts[level]
   var children = [nothing; max_options], answer = nothing
   for option in 0..options {
+    invariant @keeps(old self)
     invariant every done in 0..option { @is_below(children[done], level) }
+    invariant every done in 0..option, item: Item {
+      @has(children[done], item) == (old self).has_variant((old self).edge(set, done), levels, item)
+    }
 
     children[option] = @forget(@child(set, level, option), levels)
+    proof variants_are_kept(old self, self, (old self).edge(set, option), levels)
   }
 
+  proof variants_by_edge(old self, set, levels)
   if (levels >> level) & 1 == 0 {
     answer = @node(level, children[..options])
   } else {
-    for child in children[..options] {
-      invariant @is_below(answer, level)
+    spec forgotten = self
+    for at, child in children[..options] {
+      invariant @keeps(forgotten) and @is_below(answer, level)
+      invariant every item: Item {
+        @has(answer, item) == any done in 0..at { forgotten.has(children[done], item) }
+      }
 
       answer = @unite(answer, child)
     }
   }
 
+  prove every item: Item {
+    @has(answer, item) == (old self).has_variant(set, levels, item)
+  }
+
+  proof variants_are_kept(old self, self, set, levels)
   @remember(Remembered { operation: :forget, left: set, right: levels, answer })
   answer
 }

@@ -17,6 +17,28 @@ pub spec fn Diagram.has(self, set: Subset, item: Item) -> Bool {
   reaches(@nodes, @edges, @option_counts, set, item)
 }
 
+// Whether a set has an item that's like this one, except perhaps at these levels.
+pub spec fn Diagram.has_variant(self, set: Subset, levels: Levels, item: Item) -> Bool {
+  reaches_variant(@nodes, @edges, @option_counts, set, levels, item)
+}
+
+spec fn reaches_variant(
+  nodes: [Node],
+  edges: [Subset],
+  option_counts: [OptionCount],
+  set: Int,
+  levels: Levels,
+  item: Item,
+) -> Bool {
+  any other: Item {
+    differ_only_at(levels, item, other) and reaches(nodes, edges, option_counts, set, other)
+  }
+}
+
+pub spec fn differ_only_at(levels: Levels, a: Item, b: Item) -> Bool {
+  every level in 0..max_levels { has_bit32(levels, level) or a[level] == b[level] }
+}
+
 // Whether every set of an earlier diagram is still there, with the same items.
 pub spec fn Diagram.keeps(self, earlier: Diagram) -> Bool {
   earlier.nodes.is_prefix_of(@nodes)
@@ -88,7 +110,7 @@ spec fn combined(operation: Operation, left: Bool, right: Bool) -> Bool {
   if operation is :unite { left or right } else { left and right }
 }
 
-// Whether a remembered answer is the right one. It says nothing of what `forget` should give.
+// Whether a remembered answer is the right one.
 spec fn is_right(
   entry: Remembered,
   nodes: [Node],
@@ -96,7 +118,12 @@ spec fn is_right(
   option_counts: [OptionCount],
 ) -> Bool {
   if entry.answer >= nodes.size or entry.left >= nodes.size { return false }
-  if entry.operation is :forget { return nodes[entry.answer].level >= nodes[entry.left].level }
+  if entry.operation is :forget {
+    return nodes[entry.answer].level >= nodes[entry.left].level and every item: Item {
+      reaches(nodes, edges, option_counts, entry.answer, item)
+        == reaches_variant(nodes, edges, option_counts, entry.left, entry.right, item)
+    }
+  }
 
   entry.right < nodes.size
     and nodes[entry.answer].level >= min(nodes[entry.left].level, nodes[entry.right].level)
@@ -106,29 +133,6 @@ spec fn is_right(
       reaches(nodes, edges, option_counts, entry.answer, item)
         == combined(entry.operation, left, right)
     }
-}
-
-// New nodes don't change the meaning of old ones.
-proof fn growth_is_harmless(
-  nodes: [Node],
-  edges: [Subset],
-  more_nodes: [Node],
-  more_edges: [Subset],
-  option_counts: [OptionCount],
-  set: Int,
-  item: Item,
-) {
-  require nodes.is_prefix_of(more_nodes), edges.is_prefix_of(more_edges), 0 <= set < nodes.size
-  require every id in 2..nodes.size { leads_down(nodes[id], id, edges, option_counts) }
-  decreases set
-
-  claim reaches(more_nodes, more_edges, option_counts, set, item)
-    == reaches(nodes, edges, option_counts, set, item)
-
-  if set >= 2 {
-    child = edges[nodes[set].first_edge + option_at(item, nodes[set].level, option_counts)]
-    growth_is_harmless(nodes, edges, more_nodes, more_edges, option_counts, child, item)
-  }
 }
 
 // The option that an item takes at a level.
@@ -146,47 +150,8 @@ pub spec fn with_option(item: Item, level: Int, option: Int) -> Item {
   changed
 }
 
-// A set ignores the levels before its node's.
-proof fn ignores_earlier_levels(diagram: Diagram, set: Subset, a: Item, b: Item) {
-  require diagram.is_set(set)
-  require every level in Int(diagram.nodes[set].level)..max_levels { a[level] == b[level] }
-  decreases set
-
-  claim diagram.has(set, a) == diagram.has(set, b)
-
-  if set >= 2 {
-    node = diagram.nodes[set]
-    ignores_earlier_levels(
-      diagram,
-      diagram.edges[node.first_edge + diagram.option(a, node.level)],
-      a,
-      b,
-    )
-  }
-}
-
-// So comparing a set with `nothing` tells whether it's empty.
-pub proof fn only_nothing_is_empty(diagram: Diagram, set: Subset) {
-  require diagram.is_set(set)
-  decreases set
-
-  claim (set != nothing) == any item: Item { diagram.has(set, item) }
-
-  if set == everything { prove diagram.has(set, [0; max_levels]) }
-  if set >= 2 {
-    node = diagram.nodes[set]
-    prove every option in 0..diagram.option_counts[node.level] {
-      if diagram.edges[node.first_edge + option] != nothing {
-        any item: Item { diagram.has(set, item) }
-      }
-    } by {
-      child = diagram.edges[node.first_edge + option]
-      only_nothing_is_empty(diagram, child)
-      prove every below: Item {
-        if diagram.has(child, below) { diagram.has(set, with_option(below, node.level, option)) }
-      } by {
-        ignores_earlier_levels(diagram, child, below, with_option(below, node.level, option))
-      }
-    }
-  }
+// Where one of a node's edges leads.
+spec fn Diagram.edge(self, set: Subset, option: Int) -> Subset {
+  node = @nodes.get(set) else return nothing
+  @edges.get(node.first_edge + option) else nothing
 }

@@ -1,0 +1,140 @@
+// The lemmas behind the claims in diagram.stet.
+part of diagram
+
+// New nodes don't change the meaning of old ones.
+proof fn growth_is_harmless(
+  nodes: [Node],
+  edges: [Subset],
+  more_nodes: [Node],
+  more_edges: [Subset],
+  option_counts: [OptionCount],
+  set: Int,
+  item: Item,
+) {
+  require nodes.is_prefix_of(more_nodes), edges.is_prefix_of(more_edges), 0 <= set < nodes.size
+  require every id in 2..nodes.size { leads_down(nodes[id], id, edges, option_counts) }
+  decreases set
+
+  claim reaches(more_nodes, more_edges, option_counts, set, item)
+    == reaches(nodes, edges, option_counts, set, item)
+
+  if set >= 2 {
+    child = edges[nodes[set].first_edge + option_at(item, nodes[set].level, option_counts)]
+    growth_is_harmless(nodes, edges, more_nodes, more_edges, option_counts, child, item)
+  }
+}
+
+// A set ignores the levels before its node's.
+proof fn ignores_earlier_levels(diagram: Diagram, set: Subset, a: Item, b: Item) {
+  require diagram.is_set(set)
+  require every level in Int(diagram.nodes[set].level)..max_levels { a[level] == b[level] }
+  decreases set
+
+  claim diagram.has(set, a) == diagram.has(set, b)
+
+  if set >= 2 {
+    node = diagram.nodes[set]
+    ignores_earlier_levels(
+      diagram,
+      diagram.edges[node.first_edge + diagram.option(a, node.level)],
+      a,
+      b,
+    )
+  }
+}
+
+// So comparing a set with `nothing` tells whether it's empty.
+pub proof fn only_nothing_is_empty(diagram: Diagram, set: Subset) {
+  require diagram.is_set(set)
+  decreases set
+
+  claim (set != nothing) == any item: Item { diagram.has(set, item) }
+
+  if set == everything { prove diagram.has(set, [0; max_levels]) }
+  if set >= 2 {
+    node = diagram.nodes[set]
+    prove every option in 0..diagram.option_counts[node.level] {
+      if diagram.edges[node.first_edge + option] != nothing {
+        any item: Item { diagram.has(set, item) }
+      }
+    } by {
+      child = diagram.edges[node.first_edge + option]
+      only_nothing_is_empty(diagram, child)
+      prove every below: Item {
+        if diagram.has(child, below) { diagram.has(set, with_option(below, node.level, option)) }
+      } by {
+        ignores_earlier_levels(diagram, child, below, with_option(below, node.level, option))
+      }
+    }
+  }
+}
+
+proof fn nothing_to_forget(diagram: Diagram, set: Subset, levels: Levels) {
+  require diagram.is_set(set), set <= everything or levels >> diagram.nodes[set].level == 0
+
+  claim every item: Item {
+    diagram.has_variant(set, levels, item) == diagram.has(set, item)
+  }
+
+  prove every item: Item { differ_only_at(levels, item, item) }
+
+  if set > everything {
+    first = Int(diagram.nodes[set].level)
+    prove every level in first..max_levels { not has_bit32(levels, level) } by {
+      no_bits_from(levels, first, level)
+    }
+
+    prove every item: Item, other: Item {
+      if differ_only_at(levels, item, other) { diagram.has(set, item) == diagram.has(set, other) }
+    } by {
+      ignores_earlier_levels(diagram, set, item, other)
+    }
+  }
+}
+
+proof fn no_bits_from(levels: Levels, first: Int, level: Int) {
+  require 0 <= first <= level < max_levels, levels >> first == 0
+  claim not has_bit32(levels, level)
+}
+
+proof fn variants_are_kept(earlier: Diagram, later: Diagram, set: Subset, levels: Levels) {
+  require later.keeps(earlier), earlier.is_set(set)
+
+  claim every item: Item {
+    later.has_variant(set, levels, item) == earlier.has_variant(set, levels, item)
+  }
+}
+
+// A variant may take any of a node's edges if its level is freed, and otherwise takes the item's.
+proof fn variants_by_edge(diagram: Diagram, set: Subset, levels: Levels) {
+  require diagram.is_set(set), set > everything
+
+  spec level = Int(diagram.nodes[set].level)
+
+  claim every item: Item {
+    diagram.has_variant(set, levels, item)
+      == if has_bit32(levels, level) {
+        any option in 0..diagram.option_counts[level] {
+          diagram.has_variant(diagram.edge(set, option), levels, item)
+        }
+      } else {
+        diagram.has_variant(diagram.edge(set, diagram.option(item, level)), levels, item)
+      }
+  }
+
+  prove every item: Item {
+    diagram.has(set, item) == diagram.has(diagram.edge(set, diagram.option(item, level)), item)
+  }
+
+  prove every option in 0..diagram.option_counts[level], item: Item, other: Item {
+    if has_bit32(levels, level)
+        and differ_only_at(levels, item, other)
+        and diagram.has(diagram.edge(set, option), other) {
+      diagram.has_variant(set, levels, item)
+    }
+  } by {
+    moved = with_option(other, level, option)
+    ignores_earlier_levels(diagram, diagram.edge(set, option), other, moved)
+    prove differ_only_at(levels, item, moved) and diagram.has(set, moved)
+  }
+}
