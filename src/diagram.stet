@@ -40,13 +40,20 @@ pub type Diagram {
     and @nodes[1].level == @option_counts.size
   claim every id in 2..@nodes.size { leads_down(@nodes[id], id, @edges, @option_counts) }
   claim every id in 2..@nodes.size { is_reduced(@nodes[id], @nodes, @edges, @option_counts) }
+  claim @nodes[0].count == 0 and @nodes[1].count == ways_before(@option_counts, @option_counts.size)
+  claim every id in 2..@nodes.size { is_counted(@nodes[id], @nodes, @edges, @option_counts) }
   claim every entry in @cache { is_right(entry, @nodes, @edges, @option_counts) }
 
 pub fn Diagram.new(option_counts: [OptionCount]) -> Diagram {
   require option_counts.size <= max_levels
 
   var total = 1
-  for options in option_counts { total *= options }
+  for at, options in option_counts {
+    invariant total == ways_before(option_counts, at)
+
+    total *= options
+  }
+
   level = u32(option_counts.size)
   Diagram {
     option_counts,
@@ -57,7 +64,12 @@ pub fn Diagram.new(option_counts: [OptionCount]) -> Diagram {
   }
 }
 
-pub fn Diagram.count(self, set: Subset) -> Int { @nodes[set].count }
+pub fn Diagram.count(self, set: Subset) -> Int {
+  claim result == @items().count(item => @has(set, item))
+
+  proof if set < @nodes.size { count_is_exact(self, set, 0, [0; max_levels]) }
+  @nodes[set].count
+}
 
 pub fn Diagram.node_count(self) -> Size { @nodes.size }
 
@@ -240,7 +252,12 @@ fn Diagram.node(edit self, level: Int, children: [Subset]) -> Subset {
 
   // A child ignores this level, so its count is a multiple of the number of options.
   var total: i128 = 0
-  for child in children { total += @count(child) }
+  for at, child in children {
+    invariant total == range_list(0, at).sum(option => count_at(@nodes, children, option))
+
+    total += @nodes[child].count
+  }
+
   id = Subset(@nodes.size)
   @nodes.push(Node {
     count: Int(total / children.size),
@@ -256,6 +273,18 @@ fn Diagram.node(edit self, level: Int, children: [Subset]) -> Subset {
       growth_is_harmless(old @nodes, old @edges, @nodes, @edges, @option_counts, set, item)
     }
   }
+
+  prove every earlier in 2..Int(id) {
+    is_counted(@nodes[earlier], @nodes, @edges, @option_counts)
+  } by {
+    count_is_kept(old @nodes, old @edges, @nodes, @edges, @option_counts, @nodes[earlier])
+  }
+
+  proof sum_same(
+    range_list(0, children.size),
+    option => count_at(old @nodes, children, option),
+    option => count_at(@nodes, @edges, @nodes[id].first_edge + option),
+  )
 
   @slots[slot] = id
   if 2 * @nodes.size > @slots.size { @grow() }

@@ -138,3 +138,108 @@ proof fn variants_by_edge(diagram: Diagram, set: Subset, levels: Levels) {
     prove differ_only_at(levels, item, moved) and diagram.has(set, moved)
   }
 }
+
+proof fn count_by_option(
+  option_counts: [OptionCount],
+  level: Int,
+  item: Item,
+  limit: Int,
+  test: fn(Item) -> Bool,
+) {
+  require 0 <= level < option_counts.size, 0 <= limit <= max_options
+
+  claim completions_below(option_counts, level, item, limit).count(test)
+    == range_list(0, limit).sum(
+      option => completions(option_counts, level + 1, with_option(item, level, option)).count(test)
+    )
+}
+
+proof fn completions_keep_answers(
+  option_counts: [OptionCount],
+  level: Int,
+  item: Item,
+  limit: Int,
+) {
+  require 0 <= level < option_counts.size <= max_levels, limit <= max_options
+  decreases (option_counts.size - level, limit)
+
+  claim every full in completions_below(option_counts, level, item, limit), at in 0..level {
+    full[at] == item[at]
+  }
+
+  if limit <= 0 { return }
+  completions_keep_answers(option_counts, level, item, limit - 1)
+  if level + 1 < option_counts.size {
+    completions_keep_answers(
+      option_counts,
+      level + 1,
+      with_option(item, level, limit - 1),
+      option_counts[level + 1],
+    )
+  }
+}
+
+// A set that ignores the levels before this one has as many items for each way to answer them.
+proof fn count_is_exact(diagram: Diagram, set: Subset, level: Int, item: Item) {
+  require diagram.is_set(set), 0 <= level <= diagram.nodes[set].level
+  decreases diagram.option_counts.size - level
+
+  spec counts = diagram.option_counts
+
+  claim diagram.nodes[set].count
+    == ways_before(counts, level)
+      * completions(counts, level, item).count(it => diagram.has(set, it))
+
+  if level >= counts.size { return }
+  node = diagram.nodes[set]
+  options = range_list(0, counts[level])
+  prove every option in 0..counts[level] {
+    diagram.count_via(set, level, option)
+      == ways_before(counts, level + 1)
+        * completions(counts, level + 1, with_option(item, level, option))
+          .count(it => diagram.has(set, it))
+  } by {
+    child = if node.level == level { diagram.edge(set, option) } else { set }
+    next = with_option(item, level, option)
+    count_is_exact(diagram, child, level + 1, next)
+    if level + 1 < counts.size {
+      completions_keep_answers(counts, level + 1, next, counts[level + 1])
+    }
+
+    count_same(
+      completions(counts, level + 1, next),
+      it => diagram.has(set, it),
+      it => diagram.has(child, it),
+    )
+  }
+
+  count_by_option(counts, level, item, counts[level], it => diagram.has(set, it))
+  sum_scaled(
+    options,
+    ways_before(counts, level + 1),
+    option => completions(counts, level + 1, with_option(item, level, option))
+      .count(it => diagram.has(set, it)),
+    option => diagram.count_via(set, level, option),
+  )
+  prove node.count == options.sum(option => diagram.count_via(set, level, option)) / counts[level]
+}
+
+spec fn Diagram.count_via(self, set: Subset, level: Int, option: Int) -> Int {
+  node = @nodes.get(set) else return 0
+  if node.level == level { count_at(@nodes, @edges, node.first_edge + option) } else { node.count }
+}
+
+proof fn count_is_kept(
+  nodes: [Node],
+  edges: [Subset],
+  more_nodes: [Node],
+  more_edges: [Subset],
+  option_counts: [OptionCount],
+  node: Node,
+) {
+  require nodes.is_prefix_of(more_nodes), edges.is_prefix_of(more_edges)
+  require is_reduced(node, nodes, edges, option_counts),
+    is_counted(node, nodes, edges, option_counts)
+
+  claim is_counted(node, more_nodes, more_edges, option_counts)
+}

@@ -155,3 +155,55 @@ spec fn Diagram.edge(self, set: Subset, option: Int) -> Subset {
   node = @nodes.get(set) else return nothing
   @edges.get(node.first_edge + option) else nothing
 }
+
+// Lists every way to answer the questions from `level` on, after `item`'s answers to the others.
+spec fn completions(option_counts: [OptionCount], level: Int, item: Item) -> [Item] {
+  decreases (option_counts.size - level, max_options + 1)
+
+  if level < 0 or level >= option_counts.size { return [item] }
+  completions_below(option_counts, level, item, option_counts[level])
+}
+
+// Lists those whose option at `level` is below a limit.
+spec fn completions_below(
+  option_counts: [OptionCount],
+  level: Int,
+  item: Item,
+  limit: Int,
+) -> [Item] {
+  require 0 <= level < option_counts.size, limit <= max_options
+  decreases (option_counts.size - level, limit)
+
+  if limit <= 0 { return [] }
+  completions_below(option_counts, level, item, limit - 1)
+    + completions(option_counts, level + 1, with_option(item, level, limit - 1))
+}
+
+// Lists every way to answer all the questions, once each.
+pub spec fn Diagram.items(self) -> [Item] { completions(@option_counts, 0, [0; max_levels]) }
+
+// The number of ways to answer the questions before a level.
+spec fn ways_before(option_counts: [OptionCount], level: Int) -> Int {
+  claim result >= 1
+
+  if level <= 0 or level > option_counts.size { return 1 }
+  ways_before(option_counts, level - 1) * option_counts[level - 1]
+}
+
+// A node's count is the average of its children's.
+spec fn is_counted(
+  node: Node,
+  nodes: [Node],
+  edges: [Subset],
+  option_counts: [OptionCount],
+) -> Bool {
+  options = option_counts.get(node.level) else return false
+  node.count
+    == range_list(0, options).sum(option => count_at(nodes, edges, node.first_edge + option))
+      / options
+}
+
+spec fn count_at(nodes: [Node], edges: [Subset], at: Int) -> Int {
+  child = edges.get(at) else return 0
+  if child < nodes.size { nodes[child].count } else { 0 }
+}
