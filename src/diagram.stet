@@ -28,7 +28,7 @@ const first_table_size = 1 << 10
 const blank = Remembered { operation: :intersect, left: nothing, right: nothing, answer: nothing }
 
 pub type Diagram {
-  option_counts: List<OptionCount>,
+  pub readonly option_counts: List<OptionCount>,
   nodes: List<Node>,
   edges: List<Subset>,
   slots: List<Subset>,      // a hash table of the nodes, at most half full, where `nothing` is free
@@ -46,6 +46,7 @@ pub type Diagram {
 
 pub fn Diagram.new(option_counts: [OptionCount]) -> Diagram {
   require option_counts.size <= max_levels
+  claim result.option_counts == option_counts
 
   var total = 1
   for at, options in option_counts {

@@ -98,10 +98,13 @@ pub proof fn undecided_choices_are_irrelevant(
   require fuller.extends(partial)
 
   claim if place(cursor, member, inner, machine, partial) returns placed {
-    place(cursor, member, inner, machine, fuller) == placed
+    place(cursor, member, inner, machine, fuller) returns _
+      and place(cursor, member, inner, machine, fuller) == placed
   }
 
-  claim if finish(cursor, partial) returns shape { finish(cursor, fuller) == shape }
+  claim if finish(cursor, partial) returns shape {
+    finish(cursor, fuller) returns _ and finish(cursor, fuller) == shape
+  }
 }
 
 // Whether placing a member may need a choice. It leaves out what an inner record's members need.

@@ -18,6 +18,8 @@ pub fn explaining(
   id: RecordId,
   expected: Map<Quantity, Int>,
 ) -> Subset {
+  proved require family.is_set(start)
+
   inner = inner_shapes(edit family, start, records, id)
   var cursors = first_cursors(start), unchecked = expected.size
   for index, member in records[id].members {
@@ -35,7 +37,7 @@ pub fn explaining(
   var kept = nothing
   size = expected.get(:size)
   for shape, set in finish(edit family, cursors) {
-    if size is none or size == shape.size { kept = family.sets.unite(kept, set) }
+    if size is none or size == shape.size { kept = family.unite(kept, set) }
   }
 
   kept
@@ -48,6 +50,8 @@ pub fn each_quantity(
   records: [Record],
   id: RecordId,
 ) -> List<(Quantity, Cases<Int>)> {
+  proved require family.is_set(start)
+
   inner = inner_shapes(edit family, start, records, id)
   var cursors = first_cursors(start), found = List<(Quantity, Cases<Int>)>()
   for index, member in records[id].members {
@@ -72,12 +76,16 @@ pub fn each_layout(
   records: [Record],
   id: RecordId,
 ) -> List<Subset> {
+  proved require family.is_set(start)
+
   inner = inner_shapes(edit family, start, records, id)
   members = records[id].members
 
   // Each entry has rules that agree on the positions of that many members.
   var pending: List<(Int, Cases<Cursor>)> = [(0, first_cursors(start))], parts = List<Subset>()
   while pending.pop() is some((done, cursors)) {
+    invariant every entry in pending { family.are_cases(entry.1) }
+
     if done == members.size {
       for _, set in sizes(edit family, cursors) { parts.push(set) }
       continue
@@ -85,10 +93,16 @@ pub fn each_layout(
 
     var by_position = Map<Offset?, Cases<Cursor>>()
     for placed, set in advance(edit family, cursors, members[done], inner) {
+      invariant every _, next in by_position { family.are_cases(next) }
+
       by_position.get_or_insert(placed.position, Map())[placed.next] = set
     }
 
-    for _, next in by_position { pending.push((done + 1, next)) }
+    for _, next in by_position {
+      invariant every entry in pending { family.are_cases(entry.1) }
+
+      pending.push((done + 1, next))
+    }
   }
 
   parts
@@ -115,6 +129,9 @@ fn inner_shapes(
   records: [Record],
   outer: RecordId,
 ) -> InnerShapes {
+  proved require family.is_set(start)
+  claim family.keeps(old family)
+
   var shapes: InnerShapes = Map()
   for id in with_inner_records(records, outer) {
     if id == outer { continue }
@@ -138,40 +155,68 @@ fn advance(
   member: Member,
   inner: InnerShapes,
 ) -> Cases<Placed> {
-  machine = family.machine
+  proved require family.are_cases(cursors)
+  claim family.keeps(old family)
+  claim if succeeds { family.are_cases(result) }
+
   var placements = Map<Placed, Subset>()
   for cursor, set in cursors {
+    invariant family.keeps(old family) and family.are_cases(placements)
+
     id = member.inner() else {
-      family.split(
-        set,
-        edit placements,
-        rules => layout.place(cursor, member, none, machine, rules),
-      )
+      add_placements(edit family, set, cursor, member, none, edit placements)
       continue
     }
 
     for shape, having_shape in inner[id] {
-      part = family.sets.intersect(set, having_shape)
-      family.split(
-        part,
-        edit placements,
-        rules => layout.place(cursor, member, shape, machine, rules),
-      )
+      invariant family.keeps(old family) and family.are_cases(placements)
+
+      part = family.intersect(set, having_shape)
+      add_placements(edit family, part, cursor, member, shape, edit placements)
     }
   }
 
   placements
 }
 
+fn add_placements(
+  edit family: Family,
+  set: Subset,
+  cursor: Cursor,
+  member: Member,
+  inner: Shape?,
+  edit placements: Cases<Placed>,
+) {
+  proved require family.is_set(set) and family.are_cases(placements)
+  claim family.keeps(old family) and family.are_cases(placements)
+
+  machine = family.machine
+  family.split(set, edit placements, rules => layout.place(cursor, member, inner, machine, rules))
+}
+
 fn next_cursors(edit family: Family, placements: Cases<Placed>) -> Cases<Cursor> {
+  proved require family.are_cases(placements)
+  claim family.keeps(old family) and family.are_cases(result)
+
   var cursors = Map<Cursor, Subset>()
-  for placed, set in placements { family.add_case(edit cursors, placed.next, set) }
+  for placed, set in placements {
+    invariant family.keeps(old family) and family.are_cases(cursors)
+
+    family.add_case(edit cursors, placed.next, set)
+  }
+
   cursors
 }
 
 fn finish(edit family: Family, cursors: Cases<Cursor>) -> Cases<Shape> {
+  proved require family.are_cases(cursors)
+  claim family.keeps(old family)
+  claim if succeeds { family.are_cases(result) }
+
   var shapes = Map<Shape, Subset>()
   for cursor, set in cursors {
+    invariant family.keeps(old family) and family.are_cases(shapes)
+
     family.split(set, edit shapes, rules => layout.finish(cursor, rules))
   }
 
@@ -179,7 +224,18 @@ fn finish(edit family: Family, cursors: Cases<Cursor>) -> Cases<Shape> {
 }
 
 fn sizes(edit family: Family, cursors: Cases<Cursor>) -> Cases<Int> {
+  proved require family.are_cases(cursors)
+  claim family.keeps(old family)
+  claim if succeeds { family.are_cases(result) }
+
   var found = Map<Int, Subset>()
-  for shape, set in finish(edit family, cursors) { family.add_case(edit found, shape.size, set) }
+  shapes = finish(edit family, cursors)
+  spec finished = family
+  for shape, set in shapes {
+    invariant family.keeps(finished) and family.are_cases(found)
+
+    family.add_case(edit found, shape.size, set)
+  }
+
   found
 }

@@ -87,7 +87,47 @@ pub type Answer =
   | zero_width(ZeroWidth)
   | aligning(Aligning)
 
+pub fn Answer.choice(self) -> Choice {
+  match self {
+    :alignment(scalar, _) => :alignment(scalar)
+    :array_boundary(_) => :array_boundary
+    :record_boundary(_) => :record_boundary
+    :tail(_) => :tail
+    :packing(_) => :packing
+    :unit(_) => :unit
+    :bit_order(_) => :bit_order
+    :zero_width(_) => :zero_width
+    :aligning(_) => :aligning
+  }
+}
+
+// How these rules make a choice, if they do.
+pub spec fn Rules.answer_to(self, choice: Choice) -> Answer? {
+  match choice {
+    :alignment(scalar) => Answer.alignment(scalar, try @alignments[Int(scalar)])
+    :array_boundary => Answer.array_boundary(try @array_boundary)
+    :record_boundary => Answer.record_boundary(try @record_boundary)
+    :tail => Answer.tail(try @tail)
+    :packing => Answer.packing(try @packing)
+    :unit => Answer.unit(try @unit)
+    :bit_order => Answer.bit_order(try @bit_order)
+    :zero_width => Answer.zero_width(try @zero_width)
+    :aligning => Answer.aligning(try @aligning)
+  }
+}
+
 pub fn Rules.adopt(edit self, answer: Answer) {
+  claim every choice: Choice {
+    @answer_to(choice)
+      == if choice == answer.choice() { answer } else { (old self).answer_to(choice) }
+  }
+
+  claim every fuller: Rules {
+    if fuller.extends(old self) and fuller.answer_to(answer.choice()) == answer {
+      fuller.extends(self)
+    }
+  }
+
   match answer {
     :alignment(scalar, boundary) => @alignments[Int(scalar)] = boundary
     :array_boundary(boundary) => @array_boundary = boundary

@@ -1,6 +1,6 @@
 // The rules that explain every measurement, kept as groups of choices that are independent of each
 // other. A record's measurements only touch the groups that its layout may depend on.
-import ./diagram { Diagram, Level, Levels, Subset, everything, nothing }
+import ./diagram { Level, Levels, Subset, everything, nothing }
 import ./family { Family }
 import ./layout
 import ./notebook { Measurement, Quantity }
@@ -39,7 +39,7 @@ pub fn solve(edit family: Family, records: [Record], measurements: [Measurement]
     if after == nothing { return none }
     if after == before.set { continue }
     survivors.groups.retain(group => group.levels & before.levels == 0)
-    survivors.groups.append(independent_groups(edit family.sets, Group { ..before, set: after }))
+    survivors.groups.append(independent_groups(edit family, Group { ..before, set: after }))
   }
 
   survivors.groups.sort_by(group => group.levels.trailing_zeros())
@@ -48,6 +48,8 @@ pub fn solve(edit family: Family, records: [Record], measurements: [Measurement]
 
 // Joins the groups that have a choice that a record's layout may depend on.
 pub fn Survivors.concerning(self, edit family: Family, records: [Record], id: RecordId) -> Group {
+  claim family.keeps(old family) and family.is_set(result.set)
+
   ids = outcomes.with_inner_records(records, id)
   var needed: Levels = 0
   for level, question in family.questions {
@@ -64,7 +66,7 @@ pub fn Survivors.concerning(self, edit family: Family, records: [Record], id: Re
     if group.levels & needed == 0 { continue }
     joined = Group {
       levels: joined.levels | group.levels,
-      set: family.sets.intersect(joined.set, group.set),
+      set: family.intersect(joined.set, group.set),
     }
   }
 
@@ -73,22 +75,22 @@ pub fn Survivors.concerning(self, edit family: Family, records: [Record], id: Re
 
 // Breaks a group into as many independent ones as it can. It takes in one level at a time, ignoring
 // those that are still to come, and joins that level to each earlier group that it's linked with.
-fn independent_groups(edit sets: Diagram, whole: Group) -> List<Group> {
+fn independent_groups(edit family: Family, whole: Group) -> List<Group> {
   var groups = List<Group>(), to_come = whole.levels
   for level in whole.level_list() {
     to_come &= ~bit(level)
-    so_far = sets.forget(whole.set, to_come)
+    so_far = family.forget(whole.set, to_come)
     var linked = bit(level), apart = List<Group>()
     for group in groups {
-      others = sets.forget(so_far, group.levels)
-      if sets.intersect(group.set, others) == so_far {
+      others = family.forget(so_far, group.levels)
+      if family.intersect(group.set, others) == so_far {
         apart.push(group)
       } else {
         linked |= group.levels
       }
     }
 
-    apart.push(Group { levels: linked, set: sets.forget(so_far, whole.levels & ~linked) })
+    apart.push(Group { levels: linked, set: family.forget(so_far, whole.levels & ~linked) })
     groups = apart
   }
 
@@ -126,7 +128,7 @@ pub fn Survivors.count(self, family: Family) -> Int {
 // Returns all the survivors as one subset.
 pub fn Survivors.all(self, edit family: Family) -> Subset {
   var all = everything
-  for group in @groups { all = family.sets.intersect(all, group.set) }
+  for group in @groups { all = family.intersect(all, group.set) }
   all
 }
 

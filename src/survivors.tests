@@ -67,7 +67,7 @@ fn subset_of(rows: [List<Answer>], edit family: Family) -> Subset {
     for option, answer in question.answers {
       if rows.any(row => row.has(answer)) {
         part = family.part_giving(set, level, option)
-        allowed = family.sets.unite(allowed, part)
+        allowed = family.unite(allowed, part)
       }
     }
 
@@ -96,7 +96,7 @@ test "on larger machines, the survivors are exact in a slice of the family" (see
   survivors = solve(edit family, model.named(records), measurements) else panic("nothing survived")
   all = survivors.all(edit family)
   sliced = subset_of(slice, edit family)
-  found = family.sets.intersect(all, sliced)
+  found = family.intersect(all, sliced)
   expected = model.combinations(slice)
     .filter(it => model.explains(it, records, family.machine, measurements))
   expect rules_in(family, found) == Set.of(expected)
@@ -120,17 +120,14 @@ test "choices are linked by a measurement, and come apart again when it's explai
 }
 
 test "three choices can be linked though any two are independent" {
-  var sets = Diagram.new([2, 2, 2, 2]), even = nothing
+  // Levels 6 to 9 are the alignments, which have two answers each.
+  var family = Family.new(model.small_machine()), even = nothing
   for (a, b, c) in [(0, 0, 0), (0, 1, 1), (1, 0, 1), (1, 1, 0)] {
     var one = everything
-    for (level, option) in [(0, a), (1, b), (3, c)] {
-      only = sets.only(level, option)
-      one = sets.intersect(one, only)
-    }
-
-    even = sets.unite(even, one)
+    for (level, option) in [(6, a), (7, b), (9, c)] { one = family.part_giving(one, level, option) }
+    even = family.unite(even, one)
   }
 
-  expect independent_groups(edit sets, Group { levels: 0b1111, set: even })
-    == [Group { levels: 0b0100, set: everything }, Group { levels: 0b1011, set: even }]
+  expect independent_groups(edit family, Group { levels: 0b1111 << 6, set: even })
+    == [Group { levels: 0b0100 << 6, set: everything }, Group { levels: 0b1011 << 6, set: even }]
 }

@@ -1,0 +1,94 @@
+// What a family's subsets mean, for the claims in family.stet and in the modules that use it.
+part of family
+
+// The set of rules that an item stands for. Claims about every set of rules in the family are
+// written as claims about every item.
+pub spec fn rules_of(questions: [Question], item: Item) -> Rules {
+  opaque
+
+  first_answers(questions, item, questions.size)
+}
+
+spec fn first_answers(questions: [Question], item: Item, count: Int) -> Rules {
+  if count <= 0 or count > questions.size { return Rules {} }
+  var rules = first_answers(questions, item, count - 1)
+  answer = answer_at(questions[count - 1], item, count - 1) else return rules
+  rules.adopt(answer)
+  rules
+}
+
+// As in the diagram, an option that's out of range counts as the first.
+spec fn answer_at(question: Question, item: Item, level: Int) -> Answer? {
+  question.answers.get(item.get(level) else 0) else question.answers.first()
+}
+
+pub spec fn Family.has(self, set: Subset, item: Item) -> Bool { @sets.has(set, item) }
+
+pub spec fn Family.is_set(self, set: Subset) -> Bool { @sets.is_set(set) }
+
+// Whether this is an earlier family, with perhaps more subsets.
+pub spec fn Family.keeps(self, earlier: Family) -> Bool {
+  @machine == earlier.machine and @questions == earlier.questions and @sets.keeps(earlier.sets)
+}
+
+// Whether an item is filed under an outcome.
+pub spec fn Family.is_in<T: Key + Plain>(self, cases: Cases<T>, outcome: T, item: Item) -> Bool {
+  cases.get(outcome) is some(set) and @has(set, item)
+}
+
+pub spec fn Family.are_cases<T: Key + Plain>(self, cases: Cases<T>) -> Bool {
+  every _, set in cases { @is_set(set) }
+}
+
+// Whether an attempt gives an outcome under some of these rules' choices.
+pub spec fn gives<T: Key + Plain>(
+  attempt: fn(Rules) -> T fails Choice,
+  rules: Rules,
+  outcome: T,
+) -> Bool {
+  any partial: Rules {
+    rules.extends(partial) and attempt(partial) returns _ and attempt(partial) returns outcome
+  }
+}
+
+// Whether a part of a subset has made all the choices in `decided` in the same way.
+spec fn Family.is_pending(self, decided: Rules, part: Subset, whole: Subset) -> Bool {
+  @is_set(part) and every item: Item {
+    if @has(part, item) {
+      @has(whole, item) and rules_of(@questions, item).extends(decided)
+    }
+  }
+}
+
+spec fn are_answers(sets: Diagram, level: Int, row: [Subset]) -> Bool {
+  sets.option_counts.get(level) is some(options)
+    and row.size == options
+    and every option, set in row { is_answer(sets, level, option, set) }
+}
+
+spec fn is_answer(sets: Diagram, level: Int, option: Int, set: Subset) -> Bool {
+  sets.is_set(set)
+    and every item: Item { sets.has(set, item) == (sets.option(item, level) == option) }
+}
+
+// An item's rules give the answer that its option names.
+pub proof fn rules_give_answer(family: Family, level: Int, item: Item) {
+  require 0 <= level < family.questions.size
+
+  spec question = family.questions[level]
+
+  claim rules_of(family.questions, item).answer_to(question.choice)
+    == question.answers[family.sets.option(item, level)]
+
+  answer_stays(family.questions, level, item, family.questions.size)
+  unfold rules_of(family.questions, item)
+}
+
+proof fn answer_stays(questions: Questions, level: Int, item: Item, count: Int) {
+  require 0 <= level < count <= questions.size, questions[level].answers.size > 0
+
+  claim first_answers(questions, item, count).answer_to(questions[level].choice)
+    == answer_at(questions[level], item, level)
+
+  if level < count - 1 { answer_stays(questions, level, item, count - 1) }
+}
