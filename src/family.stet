@@ -3,6 +3,8 @@
 part family_meaning
 
 import ./diagram { Diagram, Item, Level, Levels, Subset, everything, nothing }
+import ./layout { Compiler }
+import ./record { Record }
 import ./machine { Machine, Scalar, max_scalar_size }
 import ./rules { Aligning, Answer, BitOrder, Boundary, Choice, Packing, Rules, Unit, ZeroWidth }
 

@@ -22,6 +22,11 @@ spec fn answer_at(question: Question, item: Item, level: Int) -> Answer? {
   question.answers.get(item.get(level) else 0) else question.answers.first()
 }
 
+// The compiler that follows an item's rules.
+pub spec fn Family.compiler(self, records: [Record], item: Item) -> Compiler {
+  Compiler { records, machine: @machine, rules: rules_of(@questions, item) }
+}
+
 pub spec fn Family.has(self, set: Subset, item: Item) -> Bool { @sets.has(set, item) }
 
 pub spec fn Family.is_set(self, set: Subset) -> Bool { @sets.is_set(set) }
@@ -36,6 +41,16 @@ pub spec fn Family.is_in<T: Key + Plain>(self, cases: Cases<T>, outcome: T, item
   cases.get(outcome) is some(set) and @has(set, item)
 }
 
+// Whether there is an outcome, and the item is filed under it.
+pub spec fn Family.is_filed<T: Key + Plain>(
+  self,
+  cases: Cases<T>,
+  outcome: T?,
+  item: Item,
+) -> Bool {
+  outcome is some(found) and @is_in(cases, found, item)
+}
+
 pub spec fn Family.are_cases<T: Key + Plain>(self, cases: Cases<T>) -> Bool {
   every _, set in cases { @is_set(set) }
 }
@@ -47,8 +62,13 @@ pub spec fn gives<T: Key + Plain>(
   outcome: T,
 ) -> Bool {
   any partial: Rules {
-    rules.extends(partial) and attempt(partial) returns _ and attempt(partial) returns outcome
+    rules.extends(partial) and outcome_of(attempt, partial) == outcome
   }
+}
+
+// To a proof, an ordinary function's optional result is none if the call would panic.
+fn outcome_of<T: Key + Plain>(attempt: fn(Rules) -> T fails Choice, rules: Rules) -> T? {
+  attempt(rules) catch _ { return none }
 }
 
 // Whether a part of a subset has made all the choices in `decided` in the same way.

@@ -1,7 +1,9 @@
 // Lays out a record as a compiler would under a given set of rules, a member at a time. Each
 // function here fails with a Choice if it needs one that the rules leave undecided.
+part layout_meaning
+
 import ./machine { CharBits, Machine, Scalar, ScalarSize }
-import ./record { BitField, Element, Member, Width }
+import ./record { BitField, Element, Member, Record, Width }
 import ./rules { Boundary, Choice, Packing, Rules }
 
 pub type Offset = Int where it >= 0
@@ -44,9 +46,9 @@ pub fn lay_out_all(records: [List<Member>], machine: Machine, rules: Rules) -> L
 fn lay_out(members: [Member], shapes: [Shape], machine: Machine, rules: Rules) -> Layout {
   var cursor = Cursor {}, positions = List<Offset?>()
   for member in members {
-    placed = place(cursor, member, member.inner().map(id => shapes[id]), machine, rules)
-    positions.push(placed.position)
-    cursor = placed.next
+    step = place(cursor, member, member.inner().map(id => shapes[id]), machine, rules)
+    positions.push(step.position)
+    cursor = step.next
   }
 
   Layout { positions, shape: finish(cursor, rules) }
@@ -97,14 +99,14 @@ pub proof fn undecided_choices_are_irrelevant(
 ) {
   require fuller.extends(partial)
 
-  claim if place(cursor, member, inner, machine, partial) returns placed {
-    place(cursor, member, inner, machine, fuller) returns _
-      and place(cursor, member, inner, machine, fuller) == placed
+  claim if place(cursor, member, inner, machine, partial) returns found {
+    placed(cursor, member, inner, machine, fuller) == found
   }
 
-  claim if finish(cursor, partial) returns shape {
-    finish(cursor, fuller) returns _ and finish(cursor, fuller) == shape
-  }
+  claim if finish(cursor, partial) returns shape { finished(cursor, fuller) == shape }
+
+  unfold placed(cursor, member, inner, machine, fuller)
+  unfold finished(cursor, fuller)
 }
 
 // Whether placing a member may need a choice. It leaves out what an inner record's members need.

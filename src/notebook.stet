@@ -10,7 +10,7 @@ import scan { Scanner }
 import ./declarations {
   Catalog, eat_keyword, max_record_size, read_name, read_number, token_offset,
 }
-import ./layout { Layout }
+import ./layout { Compiler, Layout }
 import ./machine { Machine, Scalar, max_char_bits, max_scalar_size }
 import ./record { Record, RecordId }
 
@@ -150,6 +150,14 @@ pub fn Quantity.value_in(self, layout: Layout) -> Int {
   match self {
     :position(member) => layout.positions[member] else panic("only a named member is measured")
     :size => layout.shape.size
+  }
+}
+
+// What a compiler would print for this quantity of a record.
+pub spec fn Quantity.printed_by(self, compiler: Compiler, id: Int) -> Int? {
+  match self {
+    :position(member) => Int(try (try compiler.placement(id, member)).position)
+    :size => Int((try compiler.shape(id)).size)
   }
 }
 

@@ -1,10 +1,14 @@
 // Lays out a record under a whole subset of the family at once. Rules that have reached the same
 // cursor are merged after each member, so the work depends on the number of different layouts in
 // progress, and not on the number of rules.
-import ./diagram { Subset, nothing }
-import ./family { Cases, Family }
-import ./layout { Cursor, Offset, Placed, Shape }
+part outcomes_meaning
+
+import ./diagram { Item, Subset, nothing }
+import ./family { Cases, Family, gives, rules_of }
+import ./layout { Compiler, Cursor, Offset, Placed, Shape }
 import ./notebook { Quantity }
+import ./machine { Machine }
+import ./rules { Rules }
 import ./record { Member, Record, RecordId }
 
 // The shapes that each inner record can have.
@@ -18,29 +22,100 @@ pub fn explaining(
   id: RecordId,
   expected: Map<Quantity, Int>,
 ) -> Subset {
+  require id < records.size
   proved require family.is_set(start)
+  claim family.keeps(old family)
+  claim if succeeds {
+    family.is_set(result) and every item: Item {
+      family.has(result, item)
+        == (family.has(start, item) and prints_all(family.compiler(records, item), id, expected))
+    }
+  }
 
   inner = inner_shapes(edit family, start, records, id)
-  var cursors = first_cursors(start), unchecked = expected.size
-  for index, member in records[id].members {
-    if unchecked == 0 { break }
-    position = expected.get(:position(index))
-    var placements = advance(edit family, cursors, member, inner)
-    if position is some(value) {
+  spec before = family
+  var cursors = first_cursors(start), unchecked = copy expected, index = 0
+  while index < records[id].members.size and not unchecked.is_empty() {
+    invariant family.keeps(before) and 0 <= index <= records[id].members.size
+    invariant are_cursors(family, cursors, records, id, index)
+    invariant every quantity: Quantity {
+      unchecked.get(quantity)
+        == if quantity is :position(member) and member < index {
+          none
+        } else {
+          expected.get(quantity)
+        }
+    }
+
+    invariant every item: Item {
+      has_cursor(family, cursors, records, id, index, item)
+        == (before.has(start, item)
+          and prints_first(before.compiler(records, item), id, index, expected))
+    }
+
+    var placements = advance(edit family, cursors, records, id, index, inner)
+    spec advanced = placements
+    prove every item: Item {
+      has_placement(family, placements, records, id, index, item)
+        == (before.has(start, item)
+          and prints_first(before.compiler(records, item), id, index, expected))
+    }
+
+    if unchecked.swap_remove(:position(index)) is some(value) {
       placements.retain((placed, _) => placed.position is some(found) and found == value)
-      unchecked -= 1
+    }
+
+    prove every item: Item {
+      has_placement(family, placements, records, id, index, item)
+        == (has_placement(family, advanced, records, id, index, item)
+          and prints_position(before.compiler(records, item), id, index, expected))
     }
 
     cursors = next_cursors(edit family, placements)
+    index += 1
+  }
+
+  size = unchecked.swap_remove(:size)
+  if not unchecked.is_empty() { panic("only a record's own members are measured") }
+  prove every item: Item {
+    compiler = before.compiler(records, item)
+    prints_all(compiler, id, expected)
+      == (prints_first(compiler, id, index, expected)
+        and (size is none or Quantity.size.printed_by(compiler, id) == size))
+  } by {
+    positions_and_size_are_all(before.compiler(records, item), id, index, expected)
   }
 
   var kept = nothing
-  size = expected.get(:size)
-  for shape, set in finish(edit family, cursors) {
+  spec unfinished = family
+  shapes = finish(edit family, cursors)
+  spec finished = family
+  prove every shape: Shape, item: Item {
+    if finished.is_in(shapes, shape, item) {
+      has_cursor(unfinished, cursors, records, id, index, item)
+        and (size is none or before.compiler(records, item).shape(id) == shape)
+    }
+  }
+
+  for shape, set in shapes {
+    invariant family.keeps(finished) and family.is_set(kept)
+    invariant every item: Item {
+      family.has(kept, item) == any done: Shape {
+        not _rest.has(done)
+          and finished.is_in(shapes, done, item)
+          and (size is none or size == done.size)
+      }
+    }
+
     if size is none or size == shape.size { kept = family.unite(kept, set) }
   }
 
   kept
+}
+
+// Whether a compiler would print all these values for a record.
+pub spec fn prints_all(compiler: Compiler, id: Int, values: Map<Quantity, Int>) -> Bool {
+  every quantity, value in values { quantity.printed_by(compiler, id) == value }
 }
 
 // Returns the values that each named member's position, and then the size, can have.
@@ -54,10 +129,16 @@ pub fn each_quantity(
 
   inner = inner_shapes(edit family, start, records, id)
   var cursors = first_cursors(start), found = List<(Quantity, Cases<Int>)>()
+  spec before = family
   for index, member in records[id].members {
-    placements = advance(edit family, cursors, member, inner)
+    invariant family.keeps(before) and are_cursors(family, cursors, records, id, index)
+
+    placements = advance(edit family, cursors, records, id, index, inner)
+    spec advanced = family
     var positions = Map<Int, Subset>()
     for placed, set in placements {
+      invariant family.keeps(advanced) and family.are_cases(positions)
+
       if placed.position is some(position) { family.add_case(edit positions, position, set) }
     }
 
@@ -79,27 +160,29 @@ pub fn each_layout(
   proved require family.is_set(start)
 
   inner = inner_shapes(edit family, start, records, id)
-  members = records[id].members
+  spec before = family
 
   // Each entry has rules that agree on the positions of that many members.
-  var pending: List<(Int, Cases<Cursor>)> = [(0, first_cursors(start))], parts = List<Subset>()
+  var pending: List<(Size, Cases<Cursor>)> = [(0, first_cursors(start))], parts = List<Subset>()
   while pending.pop() is some((done, cursors)) {
-    invariant every entry in pending { family.are_cases(entry.1) }
+    invariant family.keeps(before)
+    invariant every entry in pending { are_cursors(family, entry.1, records, id, entry.0) }
 
-    if done == members.size {
+    if done == records[id].members.size {
       for _, set in sizes(edit family, cursors) { parts.push(set) }
       continue
     }
 
+    placements = advance(edit family, cursors, records, id, done, inner)
     var by_position = Map<Offset?, Cases<Cursor>>()
-    for placed, set in advance(edit family, cursors, members[done], inner) {
-      invariant every _, next in by_position { family.are_cases(next) }
+    for placed, set in placements {
+      invariant every _, next in by_position { are_cursors(family, next, records, id, done + 1) }
 
       by_position.get_or_insert(placed.position, Map())[placed.next] = set
     }
 
     for _, next in by_position {
-      invariant every entry in pending { family.are_cases(entry.1) }
+      invariant every entry in pending { are_cursors(family, entry.1, records, id, entry.0) }
 
       pending.push((done + 1, next))
     }
@@ -131,17 +214,36 @@ fn inner_shapes(
 ) -> InnerShapes {
   proved require family.is_set(start)
   claim family.keeps(old family)
+  claim if succeeds {
+    are_inner_shapes(family, result, records) and every item: Item {
+      if family.has(start, item) { has_inner_shapes(family, result, records, item) }
+    }
+  }
 
   var shapes: InnerShapes = Map()
   for id in with_inner_records(records, outer) {
+    invariant family.keeps(old family) and are_inner_shapes(family, shapes, records)
+    invariant every item: Item {
+      if family.has(start, item) { has_inner_shapes(family, shapes, records, item) }
+    }
+
     if id == outer { continue }
+    spec before = family
     var cursors = first_cursors(start)
-    for member in records[id].members {
-      placements = advance(edit family, cursors, member, shapes)
+    for index in 0..records[id].members.size {
+      invariant family.keeps(before) and are_cursors(family, cursors, records, id, index)
+      invariant every item: Item {
+        if family.has(start, item) { has_cursor(family, cursors, records, id, index, item) }
+      }
+
+      placements = advance(edit family, cursors, records, id, index, shapes)
       cursors = next_cursors(edit family, placements)
     }
 
-    shapes[id] = finish(edit family, cursors)
+    found = finish(edit family, cursors)
+    prove are_shapes(family, found, records, id)
+    prove are_inner_shapes(family, shapes, records)
+    shapes[id] = found
   }
 
   shapes
@@ -149,29 +251,95 @@ fn inner_shapes(
 
 fn first_cursors(start: Subset) -> Cases<Cursor> { Map.of_pairs([(Cursor {}, start)]) }
 
+// Places one member of a record, from each cursor.
 fn advance(
   edit family: Family,
   cursors: Cases<Cursor>,
-  member: Member,
+  records: [Record],
+  id: RecordId,
+  index: Size,
   inner: InnerShapes,
 ) -> Cases<Placed> {
-  proved require family.are_cases(cursors)
+  proved require are_cursors(family, cursors, records, id, index)
+  proved require are_inner_shapes(family, inner, records)
   claim family.keeps(old family)
-  claim if succeeds { family.are_cases(result) }
+  claim if succeeds { are_placements(family, result, records, id, index) }
+  claim every item: Item {
+    if succeeds and has_inner_shapes(old family, inner, records, item) {
+      has_placement(family, result, records, id, index, item)
+        == has_cursor(old family, cursors, records, id, index, item)
+    }
+  }
 
+  claim every placed: Placed, item: Item {
+    if succeeds and family.is_in(result, placed, item) {
+      has_cursor(old family, cursors, records, id, index, item)
+    }
+  }
+
+  member = records[id].members[index]
   var placements = Map<Placed, Subset>()
   for cursor, set in cursors {
-    invariant family.keeps(old family) and family.are_cases(placements)
+    invariant family.keeps(old family) and are_placements(family, placements, records, id, index)
+    invariant every placed: Placed, item: Item {
+      if family.is_in(placements, placed, item) {
+        has_cursor(old family, cursors, records, id, index, item)
+      }
+    }
 
-    id = member.inner() else {
+    invariant every done: Cursor, item: Item {
+      if not _rest.has(done)
+          and (old family).is_in(cursors, done, item)
+          and has_inner_shapes(old family, inner, records, item) {
+        has_placement(family, placements, records, id, index, item)
+      }
+    }
+
+    inner_id = member.inner() else {
       add_placements(edit family, set, cursor, member, none, edit placements)
       continue
     }
 
-    for shape, having_shape in inner[id] {
-      invariant family.keeps(old family) and family.are_cases(placements)
+    if inner_id >= id {
+      panic("a record only holds those that were declared before it")
+    }
+
+    spec before = family
+    spec earlier = placements
+    shapes = inner[inner_id]
+    for shape, having_shape in shapes {
+      invariant family.keeps(before) and are_placements(family, placements, records, id, index)
+      invariant every placed: Placed, item: Item {
+        if family.is_in(placements, placed, item) {
+          has_cursor(old family, cursors, records, id, index, item)
+        }
+      }
+
+      invariant every placed: Placed, item: Item {
+        if before.is_in(earlier, placed, item) { family.is_in(placements, placed, item) }
+      }
+
+      invariant every done: Shape, item: Item {
+        if not _rest.has(done)
+            and (old family).is_in(shapes, done, item)
+            and (old family).has(set, item) {
+          has_placement(family, placements, records, id, index, item)
+        }
+      }
 
       part = family.intersect(set, having_shape)
+      prove every item: Item {
+        if family.has(part, item) {
+          family.compiler(records, item).placement(id, index) == layout.placed(
+            cursor,
+            member,
+            shape,
+            family.machine,
+            rules_of(family.questions, item),
+          )
+        }
+      }
+
       add_placements(edit family, part, cursor, member, shape, edit placements)
     }
   }
@@ -189,18 +357,42 @@ fn add_placements(
 ) {
   proved require family.is_set(set) and family.are_cases(placements)
   claim family.keeps(old family) and family.are_cases(placements)
+  claim every item: Item {
+    own = layout.placed(cursor, member, inner, family.machine, rules_of(family.questions, item))
+    if succeeds and (old family).has(set, item) { family.is_filed(placements, own, item) }
+  }
+
+  claim every placed: Placed, item: Item {
+    own = layout.placed(cursor, member, inner, family.machine, rules_of(family.questions, item))
+    if succeeds {
+      family.is_in(placements, placed, item)
+        == ((old family).is_in(old placements, placed, item)
+          or ((old family).has(set, item) and own == placed))
+    }
+  }
 
   machine = family.machine
+  proof placing_is_decided(cursor, member, inner, machine)
   family.split(set, edit placements, rules => layout.place(cursor, member, inner, machine, rules))
 }
 
 fn next_cursors(edit family: Family, placements: Cases<Placed>) -> Cases<Cursor> {
   proved require family.are_cases(placements)
   claim family.keeps(old family) and family.are_cases(result)
+  claim every cursor: Cursor, item: Item {
+    family.is_in(result, cursor, item) == any placed: Placed {
+      placed.next == cursor and (old family).is_in(placements, placed, item)
+    }
+  }
 
   var cursors = Map<Cursor, Subset>()
   for placed, set in placements {
     invariant family.keeps(old family) and family.are_cases(cursors)
+    invariant every cursor: Cursor, item: Item {
+      family.is_in(cursors, cursor, item) == any done: Placed {
+        not _rest.has(done) and done.next == cursor and (old family).is_in(placements, done, item)
+      }
+    }
 
     family.add_case(edit cursors, placed.next, set)
   }
@@ -212,11 +404,40 @@ fn finish(edit family: Family, cursors: Cases<Cursor>) -> Cases<Shape> {
   proved require family.are_cases(cursors)
   claim family.keeps(old family)
   claim if succeeds { family.are_cases(result) }
+  claim every cursor: Cursor, item: Item {
+    if succeeds and (old family).is_in(cursors, cursor, item) {
+      family.is_filed(result, layout.finished(cursor, rules_of(family.questions, item)), item)
+    }
+  }
+
+  claim every shape: Shape, item: Item {
+    if succeeds and family.is_in(result, shape, item) {
+      any cursor: Cursor {
+        (old family).is_in(cursors, cursor, item)
+          and layout.finished(cursor, rules_of(family.questions, item)) == shape
+      }
+    }
+  }
 
   var shapes = Map<Shape, Subset>()
   for cursor, set in cursors {
     invariant family.keeps(old family) and family.are_cases(shapes)
+    invariant every done: Cursor, item: Item {
+      if not _rest.has(done) and (old family).is_in(cursors, done, item) {
+        family.is_filed(shapes, layout.finished(done, rules_of(family.questions, item)), item)
+      }
+    }
 
+    invariant every shape: Shape, item: Item {
+      if family.is_in(shapes, shape, item) {
+        any done: Cursor {
+          (old family).is_in(cursors, done, item)
+            and layout.finished(done, rules_of(family.questions, item)) == shape
+        }
+      }
+    }
+
+    proof finishing_is_decided(cursor)
     family.split(set, edit shapes, rules => layout.finish(cursor, rules))
   }
 

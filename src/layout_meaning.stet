@@ -1,0 +1,56 @@
+// What a whole record's layout is under one set of rules, for claims. It chains `place` and
+// `finish` in the plainest way. Each answer is none if it needs an undecided choice, or if they'd
+// panic.
+part of layout
+
+pub spec data Compiler { records: List<Record>, machine: Machine, rules: Rules }
+
+// The cursor after a record's first `count` members.
+pub spec fn Compiler.cursor(self, id: Int, count: Int) -> Cursor? {
+  decreases (id, 2 * count)
+
+  if id < 0 or count < 0 { return none }
+  if count == 0 { return Cursor {} }
+  (try @placement(id, count - 1)).next
+}
+
+pub spec fn Compiler.placement(self, id: Int, index: Int) -> Placed? {
+  opaque
+
+  decreases (id, 2 * index + 1)
+
+  member = try (try @records.get(id)).members.get(index)
+  cursor = try @cursor(id, index)
+  inner = member.inner() else return placed(cursor, member, none, @machine, @rules)
+  if inner >= id { return none }
+  placed(cursor, member, try @shape(inner), @machine, @rules)
+}
+
+pub spec fn Compiler.shape(self, id: Int) -> Shape? {
+  decreases (id, 2 * @member_count(id) + 1)
+
+  if id < 0 or id >= @records.size { return none }
+  finished(try @cursor(id, @member_count(id)), @rules)
+}
+
+pub spec fn Compiler.member_count(self, id: Int) -> Int {
+  if @records.get(id) is some(record) { record.members.size } else { 0 }
+}
+
+pub spec fn placed(
+  cursor: Cursor,
+  member: Member,
+  inner: Shape?,
+  machine: Machine,
+  rules: Rules,
+) -> Placed? {
+  opaque
+
+  if not place(cursor, member, inner, machine, rules) returns _ { return none }
+  place(cursor, member, inner, machine, rules) catch _ { return none }
+}
+
+pub spec fn finished(cursor: Cursor, rules: Rules) -> Shape? {
+  if not finish(cursor, rules) returns _ { return none }
+  finish(cursor, rules) catch _ { return none }
+}

@@ -1,0 +1,147 @@
+// What the cases in outcomes.stet mean. Each of these says that no set of rules is filed under an
+// outcome but its own. Which of them are filed at all is left to each function's claims.
+part of outcomes
+
+spec fn are_cursors(
+  family: Family,
+  cursors: Cases<Cursor>,
+  records: [Record],
+  id: Int,
+  count: Int,
+) -> Bool {
+  family.are_cases(cursors) and every cursor: Cursor, item: Item {
+    if family.is_in(cursors, cursor, item) {
+      family.compiler(records, item).cursor(id, count) == cursor
+    }
+  }
+}
+
+spec fn are_placements(
+  family: Family,
+  placements: Cases<Placed>,
+  records: [Record],
+  id: Int,
+  index: Int,
+) -> Bool {
+  family.are_cases(placements) and every placed: Placed, item: Item {
+    if family.is_in(placements, placed, item) {
+      family.compiler(records, item).placement(id, index) == placed
+    }
+  }
+}
+
+spec fn are_shapes(family: Family, shapes: Cases<Shape>, records: [Record], id: Int) -> Bool {
+  family.are_cases(shapes) and every shape: Shape, item: Item {
+    if family.is_in(shapes, shape, item) { family.compiler(records, item).shape(id) == shape }
+  }
+}
+
+spec fn are_inner_shapes(family: Family, inner: InnerShapes, records: [Record]) -> Bool {
+  every id, shapes in inner { are_shapes(family, shapes, records, id) }
+}
+
+spec fn has_cursor(
+  family: Family,
+  cursors: Cases<Cursor>,
+  records: [Record],
+  id: Int,
+  count: Int,
+  item: Item,
+) -> Bool {
+  family.is_filed(cursors, family.compiler(records, item).cursor(id, count), item)
+}
+
+spec fn has_placement(
+  family: Family,
+  placements: Cases<Placed>,
+  records: [Record],
+  id: Int,
+  index: Int,
+  item: Item,
+) -> Bool {
+  family.is_filed(placements, family.compiler(records, item).placement(id, index), item)
+}
+
+spec fn has_inner_shapes(
+  family: Family,
+  inner: InnerShapes,
+  records: [Record],
+  item: Item,
+) -> Bool {
+  every id, shapes in inner {
+    family.is_filed(shapes, family.compiler(records, item).shape(id), item)
+  }
+}
+
+// Whether a compiler would print those of the values that are for a record's first members.
+spec fn prints_first(compiler: Compiler, id: Int, count: Int, values: Map<Quantity, Int>) -> Bool {
+  if count <= 0 { return true }
+  prints_first(compiler, id, count - 1, values) and prints_position(compiler, id, count - 1, values)
+}
+
+spec fn prints_position(
+  compiler: Compiler,
+  id: Int,
+  index: Int,
+  values: Map<Quantity, Int>,
+) -> Bool {
+  member = Size.of(index) else return true
+  value = values.get(:position(member)) else return true
+  Quantity.position(member).printed_by(compiler, id) == value
+}
+
+proof fn positions_and_size_are_all(
+  compiler: Compiler,
+  id: Int,
+  count: Int,
+  values: Map<Quantity, Int>,
+) {
+  require every quantity, _ in values {
+    quantity is :size or (quantity is :position(member) and member < count)
+  }
+
+  claim prints_all(compiler, id, values)
+    == (prints_first(compiler, id, count, values)
+      and (values.get(:size) is none
+        or Quantity.size.printed_by(compiler, id) == values.get(:size)))
+
+  first_are_each(compiler, id, count, values)
+  prove every quantity, value in values {
+    if quantity is :position(_) and prints_first(compiler, id, count, values) {
+      quantity.printed_by(compiler, id) == value
+    }
+  } by {
+    if quantity is :position(member) { prove prints_position(compiler, id, member, values) }
+  }
+}
+
+proof fn first_are_each(compiler: Compiler, id: Int, count: Int, values: Map<Quantity, Int>) {
+  claim prints_first(compiler, id, count, values)
+    == every index in 0..count { prints_position(compiler, id, index, values) }
+}
+
+// What a split finds with some choices undecided is what the whole set of rules gives.
+proof fn placing_is_decided(cursor: Cursor, member: Member, inner: Shape?, machine: Machine) {
+  claim every rules: Rules, placed: Placed {
+    if gives(partial => layout.place(cursor, member, inner, machine, partial), rules, placed) {
+      layout.placed(cursor, member, inner, machine, rules) == placed
+    }
+  }
+
+  prove every partial: Rules, rules: Rules {
+    if rules.extends(partial)
+        and layout.place(cursor, member, inner, machine, partial) returns placed {
+      layout.placed(cursor, member, inner, machine, rules) == placed
+    }
+  } by {
+    layout.undecided_choices_are_irrelevant(cursor, member, inner, machine, partial, rules)
+  }
+}
+
+proof fn finishing_is_decided(cursor: Cursor) {
+  claim every rules: Rules, shape: Shape {
+    if gives(partial => layout.finish(cursor, partial), rules, shape) {
+      layout.finished(cursor, rules) == shape
+    }
+  }
+}
