@@ -97,7 +97,7 @@ proof fn no_bits_from(levels: Levels, first: Int, level: Int) {
   claim not has_bit32(levels, level)
 }
 
-proof fn variants_are_kept(earlier: Diagram, later: Diagram, set: Subset, levels: Levels) {
+pub proof fn variants_are_kept(earlier: Diagram, later: Diagram, set: Subset, levels: Levels) {
   require later.keeps(earlier), earlier.is_set(set)
 
   claim every item: Item {

@@ -1,6 +1,8 @@
 // The rules that explain every measurement, kept as groups of choices that are independent of each
 // other. A record's measurements only touch the groups that its layout may depend on.
-import ./diagram { Level, Levels, Subset, everything, nothing }
+part survivors_meaning, survivors_lemmas
+
+import ./diagram { Item, differ_only_at, max_levels, Level, Levels, Subset, everything, nothing }
 import ./family { Family }
 import ./layout
 import ./notebook { Measurement, Quantity }
@@ -76,32 +78,100 @@ pub fn Survivors.concerning(self, edit family: Family, records: [Record], id: Re
 // Breaks a group into as many independent ones as it can. It takes in one level at a time, ignoring
 // those that are still to come, and joins that level to each earlier group that it's linked with.
 fn independent_groups(edit family: Family, whole: Group) -> List<Group> {
+  claim family.keeps(old family)
+  claim if whole.is_sound(old family) { is_partition(family, result, whole) }
+
+  spec is_sound = whole.is_sound(family)
+  proof if is_sound { extreme_variants(family, whole) }
   var groups = List<Group>(), to_come = whole.levels
-  for level in whole.level_list() {
-    to_come &= ~bit(level)
-    so_far = family.forget(whole.set, to_come)
-    var linked = bit(level), apart = List<Group>()
-    for group in groups {
-      others = family.forget(so_far, group.levels)
-      if family.intersect(group.set, others) == so_far {
-        apart.push(group)
-      } else {
-        linked |= group.levels
+  for level in 0..max_levels {
+    invariant family.keeps(old family)
+    invariant every at in 0..max_levels {
+      has_bit32(to_come, at) == (at >= level and has_bit32(whole.levels, at))
+    }
+
+    invariant if is_sound { divides(family, groups, whole.levels & ~to_come) }
+    invariant if is_sound {
+      every item: Item {
+        all_have(family, groups, item) == (old family).sets.has_variant(whole.set, to_come, item)
       }
     }
 
-    apart.push(Group { levels: linked, set: family.forget(so_far, whole.levels & ~linked) })
-    groups = apart
+    if whole.levels & bit(level) == 0 { continue }
+    spec done = whole.levels & ~to_come
+    to_come &= ~bit(level)
+    so_far = Group { levels: whole.levels & ~to_come, set: family.forget(whole.set, to_come) }
+    proof if is_sound {
+      forgetting_is_sound(family, whole, to_come, so_far)
+      diagram.variants_are_kept((old family).sets, family.sets, whole.set, to_come)
+    }
+
+    prove has_bit32(so_far.levels, level) and so_far.levels & ~bit(level) == done
+    prove if is_sound { divides(family, groups, done) }
+    groups = take_in(edit family, groups, level, so_far)
   }
 
   groups
 }
 
-fn bit(level: Level) -> Levels { Levels(1) << level }
+// Divides `whole` into groups, given the groups that it has without one of its levels.
+fn take_in(edit family: Family, groups: [Group], level: Level, whole: Group) -> List<Group> {
+  spec is_sound = whole.is_sound(old family)
+    and has_bit32(whole.levels, level)
+    and divides(old family, groups, whole.levels & ~bit(level))
+  claim family.keeps(old family)
+  claim if is_sound { is_partition(family, result, whole) }
+
+  var apart = List<Group>(), apart_levels: Levels = 0
+  proof if is_sound { extreme_variants(family, whole) }
+  for at, group in groups {
+    invariant family.keeps(old family)
+    invariant if is_sound { divides(family, apart, apart_levels) }
+    invariant every each in 0..max_levels {
+      if has_bit32(apart_levels, each) { owners(groups[..at], each) > 0 }
+    }
+
+    invariant if is_sound {
+      every item: Item {
+        family.has(whole.set, item)
+          == (all_have(family, apart, item)
+            and family.sets.has_variant(whole.set, apart_levels, item))
+      }
+    }
+
+    spec before = family
+    others = family.forget(whole.set, group.levels)
+    if family.intersect(group.set, others) == whole.set {
+      proof if is_sound {
+        diagram.variants_are_kept(before.sets, family.sets, whole.set, group.levels)
+        owners_split(groups, at)
+        set_apart(family, whole.set, group, apart_levels)
+      }
+
+      apart.push(group)
+      apart_levels |= group.levels
+    }
+  }
+
+  linked = Group {
+    levels: whole.levels & ~apart_levels,
+    set: family.forget(whole.set, apart_levels),
+  }
+
+  proof if is_sound { forgetting_is_sound(family, whole, apart_levels, linked) }
+  apart.push(linked)
+  apart
+}
+
+fn bit(level: Level) -> Levels {
+  claim every at in 0..max_levels { has_bit32(result, at) == (at == level) }
+
+  Levels(1) << level
+}
 
 pub fn Group.level_list(self) -> List<Level> {
   var found = List<Level>()
-  for level in 0..diagram.max_levels {
+  for level in 0..max_levels {
     if @levels & bit(level) != 0 { found.push(level) }
   }
 

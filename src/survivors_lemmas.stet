@@ -1,0 +1,119 @@
+// The lemmas behind the claims in survivors.stet.
+part of survivors
+
+// The item that has `inside`'s options at these levels, and `outside`'s at the others.
+spec fn merged(levels: Levels, inside: Item, outside: Item) -> Item {
+  opaque
+
+  claim every level in 0..max_levels {
+    result[level] == if has_bit32(levels, level) { inside[level] } else { outside[level] }
+  }
+
+  var item = outside
+  for level in 0..max_levels {
+    if has_bit32(levels, level) { item[level] = inside[level] }
+  }
+
+  item
+}
+
+proof fn owners_split(groups: [Group], at: Int) {
+  require 0 <= at < groups.size
+
+  claim every level in 0..max_levels {
+    owners(groups[..at], level) + Int(has_bit32(groups[at].levels, level)) <= owners(groups, level)
+  }
+}
+
+// Freeing none of a group's levels changes nothing, and freeing them all allows every item.
+proof fn extreme_variants(family: Family, whole: Group) {
+  require whole.is_sound(family)
+
+  claim every item: Item {
+    family.sets.has_variant(whole.set, 0, item) == family.has(whole.set, item)
+  }
+
+  claim every item: Item { family.sets.has_variant(whole.set, whole.levels, item) }
+
+  prove every item: Item { differ_only_at(0, item, item) }
+  prove every a: Item, b: Item {
+    if differ_only_at(0, a, b) { agree_at(whole.levels, a, b) }
+  }
+
+  prove every item: Item, other: Item {
+    if family.has(whole.set, other) { family.sets.has_variant(whole.set, whole.levels, item) }
+  } by {
+    moved = merged(whole.levels, other, item)
+    prove agree_at(whole.levels, other, moved) and differ_only_at(whole.levels, item, moved)
+    prove family.has(whole.set, moved)
+  }
+}
+
+// Once some of a group's levels are forgotten, it restricts only the rest.
+proof fn forgetting_is_sound(family: Family, whole: Group, freed: Levels, rest: Group) {
+  require whole.is_sound(family), family.is_set(rest.set), rest.levels == whole.levels & ~freed
+  require every item: Item {
+    family.has(rest.set, item) == family.sets.has_variant(whole.set, freed, item)
+  }
+
+  claim rest.is_sound(family)
+
+  prove every item: Item {
+    if family.has(whole.set, item) { family.has(rest.set, item) }
+  } by {
+    prove differ_only_at(freed, item, item)
+  }
+
+  prove every a: Item, b: Item, other: Item {
+    if agree_at(rest.levels, a, b)
+        and differ_only_at(freed, a, other)
+        and family.has(whole.set, other) {
+      family.sets.has_variant(whole.set, freed, b)
+    }
+  } by {
+    moved = merged(freed, other, b)
+    prove agree_at(whole.levels, other, moved) and differ_only_at(freed, b, moved)
+    prove family.has(whole.set, moved)
+  }
+
+  prove every a: Item, b: Item { agree_at(rest.levels, a, b) == agree_at(rest.levels, b, a) }
+}
+
+// A group that's independent of the rest of a set still is once some other levels are freed. So
+// groups that pass the test one at a time are also independent all together.
+proof fn set_apart(family: Family, set: Subset, group: Group, freed: Levels) {
+  require group.is_sound(family)
+  require every level in 0..max_levels {
+    not (has_bit32(group.levels, level) and has_bit32(freed, level))
+  }
+
+  require every item: Item {
+    family.has(set, item)
+      == (family.has(group.set, item) and family.sets.has_variant(set, group.levels, item))
+  }
+
+  claim every item: Item {
+    family.sets.has_variant(set, freed, item)
+      == (family.has(group.set, item) and family.sets.has_variant(set, freed | group.levels, item))
+  }
+
+  prove every item: Item, other: Item {
+    if differ_only_at(freed, item, other) and family.has(set, other) {
+      family.has(group.set, item) and family.sets.has_variant(set, freed | group.levels, item)
+    }
+  } by {
+    prove agree_at(group.levels, item, other) and differ_only_at(freed | group.levels, item, other)
+  }
+
+  prove every item: Item, other: Item {
+    if family.has(group.set, item)
+        and differ_only_at(freed | group.levels, item, other)
+        and family.has(set, other) {
+      family.sets.has_variant(set, freed, item)
+    }
+  } by {
+    moved = merged(group.levels, item, other)
+    prove agree_at(group.levels, item, moved) and differ_only_at(group.levels, moved, other)
+    prove family.has(set, moved) and differ_only_at(freed, item, moved)
+  }
+}
