@@ -112,3 +112,27 @@ proof fn answer_stays(questions: Questions, level: Int, item: Item, count: Int) 
 
   if level < count - 1 { answer_stays(questions, level, item, count - 1) }
 }
+
+// An item's rules make a choice by that question's level alone.
+pub proof fn other_levels_are_irrelevant(questions: [Question], choice: Choice, a: Item, b: Item) {
+  require every level, question in questions {
+    if question.choice == choice { a.get(level) == b.get(level) }
+  }
+
+  claim rules_of(questions, a).answer_to(choice) == rules_of(questions, b).answer_to(choice)
+
+  first_answers_agree(questions, choice, a, b, questions.size)
+  unfold rules_of(questions, a)
+  unfold rules_of(questions, b)
+}
+
+proof fn first_answers_agree(questions: [Question], choice: Choice, a: Item, b: Item, count: Int) {
+  require every level, question in questions {
+    if question.choice == choice { a.get(level) == b.get(level) }
+  }
+
+  claim first_answers(questions, a, count).answer_to(choice)
+    == first_answers(questions, b, count).answer_to(choice)
+
+  if count > 0 { first_answers_agree(questions, choice, a, b, count - 1) }
+}

@@ -1,9 +1,9 @@
 // Lays out a record as a compiler would under a given set of rules, a member at a time. Each
 // function here fails with a Choice if it needs one that the rules leave undecided.
-part layout_meaning
+part layout_meaning, layout_lemmas
 
 import ./machine { CharBits, Machine, Scalar, ScalarSize }
-import ./record { BitField, Element, Member, Record, Width }
+import ./record { BitField, Element, Member, Record, RecordId, Width, is_closed }
 import ./rules { Boundary, Choice, Packing, Rules }
 
 pub type Offset = Int where it >= 0

@@ -9,7 +9,7 @@ import ./layout { Compiler, Cursor, Offset, Placed, Shape }
 import ./notebook { Quantity }
 import ./machine { Machine }
 import ./rules { Rules }
-import ./record { Member, Record, RecordId }
+import ./record { Member, Record, RecordId, is_closed }
 
 // The shapes that each inner record can have.
 type InnerShapes = Map<RecordId, Cases<Shape>>
@@ -193,9 +193,23 @@ pub fn each_layout(
 
 // Returns a record and all those inside it, at any depth, in the order they were declared.
 pub fn with_inner_records(records: [Record], id: RecordId) -> List<RecordId> {
+  claim result.has(id) and is_closed(records, result)
+
   var found = Set.of([id]), pending: List<RecordId> = [id]
   while pending.pop() is some(outer) {
-    for member in records[outer].members {
+    invariant found.has(id)
+    invariant every each in found { pending.has(each) or holds_only(records, each, found) }
+
+    for at, member in records[outer].members {
+      invariant found.has(id)
+      invariant every each in found {
+        each == outer or pending.has(each) or holds_only(records, each, found)
+      }
+
+      invariant every done in records[outer].members[..at] {
+        if done.inner() is some(inner) { found.has(inner) }
+      }
+
       if member.inner() is some(inner) and not found.has(inner) {
         found.add(inner)
         pending.push(inner)

@@ -145,3 +145,9 @@ proof fn finishing_is_decided(cursor: Cursor) {
     }
   }
 }
+
+spec fn holds_only(records: [Record], id: RecordId, found: Set<RecordId>) -> Bool {
+  id < records.size and every member in records[id].members {
+    if member.inner() is some(inner) { found.has(inner) }
+  }
+}

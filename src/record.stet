@@ -33,3 +33,12 @@ pub fn Member.is_named(self) -> Bool {
 // A member with no name has an empty text in `names`.
 pub data Record { name: Text, members: List<Member>, names: List<Text> }
   where members.size == names.size
+
+// Whether some of the records include every record that they hold.
+pub spec fn is_closed(records: [Record], ids: [RecordId]) -> Bool {
+  every id in ids {
+    id < records.size and every member in records[id].members {
+      if member.inner() is some(inner) { ids.has(inner) }
+    }
+  }
+}

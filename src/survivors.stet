@@ -3,12 +3,12 @@
 part survivors_meaning, survivors_lemmas
 
 import ./diagram { Item, differ_only_at, max_levels, Level, Levels, Subset, everything, nothing }
-import ./family { Family }
+import ./family { Family, other_levels_are_irrelevant }
 import ./layout
 import ./notebook { Measurement, Quantity }
 import ./outcomes
-import ./record { Record, RecordId }
-import ./rules { Answer }
+import ./record { Record, RecordId, is_closed }
+import ./rules { Answer, Choice }
 
 // The set restricts only the choices at these levels, and isn't empty.
 pub data Group { levels: Levels, set: Subset }
@@ -51,10 +51,45 @@ pub fn solve(edit family: Family, records: [Record], measurements: [Measurement]
 // Joins the groups that have a choice that a record's layout may depend on.
 pub fn Survivors.concerning(self, edit family: Family, records: [Record], id: RecordId) -> Group {
   claim family.keeps(old family) and family.is_set(result.set)
+  claim if @is_sound(old family) { decide_layout(result.levels, family, records, id) }
+
+  needed = needed_levels(family, records, id)
+  var joined = Group { levels: 0, set: everything }
+  for at, group in @groups {
+    invariant family.keeps(old family) and family.is_set(joined.set)
+    invariant every done in @groups[..at], level in 0..max_levels {
+      if has_bit32(done.levels, level) and has_bit32(needed, level) {
+        has_bit32(joined.levels, level)
+      }
+    }
+
+    if group.levels & needed == 0 { continue }
+    joined = Group {
+      levels: joined.levels | group.levels,
+      set: family.intersect(joined.set, group.set),
+    }
+  }
+
+  prove if @is_sound(old family) {
+    every level in 0..max_levels {
+      if has_bit32(needed, level) { has_bit32(joined.levels, level) }
+    }
+  }
+
+  joined
+}
+
+fn needed_levels(family: Family, records: [Record], id: RecordId) -> Levels {
+  claim decide_layout(result, family, records, id)
+  claim every level in family.questions.size..max_levels { not has_bit32(result, level) }
 
   ids = outcomes.with_inner_records(records, id)
   var needed: Levels = 0
   for level, question in family.questions {
+    invariant every at in 0..max_levels {
+      has_bit32(needed, at) == (at < level and is_needed(records, ids, family.questions[at].choice))
+    }
+
     if question.choice is :tail
         or ids.any(
           each => records[each].members.any(member => layout.may_need(member, question.choice))
@@ -63,16 +98,8 @@ pub fn Survivors.concerning(self, edit family: Family, records: [Record], id: Re
     }
   }
 
-  var joined = Group { levels: 0, set: everything }
-  for group in @groups {
-    if group.levels & needed == 0 { continue }
-    joined = Group {
-      levels: joined.levels | group.levels,
-      set: family.intersect(joined.set, group.set),
-    }
-  }
-
-  joined
+  proof needed_levels_decide(needed, family, records, ids, id)
+  needed
 }
 
 // Breaks a group into as many independent ones as it can. It takes in one level at a time, ignoring

@@ -117,3 +117,49 @@ proof fn set_apart(family: Family, set: Subset, group: Group, freed: Levels) {
     prove family.has(set, moved) and differ_only_at(freed, item, moved)
   }
 }
+
+// Whether the levels include each one whose choice these records may need.
+spec fn cover_needs(levels: Levels, family: Family, records: [Record], ids: [RecordId]) -> Bool {
+  every level, question in family.questions {
+    if is_needed(records, ids, question.choice) { has_bit32(levels, level) }
+  }
+}
+
+spec fn is_needed(records: [Record], ids: [RecordId], choice: Choice) -> Bool {
+  choice is :tail or any id in ids {
+    id < records.size and any member in records[id].members { layout.may_need(member, choice) }
+  }
+}
+
+proof fn needed_levels_decide(
+  levels: Levels,
+  family: Family,
+  records: [Record],
+  ids: [RecordId],
+  id: RecordId,
+) {
+  require is_closed(records, ids), ids.has(id), cover_needs(levels, family, records, ids)
+
+  claim decide_layout(levels, family, records, id)
+
+  prove every a: Item, b: Item, quantity: Quantity {
+    if agree_at(levels, a, b) {
+      quantity.printed_by(family.compiler(records, a), id)
+        == quantity.printed_by(family.compiler(records, b), id)
+    }
+  } by {
+    first = family.compiler(records, a)
+    second = family.compiler(records, b)
+    prove every choice: Choice {
+      if is_needed(records, ids, choice) {
+        first.rules.answer_to(choice) == second.rules.answer_to(choice)
+      }
+    } by {
+      other_levels_are_irrelevant(family.questions, choice, a, b)
+    }
+
+    prove first.rules.answer_to(:tail) == second.rules.answer_to(:tail)
+    count = if quantity is :position(member) { Int(member) } else { first.member_count(id) }
+    layout.unneeded_choices_are_irrelevant(first, second, ids, id, count)
+  }
+}

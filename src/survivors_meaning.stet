@@ -34,3 +34,25 @@ spec fn is_partition(family: Family, groups: [Group], whole: Group) -> Bool {
     all_have(family, groups, item) == family.has(whole.set, item)
   }
 }
+
+// Whether a set of rules survives.
+pub spec fn Survivors.has(self, family: Family, item: Item) -> Bool {
+  all_have(family, @groups, item)
+}
+
+// Whether these are survivors in this family, in groups that really are independent.
+pub spec fn Survivors.is_sound(self, family: Family) -> Bool {
+  (every group in @groups { group.is_sound(family) }) and every level in 0..max_levels {
+    owners(@groups, level) == Int(level < family.questions.size)
+  }
+}
+
+// Whether the choices at these levels decide all that can be measured of a record.
+spec fn decide_layout(levels: Levels, family: Family, records: [Record], id: RecordId) -> Bool {
+  every a: Item, b: Item, quantity: Quantity {
+    if agree_at(levels, a, b) {
+      quantity.printed_by(family.compiler(records, a), id)
+        == quantity.printed_by(family.compiler(records, b), id)
+    }
+  }
+}
