@@ -161,6 +161,11 @@ pub spec fn Quantity.printed_by(self, compiler: Compiler, id: Int) -> Int? {
   }
 }
 
+// Whether a compiler would have printed all of these measurements, exactly.
+pub spec fn explains(compiler: Compiler, measurements: [Measurement]) -> Bool {
+  every it in measurements { it.quantity.printed_by(compiler, it.record) == it.value }
+}
+
 // Returns what a quantity is called in a notebook.
 pub fn Quantity.label(self, record: Record) -> Text {
   match self {

@@ -4,8 +4,8 @@ part survivors_meaning, survivors_lemmas
 
 import ./diagram { Item, differ_only_at, max_levels, Level, Levels, Subset, everything, nothing }
 import ./family { Family, other_levels_are_irrelevant }
-import ./layout
-import ./notebook { Measurement, Quantity }
+import ./layout { Compiler }
+import ./notebook { Measurement, Quantity, explains }
 import ./outcomes
 import ./record { Record, RecordId, is_closed }
 import ./rules { Answer, Choice }
@@ -18,48 +18,191 @@ pub type Survivors { pub readonly groups: List<Group> }
 
 // Returns none if no rules explain all the measurements.
 pub fn solve(edit family: Family, records: [Record], measurements: [Measurement]) -> Survivors? {
+  claim family.keeps(old family)
+  claim if succeeds and result is some(survivors) { survivors.is_sound(family) }
+
+  // Every survivor explains all the measurements, and all the rules that do so survive.
+  claim every item: Item {
+    if succeeds {
+      (result is some(survivors) and survivors.has(family, item))
+        == explains(family.compiler(records, item), measurements)
+    }
+  }
+
+  // It's a contradiction exactly when no rules explain them.
+  claim if succeeds {
+    (result is not none) == is_explicable(family, records, measurements)
+  }
+
+  by_record = try values_by_record(measurements)
+  var survivors = Survivors.of_everything(family)
+
+  // Each member that wasn't measured multiplies the layouts to follow, so those come last, when
+  // there are fewest rules left.
+  ids = by_record.keys().sorted_by(id => records[id].members.size - by_record[id].size)
+  prove every id in ids { by_record.has(id) }
+  prove every id, _ in by_record { ids.has(id) }
+  for at, id in ids {
+    invariant family.keeps(old family) and survivors.is_sound(family)
+    invariant every item: Item {
+      survivors.has(family, item) == every done in ids[..at] {
+        outcomes.prints_all((old family).compiler(records, item), done, by_record[done])
+      }
+    }
+
+    if not survivors.narrow(edit family, records, id, by_record[id]) { return none }
+  }
+
+  prove every item: Item {
+    survivors.has(family, item) == prints_each((old family).compiler(records, item), by_record)
+  }
+
+  survivors.groups.sort_by(group => group.levels.trailing_zeros())
+  proof some_rules_survive(family, survivors)
+  survivors
+}
+
+// Returns none if one quantity has two values.
+fn values_by_record(measurements: [Measurement]) -> Map<RecordId, Map<Quantity, Int>>? {
+  claim every compiler: Compiler {
+    explains(compiler, measurements)
+      == (result is some(by_record) and prints_each(compiler, by_record))
+  }
+
   var by_record = Map<RecordId, Map<Quantity, Int>>()
-  for measurement in measurements {
+  for at, measurement in measurements {
+    invariant every done in measurements[..at] {
+      by_record.get(done.record) is some(values) and values.get(done.quantity) == done.value
+    }
+
+    invariant every id, values in by_record {
+      every quantity, value in values {
+        any done in measurements[..at] {
+          done.record == id and done.quantity == quantity and done.value == value
+        }
+      }
+    }
+
     edit values = by_record.get_or_insert(measurement.record, Map())
     if values.get_or_insert(measurement.quantity, measurement.value) != measurement.value {
       return none
     }
   }
 
-  var survivors = Survivors {
-    groups: List.filled_by(family.questions.size, level => Group {
-      levels: bit(level),
-      set: everything,
-    }),
+  by_record
+}
+
+fn Survivors.of_everything(family: Family) -> Survivors {
+  claim result.is_sound(family) and every item: Item { result.has(family, item) }
+
+  prove family.has(everything, [0; max_levels])
+  var groups = List<Group>()
+  for level in 0..family.questions.size {
+    invariant every group in groups { group.set == everything }
+    invariant every at in 0..max_levels { owners(groups, at) == Int(at < level) }
+
+    groups.push(Group { levels: bit(level), set: everything })
   }
 
-  // Each member that wasn't measured multiplies the layouts to follow, so those come last, when
-  // there are fewest rules left.
-  for id in by_record.keys().sorted_by(id => records[id].members.size - by_record[id].size) {
-    before = survivors.concerning(edit family, records, id)
-    after = outcomes.explaining(edit family, before.set, records, id, by_record[id])
-    if after == nothing { return none }
-    if after == before.set { continue }
-    survivors.groups.retain(group => group.levels & before.levels == 0)
-    survivors.groups.append(independent_groups(edit family, Group { ..before, set: after }))
+  Survivors { groups }
+}
+
+// Keeps the survivors under which a record has these values, unless there are none.
+fn Survivors.narrow(
+  edit self,
+  edit family: Family,
+  records: [Record],
+  id: RecordId,
+  values: Map<Quantity, Int>,
+) -> Bool {
+  proved require @is_sound(family)
+  claim family.keeps(old family)
+  claim if succeeds { @is_sound(family) }
+  claim every item: Item {
+    if succeeds {
+      (result and @has(family, item))
+        == ((old self).has(old family, item)
+          and outcomes.prints_all((old family).compiler(records, item), id, values))
+    }
   }
 
-  survivors.groups.sort_by(group => group.levels.trailing_zeros())
-  survivors
+  before = @concerning(edit family, records, id)
+  spec joined = family
+  after = Group { ..before, set: outcomes.explaining(edit family, before.set, records, id, values) }
+  prove before.joins(family, @groups) and @is_sound(family)
+  prove every item: Item {
+    if @has(family, item) { family.has(before.set, item) }
+  }
+
+  if after.set == nothing { return false }
+  if after.set == before.set { return true }
+
+  prove after.is_sound(family) by {
+    diagram.only_nothing_is_empty(family.sets, after.set)
+    prove every a: Item, b: Item {
+      if agree_at(before.levels, a, b) {
+        outcomes.prints_all(joined.compiler(records, a), id, values)
+          == outcomes.prints_all(joined.compiler(records, b), id, values)
+      }
+    }
+  }
+
+  @replace(edit family, before, after)
+  true
+}
+
+// Replaces the groups that were joined into `before` by a part of it.
+fn Survivors.replace(edit self, edit family: Family, before: Group, after: Group) {
+  proved require @is_sound(family) and before.joins(family, @groups)
+  proved require after.is_sound(family) and after.levels == before.levels
+  proved require every item: Item {
+    if family.has(after.set, item) { family.has(before.set, item) }
+  }
+
+  claim family.keeps(old family) and @is_sound(family)
+  claim every item: Item {
+    @has(family, item) == ((old self).has(old family, item) and (old family).has(after.set, item))
+  }
+
+  parts = independent_groups(edit family, after)
+  prove every group in @groups { group.is_sound(family) }
+  @groups.retain(group => group.levels & before.levels == 0)
+  prove every level in 0..max_levels {
+    owners(@groups, level)
+      == if has_bit32(before.levels, level) { 0 } else { owners(old @groups, level) }
+  } by {
+    owners_of_the_rest(old @groups, before.levels, level)
+  }
+
+  prove every item: Item {
+    (old self).has(old family, item)
+      == (all_have(family, @groups, item) and family.has(before.set, item))
+  }
+
+  @groups.append(parts)
 }
 
 // Joins the groups that have a choice that a record's layout may depend on.
 pub fn Survivors.concerning(self, edit family: Family, records: [Record], id: RecordId) -> Group {
   claim family.keeps(old family) and family.is_set(result.set)
-  claim if @is_sound(old family) { decide_layout(result.levels, family, records, id) }
+  claim if @is_sound(old family) {
+    result.joins(family, @groups) and decide_layout(result.levels, family, records, id)
+  }
 
   needed = needed_levels(family, records, id)
   var joined = Group { levels: 0, set: everything }
   for at, group in @groups {
     invariant family.keeps(old family) and family.is_set(joined.set)
-    invariant every done in @groups[..at], level in 0..max_levels {
-      if has_bit32(done.levels, level) and has_bit32(needed, level) {
-        has_bit32(joined.levels, level)
+    invariant every level in 0..max_levels {
+      has_bit32(joined.levels, level)
+        == any done in @groups[..at] { done.levels & needed != 0 and has_bit32(done.levels, level) }
+    }
+
+    invariant if @is_sound(old family) {
+      every item: Item {
+        family.has(joined.set, item) == every done in @groups[..at] {
+          done.levels & needed == 0 or (old family).has(done.set, item)
+        }
       }
     }
 
@@ -70,12 +213,7 @@ pub fn Survivors.concerning(self, edit family: Family, records: [Record], id: Re
     }
   }
 
-  prove if @is_sound(old family) {
-    every level in 0..max_levels {
-      if has_bit32(needed, level) { has_bit32(joined.levels, level) }
-    }
-  }
-
+  proof if @is_sound(old family) { joining_is_sound(family, self, needed, joined) }
   joined
 }
 

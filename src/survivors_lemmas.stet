@@ -163,3 +163,132 @@ proof fn needed_levels_decide(
     layout.unneeded_choices_are_irrelevant(first, second, ids, id, count)
   }
 }
+
+proof fn owners_of_the_rest(groups: [Group], levels: Levels, level: Int) {
+  require splits_none(levels, groups), 0 <= level < max_levels
+
+  claim owners(groups.filter(group => group.levels & levels == 0), level)
+    == if has_bit32(levels, level) { 0 } else { owners(groups, level) }
+
+  if groups.size > 0 { owners_of_the_rest(groups[..groups.size - 1], levels, level) }
+}
+
+proof fn groups_are_disjoint(groups: [Group], i: Int, j: Int) {
+  require 0 <= i < j < groups.size, every level in 0..max_levels { owners(groups, level) <= 1 }
+
+  claim groups[i].levels & groups[j].levels == 0
+
+  owners_split(groups, j)
+  owners_split(groups[..j], i)
+  prove every level in 0..max_levels {
+    not (has_bit32(groups[i].levels, level) and has_bit32(groups[j].levels, level))
+  }
+
+  no_common_level(groups[i].levels, groups[j].levels)
+}
+
+proof fn no_common_level(a: Levels, b: Levels) {
+  claim (a & b == 0) == every level in 0..32 { not (has_bit32(a, level) and has_bit32(b, level)) }
+}
+
+// Since the groups are independent, answers that suit some of them are part of some survivor's.
+proof fn answers_can_be_completed(family: Family, groups: [Group], levels: Levels, item: Item) {
+  require every group in groups { group.is_sound(family) }
+  require every level in 0..max_levels { owners(groups, level) <= 1 }
+  require splits_none(levels, groups), those_at_have(family, groups, levels, item)
+  decreases groups.size
+
+  claim any whole: Item {
+    agree_at(levels, item, whole) and all_have(family, groups, whole)
+  }
+
+  if groups.size == 0 {
+    prove agree_at(levels, item, item) and all_have(family, groups, item)
+    return
+  }
+
+  last = groups[groups.size - 1]
+  rest = groups[..groups.size - 1]
+  owners_split(groups, groups.size - 1)
+  answers_can_be_completed(family, rest, levels, item)
+  prove every i in 0..rest.size { groups[i].levels & last.levels == 0 } by {
+    groups_are_disjoint(groups, i, groups.size - 1)
+  }
+
+  prove any own: Item {
+    family.has(last.set, own) and agree_at(last.levels & levels, item, own)
+  } by {
+    prove agree_at(last.levels & levels, item, item)
+  }
+
+  prove every partial: Item, own: Item {
+    if agree_at(levels, item, partial)
+        and all_have(family, rest, partial)
+        and family.has(last.set, own)
+        and agree_at(last.levels & levels, item, own) {
+      any whole: Item {
+        agree_at(levels, item, whole) and all_have(family, groups, whole)
+      }
+    }
+  } by {
+    whole = merged(last.levels, own, partial)
+    prove agree_at(last.levels, own, whole) and agree_at(levels, item, whole)
+    prove every group in rest { agree_at(group.levels, partial, whole) }
+    prove all_have(family, groups, whole)
+  }
+}
+
+pub proof fn some_rules_survive(family: Family, survivors: Survivors) {
+  require survivors.is_sound(family)
+
+  claim any item: Item { survivors.has(family, item) }
+
+  answers_can_be_completed(family, survivors.groups, 0, [0; max_levels])
+}
+
+proof fn joining_is_sound(family: Family, survivors: Survivors, needed: Levels, joined: Group) {
+  spec groups = survivors.groups
+
+  require survivors.is_sound(family), family.is_set(joined.set)
+  require every level in 0..max_levels {
+    has_bit32(joined.levels, level) == any group in groups {
+      group.levels & needed != 0 and has_bit32(group.levels, level)
+    }
+  }
+
+  require every item: Item {
+    family.has(joined.set, item) == those_at_have(family, groups, needed, item)
+  }
+
+  claim joined.joins(family, groups)
+  claim every level in 0..min(family.questions.size, max_levels) {
+    if has_bit32(needed, level) { has_bit32(joined.levels, level) }
+  }
+
+  prove every i in 0..groups.size {
+    if groups[i].levels & needed == 0 {
+      groups[i].levels & joined.levels == 0
+    } else {
+      groups[i].levels & ~joined.levels == 0
+    }
+  } by {
+    prove every j in 0..groups.size { j == i or groups[i].levels & groups[j].levels == 0 } by {
+      if j != i { groups_are_disjoint(groups, min(i, j), max(i, j)) }
+    }
+
+    no_common_level(groups[i].levels, joined.levels)
+    no_common_level(groups[i].levels, ~joined.levels)
+  }
+
+  prove every group in groups {
+    (group.levels & needed == 0) == (group.levels & joined.levels == 0)
+  }
+
+  some_rules_survive(family, survivors)
+  prove any item: Item { family.has(joined.set, item) }
+  prove every a: Item, b: Item {
+    if agree_at(joined.levels, a, b) { family.has(joined.set, a) == family.has(joined.set, b) }
+  } by {
+    prove every group in groups { group.levels & needed == 0 or agree_at(group.levels, a, b) }
+  }
+}

@@ -56,3 +56,32 @@ spec fn decide_layout(levels: Levels, family: Family, records: [Record], id: Rec
     }
   }
 }
+
+// Whether any rules in the family explain all the measurements.
+pub spec fn is_explicable(family: Family, records: [Record], measurements: [Measurement]) -> Bool {
+  any item: Item { explains(family.compiler(records, item), measurements) }
+}
+
+spec fn prints_each(compiler: Compiler, by_record: Map<RecordId, Map<Quantity, Int>>) -> Bool {
+  every id, values in by_record { outcomes.prints_all(compiler, id, values) }
+}
+
+// Whether this group is some of these groups joined, and has nothing to do with the rest.
+pub spec fn Group.joins(self, family: Family, groups: [Group]) -> Bool {
+  @is_sound(family)
+    and splits_none(@levels, groups)
+    and (every level in family.questions.size..max_levels { not has_bit32(@levels, level) })
+    and every item: Item {
+      family.has(@set, item) == those_at_have(family, groups, @levels, item)
+    }
+}
+
+// Whether each group has all of its levels among these, or none.
+spec fn splits_none(levels: Levels, groups: [Group]) -> Bool {
+  every group in groups { group.levels & levels == 0 or group.levels & ~levels == 0 }
+}
+
+// Whether the groups that have any of these levels all have an item.
+spec fn those_at_have(family: Family, groups: [Group], levels: Levels, item: Item) -> Bool {
+  every group in groups { group.levels & levels == 0 or family.has(group.set, item) }
+}
