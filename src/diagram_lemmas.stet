@@ -243,3 +243,142 @@ proof fn count_is_kept(
 
   claim is_counted(node, more_nodes, more_edges, option_counts)
 }
+
+// If two tests look at different levels, the share of items that pass both is the product of
+// theirs.
+pub proof fn independent_shares_multiply(
+  diagram: Diagram,
+  levels: Levels,
+  p: fn(Item) -> Bool,
+  q: fn(Item) -> Bool,
+) {
+  require depends_only_on(levels, p), depends_only_on(~levels, q)
+
+  spec items = diagram.items()
+
+  claim items.count(it => p(it) and q(it)) * items.size == items.count(p) * items.count(q)
+
+  shares_multiply_from(diagram.option_counts, 0, [0; max_levels], levels, p, q)
+}
+
+proof fn shares_multiply_from(
+  counts: [OptionCount],
+  level: Int,
+  item: Item,
+  levels: Levels,
+  p: fn(Item) -> Bool,
+  q: fn(Item) -> Bool,
+) {
+  require 0 <= level <= counts.size <= max_levels
+  require depends_only_on(levels, p), depends_only_on(~levels, q)
+  decreases (counts.size - level, max_options + 1)
+
+  spec items = completions(counts, level, item)
+
+  claim items.count(it => p(it) and q(it)) * items.size == items.count(p) * items.count(q)
+
+  if level == counts.size { return }
+  shares_multiply_below(counts, level, item, counts[level], levels, p, q)
+}
+
+// Each option at this level adds the same count for the test that doesn't look at it.
+proof fn shares_multiply_below(
+  counts: [OptionCount],
+  level: Int,
+  item: Item,
+  limit: Int,
+  levels: Levels,
+  p: fn(Item) -> Bool,
+  q: fn(Item) -> Bool,
+) {
+  require 0 <= level < counts.size <= max_levels, 0 <= limit <= max_options
+  require depends_only_on(levels, p), depends_only_on(~levels, q)
+  decreases (counts.size - level, limit)
+
+  spec items = completions_below(counts, level, item, limit)
+  spec each = completions(counts, level + 1, item)
+
+  claim items.size == limit * each.size
+  claim if has_bit32(levels, level) {
+    items.count(q) == limit * each.count(q)
+  } else {
+    items.count(p) == limit * each.count(p)
+  }
+
+  claim items.count(it => p(it) and q(it)) * each.size
+    == if has_bit32(levels, level) {
+      items.count(p) * each.count(q)
+    } else {
+      each.count(p) * items.count(q)
+    }
+
+  if limit == 0 { return }
+  next = with_option(item, level, limit - 1)
+  earlier = completions_below(counts, level, item, limit - 1)
+  last = completions(counts, level + 1, next)
+  shares_multiply_below(counts, level, item, limit - 1, levels, p, q)
+  shares_multiply_from(counts, level + 1, next, levels, p, q)
+  if has_bit32(levels, level) {
+    counts_agree(counts, level + 1, item, next, ~levels, q)
+  } else {
+    counts_agree(counts, level + 1, item, next, levels, p)
+  }
+
+  prove items == earlier + last
+  prove items.count(p) == earlier.count(p) + last.count(p)
+    and items.count(q) == earlier.count(q) + last.count(q)
+  prove items.count(it => p(it) and q(it))
+    == earlier.count(it => p(it) and q(it)) + last.count(it => p(it) and q(it))
+  prove last.count(it => p(it) and q(it)) * each.size == last.count(p) * last.count(q)
+}
+
+proof fn counts_agree(
+  counts: [OptionCount],
+  level: Int,
+  a: Item,
+  b: Item,
+  levels: Levels,
+  test: fn(Item) -> Bool,
+) {
+  require 0 <= level <= counts.size <= max_levels,
+    depends_only_on(levels, test),
+    agree_at(levels, a, b)
+  decreases (counts.size - level, max_options + 1)
+
+  claim completions(counts, level, a).size == completions(counts, level, b).size
+  claim completions(counts, level, a).count(test) == completions(counts, level, b).count(test)
+
+  if level < counts.size {
+    counts_agree_below(counts, level, a, b, counts[level], levels, test)
+  }
+}
+
+proof fn counts_agree_below(
+  counts: [OptionCount],
+  level: Int,
+  a: Item,
+  b: Item,
+  limit: Int,
+  levels: Levels,
+  test: fn(Item) -> Bool,
+) {
+  require 0 <= level < counts.size <= max_levels, 0 <= limit <= max_options
+  require depends_only_on(levels, test), agree_at(levels, a, b)
+  decreases (counts.size - level, limit)
+
+  claim completions_below(counts, level, a, limit).size
+    == completions_below(counts, level, b, limit).size
+  claim completions_below(counts, level, a, limit).count(test)
+    == completions_below(counts, level, b, limit).count(test)
+
+  if limit == 0 { return }
+  counts_agree_below(counts, level, a, b, limit - 1, levels, test)
+  counts_agree(
+    counts,
+    level + 1,
+    with_option(a, level, limit - 1),
+    with_option(b, level, limit - 1),
+    levels,
+    test,
+  )
+}

@@ -35,6 +35,19 @@ spec fn reaches_variant(
   }
 }
 
+pub spec fn agree_at(levels: Levels, a: Item, b: Item) -> Bool {
+  every level in 0..max_levels {
+    if has_bit32(levels, level) { a[level] == b[level] }
+  }
+}
+
+// Whether a test looks only at the options at these levels.
+pub spec fn depends_only_on(levels: Levels, test: fn(Item) -> Bool) -> Bool {
+  every a: Item, b: Item {
+    if agree_at(levels, a, b) { test(a) == test(b) }
+  }
+}
+
 pub spec fn differ_only_at(levels: Levels, a: Item, b: Item) -> Bool {
   every level in 0..max_levels { has_bit32(levels, level) or a[level] == b[level] }
 }

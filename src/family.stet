@@ -110,7 +110,11 @@ fn units(machine: Machine) -> List<Unit> {
   found
 }
 
-pub fn Family.count(self, set: Subset) -> Int { @sets.count(set) }
+pub fn Family.count(self, set: Subset) -> Int {
+  claim result == @sets.items().count(item => @has(set, item))
+
+  @sets.count(set)
+}
 
 pub fn Family.intersect(edit self, a: Subset, b: Subset) -> Subset {
   claim @keeps(old self) and @is_set(result)

@@ -2,7 +2,10 @@
 // other. A record's measurements only touch the groups that its layout may depend on.
 part survivors_meaning, survivors_lemmas
 
-import ./diagram { Item, differ_only_at, max_levels, Level, Levels, Subset, everything, nothing }
+import ./diagram {
+  agree_at, depends_only_on, Item, differ_only_at, max_levels, Level, Levels, Subset, everything,
+  nothing,
+}
 import ./family { Family, other_levels_are_irrelevant }
 import ./layout { Compiler }
 import ./notebook { Measurement, Quantity, explains }
@@ -355,8 +358,23 @@ pub fn Group.possible_count(self, family: Family) -> Int {
 }
 
 pub fn Survivors.count(self, family: Family) -> Int {
-  var count = 1
-  for group in @groups { count *= group.count(family) }
+  claim if @is_sound(family) {
+    result == family.sets.items().count(item => @has(family, item))
+  }
+
+  // The groups are independent, so each keeps its own share of what the others leave.
+  total = family.count(everything)
+  prove total == family.sets.items().size
+  var count = total
+  for at, group in @groups {
+    invariant if @is_sound(family) {
+      count == family.sets.items().count(item => all_have(family, @groups[..at], item))
+    }
+
+    proof if @is_sound(family) { next_group_keeps_its_share(family, @groups, at) }
+    count = Int(i128(count) * family.count(group.set) / total)
+  }
+
   count
 }
 
@@ -399,5 +417,12 @@ pub fn Group.combinations(self, edit family: Family) -> List<List<Answer>> {
 // Counts the survivors that are in a part of `joined`, which came from `concerning`. The other
 // groups are independent of it, so the part has the same share of all the survivors.
 pub fn Survivors.count_in(self, family: Family, joined: Group, part: Subset) -> Int {
+  spec is_part =
+    @is_sound(family) and joined.joins(family, @groups) and joined.has_part(family, part)
+  claim if is_part {
+    result == family.sets.items().count(item => @has(family, item) and family.has(part, item))
+  }
+
+  proof if is_part { part_keeps_its_share(family, self, joined, part) }
   Int(i128(@count(family)) * family.count(part) / family.count(joined.set))
 }

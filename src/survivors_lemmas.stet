@@ -292,3 +292,101 @@ proof fn joining_is_sound(family: Family, survivors: Survivors, needed: Levels, 
     prove every group in groups { group.levels & needed == 0 or agree_at(group.levels, a, b) }
   }
 }
+
+proof fn next_group_keeps_its_share(family: Family, groups: [Group], at: Int) {
+  require 0 <= at < groups.size, every group in groups { group.is_sound(family) }
+  require every level in 0..max_levels { owners(groups, level) <= 1 }
+
+  spec items = family.sets.items()
+
+  claim items.count(it => all_have(family, groups[..at + 1], it)) * items.size
+    == items.count(it => all_have(family, groups[..at], it))
+      * items.count(it => family.has(groups[at].set, it))
+
+  next = groups[at]
+  earlier = groups[..at]
+  so_far = groups[..at + 1]
+  prove every i in 0..at { groups[i].levels & next.levels == 0 } by {
+    groups_are_disjoint(groups, i, at)
+  }
+
+  prove every a: Item, b: Item {
+    if agree_at(~next.levels, a, b) { all_have(family, earlier, a) == all_have(family, earlier, b) }
+  } by {
+    prove every group in earlier { agree_at(group.levels, a, b) }
+  }
+
+  diagram.independent_shares_multiply(
+    family.sets,
+    next.levels,
+    it => family.has(next.set, it),
+    it => all_have(family, earlier, it),
+  )
+  count_same(
+    items,
+    it => all_have(family, so_far, it),
+    it => family.has(next.set, it) and all_have(family, earlier, it),
+  )
+}
+
+proof fn part_keeps_its_share(family: Family, survivors: Survivors, joined: Group, part: Subset) {
+  require survivors.is_sound(family),
+    joined.joins(family, survivors.groups),
+    joined.has_part(family, part)
+
+  spec items = family.sets.items()
+
+  claim items.count(it => survivors.has(family, it) and family.has(part, it))
+      * items.count(it => family.has(joined.set, it))
+    == items.count(it => survivors.has(family, it)) * items.count(it => family.has(part, it))
+
+  rest = survivors.groups.filter(group => group.levels & joined.levels == 0)
+  prove every a: Item, b: Item {
+    if agree_at(~joined.levels, a, b) { all_have(family, rest, a) == all_have(family, rest, b) }
+  } by {
+    prove every group in rest { agree_at(group.levels, a, b) }
+  }
+
+  prove every it: Item {
+    survivors.has(family, it) == (family.has(joined.set, it) and all_have(family, rest, it))
+  }
+
+  diagram.independent_shares_multiply(
+    family.sets,
+    joined.levels,
+    it => family.has(joined.set, it),
+    it => all_have(family, rest, it),
+  )
+  diagram.independent_shares_multiply(
+    family.sets,
+    joined.levels,
+    it => family.has(part, it),
+    it => all_have(family, rest, it),
+  )
+  count_same(
+    items,
+    it => survivors.has(family, it),
+    it => family.has(joined.set, it) and all_have(family, rest, it),
+  )
+  count_same(
+    items,
+    it => survivors.has(family, it) and family.has(part, it),
+    it => family.has(part, it) and all_have(family, rest, it),
+  )
+  same_ratio(
+    items.count(it => survivors.has(family, it) and family.has(part, it)),
+    items.count(it => family.has(part, it)),
+    items.count(it => survivors.has(family, it)),
+    items.count(it => family.has(joined.set, it)),
+    items.count(it => all_have(family, rest, it)),
+    items.size,
+  )
+}
+
+proof fn same_ratio(a: Int, b: Int, c: Int, d: Int, over: Int, under: Int) {
+  require a * under == b * over, c * under == d * over, 0 <= b <= under, 0 <= d <= under
+
+  claim a * d == c * b
+
+  prove a * d * under == c * b * under
+}

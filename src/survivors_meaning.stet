@@ -8,12 +8,6 @@ spec fn Group.is_sound(self, family: Family) -> Bool {
   }
 }
 
-spec fn agree_at(levels: Levels, a: Item, b: Item) -> Bool {
-  every level in 0..max_levels {
-    if has_bit32(levels, level) { a[level] == b[level] }
-  }
-}
-
 // Whether the groups are sound, and have each of these levels once, and no others.
 spec fn divides(family: Family, groups: [Group], levels: Levels) -> Bool {
   (every group in groups { group.is_sound(family) })
@@ -84,4 +78,11 @@ spec fn splits_none(levels: Levels, groups: [Group]) -> Bool {
 // Whether the groups that have any of these levels all have an item.
 spec fn those_at_have(family: Family, groups: [Group], levels: Levels, item: Item) -> Bool {
   every group in groups { group.levels & levels == 0 or family.has(group.set, item) }
+}
+
+// Whether a set is some of this group's, and restricts no other levels.
+pub spec fn Group.has_part(self, family: Family, part: Subset) -> Bool {
+  (every item: Item {
+    if family.has(part, item) { family.has(@set, item) }
+  }) and depends_only_on(@levels, item => family.has(part, item))
 }
