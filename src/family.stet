@@ -9,7 +9,7 @@ import ./machine { Machine, Scalar, max_scalar_size }
 import ./rules { Aligning, Answer, BitOrder, Boundary, Choice, Packing, Rules, Unit, ZeroWidth }
 
 pub data Question { choice: Choice, answers: List<Answer> }
-  where every answer in answers { answer.choice() == choice }
+  where every j, answer in answers { answer.choice() == choice and not answers[..j].has(answer) }
 
 type Questions = List<Question>
   where every j in 0..it.size, i in 0..j { it[i].choice != it[j].choice }

@@ -27,6 +27,16 @@ pub spec fn Family.compiler(self, records: [Record], item: Item) -> Compiler {
   Compiler { records, machine: @machine, rules: rules_of(@questions, item) }
 }
 
+// How an item's rules answer the question at a level.
+pub spec fn Family.answer(self, item: Item, level: Int) -> Answer {
+  require 0 <= level < @questions.size
+  claim rules_of(@questions, item).answer_to(@questions[level].choice) == result
+
+  proof rules_give_answer(self, level, item)
+
+  @questions[level].answers[@sets.option(item, level)]
+}
+
 pub spec fn Family.has(self, set: Subset, item: Item) -> Bool { @sets.has(set, item) }
 
 pub spec fn Family.is_set(self, set: Subset) -> Bool { @sets.is_set(set) }

@@ -55,6 +55,10 @@ fn read_notebook(file: cli.File) -> Notebook {
 }
 
 fn solve(book: Notebook, edit family: Family) -> Survivors {
+  claim if succeeds {
+    result.are_exact(family, book.catalog.records, book.measurements)
+  }
+
   survivors.solve(edit family, book.catalog.records, book.measurements) else {
     suspects = conflict.suspects(edit family, book.catalog.records, book.measurements)
     fail Failure.contradiction(report.contradiction(suspects, book))

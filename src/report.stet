@@ -18,14 +18,19 @@ const most_combinations = 12
 const most_values = 6
 
 pub fn status(notebook: Notebook, survivors: Survivors, edit family: Family) -> Text {
+  proved require survivors.are_exact(family, notebook.catalog.records, notebook.measurements)
+
   var settled = List<List<Text>>(), open = List<List<Text>>()
   for level in reverse 0..family.questions.size {
+    invariant survivors.is_sound(family)
+
     name = title(family.questions[level].choice)
-    answers = survivors.answers(edit family, level).map(describe)
-    if answers is [(only, meaning)] {
-      settled.push([name, only, meaning])
-    } else {
-      open.push([name, series(answers.map(answer => answer.0), "or")])
+    match survivors.verdict(edit family, level) {
+      :settled(answer) => {
+        (only, meaning) = describe(answer)
+        settled.push([name, only, meaning])
+      }
+      :open(answers) => open.push([name, series(answers.map(it => describe(it).0), "or")])
     }
   }
 

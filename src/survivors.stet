@@ -385,13 +385,68 @@ pub fn Survivors.all(self, edit family: Family) -> Subset {
   all
 }
 
+// An open choice has the answers that survive.
+pub type Verdict = settled(Answer) | open(List<Answer>)
+
+pub fn Survivors.verdict(self, edit family: Family, level: Level) -> Verdict {
+  require level < family.questions.size
+  proved require @is_sound(family)
+  claim family.keeps(old family) and @is_sound(family)
+
+  // A choice is settled exactly when all the survivors make it in one way.
+  claim every answer: Answer {
+    (result == :settled(answer)) == every item: Item {
+      if @has(old family, item) { (old family).answer(item, level) == answer }
+    }
+  }
+
+  claim if result is :open(answers) {
+    every answer: Answer { answers.has(answer) == @some_give(old family, level, answer) }
+  }
+
+  answers = @answers(edit family, level)
+  proof some_rules_survive(old family, self)
+  prove every item: Item {
+    if @has(old family, item) { answers.has((old family).answer(item, level)) }
+  }
+
+  if answers is [only] { return :settled(only) }
+  prove answers.size >= 2
+    and @some_give(old family, level, answers[0])
+    and @some_give(old family, level, answers[1])
+  :open(answers)
+}
+
 // Returns the answers to a question that some survivor gives.
-pub fn Survivors.answers(self, edit family: Family, level: Level) -> List<Answer> {
+fn Survivors.answers(self, edit family: Family, level: Level) -> List<Answer> {
+  require level < family.questions.size
+  proved require @is_sound(family)
+  claim family.keeps(old family) and @is_sound(family)
+  claim every answer: Answer { result.has(answer) == @some_give(old family, level, answer) }
+  claim every j in 0..result.size, i in 0..j { result[i] != result[j] }
+
   group =
     @groups.first_where(it => it.levels & bit(level) != 0) else panic("each level has a group")
+  spec answers = family.questions[level].answers
   var found = List<Answer>()
   for option in 0..family.questions[level].answers.size {
-    if family.part_giving(group.set, level, option) != nothing {
+    invariant family.keeps(old family) and @is_sound(family)
+    invariant every answer in found {
+      answers[..option].has(answer) and @some_give(old family, level, answer)
+    }
+
+    invariant every item: Item {
+      if @has(old family, item) and (old family).sets.option(item, level) < option {
+        found.has((old family).answer(item, level))
+      }
+    }
+
+    invariant every j in 0..found.size, i in 0..j { found[i] != found[j] }
+
+    part = family.part_giving(group.set, level, option)
+    if part != nothing {
+      proof diagram.only_nothing_is_empty(family.sets, part)
+      proof answer_survives(family, self, group, level, option)
       found.push(family.questions[level].answers[option])
     }
   }

@@ -30,7 +30,8 @@ test "the survivors are exactly the rules that explain the measurements" {
   // An answer is reported if adopting it leaves some survivor as it was.
   for level, question in copy family.questions {
     given = question.answers.filter(it => expected.any(rules => model.adopting(rules, it) == rules))
-    expect survivors.answers(edit family, level) == given
+    expect survivors.verdict(edit family, level)
+      == if given is [only] { :settled(only) } else { :open(given) }
   }
 }
 

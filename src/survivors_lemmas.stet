@@ -390,3 +390,41 @@ proof fn same_ratio(a: Int, b: Int, c: Int, d: Int, over: Int, under: Int) {
 
   prove a * d * under == c * b * under
 }
+
+proof fn answer_survives(
+  family: Family,
+  survivors: Survivors,
+  group: Group,
+  level: Int,
+  option: Int,
+) {
+  require survivors.is_sound(family), survivors.groups.has(group), has_bit32(group.levels, level)
+  require level < family.questions.size
+  require any item: Item {
+    family.has(group.set, item) and family.sets.option(item, level) == option
+  }
+
+  spec groups = survivors.groups
+
+  claim any item: Item {
+    survivors.has(family, item) and family.sets.option(item, level) == option
+  }
+
+  prove every own in 0..groups.size, other in 0..groups.size {
+    own == other or groups[own].levels & groups[other].levels == 0
+  } by {
+    if own != other {
+      groups_are_disjoint(groups, min(own, other), max(own, other))
+    }
+  }
+
+  prove every item: Item {
+    if family.has(group.set, item) and family.sets.option(item, level) == option {
+      any whole: Item {
+        survivors.has(family, whole) and family.sets.option(whole, level) == option
+      }
+    }
+  } by {
+    answers_can_be_completed(family, groups, group.levels, item)
+  }
+}

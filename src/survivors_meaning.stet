@@ -86,3 +86,19 @@ pub spec fn Group.has_part(self, family: Family, part: Subset) -> Bool {
     if family.has(part, item) { family.has(@set, item) }
   }) and depends_only_on(@levels, item => family.has(part, item))
 }
+
+pub spec fn Survivors.some_give(self, family: Family, level: Int, answer: Answer) -> Bool {
+  any item: Item { @has(family, item) and family.answer(item, level) == answer }
+}
+
+// Whether these are the rules that explain all the measurements: rules 1 and 2 of NOTES.md.
+pub spec fn Survivors.are_exact(
+  self,
+  family: Family,
+  records: [Record],
+  measurements: [Measurement],
+) -> Bool {
+  @is_sound(family) and every item: Item {
+    @has(family, item) == explains(family.compiler(records, item), measurements)
+  }
+}
