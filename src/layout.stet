@@ -65,6 +65,8 @@ pub fn place(
   // This is what lets the solver leave the other choices out.
   claim if fails choice { may_need(member, choice) }
 
+  claim if succeeds { (result.position is not none) == member.is_named() }
+
   // No member hands back room that an earlier one took, and a bit field takes at least its width.
   claim if succeeds {
     width = if member is :bits(field) { Int(field.width) } else { 0 }

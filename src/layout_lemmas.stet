@@ -79,3 +79,11 @@ proof fn step_ignores_others(
   unfold placed(cursor, member, inner, machine, a)
   unfold placed(cursor, member, inner, machine, b)
 }
+
+pub proof fn named_members_have_positions(compiler: Compiler, id: Int, index: Int) {
+  claim if compiler.placement(id, index) is some(found) {
+    (found.position is not none) == compiler.records[id].members[index].is_named()
+  }
+
+  unfold compiler.placement(id, index)
+}

@@ -126,27 +126,64 @@ pub fn each_quantity(
   id: RecordId,
 ) -> List<(Quantity, Cases<Int>)> {
   proved require family.is_set(start)
-
-  inner = inner_shapes(edit family, start, records, id)
-  var cursors = first_cursors(start), found = List<(Quantity, Cases<Int>)>()
-  spec before = family
-  for index, member in records[id].members {
-    invariant family.keeps(before) and are_cursors(family, cursors, records, id, index)
-
-    placements = advance(edit family, cursors, records, id, index, inner)
-    spec advanced = family
-    var positions = Map<Int, Subset>()
-    for placed, set in placements {
-      invariant family.keeps(advanced) and family.are_cases(positions)
-
-      if placed.position is some(position) { family.add_case(edit positions, position, set) }
-    }
-
-    if member.is_named() { found.push((:position(index), positions)) }
-    cursors = next_cursors(edit family, placements)
+  claim family.keeps(old family)
+  claim if succeeds {
+    every entry in result { are_values(family, entry.1, start, records, id, entry.0) }
   }
 
-  found.push((:size, sizes(edit family, cursors)))
+  inner = inner_shapes(edit family, start, records, id)
+  spec before = family
+  var cursors = first_cursors(start), found = List<(Quantity, Cases<Int>)>()
+  for index, member in records[id].members {
+    invariant family.keeps(before) and are_cursors(family, cursors, records, id, index)
+    invariant every item: Item {
+      has_cursor(family, cursors, records, id, index, item) == before.has(start, item)
+    }
+
+    invariant every entry in found { are_values(family, entry.1, start, records, id, entry.0) }
+
+    spec earlier = family
+    placements = advance(edit family, cursors, records, id, index, inner)
+    prove every item: Item {
+      has_placement(family, placements, records, id, index, item) == before.has(start, item)
+    }
+
+    values = positions(edit family, placements)
+    prove every item: Item {
+      if before.has(start, item)
+          and before.compiler(records, item).placement(id, index) is some(placed)
+          and placed.position is some(position) {
+        family.is_in(values, position, item)
+      }
+    }
+
+    cursors = next_cursors(edit family, placements)
+    prove every entry in found { are_values(family, entry.1, start, records, id, entry.0) } by {
+      values_are_kept(earlier, family, entry.1, start, records, id, entry.0)
+    }
+
+    if member.is_named() {
+      prove every item: Item {
+        if family.compiler(records, item).placement(id, index) is some(placed) {
+          placed.position is not none
+        }
+      } by {
+        layout.named_members_have_positions(family.compiler(records, item), id, index)
+      }
+
+      prove are_values(family, values, start, records, id, :position(index))
+      found.push((:position(index), values))
+    }
+  }
+
+  spec unfinished = family
+  values = sizes(edit family, cursors)
+  prove every entry in found { are_values(family, entry.1, start, records, id, entry.0) } by {
+    values_are_kept(unfinished, family, entry.1, start, records, id, entry.0)
+  }
+
+  prove are_values(family, values, start, records, id, :size)
+  found.push((:size, values))
   found
 }
 
@@ -458,16 +495,66 @@ fn finish(edit family: Family, cursors: Cases<Cursor>) -> Cases<Shape> {
   shapes
 }
 
+fn positions(edit family: Family, placements: Cases<Placed>) -> Cases<Int> {
+  proved require family.are_cases(placements)
+  claim family.keeps(old family) and family.are_cases(result)
+  claim every value: Int, item: Item {
+    family.is_in(result, value, item) == any placed: Placed {
+      placed.position is some(position)
+        and position == value
+        and (old family).is_in(placements, placed, item)
+    }
+  }
+
+  var found = Map<Int, Subset>()
+  for placed, set in placements {
+    invariant family.keeps(old family) and family.are_cases(found)
+    invariant every value: Int, item: Item {
+      family.is_in(found, value, item) == any done: Placed {
+        not _rest.has(done)
+          and done.position is some(position)
+          and position == value
+          and (old family).is_in(placements, done, item)
+      }
+    }
+
+    if placed.position is some(position) { family.add_case(edit found, position, set) }
+  }
+
+  found
+}
+
 fn sizes(edit family: Family, cursors: Cases<Cursor>) -> Cases<Int> {
   proved require family.are_cases(cursors)
   claim family.keeps(old family)
   claim if succeeds { family.are_cases(result) }
+  claim every cursor: Cursor, item: Item {
+    if succeeds and (old family).is_in(cursors, cursor, item) {
+      layout.finished(cursor, rules_of(family.questions, item)) is some(shape)
+        and family.is_in(result, shape.size, item)
+    }
+  }
+
+  claim every size: Int, item: Item {
+    if succeeds and family.is_in(result, size, item) {
+      any cursor: Cursor {
+        (old family).is_in(cursors, cursor, item)
+          and layout.finished(cursor, rules_of(family.questions, item)) is some(shape)
+          and shape.size == size
+      }
+    }
+  }
 
   var found = Map<Int, Subset>()
   shapes = finish(edit family, cursors)
   spec finished = family
   for shape, set in shapes {
     invariant family.keeps(finished) and family.are_cases(found)
+    invariant every size: Int, item: Item {
+      family.is_in(found, size, item) == any done: Shape {
+        not _rest.has(done) and done.size == size and finished.is_in(shapes, done, item)
+      }
+    }
 
     family.add_case(edit found, shape.size, set)
   }

@@ -40,6 +40,45 @@ spec fn are_inner_shapes(family: Family, inner: InnerShapes, records: [Record]) 
   every id, shapes in inner { are_shapes(family, shapes, records, id) }
 }
 
+// Whether just the rules in `start` are filed, each under the value that it would print.
+pub spec fn are_values(
+  family: Family,
+  values: Cases<Int>,
+  start: Subset,
+  records: [Record],
+  id: Int,
+  quantity: Quantity,
+) -> Bool {
+  family.are_cases(values)
+    and family.is_set(start)
+    and (every value: Int, item: Item {
+      if family.is_in(values, value, item) {
+        family.has(start, item) and quantity.printed_by(family.compiler(records, item), id) == value
+      }
+    })
+    and every item: Item {
+      if family.has(start, item) {
+        quantity.printed_by(family.compiler(records, item), id) is some(value)
+          and values.get(value) is some(set)
+          and family.has(set, item)
+      }
+    }
+}
+
+proof fn values_are_kept(
+  earlier: Family,
+  later: Family,
+  values: Cases<Int>,
+  start: Subset,
+  records: [Record],
+  id: Int,
+  quantity: Quantity,
+) {
+  require later.keeps(earlier), are_values(earlier, values, start, records, id, quantity)
+
+  claim are_values(later, values, start, records, id, quantity)
+}
+
 spec fn has_cursor(
   family: Family,
   cursors: Cases<Cursor>,

@@ -1,9 +1,12 @@
 // What the survivors say that the machine would print for a record.
-import ./family { Family }
+part prediction_meaning
+
+import ./diagram { Item, Subset, agree_at }
+import ./family { Cases, Family }
 import ./notebook { Quantity }
-import ./outcomes
+import ./outcomes { are_values }
 import ./record { Record, RecordId }
-import ./survivors { Survivors }
+import ./survivors { Group, Survivors, decide_layout, some_rules_survive }
 
 // A value, and how many survivors give it.
 pub data Share { value: Int, survivors: Int } where survivors > 0
@@ -19,16 +22,49 @@ pub fn predict(
   records: [Record],
   id: RecordId,
 ) -> List<Prediction> {
+  proved require survivors.is_sound(family)
+  claim family.keeps(old family)
+  claim if succeeds {
+    every prediction in result { prediction.is_right(family, survivors, records, id) }
+  }
+
   start = survivors.concerning(edit family, records, id)
-  outcomes.each_quantity(edit family, start.set, records, id).map(((quantity, cases)) => {
-    shares =
-      cases.map((value, set) => Share { value, survivors: survivors.count_in(family, start, set) })
-    Prediction {
-      quantity,
-      survivors: survivors.count(family),
-      shares: shares.sorted_by(share => share.value),
+  quantities = outcomes.each_quantity(edit family, start.set, records, id)
+  prove survivors.is_sound(family) and start.joins(family, survivors.groups)
+  prove decide_layout(start.levels, family, records, id)
+  var found = List<Prediction>()
+  for (quantity, cases) in quantities {
+    invariant every prediction in found { prediction.is_right(family, survivors, records, id) }
+
+    prediction = tally(family, survivors, start, quantity, cases)
+    proof tally_is_right(family, survivors, start, records, id, cases, prediction)
+    found.push(prediction)
+  }
+
+  found
+}
+
+fn tally(
+  family: Family,
+  survivors: Survivors,
+  start: Group,
+  quantity: Quantity,
+  cases: Cases<Int>,
+) -> Prediction {
+  claim result.quantity == quantity and result.tallies(family, survivors, start, cases)
+
+  var shares = List<Share>()
+  for value, set in cases {
+    invariant every share in shares { share.counts_case(family, survivors, start, cases) }
+    invariant every done, _ in cases {
+      _rest.has(done) or any share in shares { share.value == done }
     }
-  })
+
+    shares.push(Share { value, survivors: survivors.count_in(family, start, set) })
+  }
+
+  shares.sort_by(share => share.value)
+  Prediction { quantity, survivors: survivors.count(family), shares }
 }
 
 // Returns the value, if it's certain.

@@ -42,7 +42,7 @@ pub spec fn Survivors.is_sound(self, family: Family) -> Bool {
 }
 
 // Whether the choices at these levels decide all that can be measured of a record.
-spec fn decide_layout(levels: Levels, family: Family, records: [Record], id: RecordId) -> Bool {
+pub spec fn decide_layout(levels: Levels, family: Family, records: [Record], id: RecordId) -> Bool {
   every a: Item, b: Item, quantity: Quantity {
     if agree_at(levels, a, b) {
       quantity.printed_by(family.compiler(records, a), id)
