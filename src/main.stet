@@ -13,7 +13,7 @@ import ./probe
 import ./record { RecordId }
 import ./report
 import ./search { FieldTypes, Limits, MemberLimit, max_members }
-import ./survivors { Survivors }
+import ./survivors { Survivors, is_explicable }
 
 const contradiction_code = 1
 const error_code = 2
@@ -57,6 +57,10 @@ fn read_notebook(file: cli.File) -> Notebook {
 fn solve(book: Notebook, edit family: Family) -> Survivors {
   claim if succeeds {
     result.are_exact(family, book.catalog.records, book.measurements)
+  }
+
+  claim if fails Failure.contradiction(_) {
+    not is_explicable(old family, book.catalog.records, book.measurements)
   }
 
   survivors.solve(edit family, book.catalog.records, book.measurements) else {
@@ -119,6 +123,11 @@ fn predict(take book: Notebook, record: Str) -> Text {
 }
 
 fn run(command: Command) -> Text {
+  // Nothing is concluded from a notebook unless some rules explain it.
+  claim if command is not :start and (succeeds or fails Failure.nothing_to_try(_)) {
+    solve returned _
+  }
+
   match command {
     :start => probe.sizes_program
     :status(file) => status(read_notebook(file))
@@ -138,6 +147,14 @@ fn print(text: Str, exit_code: u8) -> u8 {
 }
 
 fn main() -> u8 {
+  // All that's printed after a contradiction is its report, with its exit code.
+  claim print.calls.size <= 1
+  claim before print(text, exit_code) {
+    every solve failed problem {
+      problem is Failure.contradiction(shown) and text == shown and exit_code == contradiction_code
+    }
+  }
+
   options = cli.read<Options>("relic") catch e { return cli.report(e) }
   output = run(options.command) catch failure {
     return match failure {
