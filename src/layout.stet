@@ -1,6 +1,6 @@
 // Lays out a record as a compiler would under a given set of rules, a member at a time. Each
 // function here fails with a Choice if it needs one that the rules leave undecided.
-part layout_meaning, layout_lemmas
+part layout_meaning, layout_lemmas, layout_overlap
 
 import ./machine { CharBits, Machine, Scalar, ScalarSize }
 import ./record { BitField, Element, Member, Record, RecordId, Width, is_closed }
@@ -170,6 +170,19 @@ fn place_object(cursor: Cursor, shape: Shape) -> Placed {
 }
 
 fn place_bits(cursor: Cursor, field: BitField, machine: Machine, rules: Rules) -> Placed {
+  spec bits = Int(machine.char_bits)
+  claim if succeeds and is_tidy(cursor, bits, rules) { follows(result.next, cursor, bits, rules) }
+
+  // The position that's reported names just the bits that the field was given.
+  claim every bit in 0..bits, char: Int {
+    if succeeds
+        and is_tidy(cursor, bits, rules)
+        and result.position is some(position)
+        and field_uses(position, field.width, char, bit, bits, rules) {
+      is_new(char, bit, cursor, result.next, bits, rules)
+    }
+  }
+
   packing = rules.packing else fail Choice.packing
   unit = storage_unit(field.scalar, field.width, machine, rules)
   is_apart = rules.unit is some(:declared_apart)
@@ -178,6 +191,10 @@ fn place_bits(cursor: Cursor, field: BitField, machine: Machine, rules: Rules) -
   (start, end, run) = allocate(cursor, field.width, unit, packing, is_apart, machine.char_bits)
   boundary = record_boundary(cursor, unit, field.is_named, rules)
   next = Cursor { end, boundary, run }
+  proof if is_tidy(cursor, bits, rules) {
+    allocation_follows(cursor, next, start, field.width, bits, rules)
+  }
+
   if not field.is_named { return Placed { position: none, next } }
 
   char_bits = machine.char_bits
@@ -188,7 +205,22 @@ fn place_bits(cursor: Cursor, field: BitField, machine: Machine, rules: Rules) -
   }
 
   offset = if packing is :mirrored { 2 * run.unit_end - run.unit_size - 1 - char } else { char }
-  Placed { position: offset * char_bits + bit, next }
+  position = offset * char_bits + bit
+  prove every other_bit in 0..bits, other: Int {
+    if is_tidy(cursor, bits, rules)
+        and field_uses(position, field.width, other, other_bit, bits, rules) {
+      is_new(other, other_bit, cursor, next, bits, rules)
+    }
+  } by {
+    lowest = if rules.bit_order is some(:high_first) { last } else { start }
+    prove position / bits == offset and position % bits == bit
+    prove rank(char, bit, bits, rules) == lowest
+    turned = if packing is :mirrored { mirror(other, run) } else { other }
+    prove start <= rank(turned, other_bit, bits, rules) < start + field.width
+    given_bits_are_new(cursor, next, start, field.width, other, other_bit, bits, rules)
+  }
+
+  Placed { position, next }
 }
 
 // Returns a bit field's first bit, counting in the order that bits are handed out, and then the
@@ -204,6 +236,12 @@ fn allocate(
   // The field comes after every bit that's taken, and the next one comes after it.
   claim result.0 >= bits_taken(cursor, char_bits)
   claim result.0 + width == result.1 * char_bits - result.2.spare_bits
+
+  // With whole units, it's inside the open unit, or inside a new one that's past all the others.
+  claim if packing is :whole | :mirrored { result.2.unit_end == result.1 }
+  claim if packing is :mirrored and has_whole_unit(cursor, char_bits) {
+    is_in_unit(cursor, result.2, result.0, char_bits)
+  }
 
   free_bit = cursor.end * char_bits - (cursor.run?.spare_bits else 0)
   fresh_unit = (cursor.run?.unit_end else cursor.end).round_up(unit.boundary)
