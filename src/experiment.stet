@@ -4,7 +4,7 @@ import random
 import ./declarations { declaration }
 import ./diagram { nothing }
 import ./family { Family }
-import ./layout
+import ./layout { Compiler }
 import ./machine { Machine }
 import ./notebook { Notebook, Quantity, quantities }
 import ./outcomes
@@ -180,10 +180,14 @@ pub fn is_worth_running(experiment: Experiment, notebook: Notebook) -> Bool {
     and difference(experiment.records, notebook.machine, first, second) is not none
 }
 
-fn explains(rules: Rules, notebook: Notebook) -> Bool {
-  layouts =
-    layout.lay_out_all(notebook.catalog.records.map(it => it.members), notebook.machine, rules)
-  notebook.measurements.all(it => it.quantity.value_in(layouts[it.record]) == it.value)
+fn explains(rules: Rules, book: Notebook) -> Bool {
+  spec compiler = Compiler { records: book.catalog.records, machine: book.machine, rules }
+  claim result == notebook.explains(compiler, book.measurements)
+
+  members = book.catalog.records.map(it => it.members)
+  layouts = layout.lay_out_all(members, book.machine, rules)
+  prove compiler.is_for(members, book.machine, rules)
+  book.measurements.all(it => it.quantity.value_in(layouts[it.record]) == it.value)
 }
 
 // Returns the first quantity of the last record on which two sets of rules disagree, and its
@@ -194,7 +198,16 @@ pub fn difference(
   first: Rules,
   second: Rules,
 ) -> (Quantity, Int, Int)? {
+  spec by_first = Compiler { records, machine, rules: first }
+  spec by_second = Compiler { records, machine, rules: second }
+  claim if result is some((quantity, one, other)) {
+    one != other
+      and quantity.printed_by(by_first, records.size - 1) == one
+      and quantity.printed_by(by_second, records.size - 1) == other
+  }
+
   members = records.map(it => it.members)
+  prove by_first.is_for(members, machine, first) and by_second.is_for(members, machine, second)
   last = records.size - 1
   one = layout.lay_out_all(members, machine, first)[last]
   other = layout.lay_out_all(members, machine, second)[last]

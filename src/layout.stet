@@ -32,8 +32,24 @@ pub data Layout { positions: List<Offset?>, shape: Shape }
 
 // Lays out each record in turn, under rules that make every choice.
 pub fn lay_out_all(records: [List<Member>], machine: Machine, rules: Rules) -> List<Layout> {
+  claim result.size == records.size
+  claim every compiler: Compiler {
+    if compiler.is_for(records, machine, rules) {
+      every id, layout in result { compiler.gives(id, layout) }
+    }
+  }
+
   var layouts = List<Layout>(), shapes = List<Shape>()
-  for members in records {
+  for id, members in records {
+    invariant layouts.size == id and shapes.size == id
+    invariant every compiler: Compiler {
+      if compiler.is_for(records, machine, rules) {
+        every done in 0..id {
+          compiler.gives(done, layouts[done]) and compiler.shape(done) == shapes[done]
+        }
+      }
+    }
+
     layout = lay_out(members, shapes, machine, rules) catch _ { panic("the rules are complete") }
     shapes.push(layout.shape)
     layouts.push(layout)
@@ -44,9 +60,29 @@ pub fn lay_out_all(records: [List<Member>], machine: Machine, rules: Rules) -> L
 
 // `shapes` has the shapes of the records that the members may hold.
 fn lay_out(members: [Member], shapes: [Shape], machine: Machine, rules: Rules) -> Layout {
+  claim every compiler: Compiler {
+    if succeeds and compiler.is_next(members, shapes, machine, rules) {
+      compiler.gives(shapes.size, result)
+    }
+  }
+
   var cursor = Cursor {}, positions = List<Offset?>()
-  for member in members {
-    step = place(cursor, member, member.inner().map(id => shapes[id]), machine, rules)
+  for index, member in members {
+    invariant positions.size == index
+    invariant every compiler: Compiler {
+      if compiler.is_next(members, shapes, machine, rules) {
+        compiler.cursor(shapes.size, index) == cursor and every done in 0..index {
+          compiler.placement(shapes.size, done) is some(found) and found.position == positions[done]
+        }
+      }
+    }
+
+    inner = member.inner().map(id => shapes[id])
+    step = place(cursor, member, inner, machine, rules)
+    prove placed(cursor, member, inner, machine, rules) == step by {
+      unfold placed(cursor, member, inner, machine, rules)
+    }
+
     positions.push(step.position)
     cursor = step.next
   }

@@ -54,3 +54,34 @@ pub spec fn finished(cursor: Cursor, rules: Rules) -> Shape? {
   if not finish(cursor, rules) returns _ { return none }
   finish(cursor, rules) catch _ { return none }
 }
+
+// Whether `lay_out_all` is given this compiler's records, machine and rules.
+pub spec fn Compiler.is_for(self, records: [List<Member>], machine: Machine, rules: Rules) -> Bool {
+  @machine == machine
+    and @rules == rules
+    and @records.size == records.size
+    and every id, record in @records { record.members == records[id] }
+}
+
+// Whether `lay_out` is given one of this compiler's records, and the shapes of those before it.
+spec fn Compiler.is_next(
+  self,
+  members: [Member],
+  shapes: [Shape],
+  machine: Machine,
+  rules: Rules,
+) -> Bool {
+  @machine == machine
+    and @rules == rules
+    and shapes.size < @records.size
+    and @records[shapes.size].members == members
+    and every id, shape in shapes { @shape(id) == shape }
+}
+
+pub spec fn Compiler.gives(self, id: Int, layout: Layout) -> Bool {
+  @shape(id) == layout.shape
+    and layout.positions.size == @member_count(id)
+    and every index, position in layout.positions {
+      @placement(id, index) is some(found) and found.position == position
+    }
+}
