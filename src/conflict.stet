@@ -109,6 +109,7 @@ fn culprits(edit family: Family, records: [Record], measurements: [Measurement])
         fits_all(first, records, item, measurements, consistent, indexes)
       }
 
+      // So the measurement that's needed lies between the two.
       invariant not any item: Item {
         fits_all(first, records, item, measurements, conflicting, indexes)
       }
@@ -147,16 +148,6 @@ fn are_consistent(
   }
 
   chosen = measurements[..count] + indexes.map(index => measurements[index])
-  prove every at, index in indexes {
-    index < measurements.size and chosen[count + at] == measurements[index]
-  }
-
-  prove every index in 0..count { chosen[index] == measurements[index] }
-  prove every item: Item {
-    explains(family.compiler(records, item), chosen)
-      == fits_all(family, records, item, measurements, count, indexes)
-  }
-
   solve(edit family, records, chosen) is not none
 }
 

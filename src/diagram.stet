@@ -161,7 +161,6 @@ pub fn Diagram.forget(edit self, set: Subset, levels: Levels) -> Subset {
   options = @option_counts[level]
   var children = [nothing; max_options], answer = nothing
   for option in 0..options {
-    invariant @keeps(old self)
     invariant every done in 0..option { @is_below(children[done], level) }
     invariant every done in 0..option, item: Item {
       @has(children[done], item) == (old self).has_variant((old self).edge(set, done), levels, item)
@@ -186,6 +185,7 @@ pub fn Diagram.forget(edit self, set: Subset, levels: Levels) -> Subset {
     }
   }
 
+  // Either way, the answer has the variants that the node's edges lead to.
   prove every item: Item {
     @has(answer, item) == (old self).has_variant(set, levels, item)
   }

@@ -76,25 +76,13 @@ proof fn nothing_to_forget(diagram: Diagram, set: Subset, levels: Levels) {
     diagram.has_variant(set, levels, item) == diagram.has(set, item)
   }
 
-  prove every item: Item { differ_only_at(levels, item, item) }
-
   if set > everything {
-    first = Int(diagram.nodes[set].level)
-    prove every level in first..max_levels { not has_bit32(levels, level) } by {
-      no_bits_from(levels, first, level)
-    }
-
     prove every item: Item, other: Item {
       if differ_only_at(levels, item, other) { diagram.has(set, item) == diagram.has(set, other) }
     } by {
       ignores_earlier_levels(diagram, set, item, other)
     }
   }
-}
-
-proof fn no_bits_from(levels: Levels, first: Int, level: Int) {
-  require 0 <= first <= level < max_levels, levels >> first == 0
-  claim not has_bit32(levels, level)
 }
 
 pub proof fn variants_are_kept(earlier: Diagram, later: Diagram, set: Subset, levels: Levels) {
@@ -135,7 +123,6 @@ proof fn variants_by_edge(diagram: Diagram, set: Subset, levels: Levels) {
   } by {
     moved = with_option(other, level, option)
     ignores_earlier_levels(diagram, diagram.edge(set, option), other, moved)
-    prove differ_only_at(levels, item, moved) and diagram.has(set, moved)
   }
 }
 
@@ -314,8 +301,6 @@ proof fn shares_multiply_below(
 
   if limit == 0 { return }
   next = with_option(item, level, limit - 1)
-  earlier = completions_below(counts, level, item, limit - 1)
-  last = completions(counts, level + 1, next)
   shares_multiply_below(counts, level, item, limit - 1, levels, p, q)
   shares_multiply_from(counts, level + 1, next, levels, p, q)
   if has_bit32(levels, level) {
@@ -323,13 +308,6 @@ proof fn shares_multiply_below(
   } else {
     counts_agree(counts, level + 1, item, next, levels, p)
   }
-
-  prove items == earlier + last
-  prove items.count(p) == earlier.count(p) + last.count(p)
-    and items.count(q) == earlier.count(q) + last.count(q)
-  prove items.count(it => p(it) and q(it))
-    == earlier.count(it => p(it) and q(it)) + last.count(it => p(it) and q(it))
-  prove last.count(it => p(it) and q(it)) * each.size == last.count(p) * last.count(q)
 }
 
 proof fn counts_agree(

@@ -186,7 +186,6 @@ fn explains(rules: Rules, book: Notebook) -> Bool {
 
   members = book.catalog.records.map(it => it.members)
   layouts = layout.lay_out_all(members, book.machine, rules)
-  prove compiler.is_for(members, book.machine, rules)
   book.measurements.all(it => it.quantity.value_in(layouts[it.record]) == it.value)
 }
 
@@ -207,7 +206,6 @@ pub fn difference(
   }
 
   members = records.map(it => it.members)
-  prove by_first.is_for(members, machine, first) and by_second.is_for(members, machine, second)
   last = records.size - 1
   one = layout.lay_out_all(members, machine, first)[last]
   other = layout.lay_out_all(members, machine, second)[last]

@@ -4,8 +4,8 @@ part family_meaning
 
 import ./diagram { Diagram, Item, Level, Levels, Subset, everything, nothing }
 import ./layout { Compiler }
-import ./record { Record }
 import ./machine { Machine, Scalar, max_scalar_size }
+import ./record { Record }
 import ./rules { Aligning, Answer, BitOrder, Boundary, Choice, Packing, Rules, Unit, ZeroWidth }
 
 pub data Question { choice: Choice, answers: List<Answer> }
@@ -242,11 +242,6 @@ fn Family.decide(
   }
 
   for option in 0..@questions[level].answers.size {
-    invariant @keeps(old self) and (old pending).is_prefix_of(pending)
-    invariant every at in (old pending).size..pending.size {
-      @is_pending(pending[at].0, pending[at].1, part)
-    }
-
     invariant every item: Item {
       if @has(part, item) and @sets.option(item, level) < option {
         any entry in pending { @has(entry.1, item) }

@@ -111,7 +111,6 @@ pub proof fn rules_give_answer(family: Family, level: Int, item: Item) {
     == question.answers[family.sets.option(item, level)]
 
   answer_stays(family.questions, level, item, family.questions.size)
-  unfold rules_of(family.questions, item)
 }
 
 proof fn answer_stays(questions: Questions, level: Int, item: Item, count: Int) {
@@ -132,8 +131,6 @@ pub proof fn other_levels_are_irrelevant(questions: [Question], choice: Choice, 
   claim rules_of(questions, a).answer_to(choice) == rules_of(questions, b).answer_to(choice)
 
   first_answers_agree(questions, choice, a, b, questions.size)
-  unfold rules_of(questions, a)
-  unfold rules_of(questions, b)
 }
 
 proof fn first_answers_agree(questions: [Question], choice: Choice, a: Item, b: Item, count: Int) {

@@ -41,7 +41,6 @@ pub fn lay_out_all(records: [List<Member>], machine: Machine, rules: Rules) -> L
 
   var layouts = List<Layout>(), shapes = List<Shape>()
   for id, members in records {
-    invariant layouts.size == id and shapes.size == id
     invariant every compiler: Compiler {
       if compiler.is_for(records, machine, rules) {
         every done in 0..id {
@@ -79,10 +78,7 @@ fn lay_out(members: [Member], shapes: [Shape], machine: Machine, rules: Rules) -
 
     inner = member.inner().map(id => shapes[id])
     step = place(cursor, member, inner, machine, rules)
-    prove placed(cursor, member, inner, machine, rules) == step by {
-      unfold placed(cursor, member, inner, machine, rules)
-    }
-
+    prove placed(cursor, member, inner, machine, rules) == step
     positions.push(step.position)
     cursor = step.next
   }
@@ -144,7 +140,6 @@ pub proof fn undecided_choices_are_irrelevant(
   claim if finish(cursor, partial) returns shape { finished(cursor, fuller) == shape }
 
   unfold placed(cursor, member, inner, machine, fuller)
-  unfold finished(cursor, fuller)
 }
 
 // Whether placing a member may need a choice. It leaves out what an inner record's members need.
@@ -227,10 +222,6 @@ fn place_bits(cursor: Cursor, field: BitField, machine: Machine, rules: Rules) -
   (start, end, run) = allocate(cursor, field.width, unit, packing, is_apart, machine.char_bits)
   boundary = record_boundary(cursor, unit, field.is_named, rules)
   next = Cursor { end, boundary, run }
-  proof if is_tidy(cursor, bits, rules) {
-    allocation_follows(cursor, next, start, field.width, bits, rules)
-  }
-
   if not field.is_named { return Placed { position: none, next } }
 
   char_bits = machine.char_bits
@@ -248,9 +239,7 @@ fn place_bits(cursor: Cursor, field: BitField, machine: Machine, rules: Rules) -
       is_new(other, other_bit, cursor, next, bits, rules)
     }
   } by {
-    lowest = if rules.bit_order is some(:high_first) { last } else { start }
     prove position / bits == offset and position % bits == bit
-    prove rank(char, bit, bits, rules) == lowest
     turned = if packing is :mirrored { mirror(other, run) } else { other }
     prove start <= rank(turned, other_bit, bits, rules) < start + field.width
     given_bits_are_new(cursor, next, start, field.width, other, other_bit, bits, rules)

@@ -20,14 +20,10 @@ pub proof fn unneeded_choices_are_irrelevant(
     and a.placement(id, count) == b.placement(id, count)
 
   if count > 0 { unneeded_choices_are_irrelevant(a, b, ids, id, count - 1) }
-  prove a.cursor(id, count) == b.cursor(id, count)
-  unfold a.placement(id, count)
-  unfold b.placement(id, count)
   if a.records[id].members.get(count) is some(member) and a.cursor(id, count) is some(cursor) {
     if member.inner() is some(inner) {
       if inner < id {
         unneeded_choices_are_irrelevant(a, b, ids, inner, a.member_count(inner))
-        prove a.shape(inner) == b.shape(inner)
         step_ignores_others(cursor, member, a.shape(inner), a.machine, a.rules, b.rules)
       }
     } else {
@@ -58,10 +54,6 @@ proof fn step_ignores_others(
     if may_need(member, :alignment(scalar)) {
       a.alignments[Int(scalar)] == b.alignments[Int(scalar)]
     }
-  } by {
-    prove if may_need(member, :alignment(scalar)) {
-      a.answer_to(:alignment(scalar)) == b.answer_to(:alignment(scalar))
-    }
   }
 
   prove every choice in [
@@ -78,12 +70,4 @@ proof fn step_ignores_others(
 
   unfold placed(cursor, member, inner, machine, a)
   unfold placed(cursor, member, inner, machine, b)
-}
-
-pub proof fn named_members_have_positions(compiler: Compiler, id: Int, index: Int) {
-  claim if compiler.placement(id, index) is some(found) {
-    (found.position is not none) == compiler.records[id].members[index].is_named()
-  }
-
-  unfold compiler.placement(id, index)
 }

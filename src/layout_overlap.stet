@@ -24,9 +24,6 @@ pub proof fn members_are_apart(compiler: Compiler, id: Int, char: Int, bit: Int)
   }
 
   used_bits_stay_taken(compiler, id, count, char, bit)
-  if compiler.cursor(id, count) is some(cursor) {
-    taken_bits_are_inside(cursor, char, bit, compiler.machine.char_bits, compiler.rules)
-  }
 }
 
 // Whether a named member uses a bit of memory. It goes only by the position that's reported for the
@@ -159,39 +156,6 @@ spec fn is_allocation(
       or (run.unit_end == after.end and is_in_unit(before, run, start, char_bits)))
 }
 
-proof fn taken_bits_are_inside(cursor: Cursor, char: Int, bit: Int, char_bits: Int, rules: Rules) {
-  require 0 <= bit < char_bits
-
-  claim if is_tidy(cursor, char_bits, rules) and is_taken(char, bit, cursor, char_bits, rules) {
-    char < cursor.end
-  }
-
-  claim if cursor.run is none {
-    is_taken(char, bit, cursor, char_bits, rules) == (char < cursor.end)
-  }
-}
-
-proof fn allocation_follows(
-  before: Cursor,
-  after: Cursor,
-  start: Int,
-  width: Int,
-  char_bits: Int,
-  rules: Rules,
-) {
-  require is_allocation(before, after, start, width, char_bits, rules)
-
-  claim follows(after, before, char_bits, rules)
-
-  prove every bit in 0..char_bits, char: Int {
-    if is_taken(char, bit, before, char_bits, rules) {
-      is_taken(char, bit, after, char_bits, rules)
-    }
-  } by {
-    taken_bits_are_inside(before, char, bit, char_bits, rules)
-  }
-}
-
 proof fn given_bits_are_new(
   before: Cursor,
   after: Cursor,
@@ -212,11 +176,6 @@ proof fn given_bits_are_new(
   require start <= rank(turned, bit, char_bits, rules) < start + width
 
   claim is_new(char, bit, before, after, char_bits, rules)
-
-  taken_bits_are_inside(before, char, bit, char_bits, rules)
-  if rules.packing is some(:mirrored) and after.run is some(run) {
-    prove run.unit_end - run.unit_size <= turned < run.unit_end
-  }
 }
 
 proof fn step_takes_new_bits(
@@ -245,12 +204,6 @@ proof fn step_takes_new_bits(
       and member_uses(member, inner, position, char, bit, machine, rules) {
     is_new(char, bit, cursor, found.next, char_bits, rules)
   }
-
-  unfold placed(cursor, member, inner, machine, rules)
-  taken_bits_are_inside(cursor, char, bit, char_bits, rules)
-  if placed(cursor, member, inner, machine, rules) is some(found) {
-    taken_bits_are_inside(found.next, char, bit, char_bits, rules)
-  }
 }
 
 proof fn member_takes_new_bits(compiler: Compiler, id: Int, index: Int, char: Int, bit: Int) {
@@ -270,7 +223,6 @@ proof fn member_takes_new_bits(compiler: Compiler, id: Int, index: Int, char: In
         or is_new(char, bit, cursor, found.next, char_bits, compiler.rules))
   }
 
-  unfold compiler.placement(id, index)
   if compiler.cursor(id, index) is some(cursor)
       and compiler.records.get(id)?.members.get(index) is some(member) {
     inner = if member.inner() is some(held) { compiler.shape(held) } else { none }

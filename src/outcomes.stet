@@ -6,10 +6,10 @@ part outcomes_meaning
 import ./diagram { Item, Subset, nothing }
 import ./family { Cases, Family, gives, rules_of }
 import ./layout { Compiler, Cursor, Offset, Placed, Shape }
-import ./notebook { Quantity }
 import ./machine { Machine }
-import ./rules { Rules }
+import ./notebook { Quantity }
 import ./record { Member, Record, RecordId, is_closed }
+import ./rules { Rules }
 
 // The shapes that each inner record can have.
 type InnerShapes = Map<RecordId, Cases<Shape>>
@@ -140,8 +140,6 @@ pub fn each_quantity(
       has_cursor(family, cursors, records, id, index, item) == before.has(start, item)
     }
 
-    invariant every entry in found { are_values(family, entry.1, start, records, id, entry.0) }
-
     spec earlier = family
     placements = advance(edit family, cursors, records, id, index, inner)
     prove every item: Item {
@@ -167,8 +165,6 @@ pub fn each_quantity(
         if family.compiler(records, item).placement(id, index) is some(placed) {
           placed.position is not none
         }
-      } by {
-        layout.named_members_have_positions(family.compiler(records, item), id, index)
       }
 
       prove are_values(family, values, start, records, id, :position(index))
@@ -176,11 +172,8 @@ pub fn each_quantity(
     }
   }
 
-  spec unfinished = family
   values = sizes(edit family, cursors)
-  prove every entry in found { are_values(family, entry.1, start, records, id, entry.0) } by {
-    values_are_kept(unfinished, family, entry.1, start, records, id, entry.0)
-  }
+  prove every entry in found { are_values(family, entry.1, start, records, id, entry.0) }
 
   prove are_values(family, values, start, records, id, :size)
   found.push((:size, values))

@@ -143,20 +143,6 @@ proof fn positions_and_size_are_all(
     == (prints_first(compiler, id, count, values)
       and (values.get(:size) is none
         or Quantity.size.printed_by(compiler, id) == values.get(:size)))
-
-  first_are_each(compiler, id, count, values)
-  prove every quantity, value in values {
-    if quantity is :position(_) and prints_first(compiler, id, count, values) {
-      quantity.printed_by(compiler, id) == value
-    }
-  } by {
-    if quantity is :position(member) { prove prints_position(compiler, id, member, values) }
-  }
-}
-
-proof fn first_are_each(compiler: Compiler, id: Int, count: Int, values: Map<Quantity, Int>) {
-  claim prints_first(compiler, id, count, values)
-    == every index in 0..count { prints_position(compiler, id, index, values) }
 }
 
 // What a split finds with some choices undecided is what the whole set of rules gives.

@@ -96,9 +96,6 @@ proof fn tally_is_right(
   claim prediction.is_right(family, survivors, records, id)
 
   items = family.sets.items()
-  prove every item: Item {
-    if survivors.has(family, item) { family.has(start.set, item) }
-  }
 
   prove every share in prediction.shares {
     share.survivors == items.count(
@@ -135,21 +132,5 @@ proof fn tally_is_right(
     } {
       prediction.certain() == value
     }
-  } by {
-    prove every share in prediction.shares { share.value == value } by {
-      prove any item in items {
-        survivors.has(family, item) and prints(family, item, records, id, quantity, share.value)
-      }
-    }
-
-    count_same(
-      items,
-      item => survivors.has(family, item),
-      item => survivors.has(family, item) and prints(family, item, records, id, quantity, value),
-    )
-
-    prove prediction.shares.size > 0 and prediction.shares[0].survivors == prediction.survivors
   }
-
-  unfold prediction.is_right(family, survivors, records, id)
 }

@@ -22,8 +22,6 @@ pub fn status(notebook: Notebook, survivors: Survivors, edit family: Family) -> 
 
   var settled = List<List<Text>>(), open = List<List<Text>>()
   for level in reverse 0..family.questions.size {
-    invariant survivors.is_sound(family)
-
     name = title(family.questions[level].choice)
     match survivors.verdict(edit family, level) {
       :settled(answer) => {

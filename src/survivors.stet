@@ -3,7 +3,7 @@
 part survivors_meaning, survivors_lemmas
 
 import ./diagram {
-  agree_at, depends_only_on, Item, differ_only_at, max_levels, Level, Levels, Subset, everything,
+  Item, Level, Levels, Subset, agree_at, depends_only_on, differ_only_at, everything, max_levels,
   nothing,
 }
 import ./family { Family, other_levels_are_irrelevant }
@@ -46,7 +46,6 @@ pub fn solve(edit family: Family, records: [Record], measurements: [Measurement]
   prove every id in ids { by_record.has(id) }
   prove every id, _ in by_record { ids.has(id) }
   for at, id in ids {
-    invariant family.keeps(old family) and survivors.is_sound(family)
     invariant every item: Item {
       survivors.has(family, item) == every done in ids[..at] {
         outcomes.prints_all((old family).compiler(records, item), done, by_record[done])
@@ -133,9 +132,6 @@ fn Survivors.narrow(
   spec joined = family
   after = Group { ..before, set: outcomes.explaining(edit family, before.set, records, id, values) }
   prove before.joins(family, @groups) and @is_sound(family)
-  prove every item: Item {
-    if @has(family, item) { family.has(before.set, item) }
-  }
 
   if after.set == nothing { return false }
   if after.set == before.set { return true }
@@ -175,11 +171,6 @@ fn Survivors.replace(edit self, edit family: Family, before: Group, after: Group
       == if has_bit32(before.levels, level) { 0 } else { owners(old @groups, level) }
   } by {
     owners_of_the_rest(old @groups, before.levels, level)
-  }
-
-  prove every item: Item {
-    (old self).has(old family, item)
-      == (all_have(family, @groups, item) and family.has(before.set, item))
   }
 
   @groups.append(parts)
@@ -274,7 +265,6 @@ fn independent_groups(edit family: Family, whole: Group) -> List<Group> {
       diagram.variants_are_kept((old family).sets, family.sets, whole.set, to_come)
     }
 
-    prove has_bit32(so_far.levels, level) and so_far.levels & ~bit(level) == done
     prove if is_sound { divides(family, groups, done) }
     groups = take_in(edit family, groups, level, so_far)
   }

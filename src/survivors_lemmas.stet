@@ -35,17 +35,11 @@ proof fn extreme_variants(family: Family, whole: Group) {
 
   claim every item: Item { family.sets.has_variant(whole.set, whole.levels, item) }
 
-  prove every item: Item { differ_only_at(0, item, item) }
-  prove every a: Item, b: Item {
-    if differ_only_at(0, a, b) { agree_at(whole.levels, a, b) }
-  }
-
   prove every item: Item, other: Item {
     if family.has(whole.set, other) { family.sets.has_variant(whole.set, whole.levels, item) }
   } by {
     moved = merged(whole.levels, other, item)
     prove agree_at(whole.levels, other, moved) and differ_only_at(whole.levels, item, moved)
-    prove family.has(whole.set, moved)
   }
 }
 
@@ -60,8 +54,6 @@ proof fn forgetting_is_sound(family: Family, whole: Group, freed: Levels, rest: 
 
   prove every item: Item {
     if family.has(whole.set, item) { family.has(rest.set, item) }
-  } by {
-    prove differ_only_at(freed, item, item)
   }
 
   prove every a: Item, b: Item, other: Item {
@@ -73,7 +65,6 @@ proof fn forgetting_is_sound(family: Family, whole: Group, freed: Levels, rest: 
   } by {
     moved = merged(freed, other, b)
     prove agree_at(whole.levels, other, moved) and differ_only_at(freed, b, moved)
-    prove family.has(whole.set, moved)
   }
 
   prove every a: Item, b: Item { agree_at(rest.levels, a, b) == agree_at(rest.levels, b, a) }
@@ -101,8 +92,6 @@ proof fn set_apart(family: Family, set: Subset, group: Group, freed: Levels) {
     if differ_only_at(freed, item, other) and family.has(set, other) {
       family.has(group.set, item) and family.sets.has_variant(set, freed | group.levels, item)
     }
-  } by {
-    prove agree_at(group.levels, item, other) and differ_only_at(freed | group.levels, item, other)
   }
 
   prove every item: Item, other: Item {
@@ -173,24 +162,6 @@ proof fn owners_of_the_rest(groups: [Group], levels: Levels, level: Int) {
   if groups.size > 0 { owners_of_the_rest(groups[..groups.size - 1], levels, level) }
 }
 
-proof fn groups_are_disjoint(groups: [Group], i: Int, j: Int) {
-  require 0 <= i < j < groups.size, every level in 0..max_levels { owners(groups, level) <= 1 }
-
-  claim groups[i].levels & groups[j].levels == 0
-
-  owners_split(groups, j)
-  owners_split(groups[..j], i)
-  prove every level in 0..max_levels {
-    not (has_bit32(groups[i].levels, level) and has_bit32(groups[j].levels, level))
-  }
-
-  no_common_level(groups[i].levels, groups[j].levels)
-}
-
-proof fn no_common_level(a: Levels, b: Levels) {
-  claim (a & b == 0) == every level in 0..32 { not (has_bit32(a, level) and has_bit32(b, level)) }
-}
-
 // Since the groups are independent, answers that suit some of them are part of some survivor's.
 proof fn answers_can_be_completed(family: Family, groups: [Group], levels: Levels, item: Item) {
   require every group in groups { group.is_sound(family) }
@@ -202,23 +173,15 @@ proof fn answers_can_be_completed(family: Family, groups: [Group], levels: Level
     agree_at(levels, item, whole) and all_have(family, groups, whole)
   }
 
-  if groups.size == 0 {
-    prove agree_at(levels, item, item) and all_have(family, groups, item)
-    return
-  }
+  if groups.size == 0 { return }
 
   last = groups[groups.size - 1]
   rest = groups[..groups.size - 1]
-  owners_split(groups, groups.size - 1)
   answers_can_be_completed(family, rest, levels, item)
-  prove every i in 0..rest.size { groups[i].levels & last.levels == 0 } by {
-    groups_are_disjoint(groups, i, groups.size - 1)
-  }
+  prove every i in 0..rest.size { groups[i].levels & last.levels == 0 }
 
   prove any own: Item {
     family.has(last.set, own) and agree_at(last.levels & levels, item, own)
-  } by {
-    prove agree_at(last.levels & levels, item, item)
   }
 
   prove every partial: Item, own: Item {
@@ -271,25 +234,11 @@ proof fn joining_is_sound(family: Family, survivors: Survivors, needed: Levels, 
     } else {
       groups[i].levels & ~joined.levels == 0
     }
-  } by {
-    prove every j in 0..groups.size { j == i or groups[i].levels & groups[j].levels == 0 } by {
-      if j != i { groups_are_disjoint(groups, min(i, j), max(i, j)) }
-    }
-
-    no_common_level(groups[i].levels, joined.levels)
-    no_common_level(groups[i].levels, ~joined.levels)
-  }
-
-  prove every group in groups {
-    (group.levels & needed == 0) == (group.levels & joined.levels == 0)
   }
 
   some_rules_survive(family, survivors)
-  prove any item: Item { family.has(joined.set, item) }
   prove every a: Item, b: Item {
     if agree_at(joined.levels, a, b) { family.has(joined.set, a) == family.has(joined.set, b) }
-  } by {
-    prove every group in groups { group.levels & needed == 0 or agree_at(group.levels, a, b) }
   }
 }
 
@@ -306,14 +255,10 @@ proof fn next_group_keeps_its_share(family: Family, groups: [Group], at: Int) {
   next = groups[at]
   earlier = groups[..at]
   so_far = groups[..at + 1]
-  prove every i in 0..at { groups[i].levels & next.levels == 0 } by {
-    groups_are_disjoint(groups, i, at)
-  }
+  prove every i in 0..at { groups[i].levels & next.levels == 0 }
 
   prove every a: Item, b: Item {
     if agree_at(~next.levels, a, b) { all_have(family, earlier, a) == all_have(family, earlier, b) }
-  } by {
-    prove every group in earlier { agree_at(group.levels, a, b) }
   }
 
   diagram.independent_shares_multiply(
@@ -343,12 +288,6 @@ proof fn part_keeps_its_share(family: Family, survivors: Survivors, joined: Grou
   rest = survivors.groups.filter(group => group.levels & joined.levels == 0)
   prove every a: Item, b: Item {
     if agree_at(~joined.levels, a, b) { all_have(family, rest, a) == all_have(family, rest, b) }
-  } by {
-    prove every group in rest { agree_at(group.levels, a, b) }
-  }
-
-  prove every it: Item {
-    survivors.has(family, it) == (family.has(joined.set, it) and all_have(family, rest, it))
   }
 
   diagram.independent_shares_multiply(
@@ -387,8 +326,6 @@ proof fn same_ratio(a: Int, b: Int, c: Int, d: Int, over: Int, under: Int) {
   require a * under == b * over, c * under == d * over, 0 <= b <= under, 0 <= d <= under
 
   claim a * d == c * b
-
-  prove a * d * under == c * b * under
 }
 
 proof fn answer_survives(
@@ -412,10 +349,6 @@ proof fn answer_survives(
 
   prove every own in 0..groups.size, other in 0..groups.size {
     own == other or groups[own].levels & groups[other].levels == 0
-  } by {
-    if own != other {
-      groups_are_disjoint(groups, min(own, other), max(own, other))
-    }
   }
 
   prove every item: Item {
