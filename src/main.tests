@@ -44,7 +44,8 @@ test "status shows what's settled, open and linked" with scenarios {
 test "two sizes for one type are a contradiction" with scenarios {
   stdout =
     "These lines contradict each other:\n  line 3  sizeof long = 4\n  line 4  sizeof long = 8\n"
-  expect_run("status book", "sizeof long = 8", CommandResult { exit_code: 1, stdout })
+  command = each("status book", "next book", "predict book 'struct t \{ long a; };'")
+  expect_run(command, "sizeof long = 8", CommandResult { exit_code: 1, stdout })
 }
 
 test "a notebook that can't be read" with scenarios {
@@ -101,6 +102,9 @@ test "a contradiction names only the lines that it needs, and nothing is conclud
   expected = CommandResult { exit_code: 1, stdout: lines + blame }
   expect_run("status book", text, expected)
   expect_run("predict book t", text, expected)
+  expect_run("predict book 'struct v \{ char a; };'", text, expected)
+  expect_run("next book", text, expected)
+  expect_run("next book --program", text, expected)
 }
 
 test "a line can be impossible by itself, and there can be more than one" with scenarios {
