@@ -81,16 +81,26 @@ otherwise empty notebook: 100 members take 6 seconds, and 200 take 45 seconds an
 
 ## What's proved, checked and tested
 
+The proofs start from the notebook as it was read, and stop at the values that a report is worded
+from. They take a layout to be what src/layout.stet gives, a member at a time, and the family to be
+the one that src/family.stet lists. They cover runs that finish: they don't rule out a panic, or
+running out of time or memory.
+
 **Proved**
-- At each step of a layout, an ordinary member goes on its first boundary past the room that's been
-  given out, a bit field gets bits past that room, and a record's size covers it. Chaining the steps,
-  a member's boundary and size, and which bits of memory a field's are, are only tested.
-- Placing a member or padding a record gives the same answer however the choices that it didn't ask
-  for are made. A member only asks for the choices that are listed for its kind.
-- Intersecting or uniting two sets of rules never loses one or adds a stray one, and leaves other
-  sets as they were. Counting them is only tested.
-- A prediction is called certain exactly when one value has the whole count of survivors. Working
-  out those counts, and printing the verdict, are only tested.
+- The survivors are exactly the sets of rules that explain every measurement. None is kept or thrown
+  away wrongly, and their number is right (`solve` and `Survivors.count`).
+- A choice is settled exactly when all the survivors agree on it. An open one lists just the answers
+  that some survivor gives (`Survivors.verdict`).
+- A predicted value is certain exactly when all the survivors give it. Each value's share is the
+  number of survivors that give it, and no value is left out (`Prediction.is_right`).
+- The measurements count as a contradiction exactly when no set of rules explains them all. No set
+  explains the ones that are blamed, and one does as soon as any of those is left out (`suspects`).
+  `status`, `next` and `predict` then print nothing but that report, with exit code 1 (`main`).
+- No two named members of a record share a bit of memory, and none lies outside it. A bit field's
+  bits are counted from the position that's reported for it, under any packing and bit order
+  (`members_are_apart`).
+- An ordinary member goes on its first boundary past the room that's been given out. Which boundary
+  it has is only tested.
 - No scored finalist leaves fewer survivors on average than the one that's picked. The scores are
   only tested.
 
@@ -98,11 +108,20 @@ otherwise empty notebook: 100 members take 6 seconds, and 200 take 45 seconds an
 - Before a record is proposed, two sets of rules are laid out directly, without the solver. Both
   must explain the whole notebook, and they must disagree about the record.
 - A prediction's counts add up to the number of survivors.
+- The family asks no question twice and lists no answer twice.
 
 **Only tested**
-- The survivors are exactly the rules that explain the notebook. They, the settled answers, the
-  predictions, the scores and the lines in a contradiction are compared with trying all 17,280 sets
-  of rules for a small machine on a separate, plain model. Larger machines are sampled.
-- No two members share a bit of memory, or lie outside their record.
-- Whole investigations are played against gcc under four layout options, and its layouts of other
-  records are then predicted. The C programs have been run on no older compiler.
+- That the family and its layouts are those in the table above. They're compared with a separate,
+  plain model.
+- Reading the notebook, which includes noticing two sizes for one type.
+- The words, line numbers and percentages that are printed, that `predict` has a row for each named
+  member and the size, the linked choices' combinations, and what the rest of a notebook gives for a
+  blamed line. For random notebooks, these are compared with trying every set of rules on the model,
+  for three small machines. One has words of 3 chars, and one has three types. The survivors are
+  also compared there, and in random slices of five larger machines' families.
+- That `next` finds a record when there is one, and its scores. They're compared with the model on
+  one small machine.
+- The C programs. The statements that measure a record are run on the model, and one program with
+  bit fields is compared with its expected text. The rest needs gcc on x86-64, and is skipped
+  without it: whole investigations are played under four layout options, from `relic start` on, and
+  gcc's layouts of other records are then predicted. The programs have been run on no older compiler.
