@@ -95,7 +95,8 @@ running out of time or memory.
   number of survivors that give it, and no value is left out (`Prediction.is_right`).
 - The measurements count as a contradiction exactly when no set of rules explains them all. No set
   explains the ones that are blamed, and one does as soon as any of those is left out (`suspects`).
-  `status`, `next` and `predict` then print nothing but that report, with exit code 1 (`main`).
+  `status`, `next` and `predict` then print only the report of it, and exit with 1 unless the output
+  is lost (`main`).
 - No two named members of a record share a bit of memory, and none lies outside it. A bit field's
   bits are counted from the position that's reported for it, under any packing and bit order
   (`members_are_apart`).

@@ -139,6 +139,8 @@ fn run(command: Command) -> Text {
 }
 
 fn print(text: Str, exit_code: u8) -> u8 {
+  claim result == exit_code or (io.with_stdout failed _ and result == error_code)
+
   io.with_stdout(add => add(text)) catch e {
     return io.report(error_code, "relic: output was lost: {e}")
   }
@@ -148,7 +150,9 @@ fn print(text: Str, exit_code: u8) -> u8 {
 
 fn main() -> u8 {
   // All that's printed after a contradiction is its report, with its exit code.
+  claim never uses Stdout except [print, cli.read, cli.report]
   claim print.calls.size <= 1
+  claim after solve failed _ { last print returned code and result == code }
   claim before print(text, exit_code) {
     every solve failed problem {
       problem is Failure.contradiction(shown) and text == shown and exit_code == contradiction_code
