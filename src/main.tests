@@ -171,3 +171,24 @@ test "next can print its experiment as a C program" with scenarios {
     """
   expect_run("next book --bit-fields off --program", nearly_settled, CommandResult { stdout })
 }
+
+test "a comment ends with its line, even if that's a lone carriage return" with scenarios {
+  lines = """
+    These lines contradict each other:
+      line 5  t.b = 2  the rest of the notebook gives 1
+      line 6  t.b = 1  the rest of the notebook gives 2
+
+    """
+  text = "struct t \{ char a; int b; };\rt.b = 2 // Monday\rt.b = 1\r"
+  expect_run("status book", text, CommandResult { exit_code: 1, stdout: lines + blame })
+}
+
+test "so does a comment in the declarations that predict is given" with scenarios {
+  stdout = """
+    struct u
+      u.a       certain  0
+      sizeof u  certain  4
+
+    """
+  expect_run("predict book 'struct u \{ // one long\rlong a; };'", "", CommandResult { stdout })
+}
