@@ -23,6 +23,9 @@ pub type Catalog {
 type Base = element(Element) | incomplete(Text)
 
 pub fn scanner(text: Str) -> Scanner {
+  // A scanner only ends a line at LF, so a comment would run on past any other ending.
+  proved require not text.bytes.has('\r')
+
   scan.new(text, scan.Comments { line: "//", open: "/*", close: "*/" })
 }
 

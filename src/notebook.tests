@@ -58,3 +58,29 @@ test "a damaged notebook is read or refused, and never panics" (position: u16, b
   if byte is some(changed) { text[at] = changed } else { text.truncate(at) }
   _ = parse(text.utf8_lossy()) catch _ { return }
 }
+
+type Ending = lf | cr_lf | cr
+type Remark = plain | line_comment | block_comment
+
+test "each measurement is read, with its line, however lines end and whatever comments they have" (
+  lines: List<(Remark, Ending)>,
+) {
+  var text = copy header, expected = List<Measurement>()
+  for index, (remark, ending) in lines {
+    text.add(match remark {
+      :plain => "t.a = {index}"
+      :line_comment => "t.a = {index} // t.a = 0 /*"
+      :block_comment => "/* // t.a = 0 */ t.a = {index}"
+    })
+
+    text.add(match ending {
+      :lf => "\n"
+      :cr_lf => "\r\n"
+      :cr => "\r"
+    })
+
+    expected.push(Measurement { record: 0, quantity: :position(0), value: index, line: 4 + index })
+  }
+
+  expect parse(text).measurements == expected
+}
