@@ -29,6 +29,7 @@
   an array's items are `sizeof` apart, even if records aren't padded.
 - A char has at most 64 bits, and a basic type at most 32 chars. A record is refused if it might
   exceed 2^40 chars. These keep every count and position within 64 bits.
+- A line ends with LF, CR LF or CR alone. Comments are as in C, so `/*` runs to the next `*/`.
 - Numbers are decimal. One with a leading zero is refused, since C would read it as octal.
 - A measurement may be repeated. Two different values for it are a contradiction.
 - One contradiction is reported at a time. Every line in it is needed, though a smaller one may

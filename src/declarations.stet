@@ -22,6 +22,13 @@ pub type Catalog {
 // The type at the start of a declaration. Only a pointer can be made from an incomplete one.
 type Base = element(Element) | incomplete(Text)
 
+// As in C, a line may end with LF, CR LF or CR alone.
+pub fn with_lf_endings(text: Str) -> Text {
+  claim not result.bytes.has('\r')
+
+  text.replace("\r\n", "\n").replace("\r", "\n")
+}
+
 pub fn scanner(text: Str) -> Scanner {
   // A scanner only ends a line at LF, so a comment would run on past any other ending.
   proved require not text.bytes.has('\r')

@@ -93,7 +93,8 @@ fn named_or_declared(edit book: Notebook, text: Str) -> List<RecordId> {
     ]
   }
 
-  var input = declarations.scanner(text), ids = List<RecordId>()
+  source = declarations.with_lf_endings(text)
+  var input = declarations.scanner(source), ids = List<RecordId>()
   while input.skip_to_token() is not none {
     id = book.catalog.read(edit input, book.machine) catch at {
       fail Failure.mistake("the declaration, line {at.line}, column {at.column}: {at.message}")

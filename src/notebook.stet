@@ -29,7 +29,8 @@ pub data Reading { value: Int, line: Int }
 type Parser { notebook: Notebook, facts: Map<Text, Reading> }
 
 pub fn parse(text: Str) -> Notebook {
-  var input = declarations.scanner(text.trim_prefix("\u{feff}"))
+  source = declarations.with_lf_endings(text.trim_prefix("\u{feff}"))
+  var input = declarations.scanner(source)
   lines = scan.LineIndex.new(input.text)
   start = token_offset(edit input)
   var ahead = copy input
