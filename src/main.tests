@@ -192,3 +192,21 @@ test "so does a comment in the declarations that predict is given" with scenario
     """
   expect_run("predict book 'struct u \{ // one long\rlong a; };'", "", CommandResult { stdout })
 }
+
+// If short is the unit and is aligned on 2, then v.b is at 2.
+test "a bit-field unit of int's size needn't have int's alignment" with scenarios {
+  text = """
+    sizeof short = 2
+    struct t \{ char a; int b; char c; }; t.b = 1 t.c = 3
+    struct u \{ unsigned a:1; char b; }; u.a = 0 bit 0 u.b = 2
+    struct v \{ char a; unsigned b:1; };
+    """
+  stdout = """
+    struct v
+      v.a       certain  0
+      v.b       open     1 bit 0 (88%) or 2 bit 0 (13%)
+      sizeof v  open     3 (44%) or 4 (56%)
+
+    """
+  expect_run("predict book v", text, CommandResult { stdout })
+}
