@@ -4,7 +4,7 @@ part family_meaning
 
 import ./diagram { Diagram, Item, Level, Levels, Subset, everything, nothing }
 import ./layout { Compiler }
-import ./machine { Machine, Scalar, max_scalar_size }
+import ./machine { Integer, Machine, Scalar, max_scalar_size }
 import ./record { Record }
 import ./rules { Aligning, Answer, BitOrder, Boundary, Choice, Packing, Rules, Unit, ZeroWidth }
 
@@ -99,6 +99,8 @@ fn divisors(machine: Machine, scalars: [Scalar]) -> List<Boundary> {
 // Two integer types of one size would make units that nothing could tell apart, so only one is
 // used.
 fn units(machine: Machine) -> List<Unit> {
+  claim every scalar: Integer { result.has(:fixed(scalar)) == machine.has(scalar) }
+
   var found: List<Unit> = [:declared, :declared_apart], sizes = Set<Int>()
   for scalar in [Scalar.int, :char, :short, :long, :long_long] {
     if machine.has(scalar) and not sizes.has(machine.size_of(scalar)) {

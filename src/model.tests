@@ -250,15 +250,11 @@ pub fn choices(machine: Machine) -> List<List<Answer>> {
   int_size = known(machine.sizes[Int(Scalar.int)])
   numbers = List.filled_by(32, n => n + 1)
   var rows = List<List<Answer>>(), units: List<Unit> = [:declared, :declared_apart, :fixed(:int)]
-  var unit_sizes: List<Int> = [int_size]
   for scalar in Scalar.all {
     size = machine.sizes[Int(scalar)] else continue
     dividing = numbers.filter(n => size % n == 0 or int_size % n == 0)
     rows.push(dividing.map(n => Answer.alignment(scalar, n)))
-    if scalar.is_integer and not unit_sizes.has(size) {
-      units.push(:fixed(scalar))
-      unit_sizes.push(size)
-    }
+    if scalar.is_integer and scalar is not :int { units.push(:fixed(scalar)) }
   }
 
   boundaries = numbers.filter(n => machine.sizes.any(it => it is some(size) and size % n == 0))
