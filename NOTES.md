@@ -34,8 +34,8 @@
 - A measurement may be repeated. Two different values for it are a contradiction.
 - One contradiction is reported at a time. Every line in it is needed, though a smaller one may
   exist. Its report goes to standard output in place of the command's.
-- If two integer types have the same size, only one is a candidate for the bit-field unit, and int
-  is preferred.
+- If two integer types have the same size and alignment, no layout shows which is the bit-field
+  unit, so both stay open.
 - `next` proposes the same record each time for the same notebook and options. Its name is one that
   the notebook doesn't use. Of equally good finalists, it picks the one with least to type.
 - A finalist that would take too much memory to score is dropped. If all are, `next` searches again

@@ -13,7 +13,7 @@ put out/ on your PATH.
 
 Run each C program on the old machine, and add what it prints to the notebook, until `next` has
 nothing to propose. With gcc in the old compiler's place and `--bit-fields all`, a handful of
-experiments narrow 8 billion sets of rules to one.
+experiments narrow nearly 10 billion sets of rules to one.
 
     $ relic predict examples/minicomputer.txt 'struct entry { char kind; long key; double value; };'
     struct entry

@@ -96,20 +96,13 @@ fn divisors(machine: Machine, scalars: [Scalar]) -> List<Boundary> {
   found
 }
 
-// Two integer types of one size would make units that nothing could tell apart, so only one is
-// used.
+// Two integer types of one size are both candidates, as their alignments may differ.
 fn units(machine: Machine) -> List<Unit> {
   claim every scalar: Integer { result.has(:fixed(scalar)) == machine.has(scalar) }
 
-  var found: List<Unit> = [:declared, :declared_apart], sizes = Set<Int>()
-  for scalar in [Scalar.int, :char, :short, :long, :long_long] {
-    if machine.has(scalar) and not sizes.has(machine.size_of(scalar)) {
-      sizes.add(machine.size_of(scalar))
-      found.push(:fixed(scalar))
-    }
-  }
-
-  found
+  integers: List<Integer> = [:int, :char, :short, :long, :long_long]
+  [Unit.declared, :declared_apart]
+    + integers.filter(it => machine.has(it)).map(it => Unit.fixed(it))
 }
 
 pub fn Family.count(self, set: Subset) -> Int {

@@ -10,9 +10,14 @@ test "the candidates come from the machine's sizes" {
   expect answers_to(family, :alignment(:char)) == [:alignment(:char, 1), :alignment(:char, 3)]
   expect answers_to(family, :alignment(:double)).size == 4
   expect answers_to(family, :alignment(:long)) == []
-  expect answers_to(family, :unit)
-    == [:unit(:declared), :unit(:declared_apart), :unit(:fixed(:int)), :unit(:fixed(:char))]
-  expect family.count(everything) == 2 * 2 * 2 * 4 * 4 * 4 * 5 * 5 * 4 * 2 * 3 * 3
+  expect answers_to(family, :unit) == [
+    :unit(:declared),
+    :unit(:declared_apart),
+    :unit(:fixed(:int)),
+    :unit(:fixed(:char)),
+    :unit(:fixed(:short)),
+  ]
+  expect family.count(everything) == 2 * 2 * 2 * 4 * 4 * 4 * 5 * 5 * 5 * 2 * 3 * 3
 }
 
 test "the questions and their answers are those in README.md's table" {
