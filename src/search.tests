@@ -76,3 +76,17 @@ test "an unnamed field's effect is found even if a char beside it would hide tha
   ]
   expect finalists_for(sample, Limits { members: 5, bit_fields: :all }) != []
 }
+
+test "a rule that only a short record shows is found" {
+  machine = Machine.new(8, [(:int, 2), (:long, 4), (:double, 8), (:pointer, 2)])
+  var rules = Rules { ..plain_rules(), packing: :tight, unit: :fixed(:char), aligning: :all_fields }
+  for scalar in machine.scalars() {
+    rules.adopt(:alignment(scalar, if scalar is :long { 1 } else { 2 }))
+  }
+
+  rules.record_boundary = 8
+
+  // Under these, `struct t { unsigned long a:22; }` has 3 chars or 4.
+  sample = [Rules { ..rules, tail: :padded(1) }, Rules { ..rules, tail: :padded(2) }]
+  expect Search.new(machine, Limits { members: 8, bit_fields: :all }, sample).finalists() != []
+}
