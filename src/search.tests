@@ -1,3 +1,4 @@
+import random
 import ./model
 
 fn finalists_for(sample: [Rules], limits: Limits) -> List<List<Member>> {
@@ -89,4 +90,34 @@ test "a rule that only a short record shows is found" {
   // Under these, `struct t { unsigned long a:22; }` has 3 chars or 4.
   sample = [Rules { ..rules, tail: :padded(1) }, Rules { ..rules, tail: :padded(2) }]
   expect Search.new(machine, Limits { members: 8, bit_fields: :all }, sample).finalists() != []
+}
+
+// The rules differ in one choice, and only one type is aligned loosely enough not to hide that.
+test "the search finds a record whenever one of a few hundred short ones would do" {
+  var rng = random.new(each(0..40)), first = Rules {}
+  machine = each(model.larger_machines())
+  choices = model.choices(machine)
+  loose = model.pick(edit rng, machine.scalars())
+  for answers in choices {
+    first.adopt(match answers[0] {
+      :alignment(scalar, _) if scalar == loose => answers[0]
+      :alignment(_, _) | :array_boundary(_) | :record_boundary(_) => answers[answers.size - 1]
+      :tail(_) => :tail(:padded(1))
+      else => model.pick(edit rng, answers)
+    })
+  }
+
+  changed = model.pick(edit rng, choices.filter(it => it[0] is :tail(_) | :unit(_) | :aligning(_)))
+  second = model.adopting(first, model.pick(edit rng, changed))
+  is_separable = List
+    .filled_by(300, _ => model.random_records(edit rng, machine, 1, 2))
+    .any(
+      records => model.compile(records, machine, first)[0].readings()
+        != model.compile(records, machine, second)[0].readings()
+    )
+
+  if is_separable {
+    search = Search.new(machine, Limits { members: 8, bit_fields: :all }, [first, second])
+    expect search.finalists() != []
+  }
 }
