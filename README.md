@@ -71,7 +71,8 @@ counted exactly and never listed. A measurement joins only the groups that its r
 and they're split again as soon as they can be.
 
 `next` screens 12,000 records against a sample of about 2,000 survivors. It scores up to 8 finalists
-against all the survivors, and proposes the one that leaves fewest on average. The search isn't
+against all the survivors, and proposes the one that leaves fewest on average. If none of them
+separates the sample, it tries again with shorter records, down to one member. The search isn't
 exhaustive, so a better record may exist, even when it finds none.
 
 On four cores, `next` takes about 4 seconds on a new notebook for a 64-bit machine, and up to 80

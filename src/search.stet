@@ -66,17 +66,23 @@ fn helpers_for(machine: Machine, field_types: [Integer]) -> List<List<Member>> {
   helpers
 }
 
-// Returns the best record from each climb, if it separates any of the sample.
+// Returns the best record from each climb, if it separates any of the sample. One strictly aligned
+// member can hide a rule, and a long record nearly always has one. So if no climb finds anything,
+// they start again with a member fewer.
 pub fn Search.finalists(self) -> List<List<Member>> {
-  found = parallel.filled_by(climbs, seed => @climb(seed))
-  Set.of(found.filter_map(members => members)).keys()
+  for length in reverse 1..=@limits.members {
+    found = parallel.filled_by(climbs, seed => @climb(seed, length)).filter_map(members => members)
+    if not found.is_empty() { return Set.of(found).keys() }
+  }
+
+  []
 }
 
 // Changes a random record a little at a time, keeping each change that does no harm. It stays at
-// full length until the end, as some rules only show in several members together.
-fn Search.climb(self, seed: Int) -> List<Member>? {
+// this length until the end, as some rules only show in several members together.
+fn Search.climb(self, seed: Int, length: MemberLimit) -> List<Member>? {
   var rng = random.new(seed)
-  var best = List.filled_by(@limits.members, _ => @random_member(edit rng))
+  var best = List.filled_by(length, _ => @random_member(edit rng))
   var fewest = @ties(best)
   for _ in 1..steps {
     var changed = copy best
