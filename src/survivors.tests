@@ -1,4 +1,5 @@
 import random
+import ./machine { Machine }
 import ./model
 import ./rules { Choice, Rules }
 
@@ -131,4 +132,29 @@ test "three choices can be linked though any two are independent" {
 
   expect independent_groups(edit family, Group { levels: 0b1111 << 6, set: even })
     == [Group { levels: 0b0100 << 6, set: everything }, Group { levels: 0b1011 << 6, set: even }]
+}
+
+// The number of nodes that solving makes stands for its time and its memory.
+fn work(machine: Machine, records: [Record], measurements: [Measurement]) -> Int {
+  var family = Family.new(machine)
+  _ = solve(edit family, records, measurements) else panic("a conflict")
+  family.sets.node_count()
+}
+
+test "a long record inside a short one waits until the experiments have narrowed the rules" {
+  members = List.filled_by(10, i => "char a{i}; unsigned b{i}:5; long c{i};").join(" ")
+  declared = """
+    CHAR_BIT = 8 sizeof int = 4 sizeof long = 8
+    struct inner \{ {members} }; struct outer \{ struct inner x; };
+    struct t \{ char a; unsigned b:5, c:30; char d; long e; char f; };
+
+    """
+  experiment = "t.a = 0 t.b = 1 bit 0 t.c = 4 bit 0 t.d = 8 t.e = 16 t.f = 24 sizeof t = 32\n"
+  outer = "outer.x = 0 sizeof outer = 160\n"
+  costs = [declared + outer + experiment, declared + experiment + outer].map(text => {
+    book = notebook.parse(text)
+    work(book.machine, book.catalog.records, book.measurements)
+  })
+
+  expect costs[0] == costs[1]
 }
