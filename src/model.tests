@@ -172,6 +172,13 @@ pub fn random_records(
   records
 }
 
+// A record that can be laid out in a great many ways.
+pub fn long_record(edit rng: Rng, machine: Machine) -> List<Member> {
+  var members: List<Member> = [:single(:scalar(:char))]
+  while members.size < 40 { members.push(random_member(edit rng, machine, 0)) }
+  members
+}
+
 fn random_member(edit rng: Rng, machine: Machine, earlier: Int) -> Member {
   integer = pick(edit rng, machine.scalars().filter(scalar => scalar.is_integer))
   element: Element = if earlier > 0 and rng.chance(0.25) {

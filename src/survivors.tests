@@ -158,3 +158,28 @@ test "a long record inside a short one waits until the experiments have narrowed
 
   expect costs[0] == costs[1]
 }
+
+test "a long record's size costs little more for coming first, or for being deep inside others" {
+  var rng = random.new(each(0..4))
+  machine = each(model.larger_machines())
+  depth = each(0..3)
+  family = Family.new(machine)
+  truth = family.rules_at(everything, rng.below(family.count(everything)))
+  var members = model.random_records(edit rng, machine, 12, 4)
+  experiments = model.measure_some(edit rng, members, machine, truth)
+  long = members.size
+  members.push(model.long_record(edit rng, machine))
+  for inner in long..long + depth { members.push([:single(:record(inner))]) }
+
+  compiled = model.compile(members, machine, truth)
+  sizes = [long, long + depth].map(record => Measurement {
+    record,
+    quantity: :size,
+    value: compiled[record].size,
+    line: 1,
+  })
+
+  records = model.named(members)
+  expect work(machine, records, [sizes[1]] + experiments)
+    <= 2 * work(machine, records, experiments + [sizes[0]])
+}
