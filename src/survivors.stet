@@ -41,8 +41,8 @@ pub fn solve(edit family: Family, records: [Record], measurements: [Measurement]
   var survivors = Survivors.of_everything(family)
 
   // Each member that wasn't measured multiplies the layouts to follow, so those come last, when
-  // there are fewest rules left.
-  ids = by_record.keys().sorted_by(id => records[id].members.size - by_record[id].size)
+  // there are fewest rules left. That includes all the members of the records inside it.
+  ids = by_record.keys().sorted_by(id => members_within(records, id) - by_record[id].size)
   prove every id in ids { by_record.has(id) }
   prove every id, _ in by_record { ids.has(id) }
   for at, id in ids {
@@ -62,6 +62,10 @@ pub fn solve(edit family: Family, records: [Record], measurements: [Measurement]
   survivors.groups.sort_by(group => group.levels.trailing_zeros())
   proof some_rules_survive(family, survivors)
   survivors
+}
+
+fn members_within(records: [Record], id: RecordId) -> Int {
+  outcomes.with_inner_records(records, id).sum(each => records[each].members.size)
 }
 
 // Returns none if one quantity has two values.
