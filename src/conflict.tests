@@ -1,4 +1,5 @@
 import random
+import ./machine { Machine }
 import ./model
 
 test "the suspects contradict each other, and each is needed, by trying every set of rules" {
@@ -29,4 +30,25 @@ test "the suspects contradict each other, and each is needed, by trying every se
       expect not prediction.shares.any(share => share.value == suspect.measurement.value)
     }
   }
+}
+
+// Returns how many nodes it takes to find the suspects, and to solve the last measurement alone.
+// Those stand for time and memory.
+fn work(machine: Machine, records: [Record], measurements: [Measurement]) -> (Int, Int) {
+  var blaming = Family.new(machine), alone = Family.new(machine)
+  _ = suspects(edit blaming, records, measurements)
+  _ = solve(edit alone, records, measurements.last_items(1))
+  (blaming.sets.node_count(), alone.sets.node_count())
+}
+
+test "a long record's miscopied size is found without trying it under every set of rules" {
+  members = List.filled_by(20, i => "char a{i}; unsigned b{i}:5; long c{i};").join(" ")
+  offsets =
+    List.filled_by(20, i => "t.a{i} = {16 * i} t.b{i} = {16 * i + 1} bit 0 t.c{i} = {16 * i + 8}")
+  book = notebook.parse(
+    "CHAR_BIT = 8 sizeof int = 4 sizeof long = 8 struct t \{ {members} };"
+      + "{offsets.join(" ")} sizeof t = 240"
+  )
+  (blaming, alone) = work(book.machine, book.catalog.records, book.measurements)
+  expect blaming < alone
 }
