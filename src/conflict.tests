@@ -1,4 +1,5 @@
 import random
+import ./diagram { everything }
 import ./machine { Machine }
 import ./model
 
@@ -50,5 +51,31 @@ test "a long record's miscopied size is found without trying it under every set 
       + "{offsets.join(" ")} sizeof t = 240"
   )
   (blaming, alone) = work(book.machine, book.catalog.records, book.measurements)
+  expect blaming < alone
+}
+
+// One case may cost more, where the lines that clash say little else. So this compares the totals.
+test "blaming long records' sizes costs less than solving each size alone" {
+  set_time_limit(120s)
+  machine = each(model.larger_machines())
+  var rng = random.new(0), family = Family.new(machine), blaming = 0, alone = 0
+  for _ in 0..4 {
+    members = [model.long_record(edit rng, machine)]
+    compiled = List.filled_by(2, _ => {
+      rules = family.rules_at(everything, rng.below(family.count(everything)))
+      model.compile(members, machine, rules)[0]
+    })
+
+    // The offsets are one compiler's, and the size is another's.
+    measurements = model.Compiled { ..compiled[0], size: compiled[1].size }.readings()
+      .map(((quantity, value)) => Measurement { record: 0, quantity, value, line: 1 })
+    records = model.named(members)
+    if solve(edit family, records, measurements) is not none { continue }
+
+    costs = work(machine, records, measurements)
+    blaming += costs.0
+    alone += costs.1
+  }
+
   expect blaming < alone
 }
