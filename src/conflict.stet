@@ -72,7 +72,8 @@ fn predicted_without(
 }
 
 // Each round finds the shortest prefix that contradicts the culprits so far. Its last measurement
-// is needed, and none after it are.
+// is needed, and none after it are. A long record costs most to solve with nothing beside it, so
+// the empty prefix is only tried once the search comes down to it.
 fn culprits(edit family: Family, records: [Record], measurements: [Measurement]) -> List<Size> {
   spec first = old family
   proved require not is_explicable(family, records, measurements)
@@ -95,17 +96,17 @@ fn culprits(edit family: Family, records: [Record], measurements: [Measurement])
   }
 
   var indexes = List<Size>(), end = measurements.size
-  while are_consistent(edit family, records, measurements, 0, indexes) {
+  loop {
     invariant family.keeps(first) and 0 <= end <= measurements.size
     invariant every index in indexes { end <= index < measurements.size }
     invariant not any item: Item { fits_all(first, records, item, measurements, end, indexes) }
     invariant every j in 0..indexes.size, i in 0..j { indexes[i] < indexes[j] }
     invariant every culprit in indexes { is_needed(first, records, measurements, culprit, indexes) }
 
-    var consistent = 0, conflicting = end
+    var consistent = -1, conflicting = end
     while conflicting - consistent > 1 {
-      invariant family.keeps(first) and 0 <= consistent < conflicting <= end
-      invariant any item: Item {
+      invariant family.keeps(first) and -1 <= consistent < conflicting <= end
+      invariant consistent < 0 or any item: Item {
         fits_all(first, records, item, measurements, consistent, indexes)
       }
 
@@ -122,14 +123,13 @@ fn culprits(edit family: Family, records: [Record], measurements: [Measurement])
       }
     }
 
+    if conflicting == 0 { return indexes }
     end = conflicting - 1
     spec later = indexes
     indexes.insert(0, end)
     prove every index: Size { indexes.has(index) == (index == end or later.has(index)) }
     prove is_needed(first, records, measurements, end, indexes)
   }
-
-  indexes
 }
 
 // Whether any rules explain the first `count` measurements, and those at these indexes.
