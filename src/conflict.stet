@@ -99,13 +99,14 @@ fn culprits(edit family: Family, records: [Record], measurements: [Measurement])
   loop {
     invariant family.keeps(first) and 0 <= end <= measurements.size
     invariant every index in indexes { end <= index < measurements.size }
-    invariant not any item: Item { fits_all(first, records, item, measurements, end, indexes) }
     invariant every j in 0..indexes.size, i in 0..j { indexes[i] < indexes[j] }
     invariant every culprit in indexes { is_needed(first, records, measurements, culprit, indexes) }
 
+    // The culprits so far still contradict the measurements before them.
+    invariant not any item: Item { fits_all(first, records, item, measurements, end, indexes) }
+
     var consistent = -1, conflicting = end
     while conflicting - consistent > 1 {
-      invariant family.keeps(first) and -1 <= consistent < conflicting <= end
       invariant consistent < 0 or any item: Item {
         fits_all(first, records, item, measurements, consistent, indexes)
       }
@@ -125,10 +126,7 @@ fn culprits(edit family: Family, records: [Record], measurements: [Measurement])
 
     if conflicting == 0 { return indexes }
     end = conflicting - 1
-    spec later = indexes
     indexes.insert(0, end)
-    prove every index: Size { indexes.has(index) == (index == end or later.has(index)) }
-    prove is_needed(first, records, measurements, end, indexes)
   }
 }
 
