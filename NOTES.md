@@ -11,6 +11,19 @@
   that change when the field is set to 1 in a record of zeros.
 - **What does "best separate" mean?** We take it to be the fewest survivors left on average, if each
   is as likely as any other to be the real compiler.
+- **Should a notebook have to give every type's size?** It needn't, and the family comes from the
+  sizes that it has. With only `sizeof int = 2`, a record of 3 chars whose size is 4 makes
+  `sizeof struct { char a; }` certainly 2. Add `sizeof long = 4`, and it's 2 or 4. We could instead
+  ask for each type's size or a line that says it's missing.
+- **Can pointers differ in size?** We take them all to be like `char *`. On a machine that addresses
+  words, `int *` may be smaller, and relic would call a wrong offset certain, as `next` never tries
+  one. We could instead measure two kinds of pointer.
+- **Must every blamed line be needed, whatever that costs?** We say yes, which can take minutes for
+  a record with hundreds of members. We could instead stop at a limit, and blame more lines.
+- **May a declaration be repeated?** It's refused even if it's the same, so whoever runs an
+  experiment again has to delete it from the second printout. We could instead accept an exact copy.
+- **Should `/*` inside a comment be refused?** As in C, it isn't. So if a comment isn't closed, the
+  measurements up to the end of the next comment are skipped without a warning.
 
 ## Rules that must always hold
 
@@ -29,7 +42,7 @@
   an array's items are `sizeof` apart, even if records aren't padded.
 - A char has at most 64 bits, and a basic type at most 32 chars. A record is refused if it might
   exceed 2^40 chars. These keep every count and position within 64 bits.
-- A line ends with LF, CR LF or CR alone. Comments are as in C, so `/*` runs to the next `*/`.
+- A line ends with LF, CR LF or CR alone.
 - Numbers are decimal. One with a leading zero is refused, since C would read it as octal.
 - A measurement may be repeated. Two different values for it are a contradiction.
 - One contradiction is reported at a time. Every line in it is needed, though a smaller one may

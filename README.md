@@ -42,6 +42,11 @@ It's a text file that relic only reads. See examples/minicomputer.txt.
     t.c = 6 bit 0       // the char and the bit that change when c goes from 0 to 1
     sizeof t = 10
 
+Give the size of every type that the compiler has, even if no record uses it. The family of rules
+comes from those sizes, so leaving one out can make a wrong value look certain. The program from
+`relic start` only prints `long long` and `long double` if you define `NEWER_TYPES`. It measures a
+`char *`, and relic takes every other pointer to be laid out like that.
+
 Bit 0 is a char's lowest. Enter as much or as little of each record as you know. A member can be a
 basic type, a pointer, an earlier struct, an array or a bit field. Unions, enums, typedefs, function
 pointers and `#pragma` lines are refused.
@@ -49,7 +54,7 @@ pointers and `#pragma` lines are refused.
 ## The family of rules
 
 A set of rules has one answer to each of these. "Settled" and "certain" assume that the compiler is
-in this family. A *boundary* is any number that divides the size of one of the machine's types, so
+in this family. A *boundary* is any number that divides the size of one of the notebook's types, so
 words of 3 or 6 chars work too.
 
 | Choice | Answers |
@@ -77,8 +82,12 @@ exhaustive, so a better record may exist, even when it finds none.
 
 On four cores, `next` takes about 4 seconds on a new notebook for a 64-bit machine, and up to 80
 seconds and 2 GB if all nine types have unrelated sizes. `status` reads 37,000 measurements in 0.1
-seconds. The slow case is a long record with bit fields of which only the size is known, in an
-otherwise empty notebook: 100 members take 6 seconds, and 200 take 45 seconds and 2 GB.
+seconds.
+
+The slow case is a long record with bit fields, while little is settled and only its size is known
+or it's being predicted. 100 members take 6 seconds, and 200 take 45 seconds and 2 GB, counting
+those of the records inside it. A contradiction that involves such a record can be as slow in any
+notebook, since the blamed lines are tried without the others.
 
 ## What's proved, checked and tested
 
@@ -116,13 +125,14 @@ running out of time or memory.
 - That the family and its layouts are those in the table above. They're compared with a separate,
   plain model.
 - Reading the notebook, which includes noticing two sizes for one type.
+- That `predict` and `next` work from the survivors of the whole notebook, as `status` is proved to.
 - The words, line numbers and percentages that are printed, that `predict` has a row for each named
   member and the size, the linked choices' combinations, and what the rest of a notebook gives for a
   blamed line. For random notebooks, these are compared with trying every set of rules on the model,
   for three small machines. One has words of 3 chars, and one has three types. The survivors are
   also compared there, and in random slices of five larger machines' families.
 - That `next` finds a record when there is one, and its scores. They're compared with the model on
-  one small machine.
+  one small machine, and the search with short records on five larger ones.
 - The C programs. The statements that measure a record are run on the model, and one program with
   bit fields is compared with its expected text. The rest needs gcc on x86-64, and is skipped
   without it: whole investigations are played under four layout options, from `relic start` on, and
