@@ -2,24 +2,9 @@
 
 ## Open questions about the spec
 
-- **Which family of rules?** The spec names alignment, trailing padding and bit fields, but no
-  candidates. README.md lists the ones that were chosen. "Settled" and "certain" always mean within
-  that family, and a compiler outside it shows up as a contradiction, if it shows up at all.
-- **Are the sizes of the basic types inferred?** No. One program prints them all, so they're entered
-  as facts, along with the number of bits in a char.
-- **What's the offset of a bit field?** C has no way to ask. We take it to be the char and the bit
-  that change when the field is set to 1 in a record of zeros.
-- **What does "best separate" mean?** We take it to be the fewest survivors left on average, if each
-  is as likely as any other to be the real compiler.
-- **Should a notebook have to give every type's size?** It needn't, and the family comes from the
-  sizes that it has. With only `sizeof int = 2`, a record of 3 chars whose size is 4 makes
-  `sizeof struct { char a; }` certainly 2. Add `sizeof long = 4`, and it's 2 or 4. We could instead
-  ask for each type's size or a line that says it's missing.
 - **Can pointers differ in size?** We take them all to be like `char *`. On a machine that addresses
   words, `int *` may be smaller, and relic would call a wrong offset certain, as `next` never tries
   one. We could instead measure two kinds of pointer.
-- **Must every blamed line be needed, whatever that costs?** We say yes, which can take minutes for
-  a record with hundreds of members. We could instead stop at a limit, and blame more lines.
 - **May a declaration be repeated?** It's refused even if it's the same, so whoever runs an
   experiment again has to delete it from the second printout. We could instead accept an exact copy.
 - **Should `/*` inside a comment be refused?** As in C, it isn't. So if a comment isn't closed, the
@@ -37,6 +22,16 @@
 
 ## Other rules
 
+- The family of rules is the one that README.md lists. "Settled" and "certain" always mean within
+  it, and a compiler outside it shows up as a contradiction, if it shows up at all.
+- The sizes of the basic types, and the number of bits in a char, are entered as facts and never
+  inferred.
+- A notebook needn't give every type's size, and the family comes from the sizes that it has. With
+  only `sizeof int = 2`, a record of 3 chars whose size is 4 makes `sizeof struct { char a; }`
+  certainly 2. Add `sizeof long = 4`, and it's 2 or 4.
+- A bit field's offset is the char and the bit that change when it's set to 1 in a record of zeros.
+- The record that "best separates" the survivors is the one that leaves fewest on average, if each
+  is as likely as any other to be the real compiler.
 - All pointers are taken to have one size and alignment. Signed and unsigned types are too.
 - `long float` means `double`. An array with several dimensions is laid out as one long array, and
   an array's items are `sizeof` apart, even if records aren't padded.
@@ -45,8 +40,9 @@
 - A line ends with LF, CR LF or CR alone.
 - Numbers are decimal. One with a leading zero is refused, since C would read it as octal.
 - A measurement may be repeated. Two different values for it are a contradiction.
-- One contradiction is reported at a time. Every line in it is needed, though a smaller one may
-  exist. Its report goes to standard output in place of the command's.
+- One contradiction is reported at a time, on standard output in place of the command's report.
+  Every line in it is needed, though a smaller one may exist. That holds whatever it costs, which
+  can be minutes for a record with hundreds of members.
 - If two integer types have the same size and alignment, no layout shows which is the bit-field
   unit, so both stay open.
 - `next` proposes the same record each time for the same notebook and options. Its name is one that
