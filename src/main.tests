@@ -3,11 +3,16 @@ import server/scenarios { CommandResult, run_command }
 
 const sizes = "CHAR_BIT = 8\nsizeof int = 2\nsizeof long = 4\n"
 
-// Runs a command, where the file `book` has these sizes on its first three lines, and then `text`.
-fn expect_run(arguments: Str, text: Str, expected: CommandResult) {
-  scenarios.run(main, autostart: false, files: [("book", sizes + text)], () => {
+// Runs a command, where the file `book` holds this notebook.
+fn expect_run_on(arguments: Str, book: Str, expected: CommandResult) {
+  scenarios.run(main, autostart: false, files: [("book", book)], () => {
     expect run_command(arguments) == expected
   })
+}
+
+// The same, for a notebook that has `sizes` on its first three lines, and then `text`.
+fn expect_run(arguments: Str, text: Str, expected: CommandResult) {
+  expect_run_on(arguments, sizes + text, expected)
 }
 
 test "status shows what's settled, open and linked" with scenarios {
@@ -209,4 +214,84 @@ test "a bit-field unit of int's size needn't have int's alignment" with scenario
 
     """
   expect_run("predict book v", text, CommandResult { stdout })
+}
+
+const word_machine = "CHAR_BIT = 8\nsizeof int = 2\nsizeof pointer = 6\nsizeof word pointer = 4\n"
+
+test "on a machine that addresses words, each pointer is laid out as its own kind" with scenarios {
+  text = """
+    struct a \{ char c; char *p; char d; int *q; int i; };
+    a.p = 2
+    a.d = 8
+    a.q = 10
+    a.i = 14
+    sizeof a = 16
+    """
+  node = "struct node \{ struct node *next; void *v; char **w; unsigned char *s; int key; };"
+  stdout = """
+    struct node
+      node.next    certain  0
+      node.v       certain  4
+      node.w       certain  10
+      node.s       certain  14
+      node.key     certain  20
+      sizeof node  open     22 (75%) or 24 (25%)
+
+    """
+  expect_run_on("predict book '{node}'", word_machine + text, CommandResult { stdout })
+}
+
+test "a word pointer has its own alignment, and its size gives boundaries" with scenarios {
+  stdout = """
+    Measurements: 0
+    Surviving sets of rules: 2,592,000 of 2,592,000
+
+    Open
+      char alignment          1 or 2
+      int alignment           1 or 2
+      pointer alignment       1, 2, 3 or 6
+      word pointer alignment  1, 2 or 4
+      array alignment         1, 2, 3, 4 or 6
+      inner record alignment  1, 2, 3, 4 or 6
+      trailing padding        none, 1, 2, 3, 4 or 6
+      bit-field packing       tight, shared, opened, whole or mirrored
+      bit-field unit          declared, apart, int or char
+      bit order               low first or high first
+      zero-width fields       always, after bits or ignored
+      fields that align       named, all or none
+
+    """
+  expect_run_on("status book", word_machine, CommandResult { stdout })
+}
+
+test "pointers of one size are one type, however late the notebook says so" with scenarios {
+  book = """
+    CHAR_BIT = 8
+    sizeof int = 2
+    sizeof pointer = 2
+    struct a \{ char c; int *q; };
+    a.q = 2
+    sizeof word pointer = 2
+    """
+  stdout = """
+    struct b
+      b.c       certain  0
+      b.p       certain  2
+      sizeof b  certain  4
+
+    """
+  expect_run_on("predict book 'struct b \{ char c; char *p; };'", book, CommandResult { stdout })
+}
+
+test "a differing size can't come after a record with a word pointer" with scenarios {
+  book = """
+    CHAR_BIT = 8
+    sizeof int = 2
+    sizeof pointer = 6
+    struct node \{ struct node *next; int key; };
+    sizeof word pointer = 4
+    """
+  stderr =
+    "relic: line 5, column 8: this size comes after a record with a word pointer, so move it up\n"
+  expect_run_on("status book", book, CommandResult { exit_code: 2, stderr })
 }

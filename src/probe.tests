@@ -3,6 +3,14 @@ import random
 import ./model
 import ./notebook
 
+test "the first program measures both kinds of pointer, one after the other" {
+  expect sizes_program.contains(
+    `    printf("sizeof pointer = %d\n", (int) sizeof(char *));`
+      + "\n"
+      + `    printf("sizeof word pointer = %d\n", (int) sizeof(int *));`
+  )
+}
+
 test "a program measures bit fields, arrays and inner records" {
   book = notebook.parse(
     "CHAR_BIT = 8 sizeof int = 2 struct s \{ char s; };"
