@@ -1,3 +1,5 @@
+import ./record { Member }
+
 const header = "CHAR_BIT = 9\nsizeof int = 4\nstruct t \{ char a; int b:3; };\n"
 
 fn complaint(text: Str) -> Text {
@@ -83,4 +85,62 @@ test "each measurement is read, with its line, however lines end and whatever co
   }
 
   expect parse(text).measurements == expected
+}
+
+// `needs_chars` says whether a pointer to it has to be able to name any char of a word.
+table Target    | spelling: Str    | needs_chars: Bool {
+  void          | "void"           | true
+  const_void    | "const void"     | true
+  char          | "char"           | true
+  char_const    | "char const"     | true
+  signed_char   | "signed char"    | true
+  unsigned_char | "char unsigned"  | true
+  unsigned      | "unsigned"       | false
+  int           | "int"            | false
+  unmeasured    | "long double"    | false
+  declared      | "struct t"       | false
+  undeclared    | "struct nowhere" | false
+}
+
+table Declarator | prefix: Str | suffix: Str | is_direct: Bool {
+  plain          | "*"         | ""          | true
+  constant       | "* const "  | ""          | true
+  array          | "*"         | "[2]"       | true
+  twice          | "**"        | ""          | false
+  thrice         | "*const**"  | "[3]"       | false
+}
+
+fn pointer_size(member: Member, machine: Machine) -> Int {
+  match member {
+    :single(:scalar(scalar)) | :array(:scalar(scalar), _) => machine.size_of(scalar)
+    else => panic("a pointer is a basic type")
+  }
+}
+
+test "every pointer has the size of its own kind, or the size that came too late is refused" (
+  declared: List<(Target, Declarator, Declarator)>,
+  place: u8,
+) {
+  word_size = each(4, 6, 8)
+  var lines = List<Text>(), expected = List<List<Int>>()
+  for id, (target, a, b) in declared {
+    members = "{target.spelling} {a.prefix}a{a.suffix}, {b.prefix}b{b.suffix};"
+    lines.push("struct r{id} \{ {members} };")
+    expected.push(
+      [a, b].map(it => if target.needs_chars and it.is_direct { 6 } else { word_size }).list()
+    )
+  }
+
+  above = Int(place) % (lines.size + 1)
+  lines.insert(above, "sizeof word pointer = {word_size}")
+  text = "{header}sizeof pointer = 6\n{lines.join("\n")}"
+  if expected[..above].any(sizes => sizes != [6, 6]) {
+    expect complaint(text)
+      == "{5 + above}:8: this size comes after a record with a word pointer, so move it up"
+    return
+  }
+
+  book = parse(text)
+  records = book.catalog.records[1..]
+  expect records.map(record => record.members.map(it => pointer_size(it, book.machine))) == expected
 }
