@@ -2,9 +2,9 @@
 
 ## Open questions about the spec
 
-- **Can pointers differ in size?** We take them all to be like `char *`. On a machine that addresses
-  words, `int *` may be smaller, and relic would call a wrong offset certain, as `next` never tries
-  one. We could instead measure two kinds of pointer.
+- **May a differing `sizeof word pointer` be repeated below a record that has such a pointer?** We
+  say yes, if it was also given above that record. It's a mistake only when it's new, so that the
+  printout from `start` can be added again.
 - **May a declaration be repeated?** It's refused even if it's the same, so whoever runs an
   experiment again has to delete it from the second printout. We could instead accept an exact copy.
 - **Should `/*` inside a comment be refused?** As in C, it isn't. So if a comment isn't closed, the
@@ -19,6 +19,7 @@
 5. When our measurements contradict each other, we're shown which lines do, and nothing is concluded
    from them.
 6. No set of rules puts two members in the same place, or a member outside its record.
+7. When the two pointer sizes differ, no pointer is ever laid out as the other kind.
 
 ## Other rules
 
@@ -32,7 +33,7 @@
 - A bit field's offset is the char and the bit that change when it's set to 1 in a record of zeros.
 - The record that "best separates" the survivors is the one that leaves fewest on average, if each
   is as likely as any other to be the real compiler.
-- All pointers are taken to have one size and alignment. Signed and unsigned types are too.
+- A type is taken to have one size and alignment, whether it's signed or unsigned.
 - `long float` means `double`. An array with several dimensions is laid out as one long array, and
   an array's items are `sizeof` apart, even if records aren't padded.
 - A char has at most 64 bits, and a basic type at most 32 chars. A record is refused if it might

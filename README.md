@@ -44,8 +44,15 @@ It's a text file that relic only reads. See examples/minicomputer.txt.
 
 Give the size of every type that the compiler has, even if no record uses it. The family of rules
 comes from those sizes, so leaving one out can make a wrong value look certain. The program from
-`relic start` only prints `long long` and `long double` if you define `NEWER_TYPES`. It measures a
-`char *`, and relic takes every other pointer to be laid out like that.
+`relic start` only prints `long long` and `long double` if you define `NEWER_TYPES`.
+
+`sizeof pointer` is measured on `char *`. After it, you may give `sizeof word pointer`, which is
+measured on `int *`. If that line is missing or the sizes are equal, all pointers are one type. So
+do give it if the machine addresses words. If the sizes differ, `pointer` means only a pointer to
+`void` or to a plain, signed or unsigned `char`. Every other, including `char **` and a pointer to a
+struct, is a word pointer. That's a basic type like the rest, and its size has to come before any
+record that has one. There are two kinds of pointer at most, and pointers of one size share one
+alignment.
 
 Bit 0 is a char's lowest. Enter as much or as little of each record as you know. A member can be a
 basic type, a pointer, an earlier struct, an array or a bit field. Unions, enums, typedefs, function
@@ -124,15 +131,16 @@ running out of time or memory.
 **Only tested**
 - That the family and its layouts are those in the table above. They're compared with a separate,
   plain model.
-- Reading the notebook, which includes noticing two sizes for one type.
+- Reading the notebook, which includes noticing two sizes for one type, and telling the two kinds of
+  pointer apart.
 - That `predict` and `next` work from the survivors of the whole notebook, as `status` is proved to.
 - The words, line numbers and percentages that are printed, that `predict` has a row for each named
   member and the size, the linked choices' combinations, and what the rest of a notebook gives for a
   blamed line. For random notebooks, these are compared with trying every set of rules on the model,
   for three small machines. One has words of 3 chars, and one has three types. The survivors are
-  also compared there, and in random slices of five larger machines' families.
+  also compared there, and in random slices of six larger machines' families.
 - That `next` finds a record when there is one, and its scores. They're compared with the model on
-  one small machine, and the search with short records on five larger ones.
+  one small machine, and the search with short records on six larger ones.
 - The C programs. The statements that measure a record are run on the model, and one program with
   bit fields is compared with its expected text. The rest needs gcc on x86-64, and is skipped
   without it: whole investigations are played under four layout options, from `relic start` on, and

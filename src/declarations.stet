@@ -17,10 +17,13 @@ pub type Catalog {
   pub readonly records: List<Record>,
   ids: Map<Text, RecordId>,
   largest_sizes: List<Int>,  // for each record, a size that it can't exceed under any rules
+
+  // Whether a word pointer has been read as a `pointer`, as it had no size of its own.
+  pub readonly assumes_one_pointer: Bool = false,
 }
 
-// The type at the start of a declaration. Only a pointer can be made from an incomplete one.
-type Base = element(Element) | incomplete(Text)
+// The type at the start of a declaration. Only a pointer can be made from the last two.
+type Base = element(Element) | void | undeclared(name: Text)
 
 // As in C, a line may end with LF, CR LF or CR alone.
 pub fn with_lf_endings(text: Str) -> Text {
@@ -60,7 +63,7 @@ pub fn Catalog.read(edit self, edit input: Scanner, machine: Machine) -> RecordI
     base = @read_base(edit input)
     loop {
       member_at = token_offset(edit input)
-      (member_name, member) = read_member(edit input, base, machine)
+      (member_name, member) = @read_member(edit input, base, machine)
       if taken.has(member_name) {
         fail input.error_at(member_at, "{name} already has a member {member_name}")
       }
@@ -96,31 +99,38 @@ fn Catalog.read_base(self, edit input: Scanner) -> Base {
   skip_qualifiers(edit input)
   if eat_keyword(edit input, "struct") {
     name = read_name(edit input)
-    id = @find(name) else return :incomplete("struct {name} has to be declared before it's used")
+    id = @find(name) else return :undeclared(name)
     return :element(:record(id))
   }
 
   at = token_offset(edit input)
   words = read_type_words(edit input)
-  if words == "void" { return :incomplete("a member can't be void") }
+  if words == "void" { return :void }
   :element(
     :scalar(scalar_named(words) else fail input.error_at(at, "expected a basic type or a struct"))
   )
 }
 
 // Reads what follows the type: `name`, `*name`, `name[2][3]`, `name : 3` or `: 3`.
-fn read_member(edit input: Scanner, base: Base, machine: Machine) -> (Text, Member) {
+fn Catalog.read_member(
+  edit self,
+  edit input: Scanner,
+  base: Base,
+  machine: Machine,
+) -> (Text, Member) {
   at = token_offset(edit input)
   var pointed = base
   skip_qualifiers(edit input)
   while input.eat_token("*") {
-    pointed = :element(:scalar(:pointer))
+    pointed = :element(:scalar(@pointer_to(pointed, machine)))
     skip_qualifiers(edit input)
   }
 
   element = match pointed {
     :element(element) => element
-    :incomplete(why) => fail input.error_at(at, why)
+    :void => fail input.error_at(at, "a member can't be void")
+    :undeclared(name) =>
+      fail input.error_at(at, "struct {name} has to be declared before it's used")
   }
 
   if element is :scalar(scalar) and not machine.has(scalar) {
@@ -142,6 +152,13 @@ fn read_member(edit input: Scanner, base: Base, machine: Machine) -> (Text, Memb
   }
 
   (name, :array(element, length))
+}
+
+fn Catalog.pointer_to(edit self, target: Base, machine: Machine) -> Scalar {
+  if target is :void | :element(:scalar(:char)) { return :pointer }
+  if machine.has(:word_pointer) { return :word_pointer }
+  @assumes_one_pointer = true
+  :pointer
 }
 
 fn read_bit_field(
@@ -247,6 +264,7 @@ pub fn member_declaration(member: Member, name: Str, records: [Record]) -> Text 
 fn element_prefix(element: Element, records: [Record]) -> Text {
   match element {
     :scalar(:pointer) => "char *"
+    :scalar(:word_pointer) => "int *"
     :scalar(scalar) => "{scalar.title} "
     :record(id) => "struct {records[id].name} "
   }

@@ -1,4 +1,5 @@
 import ./diagram { everything }
+import ./machine { scalar_count }
 import ./model
 
 fn answers_to(family: Family, choice: Choice) -> List<Answer> {
@@ -27,7 +28,7 @@ test "the questions and their answers are those in README.md's table" {
 
 test "the family can be counted whatever the sizes are" {
   var machine = Machine.new(64, [])
-  for index, size in [1, 28, 24, 30, 32, 18, 20, 26, 22] { machine.sizes[index] = size }
+  for index, size in [1, 28, 24, 30, 32, 18, 20, 26, 22, 16] { machine.sizes[index] = size }
   expect Family.new(machine).count(everything) > 1 << 50
 
   // No type has more than 12 candidates. The last line would overflow if an Int had no room.
@@ -38,7 +39,7 @@ test "the family can be counted whatever the sizes are" {
     }
   }
 
-  expect 12.pow(9) * 32 * 32 * 33 * 5 * 7 * 2 * 3 * 3 > 0
+  expect 12.pow(scalar_count) * 32 * 32 * 33 * 5 * 7 * 2 * 3 * 3 > 0
 }
 
 test "a split asks only the questions that it needs" {

@@ -7,16 +7,19 @@ pub const max_char_bits = 64
 pub type ScalarSize = Int where 1 <= it <= max_scalar_size
 pub type CharBits = Int where 1 <= it <= max_char_bits
 
-pub table Scalar | title: Str    | is_integer: Bool {
-  char           | "char"        | true
-  short          | "short"       | true
-  int            | "int"         | true
-  long           | "long"        | true
-  long_long      | "long long"   | true
-  float          | "float"       | false
-  double         | "double"      | false
-  long_double    | "long double" | false
-  pointer        | "pointer"     | false
+// A machine only has `word_pointer` if `int *` and `char *` differ in size. Then `pointer` is just
+// a pointer to void or to a char. Otherwise it's every pointer.
+pub table Scalar | title: Str     | is_integer: Bool {
+  char           | "char"         | true
+  short          | "short"        | true
+  int            | "int"          | true
+  long           | "long"         | true
+  long_long      | "long long"    | true
+  float          | "float"        | false
+  double         | "double"       | false
+  long_double    | "long double"  | false
+  pointer        | "pointer"      | false
+  word_pointer   | "word pointer" | false
 }
 
 pub type Integer = Scalar where it.is_integer

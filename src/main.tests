@@ -295,3 +295,22 @@ test "a differing size can't come after a record with a word pointer" with scena
     "relic: line 5, column 8: this size comes after a record with a word pointer, so move it up\n"
   expect_run_on("status book", book, CommandResult { exit_code: 2, stderr })
 }
+
+test "next uses a word pointer to settle its alignment" with scenarios {
+  text = """
+    struct x \{ char x; };
+    struct t \{ char a; char *b; char c; int d; char e, f[3], g; struct x h; char i; };
+    t.b = 2 t.d = 10 t.f = 13 t.h = 17 sizeof t = 19
+    """
+  stdout = """
+    Measure the size of try1, and where each of its named members is:
+
+      struct try1 \{ char a; int *b; };
+
+    The 1,080 survivors lay it out in 3 ways.
+    It will leave 360.0 on average, and at most 360.
+    For example, one says try1.b = 1, and another 2.
+
+    """
+  expect_run_on("next book --bit-fields off", word_machine + text, CommandResult { stdout })
+}

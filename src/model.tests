@@ -127,6 +127,7 @@ pub fn larger_machines() -> List<Machine> {
     Machine.new(9, [(:short, 2), (:int, 4), (:long, 4), (:double, 8)]),
     Machine.new(8, [(:int, 3), (:long, 6), (:float, 6)]),
     Machine.new(16, [(:int, 1), (:long, 2)]),
+    Machine.new(8, [(:int, 2), (:pointer, 6), (:word_pointer, 4)]),
   ]
 }
 

@@ -74,9 +74,19 @@ fn Parser.read_entry(edit self, edit input: Scanner, line: Int) {
 }
 
 fn Parser.read_size(edit self, edit input: Scanner, line: Int) {
+  at = token_offset(edit input)
   if read_scalar(edit input) is some(scalar) {
     size = read_value(edit input, "a size", 1, if scalar is :char { 1 } else { max_scalar_size })
     @note_fact("sizeof {scalar.title}", size, line)
+    if scalar is :word_pointer {
+      pointer_size = @notebook.machine.sizes[Int(Scalar.pointer)]
+        else fail input.error_at(at, "give `sizeof pointer` before `sizeof word pointer`")
+      if size == pointer_size { return }  // All pointers are one type.
+      if @notebook.catalog.assumes_one_pointer {
+        fail input.error_at(at, "this size comes after a record with a word pointer, so move it up")
+      }
+    }
+
     @notebook.machine.sizes[Int(scalar)] = size
     return
   }
@@ -126,6 +136,14 @@ fn Parser.note_fact(edit self, subject: Str, value: Int, line: Int) {
 
 fn read_scalar(edit input: Scanner) -> Scalar? {
   if eat_keyword(edit input, "pointer") { return :pointer }
+
+  // A record may be called `word`, so this takes both words or neither.
+  var ahead = copy input
+  if eat_keyword(edit ahead, "word") and eat_keyword(edit ahead, "pointer") {
+    input = ahead
+    return :word_pointer
+  }
+
   at = token_offset(edit input)
   words = declarations.read_type_words(edit input)
   if words.is_empty() { return none }

@@ -53,6 +53,35 @@ test "a fact about the machine may be repeated, but not changed" {
   expect parse(header + "CHAR_BIT = 8") fails Clash { subject: "CHAR_BIT", .. }
 }
 
+test "a word pointer's size follows a pointer's, and is otherwise like any other" {
+  early = "4:8: give `sizeof pointer` before `sizeof word pointer`"
+  expect complaint(header + "sizeof word pointer = 4") == early
+  expect complaint(header + "sizeof word pointer = 4 sizeof pointer = 4") == early
+
+  sized = header + "sizeof pointer = 6\n"
+  expect complaint(sized + "sizeof word pointer = {each(0, 33)}")
+    == "5:23: expected a size from 1 to 32"
+
+  (first, second) = each((4, 6), (6, 4), (4, 2))
+  text = sized + "sizeof word pointer = {first} struct u \{ int *p; };\n"
+  expect parse(text + "sizeof word pointer = {first}").machine == parse(text).machine
+  expect parse(text + "sizeof word pointer = {second}") fails Clash {
+    subject: "sizeof word pointer",
+    first: Reading { value: first, line: 5 },
+    second: Reading { value: second, line: 6 },
+  }
+}
+
+test "an equal size for word pointers leaves the machine as it was" {
+  sized = header + "sizeof pointer = 6\n"
+  expect parse(sized + "sizeof word pointer = 6").machine == parse(sized).machine
+}
+
+test "a record can be called word" {
+  expect parse(header + "struct word \{ int a; }; sizeof word = 4").measurements
+    == [Measurement { record: 1, quantity: :size, value: 4, line: 4 }]
+}
+
 test "a damaged notebook is read or refused, and never panics" (position: u16, byte: u8?) {
   var text =
     copy (header + "struct u \{ struct t x[2], *y; int :0; };\nt.b = 1 bit 8 sizeof u = 9").bytes

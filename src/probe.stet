@@ -21,6 +21,7 @@ pub const sizes_program = """
       printf("sizeof float = %d\\n", (int) sizeof(float));
       printf("sizeof double = %d\\n", (int) sizeof(double));
       printf("sizeof pointer = %d\\n", (int) sizeof(char *));
+      printf("sizeof word pointer = %d\\n", (int) sizeof(int *));
   #ifdef NEWER_TYPES
       printf("sizeof long long = %d\\n", (int) sizeof(long long));
       printf("sizeof long double = %d\\n", (int) sizeof(long double));
