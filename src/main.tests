@@ -314,3 +314,29 @@ test "next uses a word pointer to settle its alignment" with scenarios {
     """
   expect_run_on("next book --bit-fields off", word_machine + text, CommandResult { stdout })
 }
+
+const forgotten_end = "this comment has `/*` inside it, so it may be missing its `*/`\n"
+
+test "a comment that's left open doesn't hide the measurements up to the next one" with scenarios {
+  book = """
+    CHAR_BIT = 8
+    sizeof int = 2
+    struct a \{ char c; int i; };
+    /* first afternoon
+    a.i = 2
+    /* second afternoon */
+    a.i = 1
+    """
+  expect_run_on(each("predict book a", "status book", "next book"), book, CommandResult {
+    exit_code: 2,
+    stderr: "relic: line 4, column 1: {forgotten_end}",
+  })
+}
+
+test "nor does a comment hide members in the declarations that predict is given" with scenarios {
+  declaration = "struct u \{\nchar a; /* tag\nlong b; /* key */\n};"
+  expect_run("predict book '{declaration}'", "", CommandResult {
+    exit_code: 2,
+    stderr: "relic: the declaration, line 2, column 9: {forgotten_end}",
+  })
+}
