@@ -173,3 +173,48 @@ test "every pointer has the size of its own kind, or the size that came too late
   records = book.catalog.records[1..]
   expect records.map(record => record.members.map(it => pointer_size(it, book.machine))) == expected
 }
+
+// An open comment is a `/*` whose `*/` was forgotten.
+table Gap              | text: Str                | is_open: Bool {
+  space                | " "                      | false
+  new_line             | "\r"                     | false
+  line_comment         | "// /* a */ /* /*\n"     | false
+  block_comment        | "/* a\n * b / c // d */" | false
+  empty_comments       | "/**//**/"               | false
+  slashes              | "/*///*/"                | false
+  open                 | "/* a\n"                 | true
+  open_at_line_comment | "/*/ // "                | true
+}
+
+type Gaps = List<Gap> where it.size <= 8
+
+test "wherever comments are, either every token is read or the first open one is reported" (
+  gaps: Gaps,
+  places: [u8; 8],
+) {
+  plain =
+    "CHAR_BIT = 8 sizeof int = 2 struct t \{ char a ; int b [ 2 ] ; } ; t . b = 2 sizeof t = 6"
+  tokens = plain.words().list()
+  var text = "", first_open: Size? = none
+  for index, token in tokens {
+    for at, gap in gaps {
+      if Int(places[at]) % tokens.size != index { continue }
+      if gap.is_open and first_open is none { first_open = text.size }
+      text.add(gap.text)
+    }
+
+    text.add("{token} ")
+  }
+
+  text.add("/* the end */")
+  if first_open is some(offset) {
+    start = scan.position(text.replace("\r", "\n"), offset)
+    expect complaint(text)
+      == "{start.line}:{start.column}: this comment has `/*` inside it, so it may be missing its `*/`"
+    return
+  }
+
+  book = parse(text)
+  expect book.catalog.records == parse(plain).catalog.records
+  expect book.measurements.map(it => (it.quantity, it.value)) == [(:position(1), 2), (:size, 6)]
+}
