@@ -7,8 +7,9 @@
   printout from `start` can be added again.
 - **May a declaration be repeated?** It's refused even if it's the same, so whoever runs an
   experiment again has to delete it from the second printout. We could instead accept an exact copy.
-- **Should `/*` inside a comment be refused?** As in C, it isn't. So if a comment isn't closed, the
-  measurements up to the end of the next comment are skipped without a warning.
+- **Does a comment that ends with `/*/` have `/*` inside it?** We say yes, as that may be where the
+  next comment was meant to begin. But one that ends with `//*/`, as a row of slashes does, is
+  accepted.
 
 ## Rules that must always hold
 

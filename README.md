@@ -58,6 +58,9 @@ Bit 0 is a char's lowest. Enter as much or as little of each record as you know.
 basic type, a pointer, an earlier struct, an array or a bit field. Unions, enums, typedefs, function
 pointers and `#pragma` lines are refused.
 
+Comments are as in C, except that `/*` inside a `/* … */` comment is a mistake, since a forgotten
+`*/` would hide measurements. That goes for the declarations given to `predict` too.
+
 ## The family of rules
 
 A set of rules has one answer to each of these. "Settled" and "certain" assume that the compiler is

@@ -36,12 +36,44 @@ pub fn scanner(text: Str) -> Scanner {
   // A scanner only ends a line at LF, so a comment would run on past any other ending.
   proved require not text.bytes.has('\r')
 
-  scan.new(text, scan.Comments { line: "//", open: "/*", close: "*/" })
+  input = scan.new(text, scan.Comments { line: "//", open: "/*", close: "*/" })
+  check_comments(input)
+  input
+}
+
+// Fails if a comment has `/*` inside it. If a `*/` is forgotten, that's the only sign that the
+// scanner would skip everything up to the end of the next comment.
+fn check_comments(take input: Scanner) {
+  loop {
+    _ = input.eat_until('/')
+    start = input.offset()
+    if input.eat("/*") {
+      inside = input.eat_until_text("*/")
+      if not input.eat("*/") { return }  // The scanner stops at a comment that never ends.
+
+      // A comment that begins `/*/` would end this one. But `//*/` only ends a row of slashes.
+      if inside.contains("/*") or (inside.ends_with("/") and not inside.ends_with("//")) {
+        fail input.error_at(start, "this comment has `/*` inside it, so it may be missing its `*/`")
+      }
+    } else if input.eat("//") {
+      _ = input.eat_until('\n')
+    } else if not input.eat("/") {
+      return
+    }
+  }
 }
 
 pub fn Catalog.new() -> Catalog { Catalog { records: [], ids: Map(), largest_sizes: [] } }
 
 pub fn Catalog.find(self, name: Str) -> RecordId? { @ids.get(name) }
+
+// Reads a text that has only declarations, and returns their records.
+pub fn Catalog.read_all(edit self, text: Str, machine: Machine) -> List<RecordId> {
+  source = with_lf_endings(text)
+  var input = scanner(source), ids = List<RecordId>()
+  while input.skip_to_token() is not none { ids.push(@read(edit input, machine)) }
+  ids
+}
 
 // Reads `struct name { … };`, and adds it.
 pub fn Catalog.read(edit self, edit input: Scanner, machine: Machine) -> RecordId {

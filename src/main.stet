@@ -4,7 +4,6 @@ import io
 import scan
 import system
 import ./conflict
-import ./declarations
 import ./experiment
 import ./family { Family, TooManyNodes }
 import ./notebook { Clash, Notebook }
@@ -93,14 +92,8 @@ fn named_or_declared(edit book: Notebook, text: Str) -> List<RecordId> {
     ]
   }
 
-  source = declarations.with_lf_endings(text)
-  var input = declarations.scanner(source), ids = List<RecordId>()
-  while input.skip_to_token() is not none {
-    id = book.catalog.read(edit input, book.machine) catch at {
-      fail Failure.mistake("the declaration, line {at.line}, column {at.column}: {at.message}")
-    }
-
-    ids.push(id)
+  ids = book.catalog.read_all(text, book.machine) catch at {
+    fail Failure.mistake("the declaration, line {at.line}, column {at.column}: {at.message}")
   }
 
   if ids.is_empty() {
