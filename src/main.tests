@@ -340,3 +340,56 @@ test "nor does a comment hide members in the declarations that predict is given"
     stderr: "relic: the declaration, line 2, column 9: {forgotten_end}",
   })
 }
+
+test "an experiment's second printout is about the same record as its first" with scenarios {
+  book = """
+    CHAR_BIT = 8
+    sizeof int = 2
+    struct a \{ char c; int i; };
+    a.i = 2
+    struct a \{ char c; int i; };
+    a.i = 1
+    """
+  lines = """
+    These lines contradict each other:
+      line 4  a.i = 2  the rest of the notebook gives 1
+      line 6  a.i = 1  the rest of the notebook gives 2
+
+    """
+  expect_run_on("status book", book, CommandResult { exit_code: 1, stdout: lines + blame })
+}
+
+test "a repeat may be spelled differently, and predict prints its record once" with scenarios {
+  book = """
+    CHAR_BIT = 8
+    sizeof int = 2
+    struct a \{ char c; int i; int j; };
+    a.i = 2  // see /* below
+    struct a \{
+      char c; /* again */
+      unsigned i, j;
+    };
+    sizeof a = 6
+    """
+  stdout = """
+    struct a
+      a.c       certain  0
+      a.i       certain  2
+      a.j       certain  4
+      sizeof a  certain  6
+
+    """
+  declarations = "struct a \{ char c; int i; int j; };".repeat(each(1, 2))
+  expect_run_on("predict book '{declarations}'", book, CommandResult { stdout })
+}
+
+test "a second declaration that differs is refused" with scenarios {
+  book = """
+    CHAR_BIT = 8
+    sizeof int = 2
+    struct a \{ char c; int i[2]; };
+    struct a \{ char c; int i[3]; };
+    """
+  stderr = "relic: line 4, column 8: there's already a record called a\n"
+  expect_run_on("status book", book, CommandResult { exit_code: 2, stderr })
+}
