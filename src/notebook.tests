@@ -1,3 +1,6 @@
+import random { Rng }
+import ./declarations { declaration, member_declaration }
+import ./model
 import ./record { Member }
 
 const header = "CHAR_BIT = 9\nsizeof int = 4\nstruct t \{ char a; int b:3; };\n"
@@ -217,4 +220,85 @@ test "wherever comments are, either every token is read or the first open one is
   book = parse(text)
   expect book.catalog.records == parse(plain).catalog.records
   expect book.measurements.map(it => (it.quantity, it.value)) == [(:position(1), 2), (:size, 6)]
+}
+
+// Declares a record on one line, in words that can't change its layout.
+fn respelled(edit rng: Rng, record: Record, records: [Record]) -> Text {
+  var text = "struct  {record.name}\{"
+  for index, member in record.members {
+    text.add(model.pick(edit rng, ["", "const ", "volatile ", "/* again */"]))
+    text.add(
+      member_declaration(member, record.names[index], records)
+        .replace("unsigned", model.pick(edit rng, ["unsigned", "signed"]))
+        .replace("char *", model.pick(edit rng, ["unsigned char*", "void *"]))
+        .replace("int *", model.pick(edit rng, ["char **", "struct {record.name} *"]))
+    )
+
+    text.add(";")
+  }
+
+  text + "};"
+}
+
+test "a notebook with repeated declarations reads as it would with blank lines for them" (
+  seed: u64,
+) {
+  var rng = random.new(seed)
+  machine = model.random_machine(edit rng)
+  records = model.named(model.random_records(edit rng, machine, 4, 5))
+  var once = model.sizes_line(machine), repeated = copy once
+  for id, record in records {
+    once.add("{declaration(record, records)}\n")
+    repeated.add("{declaration(record, records)}\n")
+    for _ in 0..rng.below(3) {
+      again = records[rng.below(id + 1)]
+      measurement = "\nsizeof r{rng.below(id + 1)} = {rng.below(9)}\n"
+      once.add(measurement)
+      repeated.add(respelled(edit rng, again, records) + measurement)
+    }
+  }
+
+  (book, expected) = (parse(repeated), parse(once))
+  expect book.machine == expected.machine
+  expect book.catalog.records == expected.catalog.records
+  expect book.measurements == expected.measurements
+}
+
+test "a second declaration is accepted only if it has the same members" {
+  // Those in one row are the same, and no others are.
+  bodies: List<List<Text>> = [
+    ["int a; char *b;", "unsigned a; const void *b;"],
+    ["char *b; int a;"],
+    ["int b; char *a;"],
+    ["long a; char *b;"],
+    ["int a; int *b;", "int a, *b;", "int a; struct u *b;"],
+    ["int a; char *b; int :0;"],
+    ["int a; char *b; char :0;"],
+    ["int a;"],
+    ["int a[1];"],
+    ["int a[6];", "int a[2][3];"],
+    ["int a:3;", "unsigned a : 3;"],
+    ["int a:4;"],
+    ["struct t a;"],
+    ["struct twin a;"],
+  ]
+
+  start = "{header}sizeof long = 4 sizeof pointer = 6 sizeof word pointer = 4 "
+    + "struct twin \{ char a; int b:3; };"
+  broken: List<Text> = ["struct u a;", "short a;", "int a", ""]
+  for row in bodies {
+    for first in row {
+      for second in bodies.flat_map(it => it) + broken {
+        expect complaint("{start} struct u \{ {first} };\nstruct u \{ {second} };")
+          == if row.has(second) { "none" } else { "5:8: there's already a record called u" }
+      }
+    }
+  }
+}
+
+test "a word pointer that's only in a repeat still has to come after its size" {
+  text = "{header}sizeof pointer = 6 struct u \{ char *p; }; struct u \{ int *p; };\n"
+  expect complaint(text) == "none"
+  expect complaint(text + "sizeof word pointer = 4")
+    == "5:8: this size comes after a record with a word pointer, so move it up"
 }
