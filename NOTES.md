@@ -5,8 +5,6 @@
 - **May a differing `sizeof word pointer` be repeated below a record that has such a pointer?** We
   say yes, if it was also given above that record. It's a mistake only when it's new, so that the
   printout from `start` can be added again.
-- **May a declaration be repeated?** It's refused even if it's the same, so whoever runs an
-  experiment again has to delete it from the second printout. We could instead accept an exact copy.
 - **Does a comment that ends with `/*/` have `/*` inside it?** We say yes, as that may be where the
   next comment was meant to begin. But one that ends with `//*/`, as a row of slashes does, is
   accepted.
@@ -21,6 +19,7 @@
    from them.
 6. No set of rules puts two members in the same place, or a member outside its record.
 7. When the two pointer sizes differ, no pointer is ever laid out as the other kind.
+8. Repeating a declaration changes no answer, apart from line numbers.
 
 ## Other rules
 
@@ -41,6 +40,8 @@
   exceed 2^40 chars. These keep every count and position within 64 bits.
 - A line ends with LF, CR LF or CR alone.
 - Numbers are decimal. One with a leading zero is refused, since C would read it as octal.
+- In a repeated declaration, `int a[2][3]` is the same as `int a[6]`, and any two pointers of one
+  kind are the same. Two basic types or two records differ even if their sizes are equal.
 - A measurement may be repeated. Two different values for it are a contradiction.
 - One contradiction is reported at a time, on standard output in place of the command's report.
   Every line in it is needed, though a smaller one may exist. That holds whatever it costs, which

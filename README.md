@@ -58,6 +58,10 @@ Bit 0 is a char's lowest. Enter as much or as little of each record as you know.
 basic type, a pointer, an earlier struct, an array or a bit field. Unions, enums, typedefs, function
 pointers and `#pragma` lines are refused.
 
+A declaration may be repeated, here or for `predict`, if it has the same members, with the same
+names, in the same order. Spelling that can't affect a layout doesn't matter. So if you run an
+experiment again, add its whole printout: the measurements after each copy belong to the one record.
+
 Comments are as in C, except that `/*` inside a `/* … */` comment is a mistake, since a forgotten
 `*/` would hide measurements. That goes for the declarations given to `predict` too.
 
@@ -134,8 +138,8 @@ running out of time or memory.
 **Only tested**
 - That the family and its layouts are those in the table above. They're compared with a separate,
   plain model.
-- Reading the notebook, which includes noticing two sizes for one type, and telling the two kinds of
-  pointer apart.
+- Reading the notebook, which includes noticing two sizes for one type, telling the two kinds of
+  pointer apart, and noticing an unclosed comment or a repeated declaration.
 - That `predict` and `next` work from the survivors of the whole notebook, as `status` is proved to.
 - The words, line numbers and percentages that are printed, that `predict` has a row for each named
   member and the size, the linked choices' combinations, and what the rest of a notebook gives for a

@@ -67,15 +67,15 @@ pub fn Catalog.new() -> Catalog { Catalog { records: [], ids: Map(), largest_siz
 
 pub fn Catalog.find(self, name: Str) -> RecordId? { @ids.get(name) }
 
-// Reads a text that has only declarations, and returns their records.
+// Reads a text that has only declarations, and returns each of their records once.
 pub fn Catalog.read_all(edit self, text: Str, machine: Machine) -> List<RecordId> {
   source = with_lf_endings(text)
-  var input = scanner(source), ids = List<RecordId>()
-  while input.skip_to_token() is not none { ids.push(@read(edit input, machine)) }
-  ids
+  var input = scanner(source), ids = Set<RecordId>()
+  while input.skip_to_token() is not none { ids.add(@read(edit input, machine)) }
+  ids.keys()
 }
 
-// Reads `struct name { … };`, and adds it.
+// Reads `struct name { … };`, and adds it unless it repeats an earlier declaration.
 pub fn Catalog.read(edit self, edit input: Scanner, machine: Machine) -> RecordId {
   if not eat_keyword(edit input, "struct") { fail input.error("expected `struct`") }
   at = token_offset(edit input)
@@ -84,10 +84,32 @@ pub fn Catalog.read(edit self, edit input: Scanner, machine: Machine) -> RecordI
     fail input.error_at(at, "`pointer` is the name of a basic type here")
   }
 
-  if @ids.has(name) {
-    fail input.error_at(at, "there's already a record called {name}")
+  if @find(name) is some(id) {
+    // A body that can't be read isn't a repeat either.
+    is_repeat = (@read_body(edit input, name, at, machine).0 == @records[id]) catch _ { false }
+    if not is_repeat {
+      fail input.error_at(at, "there's already a record called {name}")
+    }
+
+    return id
   }
 
+  (record, largest) = @read_body(edit input, name, at, machine)
+  id = @records.size
+  @ids[name] = id
+  @records.push(record)
+  @largest_sizes.push(largest)
+  id
+}
+
+// Reads the `{ … };` after the name at `at`. Returns the record, and a size that it can't exceed.
+fn Catalog.read_body(
+  edit self,
+  edit input: Scanner,
+  name: Str,
+  at: Size,
+  machine: Machine,
+) -> (Record, Int) {
   var members = List<Member>(), names = List<Text>(), taken = Set<Text>()
   var largest: i128 = 0
   input.expect_token("\{")
@@ -115,11 +137,7 @@ pub fn Catalog.read(edit self, edit input: Scanner, machine: Machine) -> RecordI
 
   input.expect_token(";")
   if taken.is_empty() { fail input.error_at(at, "{name} has no member with a name") }
-  id = @records.size
-  @ids[name] = id
-  @records.push(Record { name, members, names })
-  @largest_sizes.push(Int(largest))
-  id
+  (Record { name, members, names }, Int(largest))
 }
 
 fn Catalog.largest_size(self, member: Member) -> i128 {

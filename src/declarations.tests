@@ -36,7 +36,7 @@ test "mistakes in a declaration" {
   expect rewritten("struct a \{ int x[010]; };")
     == "18: write numbers in decimal, with no leading zero"
   expect rewritten("struct a \{ union u x; };") == "12: expected a basic type or a struct"
-  expect rewritten("struct a \{ int x; }; struct a \{ int x; };")
+  expect rewritten("struct a \{ int x; }; struct a \{ int y; };")
     == "29: there's already a record called a"
   expect rewritten("struct int \{ int x; };") == "8: expected a name, and not `int`"
 }

@@ -84,7 +84,7 @@ fn next(book: Notebook, options: Next) -> Text {
   report.proposal(found, left.count(family), book.machine)
 }
 
-// Returns the record with this name, or adds the ones that this text declares.
+// Returns the record with this name, or those that this text declares, adding any that are new.
 fn named_or_declared(edit book: Notebook, text: Str) -> List<RecordId> {
   if not text.has('{') {
     return [

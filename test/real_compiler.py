@@ -46,7 +46,7 @@ def investigate(flags):
         if proposal.returncode == 3:
             return
         assert proposal.returncode == 0, proposal.stdout + proposal.stderr + notebook
-        notebook += run_c(proposal.stdout, flags)
+        notebook += 2 * run_c(proposal.stdout, flags)  # as if it had been run again
     sys.exit(f"{flags}: too many experiments\n{notebook}")
 
 
