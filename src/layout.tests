@@ -11,7 +11,7 @@ fn ilp32() -> Machine {
 fn aligned_to(limit: Boundary, machine: Machine) -> Rules {
   var rules = Rules { array_boundary: 1, record_boundary: 1, tail: :padded(1) }
   for scalar in machine.scalars() {
-    rules.alignments[Int(scalar)] = min(machine.size_of(scalar), limit)
+    rules.alignments[Int(scalar)] = u8(min(machine.size_of(scalar), limit))
   }
 
   rules

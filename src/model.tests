@@ -138,7 +138,7 @@ pub fn random_rules(edit rng: Rng, machine: Machine) -> Rules {
   var units: List<Unit> = [:declared, :declared, :declared_apart]
   var rules = Rules {}
   for scalar in machine.scalars() {
-    rules.alignments[Int(scalar)] = rng.between(1, 6)
+    rules.alignments[Int(scalar)] = u8(rng.between(1, 6))
     if scalar.is_integer { units.push(:fixed(scalar)) }
   }
 
@@ -232,8 +232,8 @@ pub fn small_family() -> List<Rules> {
   var all = List<Rules>()
   for n in 0..2 * 2 * 2 * 2 * 3 * 5 * 4 * 2 * 3 * 3 {
     var rules = Rules {}
-    rules.alignments[Int(Scalar.char)] = 1 + n % 2
-    rules.alignments[Int(Scalar.int)] = 1 + n / 2 % 2
+    rules.alignments[Int(Scalar.char)] = u8(1 + n % 2)
+    rules.alignments[Int(Scalar.int)] = u8(1 + n / 2 % 2)
     rules.array_boundary = 1 + n / 4 % 2
     rules.record_boundary = 1 + n / 8 % 2
     rules.tail = if n / 16 % 3 == 0 { :unpadded } else { :padded(n / 16 % 3) }

@@ -1,8 +1,11 @@
 // The choices that a compiler's author had to make, and the answers that we know of.
-import ./machine { Integer, Scalar, ScalarSize, scalar_count }
+import ./machine { Integer, Scalar, ScalarSize, max_scalar_size, scalar_count }
 
 // An offset is on a boundary if it's a multiple of it.
 pub type Boundary = ScalarSize
+
+// The solver copies Rules at every step, so they keep each alignment in a byte.
+pub type SmallBoundary = u8 where 1 <= it <= max_scalar_size
 
 // A record's size is left as it is, or rounded up to its strictest member's boundary, or to the
 // given one if that's larger.
@@ -45,7 +48,7 @@ pub type Choice =
 // A set of rules, some of which may be undecided. Code that needs one of those fails with its
 // Choice, which is how the solver learns what a layout depends on.
 pub data Rules {
-  alignments: [Boundary?; scalar_count] = [none; scalar_count],
+  alignments: [SmallBoundary?; scalar_count] = [none; scalar_count],
   array_boundary: Boundary? = none,   // the least boundary of any array
   record_boundary: Boundary? = none,  // the least boundary of a record that's inside another
   tail: Tail? = none,
@@ -129,7 +132,7 @@ pub fn Rules.adopt(edit self, answer: Answer) {
   }
 
   match answer {
-    :alignment(scalar, boundary) => @alignments[Int(scalar)] = boundary
+    :alignment(scalar, boundary) => @alignments[Int(scalar)] = u8(boundary)
     :array_boundary(boundary) => @array_boundary = boundary
     :record_boundary(boundary) => @record_boundary = boundary
     :tail(tail) => @tail = tail
