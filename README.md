@@ -95,7 +95,7 @@ separates the sample, it tries again with shorter records, down to one member. T
 exhaustive, so a better record may exist, even when it finds none.
 
 On four cores, `next` takes about 4 seconds on a new notebook for a 64-bit machine, and up to 80
-seconds and 2 GB if all nine types have unrelated sizes. `status` reads 37,000 measurements in 0.1
+seconds and 2 GB if all ten types have unrelated sizes. `status` reads 37,000 measurements in 0.1
 seconds.
 
 The slow case is a long record with bit fields, while little is settled and only its size is known
