@@ -2,12 +2,16 @@
 
 ## Open questions about the spec
 
-- **May a differing `sizeof word pointer` be repeated below a record that has such a pointer?** We
-  say yes, if it was also given above that record. It's a mistake only when it's new, so that the
-  printout from `start` can be added again.
-- **Does a comment that ends with `/*/` have `/*` inside it?** We say yes, as that may be where the
-  next comment was meant to begin. But one that ends with `//*/`, as a row of slashes does, is
-  accepted.
+- **Is a record that's defined inside a function predicted?** Functions are passed over, but no
+  record may be dropped silently. So we name it as left out. The same goes for one in a parameter
+  list, an initializer or a length.
+- **Does a pointer to an unknown type name, an enum or a function pointer leave its record out?** We
+  say yes, even on a machine with one kind of pointer, as a notebook refuses all three.
+- **What if headers give one tag or typedef name two meanings?** We don't guess which is meant. The
+  second record with that tag is left out, and so is any later record that holds that tag or uses
+  that typedef name. A macro just takes its latest definition.
+- **Is `struct u *p` a mistake if `union u` is only declared further down?** We say no, as `u` wasn't
+  a declared record yet.
 
 ## Rules that must always hold
 
@@ -17,9 +21,12 @@
 4. A prediction is called certain, or a choice settled, only when all the survivors agree on it.
 5. When our measurements contradict each other, we're shown which lines do, and nothing is concluded
    from them.
-6. No set of rules puts two members in the same place, or a member outside its record.
+6. Under any set of rules, only a union's members share a place, and no member lies outside its
+   record.
 7. When the two pointer sizes differ, no pointer is ever laid out as the other kind.
 8. Repeating a declaration changes no answer, apart from line numbers.
+9. Each record in a header either gets exactly what `predict` gives for it written out plainly, or
+   is named as left out. None is guessed at or silently dropped.
 
 ## Other rules
 
@@ -39,7 +46,12 @@
 - A char has at most 64 bits, and a basic type at most 32 chars. A record is refused if it might
   exceed 2^40 chars. These keep every count and position within 64 bits.
 - A line ends with LF, CR LF or CR alone.
-- Numbers are decimal. One with a leading zero is refused, since C would read it as octal.
+- Outside headers, numbers are decimal. One with a leading zero is refused, since C would read it as
+  octal.
+- Outside headers, a comment that ends with `/*/` has `/*` inside it, as that may be where the next
+  comment was meant to begin. One that ends with `//*/`, as a row of slashes does, is accepted.
+- A differing `sizeof word pointer` may be repeated below a record that has such a pointer, if it
+  was also given above that record. So the printout from `start` can be added again.
 - In a repeated declaration, `int a[2][3]` is the same as `int a[6]`, and any two pointers of one
   kind are the same. Two basic types or two records differ even if their sizes are equal.
 - A measurement may be repeated. Two different values for it are a contradiction.
@@ -53,3 +65,10 @@
 - A finalist that would take too much memory to score is dropped. If all are, `next` searches again
   with one member fewer.
 - A percentage in a prediction is a share of the survivors, and not a probability.
+- A record that headers repeat is printed once. Records without tags are separate if they're in
+  different records, or have different members, even when they're printed under one name.
+- A record with no tag and no name declared with it is left out.
+- Each header has to balance its own braces and conditionals.
+- A line with only `#` does nothing, and words after `#else` or `#endif` are ignored.
+- As with `predict`, a mistake in the headers is reported before the measurements are solved. If
+  they contradict each other, no record is named as left out.
