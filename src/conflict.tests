@@ -5,15 +5,14 @@ import ./model
 
 test "the suspects contradict each other, and each is needed, by trying every set of rules" {
   var rng = random.new(each(0..12)), family = Family.new(model.small_machine())
-  members = model.random_records(edit rng, family.machine, 4, 4)
-  records = model.named(members)
+  records = model.random_records(edit rng, family.machine, 4, 4)
   all_rules = model.small_family()
 
   // Mix the printouts of different compilers until nothing explains them.
   var measurements = List<Measurement>()
   while solve(edit family, records, measurements) is not none {
     truth = model.pick(edit rng, all_rules)
-    for it in model.measure_some(edit rng, members, family.machine, truth) {
+    for it in model.measure_some(edit rng, records, family.machine, truth) {
       is_new =
         not measurements.any(other => (other.record, other.quantity) == (it.record, it.quantity))
       if rng.chance(if is_new { 0.5 } else { 0.05 }) { measurements.push(it) }
@@ -23,10 +22,10 @@ test "the suspects contradict each other, and each is needed, by trying every se
   found = suspects(edit family, records, measurements)
   listed = found.map(suspect => suspect.measurement)
   expect listed.all(it => measurements.has(it))
-  expect not all_rules.any(rules => model.explains(rules, members, family.machine, listed))
+  expect not all_rules.any(rules => model.explains(rules, records, family.machine, listed))
   for index, suspect in found {
     fewer = listed[..index] + listed[index + 1..]
-    expect all_rules.any(rules => model.explains(rules, members, family.machine, fewer))
+    expect all_rules.any(rules => model.explains(rules, records, family.machine, fewer))
     if suspect.otherwise is some(prediction) {
       expect not prediction.shares.any(share => share.value == suspect.measurement.value)
     }
@@ -60,16 +59,15 @@ test "blaming long records' sizes costs less than solving each size alone" {
   machine = each(model.larger_machines())
   var rng = random.new(0), family = Family.new(machine), blaming = 0, alone = 0
   for _ in 0..4 {
-    members = [model.long_record(edit rng, machine)]
+    records = model.named([model.long_record(edit rng, machine)])
     compiled = List.filled_by(2, _ => {
       rules = family.rules_at(everything, rng.below(family.count(everything)))
-      model.compile(members, machine, rules)[0]
+      model.compile(records, machine, rules)[0]
     })
 
     // The offsets are one compiler's, and the size is another's.
     measurements = model.Compiled { ..compiled[0], size: compiled[1].size }.readings()
       .map(((quantity, value)) => Measurement { record: 0, quantity, value, line: 1 })
-    records = model.named(members)
     if solve(edit family, records, measurements) is not none { continue }
 
     costs = work(machine, records, measurements)

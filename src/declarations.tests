@@ -51,7 +51,7 @@ test "a record whose size could overflow is refused" {
 test "what's written reads back the same" (seed: u64) {
   var rng = random.new(seed), catalog = Catalog.new()
   machine = model.random_machine(edit rng)
-  for id, record in model.named(model.random_records(edit rng, machine, 3, 6)) {
+  for id, record in model.random_records(edit rng, machine, 3, 6) {
     text = declaration(record, catalog.records)
     var input = scanner(text)
     expect catalog.read(edit input, machine) == id

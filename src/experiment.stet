@@ -184,8 +184,7 @@ fn explains(rules: Rules, book: Notebook) -> Bool {
   spec compiler = Compiler { records: book.catalog.records, machine: book.machine, rules }
   claim result == notebook.explains(compiler, book.measurements)
 
-  members = book.catalog.records.map(it => it.members)
-  layouts = layout.lay_out_all(members, book.machine, rules)
+  layouts = layout.lay_out_all(book.catalog.records, book.machine, rules)
   book.measurements.all(it => it.quantity.value_in(layouts[it.record]) == it.value)
 }
 
@@ -205,10 +204,9 @@ pub fn difference(
       and quantity.printed_by(by_second, records.size - 1) == other
   }
 
-  members = records.map(it => it.members)
   last = records.size - 1
-  one = layout.lay_out_all(members, machine, first)[last]
-  other = layout.lay_out_all(members, machine, second)[last]
+  one = layout.lay_out_all(records, machine, first)[last]
+  other = layout.lay_out_all(records, machine, second)[last]
   for quantity in quantities(records[last]) {
     if quantity.value_in(one) != quantity.value_in(other) {
       return (quantity, quantity.value_in(one), quantity.value_in(other))

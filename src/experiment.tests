@@ -5,8 +5,7 @@ import ./survivors { solve }
 fn small_notebook() -> Notebook { notebook.parse("CHAR_BIT = 4 sizeof int = 2") }
 
 fn readings(records: [Record], rules: Rules) -> List<(Quantity, Int)> {
-  model.compile(records.map(it => it.members), model.small_machine(), rules)[records.size - 1]
-    .readings()
+  model.compile(records, model.small_machine(), rules)[records.size - 1].readings()
 }
 
 // Plays the volunteers' part: declares the records, and enters what a compiler prints for the last.

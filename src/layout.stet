@@ -31,7 +31,7 @@ pub data Placed { position: Offset?, next: Cursor }
 pub data Layout { positions: List<Offset?>, shape: Shape }
 
 // Lays out each record in turn, under rules that make every choice.
-pub fn lay_out_all(records: [List<Member>], machine: Machine, rules: Rules) -> List<Layout> {
+pub fn lay_out_all(records: [Record], machine: Machine, rules: Rules) -> List<Layout> {
   claim result.size == records.size
   claim every compiler: Compiler {
     if compiler.is_for(records, machine, rules) {
@@ -40,7 +40,7 @@ pub fn lay_out_all(records: [List<Member>], machine: Machine, rules: Rules) -> L
   }
 
   var layouts = List<Layout>(), shapes = List<Shape>()
-  for id, members in records {
+  for id, record in records {
     invariant every compiler: Compiler {
       if compiler.is_for(records, machine, rules) {
         every done in 0..id {
@@ -49,7 +49,7 @@ pub fn lay_out_all(records: [List<Member>], machine: Machine, rules: Rules) -> L
       }
     }
 
-    layout = lay_out(members, shapes, machine, rules) catch _ { panic("the rules are complete") }
+    layout = lay_out(record, shapes, machine, rules) catch _ { panic("the rules are complete") }
     shapes.push(layout.shape)
     layouts.push(layout)
   }
@@ -58,18 +58,18 @@ pub fn lay_out_all(records: [List<Member>], machine: Machine, rules: Rules) -> L
 }
 
 // `shapes` has the shapes of the records that the members may hold.
-fn lay_out(members: [Member], shapes: [Shape], machine: Machine, rules: Rules) -> Layout {
+fn lay_out(record: Record, shapes: [Shape], machine: Machine, rules: Rules) -> Layout {
   claim every compiler: Compiler {
-    if succeeds and compiler.is_next(members, shapes, machine, rules) {
+    if succeeds and compiler.is_next(record, shapes, machine, rules) {
       compiler.gives(shapes.size, result)
     }
   }
 
   var cursor = Cursor {}, positions = List<Offset?>()
-  for index, member in members {
+  for index, member in record.members {
     invariant positions.size == index
     invariant every compiler: Compiler {
-      if compiler.is_next(members, shapes, machine, rules) {
+      if compiler.is_next(record, shapes, machine, rules) {
         compiler.cursor(shapes.size, index) == cursor and every done in 0..index {
           compiler.placement(shapes.size, done) is some(found) and found.position == positions[done]
         }

@@ -21,8 +21,8 @@ fn one(scalar: Scalar) -> Member { :single(:scalar(scalar)) }
 
 // Returns the positions, and then the size.
 fn numbers(members: [Member], rules: Rules, machine: Machine = ilp32()) -> List<Int> {
-  inner = lay_out([one(:char)], [], machine, rules).shape
-  layout = lay_out(members, [inner], machine, rules)
+  inner = lay_out(model.numbered(0, [one(:char)]), [], machine, rules).shape
+  layout = lay_out(model.numbered(1, members), [inner], machine, rules)
   layout.positions.filter_map(position => position.map(it => Int(it))) + [layout.shape.size]
 }
 
@@ -56,11 +56,9 @@ test "arrays and inner records can have boundaries of their own" {
 }
 
 test "a layout names the first undecided choice that it needs" {
-  expect lay_out([one(:int)], [], ilp32(), Rules {}) fails :alignment(:int)
-  expect lay_out([one(:int)], [], ilp32(), Rules {
-    ..aligned_to(4, ilp32()),
-    tail: none,
-  }) fails :tail
+  record = model.numbered(0, [one(:int)])
+  expect lay_out(record, [], ilp32(), Rules {}) fails :alignment(:int)
+  expect lay_out(record, [], ilp32(), Rules { ..aligned_to(4, ilp32()), tail: none }) fails :tail
 }
 
 fn bits(scalar: Scalar, width: Width) -> Member {

@@ -56,17 +56,17 @@ pub spec fn finished(cursor: Cursor, rules: Rules) -> Shape? {
 }
 
 // Whether `lay_out_all` is given this compiler's records, machine and rules.
-pub spec fn Compiler.is_for(self, records: [List<Member>], machine: Machine, rules: Rules) -> Bool {
+pub spec fn Compiler.is_for(self, records: [Record], machine: Machine, rules: Rules) -> Bool {
   @machine == machine
     and @rules == rules
     and @records.size == records.size
-    and every id, record in @records { record.members == records[id] }
+    and every id, record in @records { record == records[id] }
 }
 
 // Whether `lay_out` is given one of this compiler's records, and the shapes of those before it.
 spec fn Compiler.is_next(
   self,
-  members: [Member],
+  record: Record,
   shapes: [Shape],
   machine: Machine,
   rules: Rules,
@@ -74,7 +74,7 @@ spec fn Compiler.is_next(
   @machine == machine
     and @rules == rules
     and shapes.size < @records.size
-    and @records[shapes.size].members == members
+    and @records[shapes.size] == record
     and every id, shape in shapes { @shape(id) == shape }
 }
 

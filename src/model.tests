@@ -18,9 +18,9 @@ fn step_to(from: Int, multiple: Int) -> Int {
 fn known<T: Copy>(answer: T?) -> T { answer else panic("the model needs complete rules") }
 
 // Compiles each record in turn.
-pub fn compile(records: [List<Member>], machine: Machine, rules: Rules) -> List<Compiled> {
+pub fn compile(records: [Record], machine: Machine, rules: Rules) -> List<Compiled> {
   var done = List<Compiled>()
-  for members in records { done.push(compile_one(members, done, machine, rules)) }
+  for record in records { done.push(compile_one(record.members, done, machine, rules)) }
   done
 }
 
@@ -154,20 +154,15 @@ pub fn random_rules(edit rng: Rng, machine: Machine) -> Rules {
 }
 
 // Each record has a named member, and may hold earlier records.
-pub fn random_records(
-  edit rng: Rng,
-  machine: Machine,
-  count: Int,
-  longest: Int,
-) -> List<List<Member>> {
-  var records = List<List<Member>>()
+pub fn random_records(edit rng: Rng, machine: Machine, count: Int, longest: Int) -> List<Record> {
+  var records = List<Record>()
   while records.size < count {
     var members = List<Member>()
     for _ in 0..rng.between(1, longest) {
       members.push(random_member(edit rng, machine, records.size))
     }
 
-    if members.any(member => member.is_named()) { records.push(members) }
+    if members.any(member => member.is_named()) { records.push(numbered(records.size, members)) }
   }
 
   records
@@ -199,12 +194,13 @@ fn random_member(edit rng: Rng, machine: Machine, earlier: Int) -> Member {
   }
 }
 
+pub fn numbered(id: Int, members: [Member]) -> Record {
+  names = List.filled_by(members.size, i => if members[i].is_named() { "m{i}" } else { "" })
+  Record { name: "r{id}", members, names }
+}
+
 pub fn named(records: [List<Member>]) -> List<Record> {
-  List.filled_by(records.size, id => {
-    members = records[id]
-    names = List.filled_by(members.size, i => if members[i].is_named() { "m{i}" } else { "" })
-    Record { name: "r{id}", members, names }
-  })
+  List.filled_by(records.size, id => numbered(id, records[id]))
 }
 
 // Returns the line that begins a notebook for this machine.
@@ -296,7 +292,7 @@ pub fn adopting(take rules: Rules, answer: Answer) -> Rules {
 // Returns some of what a compiler with these rules would print, with a line for each.
 pub fn measure_some(
   edit rng: Rng,
-  records: [List<Member>],
+  records: [Record],
   machine: Machine,
   rules: Rules,
 ) -> List<Measurement> {
@@ -314,7 +310,7 @@ pub fn measure_some(
 
 pub fn explains(
   rules: Rules,
-  records: [List<Member>],
+  records: [Record],
   machine: Machine,
   measurements: [Measurement],
 ) -> Bool {

@@ -245,7 +245,7 @@ test "a notebook with repeated declarations reads as it would with blank lines f
 ) {
   var rng = random.new(seed)
   machine = model.random_machine(edit rng)
-  records = model.named(model.random_records(edit rng, machine, 4, 5))
+  records = model.random_records(edit rng, machine, 4, 5)
   var once = model.sizes_line(machine), repeated = copy once
   for id, record in records {
     once.add("{declaration(record, records)}\n")

@@ -15,10 +15,9 @@ test "the family has each set of rules once" {
 
 test "values and explanations match trying every set of rules in turn" {
   var rng = random.new(each(0..12)), family = Family.new(model.small_machine())
-  members = model.random_records(edit rng, family.machine, 3, 5)
-  records = model.named(members)
+  records = model.random_records(edit rng, family.machine, 3, 5)
   all_rules = model.small_family()
-  readings = all_rules.map(rules => model.compile(members, family.machine, rules)[2].readings())
+  readings = all_rules.map(rules => model.compile(records, family.machine, rules)[2].readings())
 
   for index, (quantity, cases) in each_quantity(edit family, everything, records, 2) {
     expect quantity == readings[0][index].0

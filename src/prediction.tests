@@ -4,14 +4,13 @@ import ./survivors { solve }
 
 test "a prediction counts the survivors that give each value, and is certain only if they all agree" {
   var rng = random.new(each(100..116)), family = Family.new(model.small_machine())
-  members = model.random_records(edit rng, family.machine, 3, 4)
-  records = model.named(members)
+  records = model.random_records(edit rng, family.machine, 3, 4)
   all_rules = model.small_family()
   truth = model.pick(edit rng, all_rules)
-  measurements = model.measure_some(edit rng, members[..2], family.machine, truth)
+  measurements = model.measure_some(edit rng, records[..2], family.machine, truth)
   readings = all_rules
-    .filter(rules => model.explains(rules, members[..2], family.machine, measurements))
-    .map(rules => model.compile(members, family.machine, rules)[2].readings())
+    .filter(rules => model.explains(rules, records[..2], family.machine, measurements))
+    .map(rules => model.compile(records, family.machine, rules)[2].readings())
 
   survivors = solve(edit family, records, measurements) else panic("nothing survived")
   predictions = predict(edit family, survivors, records, 2)

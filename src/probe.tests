@@ -110,9 +110,8 @@ test "what a program prints reads back as the record, and all that can be measur
 ) {
   var rng = random.new(seed)
   machine = model.random_machine(edit rng)
-  members = model.random_records(edit rng, machine, 3, 8)
-  records = model.named(members)
-  compiled = model.compile(members, machine, model.random_rules(edit rng, machine))[2]
+  records = model.random_records(edit rng, machine, 3, 8)
+  compiled = model.compile(records, machine, model.random_rules(edit rng, machine))[2]
   program = measuring_program(records)
   declared = records.map(it => "{declaration(it, records)}\n").join("")
   expect program.contains("\n{declared}struct r2 v;\n")

@@ -5,10 +5,9 @@ import server/scenarios { CommandResult, run_command }
 import ./main
 import ./model
 import ./notebook { Quantity }
-import ./record { Member }
 import ./rules { Answer, Rules }
 
-data Study { machine: Machine, records: List<List<Member>>, measurements: List<Measurement> }
+data Study { machine: Machine, records: List<Record>, measurements: List<Measurement> }
 
 // The first line has the machine, the second has the declarations, and then each has a measurement.
 const lines_above = 2
@@ -28,7 +27,7 @@ fn label(id: Int, quantity: Quantity) -> Text {
 }
 
 fn Study.show(self, id: Int, quantity: Quantity, value: Int) -> Text {
-  is_field = quantity is :position(member) and @records[id][member] is :bits(_)
+  is_field = quantity is :position(member) and @records[id].members[member] is :bits(_)
   if is_field {
     "{value / @machine.char_bits} bit {value % @machine.char_bits}"
   } else {
@@ -41,9 +40,8 @@ fn Study.entry(self, it: Measurement) -> Text {
 }
 
 fn Study.run(self, arguments: Str) -> CommandResult {
-  records = model.named(@records)
   var text =
-    model.sizes_line(@machine) + "{records.map(it => declaration(it, records)).join(" ")}\n"
+    model.sizes_line(@machine) + "{@records.map(it => declaration(it, @records)).join(" ")}\n"
   for measurement in @measurements { text.add("{@entry(measurement)}\n") }
 
   var ended = CommandResult {}

@@ -4,7 +4,7 @@ import parallel
 import random { Rng }
 import ./layout { Cursor, Shape }
 import ./machine { Integer, Machine, Scalar }
-import ./record { BitField, Element, Member }
+import ./record { BitField, Element, Member, Record }
 import ./rules { Rules }
 
 const climbs = 8
@@ -38,9 +38,10 @@ pub fn Search.new(machine: Machine, limits: Limits, sample: [Rules]) -> Search {
   }
 
   helpers = helpers_for(machine, field_types)
+  records = helpers.map(members => Record { name: "", members, names: members.map(_ => "") })
   compilers = sample.map(rules => Compiler {
     rules,
-    shapes: layout.lay_out_all(helpers, machine, rules).map(it => it.shape),
+    shapes: layout.lay_out_all(records, machine, rules).map(it => it.shape),
   })
 
   Search { machine, limits, sample: compilers, field_types, helpers }

@@ -21,9 +21,9 @@ test "a rule that shows only in several members together is found, with nothing 
   expect not found.is_empty()
   for members in found {
     expect members.size <= 3 and members.has(:zero_width(:int))
+    records = model.named(search.helpers + [members])
     readings = sample.map(
-      rules => model.compile(search.helpers + [members], search.machine, rules)[search.helpers.size]
-        .readings()
+      rules => model.compile(records, search.machine, rules)[search.helpers.size].readings()
     )
     expect readings[0] != readings[1]
   }

@@ -19,7 +19,7 @@ test "the survivors are exactly the rules that explain the measurements" {
 
   expected =
     Set.of(all_rules.filter(it => model.explains(it, records, family.machine, measurements)))
-  survivors = solve(edit family, model.named(records), measurements) else {
+  survivors = solve(edit family, records, measurements) else {
     expect expected.is_empty()
     return
   }
@@ -45,7 +45,7 @@ test "on larger machines, the true rules survive, and a sample of the others exp
   truth_index = rng.below(family.count(everything))
   truth = family.rules_at(everything, truth_index)
   measurements = model.measure_some(edit rng, records, family.machine, truth)
-  survivors = solve(edit family, model.named(records), measurements) else panic("nothing survived")
+  survivors = solve(edit family, records, measurements) else panic("nothing survived")
 
   all = survivors.all(edit family)
   var with_truth = all
@@ -95,7 +95,7 @@ test "on larger machines, the survivors are exact in a slice of the family" (see
 
   records = model.random_records(edit rng, family.machine, 3, 4)
   measurements = model.measure_some(edit rng, records, family.machine, truth)
-  survivors = solve(edit family, model.named(records), measurements) else panic("nothing survived")
+  survivors = solve(edit family, records, measurements) else panic("nothing survived")
   all = survivors.all(edit family)
   sliced = subset_of(slice, edit family)
   found = family.intersect(all, sliced)
@@ -165,13 +165,15 @@ test "a long record's size costs little more for coming first, or for being deep
   depth = each(0..3)
   family = Family.new(machine)
   truth = family.rules_at(everything, rng.below(family.count(everything)))
-  var members = model.random_records(edit rng, machine, 12, 4)
-  experiments = model.measure_some(edit rng, members, machine, truth)
-  long = members.size
-  members.push(model.long_record(edit rng, machine))
-  for inner in long..long + depth { members.push([:single(:record(inner))]) }
+  var records = model.random_records(edit rng, machine, 12, 4)
+  experiments = model.measure_some(edit rng, records, machine, truth)
+  long = records.size
+  records.push(model.numbered(long, model.long_record(edit rng, machine)))
+  for inner in long..long + depth {
+    records.push(model.numbered(inner + 1, [:single(:record(inner))]))
+  }
 
-  compiled = model.compile(members, machine, truth)
+  compiled = model.compile(records, machine, truth)
   sizes = [long, long + depth].map(record => Measurement {
     record,
     quantity: :size,
@@ -179,7 +181,6 @@ test "a long record's size costs little more for coming first, or for being deep
     line: 1,
   })
 
-  records = model.named(members)
   expect work(machine, records, [sizes[1]] + experiments)
     <= 2 * work(machine, records, experiments + [sizes[0]])
 }
