@@ -1,7 +1,7 @@
 // Reads and writes the C declarations of records.
 import scan { Scanner }
 import ./machine { Machine, Scalar, max_scalar_size }
-import ./record { BitField, Element, Member, Record, RecordId }
+import ./record { BitField, Element, Kind, Member, Record, RecordId }
 
 // No record may be able to exceed this many chars, so that its bits can be counted in an Int.
 pub const max_record_size = 1 << 40
@@ -23,7 +23,7 @@ pub type Catalog {
 }
 
 // The type at the start of a declaration. Only a pointer can be made from the last two.
-type Base = element(Element) | void | undeclared(name: Text)
+type Base = element(Element) | void | undeclared(Kind, name: Text)
 
 // As in C, a line may end with LF, CR LF or CR alone.
 pub fn with_lf_endings(text: Str) -> Text {
@@ -75,9 +75,10 @@ pub fn Catalog.read_all(edit self, text: Str, machine: Machine) -> List<RecordId
   ids.keys()
 }
 
-// Reads `struct name { … };`, and adds it unless it repeats an earlier declaration.
+// Reads `struct name { … };` or `union name { … };`, and adds it unless it repeats an earlier
+// declaration.
 pub fn Catalog.read(edit self, edit input: Scanner, machine: Machine) -> RecordId {
-  if not eat_keyword(edit input, "struct") { fail input.error("expected `struct`") }
+  kind = read_kind(edit input) else fail input.error("expected `struct` or `union`")
   at = token_offset(edit input)
   name = read_name(edit input)
   if name == "pointer" {
@@ -86,7 +87,10 @@ pub fn Catalog.read(edit self, edit input: Scanner, machine: Machine) -> RecordI
 
   if @find(name) is some(id) {
     // A body that can't be read isn't a repeat either.
-    is_repeat = (@read_body(edit input, name, at, machine).0 == @records[id]) catch _ { false }
+    is_repeat = (@read_body(edit input, kind, name, at, machine).0 == @records[id]) catch _ {
+      false
+    }
+
     if not is_repeat {
       fail input.error_at(at, "there's already a record called {name}")
     }
@@ -94,7 +98,7 @@ pub fn Catalog.read(edit self, edit input: Scanner, machine: Machine) -> RecordI
     return id
   }
 
-  (record, largest) = @read_body(edit input, name, at, machine)
+  (record, largest) = @read_body(edit input, kind, name, at, machine)
   id = @records.size
   @ids[name] = id
   @records.push(record)
@@ -106,6 +110,7 @@ pub fn Catalog.read(edit self, edit input: Scanner, machine: Machine) -> RecordI
 fn Catalog.read_body(
   edit self,
   edit input: Scanner,
+  kind: Kind,
   name: Str,
   at: Size,
   machine: Machine,
@@ -114,12 +119,16 @@ fn Catalog.read_body(
   var largest: i128 = 0
   input.expect_token("\{")
   while not input.eat_token("}") {
-    base = @read_base(edit input)
+    base = @read_base(edit input, kind, name)
     loop {
       member_at = token_offset(edit input)
       (member_name, member) = @read_member(edit input, base, machine)
       if taken.has(member_name) {
         fail input.error_at(member_at, "{name} already has a member {member_name}")
+      }
+
+      if kind is :union and member.is_bit_field() {
+        fail input.error_at(member_at, "a bit field can't be directly in a union")
       }
 
       if member.is_named() { taken.add(member_name) }
@@ -137,7 +146,7 @@ fn Catalog.read_body(
 
   input.expect_token(";")
   if taken.is_empty() { fail input.error_at(at, "{name} has no member with a name") }
-  (Record { name, members, names }, Int(largest))
+  (Record { kind, name, members, names }, Int(largest))
 }
 
 fn Catalog.largest_size(self, member: Member) -> i128 {
@@ -145,15 +154,21 @@ fn Catalog.largest_size(self, member: Member) -> i128 {
   if member is :array(_, length) { i128(each) * length } else { i128(each) }
 }
 
-fn Catalog.read_base(self, edit input: Scanner) -> Base {
+// Reads the type of some members of the record `outer`.
+fn Catalog.read_base(self, edit input: Scanner, outer_kind: Kind, outer: Str) -> Base {
   skip_qualifiers(edit input)
-  if eat_keyword(edit input, "struct") {
+  at = token_offset(edit input)
+  if read_kind(edit input) is some(kind) {
     name = read_name(edit input)
-    id = @find(name) else return :undeclared(name)
-    return :element(:record(id))
+    if name == outer and kind != outer_kind { fail input.error_at(at, wrong_keyword(kind, name)) }
+    id = @find(name) else return :undeclared(kind, name)
+    if @records[id].kind == kind { return :element(:record(id)) }
+
+    // A repeat is read as its first copy was, before the later records were declared.
+    if @find(outer) is some(first) and first < id { return :undeclared(kind, name) }
+    fail input.error_at(at, wrong_keyword(kind, name))
   }
 
-  at = token_offset(edit input)
   words = read_type_words(edit input)
   if words == "void" { return :void }
   :element(
@@ -179,8 +194,8 @@ fn Catalog.read_member(
   element = match pointed {
     :element(element) => element
     :void => fail input.error_at(at, "a member can't be void")
-    :undeclared(name) =>
-      fail input.error_at(at, "struct {name} has to be declared before it's used")
+    :undeclared(kind, name) =>
+      fail input.error_at(at, "{kind.name} {name} has to be declared before it's used")
   }
 
   if element is :scalar(scalar) and not machine.has(scalar) {
@@ -252,6 +267,13 @@ pub table scalar_named(sorted_words: Str) -> Scalar? {
   else                           => none
 }
 
+pub fn read_kind(edit input: Scanner) -> Kind? {
+  if eat_keyword(edit input, "struct") { return :struct }
+  if eat_keyword(edit input, "union") { :union } else { none }
+}
+
+pub fn wrong_keyword(used: Kind, name: Str) -> Text { "{name} wasn't declared as a {used.name}" }
+
 fn skip_qualifiers(edit input: Scanner) {
   while eat_keyword(edit input, "const") or eat_keyword(edit input, "volatile") {}
 }
@@ -294,7 +316,7 @@ pub fn read_number(edit input: Scanner, what: Str, low: Int, high: Int) -> Int {
 
 // Writes a record on one line, in a form that the first C compilers would accept.
 pub fn declaration(record: Record, records: [Record]) -> Text {
-  var text = "struct {record.name} \{"
+  var text = "{record.kind.name} {record.name} \{"
   for index, member in record.members {
     text.add(" {member_declaration(member, record.names[index], records)};")
   }
@@ -316,7 +338,7 @@ fn element_prefix(element: Element, records: [Record]) -> Text {
     :scalar(:pointer) => "char *"
     :scalar(:word_pointer) => "int *"
     :scalar(scalar) => "{scalar.title} "
-    :record(id) => "struct {records[id].name} "
+    :record(id) => "{records[id].kind.name} {records[id].name} "
   }
 }
 

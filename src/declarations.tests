@@ -35,10 +35,33 @@ test "mistakes in a declaration" {
   expect rewritten("struct a \{ double x : 1; };") == "22: a bit field needs an integer type"
   expect rewritten("struct a \{ int x[010]; };")
     == "18: write numbers in decimal, with no leading zero"
-  expect rewritten("struct a \{ union u x; };") == "12: expected a basic type or a struct"
+  expect rewritten("struct a \{ enum e x; };") == "12: expected a basic type or a struct"
   expect rewritten("struct a \{ int x; }; struct a \{ int y; };")
     == "29: there's already a record called a"
   expect rewritten("struct int \{ int x; };") == "8: expected a name, and not `int`"
+}
+
+test "a union is declared like a struct, but has no bit fields of its own" {
+  text = "struct s \{ unsigned x:3; };\nunion u \{ struct s a; char b[3]; };\nstruct t \{ union u c[2]; };"
+  expect rewritten(text) == text
+  expect rewritten("union u \{ int a; int {each("b:3", ":3", ":0")}; };")
+    == "22: a bit field can't be directly in a union"
+  expect rewritten("struct a \{ union u x; };") == "20: union u has to be declared before it's used"
+}
+
+test "structs and unions share their names, and each needs its own keyword" {
+  (right, wrong) = each(("struct", "union "), ("union ", "struct"))
+  first = "{right} a \{ int x; };"
+  refusal = "a wasn't declared as a {wrong.trim()}"
+  expect rewritten("{first} {wrong} a \{ int x; };") == "29: there's already a record called a"
+  expect rewritten("{first} struct b \{ {wrong} a {each("x", "*x", "x[2]")}; };") == "33: {refusal}"
+  expect rewritten("{right} a \{ {wrong} a *x; };") == "12: {refusal}"
+}
+
+test "a pointer's keyword isn't checked against a later record, even in a repeat" {
+  early = "struct a \{ struct u *p; };"
+  expect rewritten("{early} union u \{ int x; }; {early}")
+    == "struct a \{ char *p; };\nunion u \{ int x; };"
 }
 
 test "a record whose size could overflow is refused" {

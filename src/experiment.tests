@@ -41,7 +41,7 @@ test "each experiment divides the survivors as it says, until nothing tells them
     }
 
     expect left.has(found.witnesses.0) and left.has(found.witnesses.1)
-    expect found.records.all(record => record.members.size <= 5)
+    expect found.records.all(record => record.kind is :struct and record.members.size <= 5)
 
     run_on(truth, found.records, edit book)
     left.retain(rules => readings(found.records, rules) == readings(found.records, truth))

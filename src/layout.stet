@@ -3,7 +3,7 @@
 part layout_meaning, layout_lemmas, layout_overlap
 
 import ./machine { CharBits, Machine, Scalar, ScalarSize }
-import ./record { BitField, Element, Member, Record, RecordId, Width, is_closed }
+import ./record { BitField, Element, Kind, Member, Record, RecordId, Width, is_closed }
 import ./rules { Boundary, Choice, Packing, Rules }
 
 pub type Offset = Int where it >= 0
@@ -13,7 +13,7 @@ pub data Shape { size: Offset, boundary: Boundary }
 
 // All that matters about the members that have been placed so far.
 pub data Cursor {
-  end: Offset = 0,  // the first char that an ordinary member may use
+  end: Offset = 0,  // the first char past the room that's been given out
   boundary: Boundary = 1,
   run: Run? = none,  // set if the last member was a bit field
 } where not (run is some(open) and open.unit_end < end)
@@ -77,8 +77,8 @@ fn lay_out(record: Record, shapes: [Shape], machine: Machine, rules: Rules) -> L
     }
 
     inner = member.inner().map(id => shapes[id])
-    step = place(cursor, member, inner, machine, rules)
-    prove placed(cursor, member, inner, machine, rules) == step
+    step = place(cursor, record.kind, member, inner, machine, rules)
+    prove placed(cursor, record.kind, member, inner, machine, rules) == step
     positions.push(step.position)
     cursor = step.next
   }
@@ -86,9 +86,11 @@ fn lay_out(record: Record, shapes: [Shape], machine: Machine, rules: Rules) -> L
   Layout { positions, shape: finish(cursor, rules) }
 }
 
-// `inner` is the shape of the record that the member holds, if it holds one.
+// Places a member in a record of this kind. `inner` is the shape of the record that the member
+// holds, if it holds one.
 pub fn place(
   cursor: Cursor,
+  kind: Kind,
   member: Member,
   inner: Shape?,
   machine: Machine,
@@ -106,11 +108,14 @@ pub fn place(
   }
 
   match member {
-    :single(element) => place_object(cursor, element_shape(element, inner, machine, rules))
+    :single(element) => place_object(cursor, kind, element_shape(element, inner, machine, rules))
     :array(element, length) => {
       item = element_shape(element, inner, machine, rules)
       least = rules.array_boundary else fail Choice.array_boundary
-      place_object(cursor, Shape { size: item.size * length, boundary: max(item.boundary, least) })
+      place_object(cursor, kind, Shape {
+        size: item.size * length,
+        boundary: max(item.boundary, least),
+      })
     }
     :bits(field) => place_bits(cursor, field, machine, rules)
     :zero_width(scalar) => Placed { position: none, next: end_run(cursor, scalar, machine, rules) }
@@ -125,6 +130,7 @@ spec fn bits_taken(cursor: Cursor, char_bits: Int) -> Int {
 // lets the solver lay out a member once for a whole subset of the rules.
 pub proof fn undecided_choices_are_irrelevant(
   cursor: Cursor,
+  kind: Kind,
   member: Member,
   inner: Shape?,
   machine: Machine,
@@ -133,13 +139,13 @@ pub proof fn undecided_choices_are_irrelevant(
 ) {
   require fuller.extends(partial)
 
-  claim if place(cursor, member, inner, machine, partial) returns found {
-    placed(cursor, member, inner, machine, fuller) == found
+  claim if place(cursor, kind, member, inner, machine, partial) returns found {
+    placed(cursor, kind, member, inner, machine, fuller) == found
   }
 
   claim if finish(cursor, partial) returns shape { finished(cursor, fuller) == shape }
 
-  unfold placed(cursor, member, inner, machine, fuller)
+  unfold placed(cursor, kind, member, inner, machine, fuller)
 }
 
 // Whether placing a member may need a choice. It leaves out what an inner record's members need.
@@ -186,18 +192,27 @@ fn element_shape(element: Element, inner: Shape?, machine: Machine, rules: Rules
   }
 }
 
-fn place_object(cursor: Cursor, shape: Shape) -> Placed {
+fn place_object(cursor: Cursor, kind: Kind, shape: Shape) -> Placed {
   // It goes on the first boundary that's past the other members, and the next one comes after it.
-  claim result.position is some(offset)
-    and offset % shape.boundary == 0
-    and cursor.end <= offset < cursor.end + shape.boundary
-    and result.next.end == offset + shape.size
+  claim if kind is :struct {
+    result.position is some(offset)
+      and offset % shape.boundary == 0
+      and cursor.end <= offset < cursor.end + shape.boundary
+      and result.next.end == offset + shape.size
+  }
+
+  // A union has just the room that its largest member needs.
+  claim if kind is :union {
+    result.position == 0 and result.next.end == max(cursor.end, shape.size)
+  }
+
+  boundary = max(cursor.boundary, shape.boundary)
+  if kind is :union {
+    return Placed { position: 0, next: Cursor { end: max(cursor.end, shape.size), boundary } }
+  }
 
   offset = cursor.end.round_up(shape.boundary)
-  Placed {
-    position: offset,
-    next: Cursor { end: offset + shape.size, boundary: max(cursor.boundary, shape.boundary) },
-  }
+  Placed { position: offset, next: Cursor { end: offset + shape.size, boundary } }
 }
 
 fn place_bits(cursor: Cursor, field: BitField, machine: Machine, rules: Rules) -> Placed {

@@ -55,6 +55,15 @@ test "arrays and inner records can have boundaries of their own" {
   expect numbers(members, Rules { ..rules, record_boundary: 4 }) == [0, 1, 4, 8]
 }
 
+test "a union has its largest member's size and its strictest member's boundary" {
+  rules = aligned_to(4, ilp32())
+  union = model.numbered(0, [:array(:scalar(:char), 5), one(:int), one(:char)], :union)
+  expect lay_out(union, [], ilp32(), rules)
+    == Layout { positions: [0, 0, 0], shape: Shape { size: 8, boundary: 4 } }
+  expect lay_out(union, [], ilp32(), Rules { ..rules, tail: :unpadded }).shape.size == 5
+  expect lay_out(union, [], ilp32(), Rules { ..rules, array_boundary: 6 }).shape.size == 6
+}
+
 test "a layout names the first undecided choice that it needs" {
   record = model.numbered(0, [one(:int)])
   expect lay_out(record, [], ilp32(), Rules {}) fails :alignment(:int)

@@ -19,15 +19,16 @@ pub proof fn unneeded_choices_are_irrelevant(
   claim a.cursor(id, count) == b.cursor(id, count)
     and a.placement(id, count) == b.placement(id, count)
 
+  kind = a.records[id].kind
   if count > 0 { unneeded_choices_are_irrelevant(a, b, ids, id, count - 1) }
   if a.records[id].members.get(count) is some(member) and a.cursor(id, count) is some(cursor) {
     if member.inner() is some(inner) {
       if inner < id {
         unneeded_choices_are_irrelevant(a, b, ids, inner, a.member_count(inner))
-        step_ignores_others(cursor, member, a.shape(inner), a.machine, a.rules, b.rules)
+        step_ignores_others(cursor, kind, member, a.shape(inner), a.machine, a.rules, b.rules)
       }
     } else {
-      step_ignores_others(cursor, member, none, a.machine, a.rules, b.rules)
+      step_ignores_others(cursor, kind, member, none, a.machine, a.rules, b.rules)
     }
   }
 }
@@ -40,6 +41,7 @@ pub spec fn agree_on(member: Member, a: Rules, b: Rules) -> Bool {
 
 proof fn step_ignores_others(
   cursor: Cursor,
+  kind: Kind,
   member: Member,
   inner: Shape?,
   machine: Machine,
@@ -48,7 +50,8 @@ proof fn step_ignores_others(
 ) {
   require agree_on(member, a, b)
 
-  claim placed(cursor, member, inner, machine, a) == placed(cursor, member, inner, machine, b)
+  claim placed(cursor, kind, member, inner, machine, a)
+    == placed(cursor, kind, member, inner, machine, b)
 
   prove every scalar: Scalar {
     if may_need(member, :alignment(scalar)) {
@@ -68,6 +71,6 @@ proof fn step_ignores_others(
     if may_need(member, choice) { a.answer_to(choice) == b.answer_to(choice) }
   }
 
-  unfold placed(cursor, member, inner, machine, a)
-  unfold placed(cursor, member, inner, machine, b)
+  unfold placed(cursor, kind, member, inner, machine, a)
+  unfold placed(cursor, kind, member, inner, machine, b)
 }

@@ -19,11 +19,12 @@ pub spec fn Compiler.placement(self, id: Int, index: Int) -> Placed? {
 
   decreases (id, 2 * index + 1)
 
-  member = try (try @records.get(id)).members.get(index)
+  record = try @records.get(id)
+  member = try record.members.get(index)
   cursor = try @cursor(id, index)
-  inner = member.inner() else return placed(cursor, member, none, @machine, @rules)
+  inner = member.inner() else return placed(cursor, record.kind, member, none, @machine, @rules)
   if inner >= id { return none }
-  placed(cursor, member, try @shape(inner), @machine, @rules)
+  placed(cursor, record.kind, member, try @shape(inner), @machine, @rules)
 }
 
 pub spec fn Compiler.shape(self, id: Int) -> Shape? {
@@ -39,6 +40,7 @@ pub spec fn Compiler.member_count(self, id: Int) -> Int {
 
 pub spec fn placed(
   cursor: Cursor,
+  kind: Kind,
   member: Member,
   inner: Shape?,
   machine: Machine,
@@ -46,8 +48,8 @@ pub spec fn placed(
 ) -> Placed? {
   opaque
 
-  if not place(cursor, member, inner, machine, rules) returns _ { return none }
-  place(cursor, member, inner, machine, rules) catch _ { return none }
+  if not place(cursor, kind, member, inner, machine, rules) returns _ { return none }
+  place(cursor, kind, member, inner, machine, rules) catch _ { return none }
 }
 
 pub spec fn finished(cursor: Cursor, rules: Rules) -> Shape? {

@@ -1,4 +1,5 @@
-// Rule 6 of NOTES.md: no two members share a bit of memory, and none lies outside its record.
+// Rule 6 of NOTES.md: only a union's members share a bit of memory, and no member lies outside its
+// record.
 part of layout
 
 pub proof fn members_are_apart(compiler: Compiler, id: Int, char: Int, bit: Int) {
@@ -7,7 +8,7 @@ pub proof fn members_are_apart(compiler: Compiler, id: Int, char: Int, bit: Int)
   spec count = compiler.member_count(id)
 
   claim every j in 0..count, i in 0..j {
-    not (compiler.uses(id, i, char, bit) and compiler.uses(id, j, char, bit))
+    if compiler.uses(id, i, char, bit) and compiler.uses(id, j, char, bit) { compiler.is_union(id) }
   }
 
   claim every index in 0..count {
@@ -17,7 +18,7 @@ pub proof fn members_are_apart(compiler: Compiler, id: Int, char: Int, bit: Int)
   }
 
   prove every j in 0..count, i in 0..j {
-    not (compiler.uses(id, i, char, bit) and compiler.uses(id, j, char, bit))
+    if compiler.uses(id, i, char, bit) and compiler.uses(id, j, char, bit) { compiler.is_union(id) }
   } by {
     used_bits_stay_taken(compiler, id, j, char, bit)
     member_takes_new_bits(compiler, id, j, char, bit)
@@ -25,6 +26,14 @@ pub proof fn members_are_apart(compiler: Compiler, id: Int, char: Int, bit: Int)
 
   used_bits_stay_taken(compiler, id, count, char, bit)
 }
+
+pub proof fn union_members_are_at_zero(compiler: Compiler, id: Int, index: Int) {
+  require compiler.is_union(id)
+
+  claim if compiler.placement(id, index) is some(found) { found.position == 0 }
+}
+
+pub spec fn Compiler.is_union(self, id: Int) -> Bool { @records.get(id)?.kind == :union }
 
 // Whether a named member uses a bit of memory. It goes only by the position that's reported for the
 // member, and by its declaration.
@@ -72,8 +81,8 @@ spec fn field_uses(
   0 <= steps * char_bits + bit - position % char_bits < width
 }
 
-// The rest of this file is the proof. Each member uses only bits that weren't taken before it and
-// are taken after it, and a bit that's taken stays so.
+// The rest of this file is the proof. Each member uses only bits that are taken after it, and a bit
+// that's taken stays so. In a struct, they weren't taken before it.
 
 // A bit's place in the order that bits are handed out, if its unit isn't mirrored.
 spec fn rank(char: Int, bit: Int, char_bits: Int, rules: Rules) -> Int {
@@ -92,6 +101,22 @@ spec fn is_taken(char: Int, bit: Int, cursor: Cursor, char_bits: Int, rules: Rul
   }
 
   rank(turned, bit, char_bits, rules) < bits_taken(cursor, char_bits)
+}
+
+// Whether a member of this kind of record may use a bit.
+spec fn is_given(
+  kind: Kind,
+  char: Int,
+  bit: Int,
+  before: Cursor,
+  after: Cursor,
+  char_bits: Int,
+  rules: Rules,
+) -> Bool {
+  match kind {
+    :struct => is_new(char, bit, before, after, char_bits, rules)
+    :union => char >= 0 and is_taken(char, bit, after, char_bits, rules)
+  }
 }
 
 spec fn is_new(
@@ -180,6 +205,7 @@ proof fn given_bits_are_new(
 
 proof fn step_takes_new_bits(
   cursor: Cursor,
+  kind: Kind,
   member: Member,
   inner: Shape?,
   machine: Machine,
@@ -193,16 +219,16 @@ proof fn step_takes_new_bits(
     0 <= bit < char_bits,
     Int.min_value() <= char <= Int.max_value()
 
-  claim if placed(cursor, member, inner, machine, rules) is some(found) {
+  claim if placed(cursor, kind, member, inner, machine, rules) is some(found) {
     is_tidy(found.next, char_bits, rules)
       and (not is_taken(char, bit, cursor, char_bits, rules)
         or is_taken(char, bit, found.next, char_bits, rules))
   }
 
-  claim if placed(cursor, member, inner, machine, rules) is some(found)
+  claim if placed(cursor, kind, member, inner, machine, rules) is some(found)
       and found.position is some(position)
       and member_uses(member, inner, position, char, bit, machine, rules) {
-    is_new(char, bit, cursor, found.next, char_bits, rules)
+    is_given(kind, char, bit, cursor, found.next, char_bits, rules)
   }
 }
 
@@ -220,13 +246,30 @@ proof fn member_takes_new_bits(compiler: Compiler, id: Int, index: Int, char: In
       and (not is_taken(char, bit, cursor, char_bits, compiler.rules)
         or is_taken(char, bit, found.next, char_bits, compiler.rules))
       and (not compiler.uses(id, index, char, bit)
-        or is_new(char, bit, cursor, found.next, char_bits, compiler.rules))
+        or is_given(
+          compiler.records[id].kind,
+          char,
+          bit,
+          cursor,
+          found.next,
+          char_bits,
+          compiler.rules,
+        ))
   }
 
   if compiler.cursor(id, index) is some(cursor)
       and compiler.records.get(id)?.members.get(index) is some(member) {
     inner = if member.inner() is some(held) { compiler.shape(held) } else { none }
-    step_takes_new_bits(cursor, member, inner, compiler.machine, compiler.rules, char, bit)
+    step_takes_new_bits(
+      cursor,
+      compiler.records[id].kind,
+      member,
+      inner,
+      compiler.machine,
+      compiler.rules,
+      char,
+      bit,
+    )
   }
 }
 

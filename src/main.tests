@@ -393,3 +393,31 @@ test "a second declaration that differs is refused" with scenarios {
   stderr = "relic: line 4, column 8: there's already a record called a\n"
   expect_run_on("status book", book, CommandResult { exit_code: 2, stderr })
 }
+
+test "a union's measurements count like any others" with scenarios {
+  book = """
+    CHAR_BIT = 8
+    sizeof int = 2
+    struct a \{ char c; char d; char e; int i; };
+    union u \{ char t[3]; int i; };
+    a.d = 1
+    a.i = 4
+    u.i = 0
+    sizeof u = 3
+    """
+  declarations = "union v \{ int i; char t[5]; }; struct b \{ char c; union v x; char d; };"
+  stdout = """
+    union v
+      v.i       certain  0
+      v.t       certain  0
+      sizeof v  certain  5
+
+    struct b
+      b.c       certain  0
+      b.x       certain  2
+      b.d       certain  7
+      sizeof b  certain  8
+
+    """
+  expect_run_on("predict book '{declarations}'", book, CommandResult { stdout })
+}

@@ -3,7 +3,7 @@
 import random { Rng }
 import ./machine { Machine, Scalar }
 import ./notebook { Measurement, Quantity }
-import ./record { BitField, Element, Member, Record }
+import ./record { BitField, Element, Kind, Member, Record }
 import ./rules { Aligning, Answer, BitOrder, Packing, Rules, Unit, ZeroWidth }
 
 // `bits` has every bit of memory that a named member uses.
@@ -20,11 +20,35 @@ fn known<T: Copy>(answer: T?) -> T { answer else panic("the model needs complete
 // Compiles each record in turn.
 pub fn compile(records: [Record], machine: Machine, rules: Rules) -> List<Compiled> {
   var done = List<Compiled>()
-  for record in records { done.push(compile_one(record.members, done, machine, rules)) }
+  for record in records {
+    done.push(match record.kind {
+      :struct => compile_struct(record.members, done, machine, rules)
+      :union => compile_union(record.members, done, machine, rules)
+    })
+  }
+
   done
 }
 
-fn compile_one(members: [Member], done: [Compiled], machine: Machine, rules: Rules) -> Compiled {
+fn compile_union(members: [Member], done: [Compiled], machine: Machine, rules: Rules) -> Compiled {
+  measured = members.map(member => measure(member, done, machine, rules))
+  largest = known(measured.map(it => it.0).max())
+  boundary = known(measured.map(it => it.1).max())
+  size = if rules.tail is some(:padded(least)) {
+    step_to(largest, max(boundary, least))
+  } else {
+    largest
+  }
+
+  Compiled {
+    positions: members.map(_ => 0),
+    size,
+    boundary,
+    bits: List.filled_by(largest * machine.char_bits, bit => bit),
+  }
+}
+
+fn compile_struct(members: [Member], done: [Compiled], machine: Machine, rules: Rules) -> Compiled {
   char = Int(machine.char_bits)
   packing = known(rules.packing)
   var out = Compiled { positions: [], size: 0, boundary: 1, bits: [] }
@@ -153,7 +177,7 @@ pub fn random_rules(edit rng: Rng, machine: Machine) -> Rules {
   rules
 }
 
-// Each record has a named member, and may hold earlier records.
+// Each record has a named member, and may hold earlier records. Some are unions.
 pub fn random_records(edit rng: Rng, machine: Machine, count: Int, longest: Int) -> List<Record> {
   var records = List<Record>()
   while records.size < count {
@@ -162,7 +186,9 @@ pub fn random_records(edit rng: Rng, machine: Machine, count: Int, longest: Int)
       members.push(random_member(edit rng, machine, records.size))
     }
 
-    if members.any(member => member.is_named()) { records.push(numbered(records.size, members)) }
+    if not members.any(member => member.is_named()) { continue }
+    is_union = not members.any(member => member.is_bit_field()) and rng.chance(0.5)
+    records.push(numbered(records.size, members, if is_union { :union } else { :struct }))
   }
 
   records
@@ -194,9 +220,9 @@ fn random_member(edit rng: Rng, machine: Machine, earlier: Int) -> Member {
   }
 }
 
-pub fn numbered(id: Int, members: [Member]) -> Record {
+pub fn numbered(id: Int, members: [Member], kind: Kind = :struct) -> Record {
   names = List.filled_by(members.size, i => if members[i].is_named() { "m{i}" } else { "" })
-  Record { name: "r{id}", members, names }
+  Record { kind, name: "r{id}", members, names }
 }
 
 pub fn named(records: [List<Member>]) -> List<Record> {

@@ -8,7 +8,8 @@
 //   sizeof t = 6
 import scan { Scanner }
 import ./declarations {
-  Catalog, eat_keyword, max_record_size, read_name, read_number, token_offset,
+  Catalog, eat_keyword, max_record_size, read_kind, read_name, read_number, token_offset,
+  wrong_keyword,
 }
 import ./layout { Compiler, Layout }
 import ./machine { Machine, Scalar, max_char_bits, max_scalar_size }
@@ -60,7 +61,7 @@ pub fn parse(text: Str) -> Notebook {
 
 fn Parser.read_entry(edit self, edit input: Scanner, line: Int) {
   var ahead = copy input
-  if eat_keyword(edit ahead, "struct") {
+  if read_kind(edit ahead) is not none {
     _ = @notebook.catalog.read(edit input, @notebook.machine)
   } else if eat_keyword(edit input, "CHAR_BIT") {
     @note_fact("CHAR_BIT", read_value(edit input, "a number of bits", 1, max_char_bits), line)
@@ -91,8 +92,13 @@ fn Parser.read_size(edit self, edit input: Scanner, line: Int) {
     return
   }
 
-  _ = eat_keyword(edit input, "struct")
+  kind = read_kind(edit input)
   record = @read_record(edit input)
+  if kind is some(given) {
+    declared = @notebook.catalog.records[record]
+    if given != declared.kind { fail input.error_at(at, wrong_keyword(given, declared.name)) }
+  }
+
   value = read_value(edit input, "a size", 0, max_record_size)
   @notebook.measurements.push(Measurement { record, quantity: :size, value, line })
 }

@@ -80,6 +80,13 @@ test "an equal size for word pointers leaves the machine as it was" {
   expect parse(sized + "sizeof word pointer = 6").machine == parse(sized).machine
 }
 
+test "a union is measured like a struct" {
+  text = header + "union u \{ int a; }; u.a = 0 sizeof u = 4 sizeof union u = 4\n"
+  expect parse(text).measurements.map(it => it.quantity) == [:position(0), :size, :size]
+  expect complaint(text + "sizeof struct u = 4") == "5:8: u wasn't declared as a struct"
+  expect complaint(text + "sizeof union t = 4") == "5:8: t wasn't declared as a union"
+}
+
 test "a record can be called word" {
   expect parse(header + "struct word \{ int a; }; sizeof word = 4").measurements
     == [Measurement { record: 1, quantity: :size, value: 4, line: 4 }]
@@ -224,14 +231,14 @@ test "wherever comments are, either every token is read or the first open one is
 
 // Declares a record on one line, in words that can't change its layout.
 fn respelled(edit rng: Rng, record: Record, records: [Record]) -> Text {
-  var text = "struct  {record.name}\{"
+  var text = "{record.kind.name}  {record.name}\{"
   for index, member in record.members {
     text.add(model.pick(edit rng, ["", "const ", "volatile ", "/* again */"]))
     text.add(
       member_declaration(member, record.names[index], records)
         .replace("unsigned", model.pick(edit rng, ["unsigned", "signed"]))
         .replace("char *", model.pick(edit rng, ["unsigned char*", "void *"]))
-        .replace("int *", model.pick(edit rng, ["char **", "struct {record.name} *"]))
+        .replace("int *", model.pick(edit rng, ["char **", "{record.kind.name} {record.name} *"]))
     )
 
     text.add(";")

@@ -8,7 +8,7 @@ import ./family { Cases, Family, gives, rules_of }
 import ./layout { Compiler, Cursor, Offset, Placed, Shape }
 import ./machine { Machine }
 import ./notebook { Quantity }
-import ./record { Member, Record, RecordId, is_closed }
+import ./record { Kind, Member, Record, RecordId, is_closed }
 import ./rules { Rules }
 
 // The shapes that each inner record can have.
@@ -321,6 +321,7 @@ fn advance(
     }
   }
 
+  kind = records[id].kind
   member = records[id].members[index]
   var placements = Map<Placed, Subset>()
   for cursor, set in cursors {
@@ -340,7 +341,7 @@ fn advance(
     }
 
     inner_id = member.inner() else {
-      add_placements(edit family, set, cursor, member, none, edit placements)
+      add_placements(edit family, set, cursor, kind, member, none, edit placements)
       continue
     }
 
@@ -376,6 +377,7 @@ fn advance(
         if family.has(part, item) {
           family.compiler(records, item).placement(id, index) == layout.placed(
             cursor,
+            kind,
             member,
             shape,
             family.machine,
@@ -384,7 +386,7 @@ fn advance(
         }
       }
 
-      add_placements(edit family, part, cursor, member, shape, edit placements)
+      add_placements(edit family, part, cursor, kind, member, shape, edit placements)
     }
   }
 
@@ -395,6 +397,7 @@ fn add_placements(
   edit family: Family,
   set: Subset,
   cursor: Cursor,
+  kind: Kind,
   member: Member,
   inner: Shape?,
   edit placements: Cases<Placed>,
@@ -402,12 +405,26 @@ fn add_placements(
   proved require family.is_set(set) and family.are_cases(placements)
   claim family.keeps(old family) and family.are_cases(placements)
   claim every item: Item {
-    own = layout.placed(cursor, member, inner, family.machine, rules_of(family.questions, item))
+    own = layout.placed(
+      cursor,
+      kind,
+      member,
+      inner,
+      family.machine,
+      rules_of(family.questions, item),
+    )
     if succeeds and (old family).has(set, item) { family.is_filed(placements, own, item) }
   }
 
   claim every placed: Placed, item: Item {
-    own = layout.placed(cursor, member, inner, family.machine, rules_of(family.questions, item))
+    own = layout.placed(
+      cursor,
+      kind,
+      member,
+      inner,
+      family.machine,
+      rules_of(family.questions, item),
+    )
     if succeeds {
       family.is_in(placements, placed, item)
         == ((old family).is_in(old placements, placed, item)
@@ -416,8 +433,12 @@ fn add_placements(
   }
 
   machine = family.machine
-  proof placing_is_decided(cursor, member, inner, machine)
-  family.split(set, edit placements, rules => layout.place(cursor, member, inner, machine, rules))
+  proof placing_is_decided(cursor, kind, member, inner, machine)
+  family.split(
+    set,
+    edit placements,
+    rules => layout.place(cursor, kind, member, inner, machine, rules),
+  )
 }
 
 fn next_cursors(edit family: Family, placements: Cases<Placed>) -> Cases<Cursor> {

@@ -146,20 +146,30 @@ proof fn positions_and_size_are_all(
 }
 
 // What a split finds with some choices undecided is what the whole set of rules gives.
-proof fn placing_is_decided(cursor: Cursor, member: Member, inner: Shape?, machine: Machine) {
+proof fn placing_is_decided(
+  cursor: Cursor,
+  kind: Kind,
+  member: Member,
+  inner: Shape?,
+  machine: Machine,
+) {
   claim every rules: Rules, placed: Placed {
-    if gives(partial => layout.place(cursor, member, inner, machine, partial), rules, placed) {
-      layout.placed(cursor, member, inner, machine, rules) == placed
+    if gives(
+      partial => layout.place(cursor, kind, member, inner, machine, partial),
+      rules,
+      placed,
+    ) {
+      layout.placed(cursor, kind, member, inner, machine, rules) == placed
     }
   }
 
   prove every partial: Rules, rules: Rules {
     if rules.extends(partial)
-        and layout.place(cursor, member, inner, machine, partial) returns placed {
-      layout.placed(cursor, member, inner, machine, rules) == placed
+        and layout.place(cursor, kind, member, inner, machine, partial) returns placed {
+      layout.placed(cursor, kind, member, inner, machine, rules) == placed
     }
   } by {
-    layout.undecided_choices_are_irrelevant(cursor, member, inner, machine, partial, rules)
+    layout.undecided_choices_are_irrelevant(cursor, kind, member, inner, machine, partial, rules)
   }
 }
 

@@ -110,7 +110,8 @@ test "what a program prints reads back as the record, and all that can be measur
 ) {
   var rng = random.new(seed)
   machine = model.random_machine(edit rng)
-  records = model.random_records(edit rng, machine, 3, 8)
+  var records = model.random_records(edit rng, machine, 3, 8)
+  for edit record in records { record.kind = :struct }  // `next` proposes no unions.
   compiled = model.compile(records, machine, model.random_rules(edit rng, machine))[2]
   program = measuring_program(records)
   declared = records.map(it => "{declaration(it, records)}\n").join("")

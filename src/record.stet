@@ -1,4 +1,4 @@
-// Declarations of records, as C's `struct` makes them.
+// Declarations of records, as C's `struct` and `union` make them.
 import ./machine { Integer, Scalar, max_char_bits, max_scalar_size }
 
 // A record's position in its list of declarations. It can only hold records that come before it.
@@ -30,9 +30,15 @@ pub fn Member.is_named(self) -> Bool {
   }
 }
 
+pub fn Member.is_bit_field(self) -> Bool { self is :bits(_) | :zero_width(_) }
+
+// Each case's name is its keyword in C.
+pub type Kind = struct | union
+
 // A member with no name has an empty text in `names`.
-pub data Record { name: Text, members: List<Member>, names: List<Text> }
+pub data Record { kind: Kind = :struct, name: Text, members: List<Member>, names: List<Text> }
   where members.size == names.size
+    and (kind is :struct or every member in members { not member.is_bit_field() })
 
 // Whether some of the records include every record that they hold.
 pub spec fn is_closed(records: [Record], ids: [RecordId]) -> Bool {

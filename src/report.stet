@@ -59,7 +59,7 @@ pub fn predictions(record: Record, found: [Prediction], machine: Machine) -> Tex
     [prediction.quantity.label(record), verdict, values(prediction, record, machine)]
   })
 
-  "struct {record.name}\n{indented(rows)}"
+  "{record.kind.name} {record.name}\n{indented(rows)}"
 }
 
 fn values(prediction: Prediction, record: Record, machine: Machine) -> Text {

@@ -174,7 +174,7 @@ test "predict calls a value certain exactly when all the survivors give it" with
 
     printed = study.run("predict book r{id}")
     expect printed.exit_code == 0
-    expect sections(printed.stdout) == [("struct r{id}", expected)]
+    expect sections(printed.stdout) == [("{study.records[id].kind.name} r{id}", expected)]
   }
 }
 

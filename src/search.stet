@@ -162,7 +162,7 @@ fn Search.hash_layout(self, members: [Member], compiler: Compiler) -> u64 {
   var cursor = Cursor {}, hash = u64(0)
   for member in members {
     inner = member.inner().map(id => compiler.shapes[id])
-    placed = layout.place(cursor, member, inner, @machine, compiler.rules)
+    placed = layout.place(cursor, :struct, member, inner, @machine, compiler.rules)
     if placed.position is some(position) { hash = mix(hash, position) }
     cursor = placed.next
   }

@@ -110,7 +110,7 @@ test "the search finds a record whenever one of a few hundred short ones would d
   changed = model.pick(edit rng, choices.filter(it => it[0] is :tail(_) | :unit(_) | :aligning(_)))
   second = model.adopting(first, model.pick(edit rng, changed))
   is_separable = List
-    .filled_by(300, _ => model.random_records(edit rng, machine, 1, 2))
+    .filled_by(300, _ => model.named([model.random_records(edit rng, machine, 1, 2)[0].members]))
     .any(
       records => model.compile(records, machine, first)[0].readings()
         != model.compile(records, machine, second)[0].readings()
