@@ -87,8 +87,9 @@ fn lay_out(record: Record, shapes: [Shape], machine: Machine, rules: Rules) -> L
 }
 
 // Places a member in a record of this kind. `inner` is the shape of the record that the member
-// holds, if it holds one.
-pub fn place(
+// holds, if it holds one. It's inline so that `next`, which only tries structs, doesn't test the
+// kind.
+pub inline fn place(
   cursor: Cursor,
   kind: Kind,
   member: Member,
