@@ -25,6 +25,55 @@ pub type Catalog {
 // The type at the start of a declaration. Only a pointer can be made from the last two.
 type Base = element(Element) | void | undeclared(Kind, name: Text)
 
+// Why a notebook wouldn't take a record.
+pub data Refusal { reason: Text }
+
+// A record whose members are still being read.
+pub type Draft {
+  kind: Kind,
+  name: Text,
+  members: List<Member> = [],
+  names: List<Text> = [],
+  taken: Set<Text> = Set(),
+  largest: Int = 0,  // a size that it can't exceed under any rules
+}
+
+// A record that a notebook would take. Only a Draft can make one.
+pub type Checked { pub readonly record: Record, largest: Int }
+
+pub fn Draft.new(kind: Kind, name: Str) -> Draft {
+  if name == "pointer" {
+    fail Refusal { reason: "`pointer` is the name of a basic type here" }
+  }
+
+  Draft { kind, name }
+}
+
+// The catalog has any record that the member holds.
+pub fn Draft.add(edit self, take name: Text, member: Member, catalog: Catalog) {
+  if @taken.has(name) {
+    fail Refusal { reason: "{@name} already has a member {name}" }
+  }
+
+  if @kind is :union and member.is_bit_field() {
+    fail Refusal { reason: "a bit field can't be directly in a union" }
+  }
+
+  // Padding before the member and at the end of the record each take less than a scalar.
+  largest = catalog.largest_size(member) + @largest + 2 * max_scalar_size
+  if largest > max_record_size { fail Refusal { reason: "{@name} is too large" } }
+  @largest = Int(largest)
+  if member.is_named() { @taken.add(name) }
+  @members.push(member)
+  @names.push(name)
+}
+
+pub fn Draft.finish(take self) -> Checked {
+  Draft { kind, name, members, names, taken, largest } = take self
+  if taken.is_empty() { fail Refusal { reason: "{name} has no member with a name" } }
+  Checked { record: Record { kind, name, members, names }, largest }
+}
+
 // As in C, a line may end with LF, CR LF or CR alone.
 pub fn with_lf_endings(text: Str) -> Text {
   claim not result.bytes.has('\r')
@@ -81,13 +130,9 @@ pub fn Catalog.read(edit self, edit input: Scanner, machine: Machine) -> RecordI
   kind = read_kind(edit input) else fail input.error("expected `struct` or `union`")
   at = token_offset(edit input)
   name = read_name(edit input)
-  if name == "pointer" {
-    fail input.error_at(at, "`pointer` is the name of a basic type here")
-  }
-
   if @find(name) is some(id) {
     // A body that can't be read isn't a repeat either.
-    is_repeat = (@read_body(edit input, kind, name, at, machine).0 == @records[id]) catch _ {
+    is_repeat = (@read_body(edit input, kind, name, at, machine).record == @records[id]) catch _ {
       false
     }
 
@@ -98,15 +143,20 @@ pub fn Catalog.read(edit self, edit input: Scanner, machine: Machine) -> RecordI
     return id
   }
 
-  (record, largest) = @read_body(edit input, kind, name, at, machine)
-  id = @records.size
+  checked = @read_body(edit input, kind, name, at, machine)
+  id = @add(checked)
   @ids[name] = id
-  @records.push(record)
-  @largest_sizes.push(largest)
   id
 }
 
-// Reads the `{ … };` after the name at `at`. Returns the record, and a size that it can't exceed.
+// Adds a record, without letting it be found by its name.
+pub fn Catalog.add(edit self, take checked: Checked) -> RecordId {
+  @largest_sizes.push(checked.largest)
+  @records.push(take checked.record)
+  @records.size - 1
+}
+
+// Reads the `{ … };` after the name at `at`.
 fn Catalog.read_body(
   edit self,
   edit input: Scanner,
@@ -114,30 +164,15 @@ fn Catalog.read_body(
   name: Str,
   at: Size,
   machine: Machine,
-) -> (Record, Int) {
-  var members = List<Member>(), names = List<Text>(), taken = Set<Text>()
-  var largest: i128 = 0
+) -> Checked {
+  var draft = Draft.new(kind, name) catch e { fail input.error_at(at, e.reason) }
   input.expect_token("\{")
   while not input.eat_token("}") {
     base = @read_base(edit input, kind, name)
     loop {
       member_at = token_offset(edit input)
       (member_name, member) = @read_member(edit input, base, machine)
-      if taken.has(member_name) {
-        fail input.error_at(member_at, "{name} already has a member {member_name}")
-      }
-
-      if kind is :union and member.is_bit_field() {
-        fail input.error_at(member_at, "a bit field can't be directly in a union")
-      }
-
-      if member.is_named() { taken.add(member_name) }
-
-      // Padding before the member and at the end of the record each take less than a scalar.
-      largest += @largest_size(member) + 2 * max_scalar_size
-      if largest > max_record_size { fail input.error_at(member_at, "{name} is too large") }
-      members.push(member)
-      names.push(member_name)
+      draft.add(member_name, member, self) catch e { fail input.error_at(member_at, e.reason) }
       if not input.eat_token(",") { break }
     }
 
@@ -145,8 +180,7 @@ fn Catalog.read_body(
   }
 
   input.expect_token(";")
-  if taken.is_empty() { fail input.error_at(at, "{name} has no member with a name") }
-  (Record { kind, name, members, names }, Int(largest))
+  draft.finish() catch e { fail input.error_at(at, e.reason) }
 }
 
 fn Catalog.largest_size(self, member: Member) -> i128 {
@@ -187,7 +221,8 @@ fn Catalog.read_member(
   var pointed = base
   skip_qualifiers(edit input)
   while input.eat_token("*") {
-    pointed = :element(:scalar(@pointer_to(pointed, machine)))
+    is_to_chars = pointed is :void | :element(:scalar(:char))
+    pointed = :element(:scalar(@pointer(is_to_chars, machine)))
     skip_qualifiers(edit input)
   }
 
@@ -219,8 +254,9 @@ fn Catalog.read_member(
   (name, :array(element, length))
 }
 
-fn Catalog.pointer_to(edit self, target: Base, machine: Machine) -> Scalar {
-  if target is :void | :element(:scalar(:char)) { return :pointer }
+// Returns the type of a pointer to void or a char, or else of any other pointer.
+pub fn Catalog.pointer(edit self, is_to_chars: Bool, machine: Machine) -> Scalar {
+  if is_to_chars { return :pointer }
   if machine.has(:word_pointer) { return :word_pointer }
   @assumes_one_pointer = true
   :pointer

@@ -38,6 +38,7 @@ test "mistakes in a declaration" {
   expect rewritten("struct a \{ enum e x; };") == "12: expected a basic type or a struct"
   expect rewritten("struct a \{ int x; }; struct a \{ int y; };")
     == "29: there's already a record called a"
+  expect rewritten("struct pointer \{ int x; };") == "8: `pointer` is the name of a basic type here"
   expect rewritten("struct int \{ int x; };") == "8: expected a name, and not `int`"
 }
 
