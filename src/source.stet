@@ -1,0 +1,149 @@
+// A position in a header's tokens, which knows where each bracket closes and each record begins.
+import ./record { Kind }
+import ./tokens { Mistake, Token }
+
+pub type Source {
+  pub readonly tokens: List<Token>,  // The last one is empty, and is never passed.
+  ends: List<Size>,  // the position after each token, or after the bracket that closes it
+  pub readonly at: Size = 0,
+  pub doubt: Text? = none,  // the first doubt on a token that was eaten since this was cleared
+}
+
+// The start of a record's definition, up to its opening brace.
+pub data Heading {
+  kind: Kind,
+  line: Int,
+  name: Text?,  // its tag, or else the first name that's declared with it
+  is_tagged: Bool,
+  body: Size,   // the position after its opening brace
+  close: Size,  // that of its closing brace
+  flaw: Text?,  // why what's around its braces rules it out
+}
+
+// Other compilers take these where a variable's name could be, and change the layout.
+const extensions: List<Text> = [
+  "__attribute__", "__attribute", "__declspec", "_Packed", "__packed", "__aligned",
+]
+
+// These can come between a record's closing brace and the first name that's declared with it.
+const before_name: List<Text> = ["*", "(", "const", "volatile", "typedef", "static", "extern"]
+
+// Fails if the braces don't balance. Any other bracket that isn't closed by the end of its
+// declaration is an ordinary token, so that it can't swallow the next ones.
+pub fn Source.new(take tokens: List<Token>) -> Source {
+  tokens.push(Token { text: "", line: tokens.last()?.line else 1 })
+  var ends: List<Size> = List.filled_by(tokens.size, at => at + 1), open = List<Size>()
+  for at, token in tokens {
+    if token.text is "\{" | "(" | "[" { open.push(at) }
+    if token.text is ";" | "}" | "" {
+      while open.last() is some(last) and tokens[last].text != "\{" { _ = open.pop() }
+    }
+
+    if open.last() is some(last)
+        and (tokens[last].text, token.text) is ("\{", "}") | ("(", ")") | ("[", "]") {
+      ends[last] = at + 1
+      _ = open.pop()
+    } else if token.text == "}" {
+      fail Mistake { line: token.line, message: "this `}` closes nothing" }
+    }
+  }
+
+  if open.last() is some(last) {
+    fail Mistake { line: tokens[last].line, message: "this `\{` is never closed" }
+  }
+
+  Source { tokens, ends }
+}
+
+pub fn Source.next(self) -> read Token { @tokens[@at] }
+
+pub fn Source.is_at_end(self) -> Bool { @at == @tokens.size - 1 }
+
+pub fn Source.advance(edit self) -> Text {
+  require not @is_at_end()
+
+  if @doubt is none { @doubt = @tokens[@at].doubt }
+  @at += 1
+  @tokens[@at - 1].text
+}
+
+pub fn Source.eat(edit self, text: Str) -> Bool {
+  if @next().text != text { return false }
+  _ = @advance()
+  true
+}
+
+// Passes the next token, or all that it brackets, and returns the records that begin there.
+pub fn Source.pass_over(edit self) -> List<Heading> {
+  require not @is_at_end()
+
+  var passed = List<Heading>()
+  for at in @at..@ends[@at] {
+    if @heading_at(at) is some(heading) { passed.push(heading) }
+  }
+
+  @at = @ends[@at]
+  passed
+}
+
+pub fn Source.enter(edit self, heading: Heading) { @at = heading.body }
+
+pub fn Source.heading(self) -> Heading? { @heading_at(@at) }
+
+fn Source.heading_at(self, keyword: Size) -> Heading? {
+  kind = try Kind.from_name(@tokens[keyword].text)
+  brace = try @opening_brace(keyword)
+  close = @ends[brace] - 1
+  is_tagged = brace > keyword + 1
+
+  var declared = close + 1
+  while before_name.has(@tokens[declared].text) { declared += 1 }
+  name = @tokens[if is_tagged { brace - 1 } else { declared }]
+  Heading {
+    kind,
+    line: @tokens[keyword].line,
+    name: if name.is_word() { name.text } else { none },
+    is_tagged,
+    body: brace + 1,
+    close,
+    flaw: @flaw(keyword, brace, declared),
+  }
+}
+
+// Finds the brace after `struct`, if that defines a record. It also finds that of an odd heading,
+// such as `struct PACKED tag {`, as the record has to be named.
+fn Source.opening_brace(self, keyword: Size) -> Size? {
+  var brace = keyword + 1
+  while @tokens[brace].text == "("
+      or (@tokens[brace].is_word() and Kind.from_name(@tokens[brace].text) is none) {
+    brace = @ends[brace]
+  }
+
+  if @tokens[brace].text != "\{" { return none }
+  if brace <= keyword + 2 or doubt_on(@tokens[keyword + 1]) is not none { return brace }
+
+  // These are `struct tag f() { … }`, and `struct tag v { 1, 2 }` as the first compilers had it.
+  is_function = @tokens[brace - 1].text == ")" and @ends[keyword + 2] != brace
+  is_variable = not @tokens[brace..@ends[brace]].any(token => token.text == ";")
+  if is_function or is_variable { none } else { brace }
+}
+
+// `declared` is the position of the first name after the closing brace, if there's one.
+fn Source.flaw(self, keyword: Size, brace: Size, declared: Size) -> Text? {
+  if @tokens[..keyword].last() is some(before) and extensions.has(before.text) {
+    return doubt_on(before)
+  }
+
+  for token in @tokens[keyword..=brace] + @tokens[@ends[brace] - 1..=declared] {
+    if doubt_on(token) is some(doubt) { return doubt }
+  }
+
+  if brace > keyword + 2 { return "it has more than a tag before its brace" }
+  first = @tokens[declared]
+  if first.text == ";" or (first.is_word() and not @tokens[declared + 1].is_word()) { return none }
+  "what follows its closing brace can't be read"
+}
+
+fn doubt_on(token: Token) -> Text? {
+  if extensions.has(token.text) { "{token.text} may change a layout" } else { token.doubt }
+}
