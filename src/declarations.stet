@@ -327,15 +327,21 @@ pub fn read_name(edit input: Scanner) -> Text {
   at = token_offset(edit input)
   name = copy input.eat_word(word_chars)
   if name.is_empty() or name[0].is_digit() { fail input.error_at(at, "expected a name") }
-  if type_words.has(name)
-      or sign_words.has(name)
-      or qualifiers.has(name)
-      or other_keywords.has(name) {
-    fail input.error_at(at, "expected a name, and not `{name}`")
-  }
-
+  if is_keyword(name) { fail input.error_at(at, "expected a name, and not `{name}`") }
   name
 }
+
+// Whether `read_name` would take this word.
+pub fn is_name(word: Str) -> Bool {
+  word.get(0) is some(first)
+    and not first.is_digit()
+    and word.skip(0, word_chars) == word.size
+    and not is_keyword(word)
+}
+
+fn is_keyword(word: Str) -> Bool { is_type_word(word) or qualifiers.has(word) or other_keywords.has(word) }
+
+pub fn is_type_word(word: Str) -> Bool { type_words.has(word) or sign_words.has(word) }
 
 pub fn read_number(edit input: Scanner, what: Str, low: Int, high: Int) -> Int {
   at = token_offset(edit input)

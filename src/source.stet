@@ -73,6 +73,13 @@ pub fn Source.eat(edit self, text: Str) -> Bool {
   true
 }
 
+// Eats any word but `struct` and `union`, which may begin a record.
+pub fn Source.eat_word(edit self) -> Text? {
+  if is_plain_word(@next()) { @advance() } else { none }
+}
+
+fn is_plain_word(token: Token) -> Bool { token.is_word() and Kind.from_name(token.text) is none }
+
 // Passes the next token, or all that it brackets, and returns the records that begin there.
 pub fn Source.pass_over(edit self) -> List<Heading> {
   require not @is_at_end()
@@ -102,7 +109,7 @@ fn Source.heading_at(self, keyword: Size) -> Heading? {
   Heading {
     kind,
     line: @tokens[keyword].line,
-    name: if name.is_word() { name.text } else { none },
+    name: if is_plain_word(name) { name.text } else { none },
     is_tagged,
     body: brace + 1,
     close,
@@ -115,7 +122,7 @@ fn Source.heading_at(self, keyword: Size) -> Heading? {
 fn Source.opening_brace(self, keyword: Size) -> Size? {
   var brace = keyword + 1
   while @tokens[brace].text == "("
-      or (@tokens[brace].is_word() and Kind.from_name(@tokens[brace].text) is none) {
+      or is_plain_word(@tokens[brace]) {
     brace = @ends[brace]
   }
 

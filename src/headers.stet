@@ -1,0 +1,250 @@
+// Reads the records in the machine's own headers. Each record's braces are either read here, or
+// passed over by `pass_over`, and both ways end with it being listed or named as left out.
+import scan
+import ./constants
+import ./declarations { Catalog, Checked, Draft, Refusal, is_name, is_type_word }
+import ./machine { Machine }
+import ./macros { Macros }
+import ./preprocessor
+import ./record { Kind, Record, RecordId }
+import ./source { Heading, Source }
+import ./types { Count, Tag, Type, Types }
+
+// `cause` is the line that the reason is about.
+pub data LeftOut { file: Text, line: Int, subject: Text, reason: Text, cause: Int }
+
+pub type Headers {
+  macros: Macros,
+  types: Types,
+  pub readonly listed: List<RecordId> = [],  // the records to predict, by their closing braces
+  pub readonly left_out: List<LeftOut> = [],
+
+  // The header that's being read.
+  file: Text = "",
+  source: Source,
+}
+
+pub fn Headers.new(machine: Machine) -> Headers {
+  Headers {
+    macros: Macros.new(),
+    types: Types { machine, catalog: Catalog.new() },
+    source: Source.new([]) catch _ { panic("no braces are out of balance") },
+  }
+}
+
+// These are apart from the notebook's, and have their own ids.
+pub fn Headers.records(self) -> [Record] { @types.catalog.records }
+
+// Reads the next header. It only fails with a Mistake, after which nothing should be predicted.
+pub fn Headers.read(edit self, file: Str, contents: [u8]) {
+  @file = file
+  @source = Source.new(preprocessor.preprocess(contents, edit @macros))
+  for token in copy @source.tokens {
+    if token.doubt == macros.too_long {
+      @leave_out("any record in {token.text}", token.line, macros.too_long, token.line)
+    }
+  }
+
+  while not @source.is_at_end() {
+    if @source.heading() is some(heading) { _ = @read_record(heading) } else { @pass_over() }
+  }
+}
+
+fn Headers.pass_over(edit self) {
+  for heading in @source.pass_over() {
+    reason = "it's inside a part that's passed over"
+    @leave_out(title(heading), heading.line, reason, heading.line)
+  }
+}
+
+fn Headers.leave_out(edit self, subject: Str, line: Int, reason: Str, cause: Int) {
+  @left_out.push(LeftOut { file: @file, line, subject, reason, cause })
+}
+
+fn title(heading: Heading) -> Text {
+  if heading.name is some(name) { "{heading.kind.name} {name}" } else { "a {heading.kind.name}" }
+}
+
+// Reads a record from its keyword to its closing brace, and returns its type.
+fn Headers.read_record(edit self, heading: Heading) -> Type {
+  outer_doubt = @source.doubt.take()
+  tag = if heading.is_tagged { heading.name } else { none }
+  if tag is some(name) {
+    _ = @types.tags.get_or_insert(name, Tag { kind: heading.kind })
+  }
+
+  @source.enter(heading)
+  meaning = Type.element(:record(@list(heading, @read_members(heading)))) catch e {
+    is_in_body = heading.body < @source.at < heading.close
+    cause = if is_in_body { @source.next().line } else { heading.line }
+    @leave_out(title(heading), heading.line, e.reason, cause)
+    Type.unsized("it holds {title(heading)}, which is left out")
+  }
+
+  while @source.at < heading.close { @pass_over() }
+  _ = @source.advance()
+  @source.doubt = outer_doubt
+  if tag is some(name) { @types.tags[name] = Tag { kind: heading.kind, meaning } }
+  meaning
+}
+
+fn Headers.list(edit self, heading: Heading, take checked: Checked) -> RecordId {
+  name = checked.record.name
+  if heading.is_tagged and @types.tags[name].meaning is not none {
+    fail Refusal { reason: "there's already a record called {name}" }
+  }
+
+  id = @types.catalog.add(checked)
+  @listed.push(id)
+  id
+}
+
+// Reads up to the closing brace, or fails at the first thing that rules the record out.
+fn Headers.read_members(edit self, heading: Heading) -> Checked {
+  if heading.flaw is some(reason) { fail Refusal { reason } }
+  name = heading.name else fail Refusal { reason: "it has no tag, and no name is declared with it" }
+  check_name(name)
+  var draft = Draft.new(heading.kind, name)
+  while @source.at < heading.close {
+    base = @read_specifiers()
+    loop {
+      @read_member(base, edit draft) catch e {
+        fail Refusal { reason: @source.doubt else e.reason }
+      }
+
+      if @source.doubt is some(reason) { fail Refusal { reason } }
+      if not @source.eat(",") { break }
+    }
+
+    @expect_token(";")
+  }
+
+  if @source.doubt is some(reason) { fail Refusal { reason } }
+  draft.finish()
+}
+
+fn Headers.read_member(edit self, base: Type, edit draft: Draft) {
+  (name, declared) = if @source.next().text == ":" { ("", base) } else { @read_declarator(base) }
+  member = if @source.eat(":") {
+    start = @source.at
+    while @source.next().text is not "," | ";" | "}" { @pass_over() }
+    @types.bit_field(declared, @count(start, @source.at), name != "")
+  } else {
+    @types.member(declared)
+  }
+
+  if name != "" { check_name(name) }
+  draft.add(name, member, @types.catalog)
+}
+
+fn check_name(word: Str) {
+  if not is_name(word) { fail Refusal { reason: "expected a name, and not `{word}`" } }
+}
+
+// Reads the type that a declaration begins with.
+fn Headers.read_specifiers(edit self) -> Type {
+  var words = List<Text>(), named = List<Type>()
+  loop {
+    word = copy @source.next().text
+    if word is "struct" | "union" | "enum" {
+      named.push(@read_tagged())
+    } else if word is "const" | "volatile" {
+      _ = @source.advance()
+    } else if is_type_word(word) {
+      words.push(@source.advance())
+    } else if @source.next().is_word() and words.is_empty() and named.is_empty() {
+      named.push(:unknown("the type name {@source.advance()} is unknown"))
+    } else {
+      break
+    }
+  }
+
+  if named.first_where(it => it is :unknown(_)) is some(unknown) { return unknown }
+  if named is [only] and words.is_empty() { return only }
+  if named.is_empty() and basic_type(words.join(" ")) is some(basic) { return basic }
+  :unknown("expected a basic type, a record or a typedef name")
+}
+
+fn basic_type(spelling: Str) -> Type? {
+  var input = scan.new(spelling)
+  words = declarations.read_type_words(edit input)
+  if words == "void" { :void } else { :element(:scalar(try declarations.scalar_named(words))) }
+}
+
+// Reads a type that begins with `struct`, `union` or `enum`.
+fn Headers.read_tagged(edit self) -> Type {
+  if @source.heading() is not none {
+    @pass_over()
+    return :unknown("it has a record inside it")
+  }
+
+  keyword = @source.advance()
+  tag = @source.eat_word() else ""
+  kind = Kind.from_name(keyword) else {
+    if @source.next().text == "\{" { @pass_over() }
+    return :unknown("an enum's size is unknown")
+  }
+
+  if is_name(tag) { :tagged(kind, tag) } else { :unknown("expected a name after `{keyword}`") }
+}
+
+type Step = pointer | array(Count) | function
+
+// Reads a name with the stars and brackets around it, and returns it with its type.
+fn Headers.read_declarator(edit self, base: Type) -> (Text, Type) {
+  var stars: List<Int> = [0]  // for each parenthesis that's open, and the outside
+  loop {
+    if @source.eat("*") {
+      stars[stars.size - 1] += 1
+    } else if @source.eat("(") {
+      stars.push(0)
+    } else if not (@source.eat("const") or @source.eat("volatile")) {
+      break
+    }
+  }
+
+  name = @source.eat_word() else fail @unexpected("a name")
+
+  // These lead outward from the name.
+  var steps = List<Step>()
+  while stars.pop() is some(count) {
+    while @source.next().text is "[" | "(" { steps.push(@read_suffix()) }
+    steps.grow_by(count, :pointer)
+    if not stars.is_empty() { @expect_token(")") }
+  }
+
+  var declared = base
+  for step in reverse steps {
+    declared = match step {
+      :pointer => @types.pointer_to(declared)
+      :array(count) => @types.array_of(declared, count)
+      :function => :unknown("a function pointer's size is unknown")
+    }
+  }
+
+  (name, declared)
+}
+
+fn Headers.read_suffix(edit self) -> Step {
+  start = @source.at
+  @pass_over()
+  if @source.at == start + 1 { fail Refusal { reason: "a bracket is never closed" } }
+  if @source.tokens[start].text == "(" {
+    :function
+  } else {
+    :array(@count(start + 1, @source.at - 1))
+  }
+}
+
+fn Headers.count(self, from: Size, to: Size) -> Count {
+  Count.known(constants.evaluate(@source.tokens[from..to])) catch e { Count.unknown(e.reason) }
+}
+
+fn Headers.expect_token(edit self, text: Str) {
+  if not @source.eat(text) { fail @unexpected("`{text}`") }
+}
+
+fn Headers.unexpected(self, expected: Str) -> Refusal {
+  next = @source.next()
+  Refusal { reason: next.doubt else "expected {expected}, and not `{next.text}`" }
+}
