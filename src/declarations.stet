@@ -339,7 +339,9 @@ pub fn is_name(word: Str) -> Bool {
     and not is_keyword(word)
 }
 
-fn is_keyword(word: Str) -> Bool { is_type_word(word) or qualifiers.has(word) or other_keywords.has(word) }
+fn is_keyword(word: Str) -> Bool {
+  is_type_word(word) or qualifiers.has(word) or other_keywords.has(word)
+}
 
 pub fn is_type_word(word: Str) -> Bool { type_words.has(word) or sign_words.has(word) }
 

@@ -6,10 +6,11 @@ import system
 import ./conflict
 import ./experiment
 import ./family { Family, TooManyNodes }
+import ./headers { Headers }
 import ./notebook { Clash, Notebook }
 import ./prediction
 import ./probe
-import ./record { RecordId }
+import ./record { Record, RecordId }
 import ./report
 import ./search { FieldTypes, Limits, MemberLimit, max_members }
 import ./survivors { Survivors, is_explicable }
@@ -26,6 +27,9 @@ type Command =
   | status(notebook: cli.File)                 // show which rules are settled, and which are open
   | next(notebook: cli.File, Next)             // propose a record to try
   | predict(notebook: cli.File, record: Text)  // lay out a record, given its name or declaration
+  | header(notebook: cli.File, files: Files)   // lay out every record that C headers define
+
+type Files = List<cli.File> where it.size > 0
 
 data Next {
   program: Bool,                       // print a C program that runs the experiment
@@ -39,8 +43,12 @@ Next is cli.Cli {
   program as "--program", members as "--members N", bit_fields as "--bit-fields"
 }
 
-// A mistake holds a message for standard error, and the others a report.
-type Failure = contradiction(Text) | nothing_to_try(Text) | mistake(Text)
+// A report is for standard output, and a message for standard error.
+type Failure =
+  | contradiction(report: Text)
+  | nothing_to_try(report: Text)
+  | mistake(message: Text)
+  | left_out(report: Text, messages: List<Text>)
 
 fn read_notebook(file: cli.File) -> Notebook {
   text = io.read_text(file.path()) catch e { fail Failure.mistake("{e}") }
@@ -105,9 +113,13 @@ fn named_or_declared(edit book: Notebook, text: Str) -> List<RecordId> {
 
 fn predict(take book: Notebook, record: Str) -> Text {
   ids = named_or_declared(edit book, record)
+  predictions(book, book.catalog.records, ids)
+}
+
+// The records needn't be the notebook's.
+fn predictions(book: Notebook, records: [Record], ids: [RecordId]) -> Text {
   var family = Family.new(book.machine)
   left = solve(book, edit family)
-  records = book.catalog.records
   reports = ids.map(id => {
     found = prediction.predict(edit family, left, records, id)
     report.predictions(records[id], found, book.machine)
@@ -116,9 +128,28 @@ fn predict(take book: Notebook, record: Str) -> Text {
   reports.join("\n")
 }
 
+fn header(book: Notebook, files: [cli.File]) -> Text {
+  var found = Headers.new(book.machine)
+  for file in files {
+    contents = io.read(file.path()) catch e { fail Failure.mistake("{e}") }
+    found.read(file.text(), contents) catch e {
+      fail Failure.mistake("{file.text()}, line {e.line}: {e.message}")
+    }
+  }
+
+  if found.listed.is_empty() and found.left_out.is_empty() {
+    fail Failure.mistake("no record is defined in {files.map(file => file.text()).join(", ")}")
+  }
+
+  text = predictions(book, found.records(), found.listed)
+  if found.left_out.is_empty() { return text }
+  fail Failure.left_out(text, found.left_out.map(report.left_out))
+}
+
 fn run(command: Command) -> Text {
   // Nothing is concluded from a notebook unless some rules explain it.
-  claim if command is not :start and (succeeds or fails Failure.nothing_to_try(_)) {
+  claim if command is not :start
+      and (succeeds or fails Failure.nothing_to_try(_) or fails Failure.left_out(_, _)) {
     solve returned _
   }
 
@@ -127,6 +158,7 @@ fn run(command: Command) -> Text {
     :status(file) => status(read_notebook(file))
     :next(file, options) => next(read_notebook(file), options)
     :predict(file, record) => predict(read_notebook(file), record)
+    :header(file, files) => header(read_notebook(file), files)
   } catch TooManyNodes(_) {
     panic("only the copy of a family that scores a record has a limit")
   }
@@ -140,6 +172,11 @@ fn print(text: Str, exit_code: u8) -> u8 {
   }
 
   exit_code
+}
+
+fn complain(messages: [Text]) -> u8 {
+  for message in messages { Log.line("relic: {system.unquoted_line(message)}") }
+  error_code
 }
 
 fn main() -> u8 {
@@ -158,7 +195,11 @@ fn main() -> u8 {
     return match failure {
       :contradiction(text) => print(text, contradiction_code)
       :nothing_to_try(text) => print(text, nothing_to_try_code)
-      :mistake(message) => io.report(error_code, "relic: {system.unquoted_line(message)}")
+      :mistake(message) => complain([message])
+      :left_out(text, messages) => {
+        _ = print(text, error_code)
+        complain(messages)
+      }
     }
   }
 

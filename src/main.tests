@@ -421,3 +421,160 @@ test "a union's measurements count like any others" with scenarios {
     """
   expect_run_on("predict book '{declarations}'", book, CommandResult { stdout })
 }
+
+fn expect_header(book: Str, headers: [(Str, Str)], expected: CommandResult) {
+  scenarios.run(main, autostart: false, files: [("book", book)], () => {
+    for (name, contents) in headers { scenarios.write_file(name, contents) }
+    expect run_command("header book {headers.map(it => it.0).join(" ")}") == expected
+  })
+}
+
+const pdp11 = """
+  CHAR_BIT = 8
+  sizeof short = 2
+  sizeof int = 2
+  sizeof long = 4
+  sizeof pointer = 2
+  struct s \{ char c; };
+  struct a \{ char c; short h; char d; int i; char e; long l; char f; char * p; char g; char v[2]; };
+  a.h = 2
+  a.d = 4
+  a.i = 6
+  a.l = 10
+  a.p = 16
+  a.v = 19
+  sizeof s = 2
+  sizeof a = 22
+
+  """
+
+test "header follows macros and conditionals from one file to the next" with scenarios {
+  site_h = """
+    #define pdp11 1
+
+    """
+  a_h = """
+    #define N 2+3
+    #define SHIFT 3
+    #define BYTES \\
+    \t((1 << SHIFT) - 0x2)
+    #undef SHIFT
+    #define SHIFT 4
+    #if vax
+    #pragma pack(1)
+    #define WORD long
+    #elif defined(pdp11) && !defined KERNEL
+    #define WORD int
+    #else
+    #define WORD char
+    #endif
+    struct b \{
+    \tchar text[N*2];
+    \tchar mode[010];
+    #ifdef KERNEL
+    #if pdp11
+    \tlong lock;
+    #else
+    \tint lock;
+    #endif
+    #endif
+    \tchar map[BYTES];
+    \tWORD count;
+    };
+
+    """
+  stdout = """
+    struct b
+      b.text    certain  0
+      b.mode    certain  8
+      b.map     certain  16
+      b.count   certain  30
+      sizeof b  certain  32
+
+    """
+  expect_header(pdp11, [("site.h", site_h), ("a.h", a_h)], CommandResult { stdout })
+}
+
+test "header names each record that it leaves out, and prints the others" with scenarios {
+  a_h = """
+    enum color \{ red, green };
+    struct cdevsw \{ int (*d_open)(); int d_flags; };
+    struct driver \{ struct cdevsw sw; int unit; };
+    struct lamp \{ enum color c; };
+    struct disk \{ daddr_t first; };
+    struct gauge \{ double level; };
+    struct tty \{ char t_state; struct cdevsw *t_dev; };
+
+    """
+  stdout = """
+    struct tty
+      tty.t_state  certain  0
+      tty.t_dev    certain  2
+      sizeof tty   certain  4
+
+    """
+  stderr = """
+    relic: a.h, line 2: struct cdevsw is left out: a function pointer's size is unknown
+    relic: a.h, line 3: struct driver is left out: it holds struct cdevsw, which is left out
+    relic: a.h, line 4: struct lamp is left out: an enum's size is unknown
+    relic: a.h, line 5: struct disk is left out: the type name daddr_t is unknown
+    relic: a.h, line 6: struct gauge is left out: the notebook doesn't give `sizeof double`
+
+    """
+  expect_header(pdp11, [("a.h", a_h)], CommandResult { exit_code: 2, stdout, stderr })
+}
+
+test "after a mistake in any header, no record is printed" with scenarios {
+  a_h = """
+    struct b \{ char c; int i; };
+
+    """
+  packed_h = """
+    /* On tape. */
+    #pragma pack(1)
+    struct c \{ char c; int i; };
+
+    """
+  stderr = """
+    relic: packed.h, line 2: `#pragma` isn't a directive that relic follows
+
+    """
+  expect_header(pdp11, [("a.h", a_h), ("packed.h", packed_h)], CommandResult {
+    exit_code: 2,
+    stderr,
+  })
+}
+
+test "each header balances by itself, and together they have to define a record" with scenarios {
+  (first, second, message) = each(
+    ("\nstruct a \{ int x;", "};", "a.h, line 2: this `\{` is never closed"),
+    ("#if 1", "#endif", "a.h, line 1: this conditional has no `#endif`"),
+    ("struct a \{ int x; };", "\n\n/*", "b.h, line 3: this comment never ends"),
+    ("struct a;", "", "no record is defined in a.h, b.h"),
+  )
+  expected = CommandResult { exit_code: 2, stderr: "relic: {message}\n" }
+  expect_header(sizes, [("a.h", first), ("b.h", second)], expected)
+}
+
+test "a header that's missing, or whose only record is left out" with scenarios {
+  expect_run("header book x.h", "", CommandResult {
+    exit_code: 2,
+    stderr: "relic: \"x.h\": no such file or folder\n",
+  })
+
+  expect_header(sizes, [("a.h", "struct a \{\nfoo x;\n};")], CommandResult {
+    exit_code: 2,
+    stderr: "relic: a.h, line 1: struct a is left out: the type name foo is unknown (line 2)\n",
+  })
+}
+
+test "header reports a contradiction as usual, whatever it leaves out" with scenarios {
+  book = "CHAR_BIT = 8\nsizeof int = 2\nunion u \{ char c; int i; };\nu.i = 2\n"
+  lines = """
+    No set of rules explains this line:
+      line 4  u.i = 2  the rest of the notebook gives 0
+
+    """
+  text = each("struct b \{ char c; };\n", "struct b \{ foo c; };\n")
+  expect_header(book, [("a.h", text)], CommandResult { exit_code: 1, stdout: lines + blame })
+}

@@ -5,6 +5,7 @@ import ./declarations { declaration }
 import ./diagram { everything }
 import ./experiment { Experiment }
 import ./family { Family }
+import ./headers { LeftOut }
 import ./machine { Machine }
 import ./notebook { Clash, Measurement, Notebook }
 import ./prediction { Prediction }
@@ -60,6 +61,11 @@ pub fn predictions(record: Record, found: [Prediction], machine: Machine) -> Tex
   })
 
   "{record.kind.name} {record.name}\n{indented(rows)}"
+}
+
+pub fn left_out(it: LeftOut) -> Text {
+  cause = if it.cause == it.line { "" } else { " (line {it.cause})" }
+  "{it.file}, line {it.line}: {it.subject} is left out: {it.reason}{cause}"
 }
 
 fn values(prediction: Prediction, record: Record, machine: Machine) -> Text {

@@ -121,10 +121,7 @@ fn Source.heading_at(self, keyword: Size) -> Heading? {
 // such as `struct PACKED tag {`, as the record has to be named.
 fn Source.opening_brace(self, keyword: Size) -> Size? {
   var brace = keyword + 1
-  while @tokens[brace].text == "("
-      or is_plain_word(@tokens[brace]) {
-    brace = @ends[brace]
-  }
+  while @tokens[brace].text == "(" or is_plain_word(@tokens[brace]) { brace = @ends[brace] }
 
   if @tokens[brace].text != "\{" { return none }
   if brace <= keyword + 2 or doubt_on(@tokens[keyword + 1]) is not none { return brace }
