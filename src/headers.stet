@@ -1,7 +1,7 @@
 // Reads the records in the machine's own headers. Each record's braces are either read here, or
 // passed over by `pass_over`, and both ways end with it being listed or named as left out.
 import scan
-import ./constants
+import ./constants { max_nesting }
 import ./declarations { Catalog, Checked, Draft, Refusal, is_name, is_type_word }
 import ./machine { Machine }
 import ./macros { Macros }
@@ -46,7 +46,36 @@ pub fn Headers.read(edit self, file: Str, contents: [u8]) {
   }
 
   while not @source.is_at_end() {
-    if @source.heading() is some(heading) { _ = @read_record(heading) } else { @pass_over() }
+    word = @source.next().text
+    if word is "typedef" | "struct" | "union" or is_type_word(word) {
+      @read_declaration() catch TooDeep(_) { panic("the outermost record isn't inside any") }
+    } else {
+      @pass_over()
+    }
+  }
+}
+
+// Reads a declaration's type, and if it's a typedef, the names that it defines. It stops at
+// anything that it can't read, and leaves that to be passed over.
+fn Headers.read_declaration(edit self) {
+  @source.doubt = none
+  (base, is_typedef) = @read_specifiers()
+  if not is_typedef { return }
+  loop {
+    (name, declared) = @read_declarator(base) catch _ { return }
+    is_readable = @source.next().text is "," | ";"
+    @types.define(
+      name,
+      if @source.doubt is some(doubt) {
+        :unknown(doubt)
+      } else if is_readable {
+        declared
+      } else {
+        :unknown("the typedef of {name} can't be read")
+      },
+    )
+
+    if not @source.eat(",") { return }
   }
 }
 
@@ -67,6 +96,8 @@ fn title(heading: Heading) -> Text {
 
 // Reads a record from its keyword to its closing brace, and returns its type.
 fn Headers.read_record(edit self, heading: Heading) -> Type {
+  max_depth max_nesting
+
   outer_doubt = @source.doubt.take()
   tag = if heading.is_tagged { heading.name } else { none }
   if tag is some(name) {
@@ -75,13 +106,27 @@ fn Headers.read_record(edit self, heading: Heading) -> Type {
 
   @source.enter(heading)
   meaning = Type.element(:record(@list(heading, @read_members(heading)))) catch e {
+    reason = match e {
+      Refusal(refusal) => refusal.reason
+      TooDeep(_) => "records are nested too deeply"
+    }
+
     is_in_body = heading.body < @source.at < heading.close
     cause = if is_in_body { @source.next().line } else { heading.line }
-    @leave_out(title(heading), heading.line, e.reason, cause)
+    @leave_out(title(heading), heading.line, reason, cause)
     Type.unsized("it holds {title(heading)}, which is left out")
   }
 
-  while @source.at < heading.close { @pass_over() }
+  // The records inside one that's left out may still be sound.
+  while @source.at < heading.close {
+    inner = @source.heading() else {
+      @pass_over()
+      continue
+    }
+
+    _ = @read_record(inner) catch TooDeep(_) { @pass_over() }
+  }
+
   _ = @source.advance()
   @source.doubt = outer_doubt
   if tag is some(name) { @types.tags[name] = Tag { kind: heading.kind, meaning } }
@@ -106,7 +151,8 @@ fn Headers.read_members(edit self, heading: Heading) -> Checked {
   check_name(name)
   var draft = Draft.new(heading.kind, name)
   while @source.at < heading.close {
-    base = @read_specifiers()
+    (base, is_typedef) = @read_specifiers()
+    if is_typedef { fail Refusal { reason: "a member can't be a typedef" } }
     loop {
       @read_member(base, edit draft) catch e {
         fail Refusal { reason: @source.doubt else e.reason }
@@ -141,24 +187,32 @@ fn check_name(word: Str) {
   if not is_name(word) { fail Refusal { reason: "expected a name, and not `{word}`" } }
 }
 
-// Reads the type that a declaration begins with.
-fn Headers.read_specifiers(edit self) -> Type {
-  var words = List<Text>(), named = List<Type>()
+// Reads the type that a declaration begins with, and whether it says `typedef`.
+fn Headers.read_specifiers(edit self) -> (Type, Bool) {
+  var words = List<Text>(), named = List<Type>(), is_typedef = false
   loop {
     word = copy @source.next().text
+    has_type = not (words.is_empty() and named.is_empty())
+
+    // For a compiler without `void`, headers say `typedef int void`.
+    is_basic =
+      is_type_word(word) and not (word == "void" and (has_type or @types.typedefs.has(word)))
     if word is "struct" | "union" | "enum" {
       named.push(@read_tagged())
-    } else if word is "const" | "volatile" {
-      _ = @source.advance()
-    } else if is_type_word(word) {
+    } else if word is "const" | "volatile" | "typedef" {
+      if @source.advance() == "typedef" { is_typedef = true }
+    } else if is_basic {
       words.push(@source.advance())
-    } else if @source.next().is_word() and words.is_empty() and named.is_empty() {
-      named.push(:unknown("the type name {@source.advance()} is unknown"))
+    } else if not has_type and @source.eat_word() is some(name) {
+      named.push(@types.typedefs.get(name) else :unknown("the type name {name} is unknown"))
     } else {
-      break
+      return (combined(words, named), is_typedef)
     }
   }
+}
 
+// Returns the type that some words of basic types, and some other types, make together.
+fn combined(words: [Text], named: [Type]) -> Type {
   if named.first_where(it => it is :unknown(_)) is some(unknown) { return unknown }
   if named is [only] and words.is_empty() { return only }
   if named.is_empty() and basic_type(words.join(" ")) is some(basic) { return basic }
@@ -173,11 +227,7 @@ fn basic_type(spelling: Str) -> Type? {
 
 // Reads a type that begins with `struct`, `union` or `enum`.
 fn Headers.read_tagged(edit self) -> Type {
-  if @source.heading() is not none {
-    @pass_over()
-    return :unknown("it has a record inside it")
-  }
-
+  if @source.heading() is some(heading) { return @read_record(heading) }
   keyword = @source.advance()
   tag = @source.eat_word() else ""
   kind = Kind.from_name(keyword) else {

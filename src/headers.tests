@@ -126,3 +126,88 @@ test "a record that's left out has its own line, and that of the cause" {
       .map(it => (it.line, it.cause))
     == [(2, 5)]
 }
+
+test "a typedef name stands for its type, which may be an array or a pointer" {
+  typedefs = "typedef long n, *np, row[3]; typedef row grid[2]; unsigned typedef char byte;"
+    + "typedef byte *text, line[80]; typedef void none; typedef struct later later;"
+  (member, meaning) = each(
+    (`n x`, `long x`),
+    (`const np x`, `int *x`),
+    (`grid x[4]`, `long x[24]`),
+    (`row *x`, `int *x`),
+    (`byte *x`, `char *x`),
+    (`text x[2]`, `char *x[2]`),
+    (`text *x`, `int *x`),
+    (`line *x`, `int *x`),
+    (`none *x`, `char *x`),
+    (`later *x`, `int *x`),
+    (`byte x:8`, `unsigned char x:8`),
+    (`n n, :0`, `long n; unsigned long :0`),
+    (`unsigned byte`, `int byte`),
+  )
+  expect plain("{typedefs} struct a \{ {member}; };") == ["struct a \{ {meaning}; };"]
+}
+
+test "a typedef's tag is looked up when it's used" {
+  expect plain(`typedef struct b t; struct a { t x; }; struct b { t *p; }; struct c { t x; };`) == [
+    `struct b { int *p; };`,
+    `struct c { struct b x; };`,
+    "struct a: struct b has to be declared before it's used",
+  ]
+}
+
+test "a hard typedef only matters to the records that use it" {
+  (typedef, reason) = each(
+    (`typedef int (*t)();`, "a function pointer's size is unknown"),
+    (`typedef enum { no, yes } t;`, "an enum's size is unknown"),
+    (`typedef other *t;`, "the type name other is unknown"),
+    (`typedef char t[N];`, "the value of N is unknown"),
+    (`typedef F(int) t;`, "F is a macro with parameters"),
+    (`F(typedef int t;)`, "F is a macro with parameters"),
+    (`typedef int t __attribute__((aligned(8)));`, "the typedef of t can't be read"),
+    (`typedef int t; typedef long t; typedef int t;`, "the type name t has two meanings"),
+    (`f() { typedef int t; }`, "the type name t is unknown"),
+  )
+  expect plain("#define F(x) x\n{typedef} typedef int u; struct a \{ t x; }; struct b \{ u x; };")
+    == [`struct b { int x; };`, "struct a: {reason}"]
+}
+
+test "a typedef may be repeated, and may define void" {
+  expect plain(`typedef long t; typedef long int t; typedef int void; struct a { t x; void *p; };`)
+    == [`struct a { long x; int *p; };`]
+}
+
+test "records inside others come first, and those without tags may share a name" {
+  expect plain(
+    `typedef struct { union { int x; } u; struct b { int y; } *p; } *ap, a;`
+      + `struct c { union { long z; } u[2]; a one; struct b two; };`
+  )
+    == [
+      `union u { int x; };`,
+      `struct b { int y; };`,
+      `struct ap { union u u; int *p; };`,
+      `union u { long z; };`,
+      `struct c { union u u[2]; struct ap one; struct b two; };`,
+    ]
+
+  expect plain(`struct { int x; } a; struct b { struct a y; };`)
+    == [`struct a { int x; };`, "struct b: struct a has to be declared before it's used"]
+}
+
+test "a record and one inside it are each left out only if they have to be" {
+  expect plain(`struct a { struct b { int x; } y; foo z; struct c { int x; } w; };`)
+    == [`struct b { int x; };`, `struct c { int x; };`, "struct a: the type name foo is unknown"]
+  expect plain("#define F(x) x\n" + `struct a { struct b { F(int) x; } *p; };`)
+    == [`struct a { int *p; };`, "struct b: F is a macro with parameters"]
+  expect plain(`struct a { int x; union { int y; }; };`) == [
+    "a union: it has no tag, and no name is declared with it",
+    "struct a: expected a name, and not `;`",
+  ]
+}
+
+test "records that are nested too deeply are left out, and never overflow the stack" {
+  depth = each(max_nesting, max_nesting + 5)
+  headers = headers_of("struct \{ ".repeat(depth) + "int x;" + " } x;".repeat(depth))
+  expect (headers.listed.size, headers.left_out.size)
+    == if depth == max_nesting { (depth, 0) } else { (0, depth) }
+}

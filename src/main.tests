@@ -578,3 +578,127 @@ test "header reports a contradiction as usual, whatever it leaves out" with scen
   text = each("struct b \{ char c; };\n", "struct b \{ foo c; };\n")
   expect_header(book, [("a.h", text)], CommandResult { exit_code: 1, stdout: lines + blame })
 }
+
+test "header reads typedefs from one file to the next, and has its own names for records"
+    with scenarios {
+  types_h = """
+    typedef long daddr_t;
+    typedef unsigned int ino_t;
+    typedef long time_t, off_t;
+    typedef int label_t[6];
+    #define major(x) (int)(((unsigned)x>>8))
+    #define NOTE "struct no \{ int x; };"
+
+    """
+  dir_h = """
+    #include <sys/types.h>
+    /*#define DIRSIZ 30 /* too long */
+    #ifndef DIRSIZ
+    #define DIRSIZ 14 /* chars */
+    #endif
+    \u{c}
+    struct direct
+    \{
+    \tino_t\td_ino;
+    \tchar\td_name[DIRSIZ];
+    };
+    extern struct direct *readdir();
+    struct a \{
+    \tchar flag;
+    \toff_t size;
+    \tlabel_t saved[2];
+    \ttime_t when;
+    } mount[8];
+
+    """
+  stdout = """
+    struct direct
+      direct.d_ino   certain  0
+      direct.d_name  certain  2
+      sizeof direct  certain  16
+
+    struct a
+      a.flag    certain  0
+      a.size    certain  2
+      a.saved   certain  6
+      a.when    certain  30
+      sizeof a  certain  34
+
+    """
+  expect_header(pdp11, [("types.h", types_h), ("dir.h", dir_h)], CommandResult { stdout })
+}
+
+test "header prints inner records first, and one without a tag under its first name"
+    with scenarios {
+  a_h = """
+    typedef struct \{
+    \tunion \{ char *n_name; long n_strx; char n_text[5]; } n_un;
+    \tchar n_type;
+    \tstruct pair \{ char lo, hi; } n_desc;
+    \tint n_value;
+    } nlist, *nlistp;
+    union block \{ char raw[13]; nlist first; struct pair both[7]; };
+
+    """
+  stdout = """
+    union n_un
+      n_un.n_name  certain  0
+      n_un.n_strx  certain  0
+      n_un.n_text  certain  0
+      sizeof n_un  certain  6
+
+    struct pair
+      pair.lo      certain  0
+      pair.hi      certain  1
+      sizeof pair  certain  2
+
+    struct nlist
+      nlist.n_un     certain  0
+      nlist.n_type   certain  6
+      nlist.n_desc   open     7 (33%) or 8 (67%)
+      nlist.n_value  certain  10
+      sizeof nlist   certain  12
+
+    union block
+      block.raw     certain  0
+      block.first   certain  0
+      block.both    certain  0
+      sizeof block  open     14 (67%) or 16 (33%)
+
+    """
+  expect_header(pdp11, [("a.h", a_h)], CommandResult { stdout })
+}
+
+test "a typedef's pointer has the kind of what it really points to" with scenarios {
+  book = """
+    CHAR_BIT = 8
+    sizeof int = 2
+    sizeof pointer = 6
+    sizeof word pointer = 4
+    struct a \{ char c; char * p; char d; int * q; int i; };
+    a.p = 2
+    a.d = 8
+    a.q = 10
+    a.i = 14
+    sizeof a = 16
+
+    """
+  a_h = """
+    typedef unsigned char byte;
+    typedef byte *caddr_t;
+    typedef struct node node_t;
+    struct node \{ node_t *next; caddr_t text, *lines; byte *end; int key; };
+
+    """
+  stdout = """
+    struct node
+      node.next    certain  0
+      node.text    certain  4
+      node.lines   certain  10
+      node.end     certain  14
+      node.key     certain  20
+      sizeof node  open     22 (75%) or 24 (25%)
+
+    """
+  expect_header(book, [("a.h", a_h)], CommandResult { stdout })
+}

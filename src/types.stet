@@ -16,7 +16,17 @@ pub type Type =
 pub data Tag { kind: Kind, meaning: Type? = none }
 
 // All that the headers have declared so far.
-pub data Types { machine: Machine, catalog: Catalog, tags: Map<Text, Tag> = Map() }
+pub data Types {
+  machine: Machine,
+  catalog: Catalog,
+  tags: Map<Text, Tag> = Map(),
+  typedefs: Map<Text, Type> = Map(),
+}
+
+pub fn Types.define(edit self, name: Str, meaning: Type) {
+  edit known = @typedefs.get_or_insert(name, meaning)
+  if known != meaning { known = :unknown("the type name {name} has two meanings") }
+}
 
 fn Types.resolved(self, it: Type) -> Type {
   :tagged(kind, name) = it else return it
