@@ -3,7 +3,7 @@
 import ./tokens { Token }
 
 // Headers may nest their expressions, and their records, this deep.
-pub const max_nesting = 1000
+pub const max_nesting = 750
 
 pub data Unworkable { reason: Text }
 

@@ -19,9 +19,16 @@ pub type Headers {
   pub readonly listed: List<RecordId> = [],  // the records to predict, by their closing braces
   pub readonly left_out: List<LeftOut> = [],
 
+  // Equal records share an id, so that those that hold them are equal too.
+  ids: Map<Record, RecordId> = Map(),
+
+  // The records that an equal one would repeat, and whether each has a tag.
+  declared: Set<(RecordId, Bool)> = Set(),
+
   // The header that's being read.
   file: Text = "",
   source: Source,
+  is_in_record: Bool = false,
 }
 
 pub fn Headers.new(machine: Machine) -> Headers {
@@ -64,7 +71,7 @@ fn Headers.read_declaration(edit self) {
   loop {
     (name, declared) = @read_declarator(base) catch _ { return }
     is_readable = @source.next().text is "," | ";"
-    @types.define(
+    @types.define_name(
       name,
       if @source.doubt is some(doubt) {
         :unknown(doubt)
@@ -99,13 +106,14 @@ fn Headers.read_record(edit self, heading: Heading) -> Type {
   max_depth max_nesting
 
   outer_doubt = @source.doubt.take()
+  is_inner = replace(edit @is_in_record, true)
   tag = if heading.is_tagged { heading.name } else { none }
   if tag is some(name) {
     _ = @types.tags.get_or_insert(name, Tag { kind: heading.kind })
   }
 
   @source.enter(heading)
-  meaning = Type.element(:record(@list(heading, @read_members(heading)))) catch e {
+  meaning = Type.element(:record(@list(heading, is_inner))) catch e {
     reason = match e {
       Refusal(refusal) => refusal.reason
       TooDeep(_) => "records are nested too deeply"
@@ -129,17 +137,34 @@ fn Headers.read_record(edit self, heading: Heading) -> Type {
 
   _ = @source.advance()
   @source.doubt = outer_doubt
-  if tag is some(name) { @types.tags[name] = Tag { kind: heading.kind, meaning } }
-  meaning
+  @is_in_record = is_inner
+  name = tag else return meaning
+  @types.define_tag(heading.kind, name, meaning)
+  :tagged(heading.kind, name)
 }
 
-fn Headers.list(edit self, heading: Heading, take checked: Checked) -> RecordId {
-  name = checked.record.name
+// Reads a record's members, and lists it unless it repeats an earlier record.
+fn Headers.list(edit self, heading: Heading, is_inner: Bool) -> RecordId {
+  (listed_before, records_before) = (@listed.size, @records().size)
+  checked = @read_members(heading)
+  name = copy checked.record.name
+  known = @ids.get(checked.record)
+  if known is some(id)
+      and @declared.has((id, heading.is_tagged))
+      and (heading.is_tagged or not is_inner) {
+    // The records without tags inside it are repeats too.
+    inside = @listed.split_off(listed_before)
+    @listed.append(inside.filter(inner => inner >= records_before))
+    return id
+  }
+
   if heading.is_tagged and @types.tags[name].meaning is not none {
     fail Refusal { reason: "there's already a record called {name}" }
   }
 
-  id = @types.catalog.add(checked)
+  id = known else @types.catalog.add(checked)
+  @ids[@records()[id]] = id
+  if heading.is_tagged or not is_inner { @declared.add((id, heading.is_tagged)) }
   @listed.push(id)
   id
 }

@@ -211,3 +211,40 @@ test "records that are nested too deeply are left out, and never overflow the st
   expect (headers.listed.size, headers.left_out.size)
     == if depth == max_nesting { (depth, 0) } else { (0, depth) }
 }
+
+test "a record that's repeated is listed once, with the records inside it" {
+  text = each(
+    `struct a { union { int x; } u; struct b { int y; } v; };`,
+    `typedef struct { struct { int x; } in; } t, *tp;`,
+    `typedef struct a t; typedef struct a { t *next; } t;`,
+  )
+  user = `struct user { struct a *p; }; struct other { int x; } v;`
+  expect plain(text + user + text.replace("int", "unsigned") + user) == plain(text + user)
+  expect headers_of(text + text).left_out == []
+  expect plain(`typedef struct a t; typedef struct a { int x; } t; struct b { t y; };`)
+    == [`struct a { int x; };`, `struct b { struct a y; };`]
+}
+
+test "equal records without tags aren't repeats if they're in different records" {
+  inner = `union { int x; } u;`
+  expect plain("struct a \{ {inner} }; struct b \{ {inner} }; {inner}") == [
+    `union u { int x; };`,
+    `struct a { union u u; };`,
+    `union u { int x; };`,
+    `struct b { union u u; };`,
+    `union u { int x; };`,
+  ]
+}
+
+test "once a tag has two meanings, nothing that holds it is guessed at" {
+  (first, second) = (`struct a { int x; };`, `struct a { long x; };`)
+  expect plain(first + second + first + `struct b { struct a x; }; struct c { struct a *p; };`) == [
+    first,
+    `struct c { int *p; };`,
+    "struct a: there's already a record called a",
+    "struct b: the tag a has two meanings",
+  ]
+
+  expect plain(`struct a { foo x; };` + first)
+    == ["struct a: the type name foo is unknown", "struct a: there's already a record called a"]
+}

@@ -23,7 +23,16 @@ pub data Types {
   typedefs: Map<Text, Type> = Map(),
 }
 
-pub fn Types.define(edit self, name: Str, meaning: Type) {
+pub fn Types.define_tag(edit self, kind: Kind, name: Str, meaning: Type) {
+  edit tag = @tags.get_or_insert(name, Tag { kind })
+  if tag.meaning is none {
+    tag = Tag { kind, meaning }
+  } else if tag.meaning != meaning {
+    tag.meaning = :unsized("the tag {name} has two meanings")
+  }
+}
+
+pub fn Types.define_name(edit self, name: Str, meaning: Type) {
   edit known = @typedefs.get_or_insert(name, meaning)
   if known != meaning { known = :unknown("the type name {name} has two meanings") }
 }
