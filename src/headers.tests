@@ -1,4 +1,7 @@
-import ./declarations { declaration }
+import random { Rng }
+import ./declarations { declaration, member_declaration }
+import ./model
+import ./record { Member }
 
 fn word_machine() -> Machine {
   Machine.new(8, [(:short, 2), (:int, 2), (:long, 4), (:pointer, 6), (:word_pointer, 4)])
@@ -247,4 +250,132 @@ test "once a tag has two meanings, nothing that holds it is guessed at" {
 
   expect plain(`struct a { foo x; };` + first)
     == ["struct a: the type name foo is unknown", "struct a: there's already a record called a"]
+}
+
+// Writes records in the many ways that a header might. Macros and typedefs go in `above`.
+type Disguise { rng: Rng, records: List<Record>, above: Text = "", names: Int = 0 }
+
+fn Disguise.new_name(edit self) -> Text {
+  @names += 1
+  "n{@names}"
+}
+
+fn Disguise.number(edit self, n: Int) -> Text {
+  plain = model.pick(edit @rng, [
+    "{n}",
+    "0{n.to_radix(8, 1)}",
+    "0x{n.hex(1)}",
+    "({n} << 2) / 4",
+    "{n + 3} - 3",
+  ])
+  if @rng.chance(0.5) { return plain }
+  name = @new_name()
+  @above.add("#ifndef {name}\n#define {name} \\\n {plain} /* \{ */\n#else\n#pragma no\n#endif\n")
+  name
+}
+
+// Writes a member, with its type either in place or in a chain of typedefs.
+fn Disguise.member(edit self, member: Member, name: Str) -> Text {
+  var start = copy member_declaration(member, "@", @records).cut('@').0.cut(':').0
+  for _ in 0..@rng.below(3) {
+    alias = @new_name()
+    @above.add("typedef {start}{alias};\n")
+    start = "{alias} "
+  }
+
+  match member {
+    :single(_) => "{start}{name};"
+    :array(_, length) if @rng.chance(0.5) => "{start}({name})[1][{@number(length)}];"
+    :array(_, length) => {
+      (alias, count) = (@new_name(), @number(length))
+      @above.add("typedef {start}{alias}[{count}];\n")
+      "{alias} {name};"
+    }
+    :bits(field) => "{start}{name} : {@number(field.width)};"
+    :zero_width(_) => "{start}: {@number(0)};"
+  }
+}
+
+test "however a header writes its records, each is what it is plainly or is left out" (seed: u64) {
+  var rng = random.new(seed)
+  machine = model.random_machine(edit rng)
+  records = model.random_records(edit rng, machine, 6, 5)
+  var disguise = Disguise { rng: random.new(seed), records }
+  var headers = Headers.new(machine), sound = List<Text>(), hard = List<Text>()
+  for record in records {
+    var body =
+      List.filled_by(record.members.size, i => disguise.member(record.members[i], record.names[i]))
+    is_hard = rng.chance(0.15)
+    if is_hard {
+      obstacle = model.pick(edit rng, ["enum e z;", "int (*z)();", "foo z;", "int z[sizeof(int)];"])
+      body.insert(rng.below(body.size + 1), obstacle)
+    }
+
+    titles = record.members.filter_map(it => it.inner()).map(id => "{records[id].kind.name} r{id}")
+    if is_hard or titles.any(it => hard.has(it)) {
+      hard.push("{record.kind.name} {record.name}")
+    } else {
+      sound.push(declaration(record, records))
+    }
+
+    (before, after) = model.pick(edit rng, [
+      ("", ""),
+      ("static ", " v[2]"),
+      ("typedef ", " *p"),
+      ("f() \{ ; } ", " *g()"),
+    ])
+    definition = "{before}{record.kind.name} {record.name}\n\{{body.join("\n")}}{after};"
+    headers.read("a.h", replace(edit disguise.above, "") + definition)
+  }
+
+  found = headers.records()
+  expect headers.listed.map(id => declaration(found[id], found)) == sound
+  expect headers.left_out.map(it => it.subject) == hard
+}
+
+const scraps: List<Text> = [
+  "struct", "union", "enum", "typedef", "int", "char", "void", "const", "x", "t", "2", "sizeof",
+  "*", "(", ")", "[", "]", ":", ",", ";", ";", "=", "'\n", "F(", "__attribute__", "int y;", "t z;",
+]
+
+// Returns random scraps of C, with braces that balance. Each record's tag goes in `tags`.
+fn scrambled(edit rng: Rng, depth: Int, edit tags: List<Text>) -> Text {
+  max_depth 8
+
+  var text = ""
+  for _ in 0..rng.below(7) {
+    if depth == 0 or rng.chance(0.6) {
+      text.add("{model.pick(edit rng, scraps)} ")
+    } else if rng.chance(0.2) {
+      text.add("\{ {scrambled(edit rng, depth - 1, edit tags)}} ")
+    } else {
+      tag = "r{tags.size}"
+      tags.push(tag)
+      text.add("struct {tag} \{ int m; {scrambled(edit rng, rng.below(depth), edit tags)}} {tag}; ")
+    }
+  }
+
+  text
+}
+
+test "whatever surrounds a record, it's listed or named as left out, once" (seed: u64) {
+  var rng = random.new(seed), tags = List<Text>()
+  headers = headers_of(each("", "#define F(...) __VA_ARGS__\n") + scrambled(edit rng, 3, edit tags))
+  named = headers.listed.map(id => "struct {headers.records()[id].name}")
+    + headers.left_out.map(it => it.subject)
+  expect tags.all(tag => named.count(it => it == "struct {tag}") == 1)
+}
+
+test "a damaged header is read or refused, and never panics" (changes: List<(u16, u8)>) {
+  var text = copy (
+    "#define F(a) a##1\n#define N (2+3)\n#if defined N && N\n"
+      + `typedef struct a { union { int x[N]; } *u; int b:3, (*f)(); } t; /* c */ F(t) v = "s";`
+      + "\n#endif\n"
+  ).bytes
+  for (position, byte) in changes.first_items(3) {
+    text[Int(position) % text.size] = if byte < 128 { text[Int(byte) % text.size] } else { byte }
+  }
+
+  var headers = Headers.new(word_machine())
+  headers.read("a.h", text) catch _ { return }
 }
