@@ -78,6 +78,50 @@ def random_records(rng):
     return declarations, f"{headers}{declarations}int main() {{ int at;\n{statements}}}\n"
 
 
+def random_expression(rng, depth):
+    if depth == 0:
+        return rng.choice(["1", "2", "3", "010", "0xB", "SUM"])
+    a, b, c = (random_expression(rng, rng.randrange(depth)) for _ in range(3))
+    operator = rng.choice("+ - * < > <= >= == != & ^ | && ||".split())
+    others = [f"({a})", f"{rng.choice('-~!')} {a}", f"{a} ? {b} : {c}", f"{a} / 2", f"{a} % 3"]
+    shifts = [f"((({a}) & 7) + 1 << 1)", f"({a} >> 1)"]  # C can't shift a negative number left.
+    return rng.choice([f"{a} {operator} {b}"] * 5 + others + shifts)
+
+
+# The same for a header, with unions, typedefs, inner records, macros and conditionals.
+def random_header(rng):
+    header, statements, types = "#define SUM 2+3\n", [], list(TYPES)
+
+    def define(name, holder):
+        kind, members, rows = rng.choice(["struct", "union"]), "", ""
+        for index in range(rng.randint(1, 4)):
+            member, length = f"{name}_{index}", f"[(({random_expression(rng, 3)}) & 3) + 1]"
+            if rng.random() < 0.15:
+                members += f"{define(member, f'{holder}.{member}')} {member};\n"
+            else:
+                one, other = (f"{rng.choice(types)} {member}" for _ in range(2))
+                members += f"#if {random_expression(rng, 3)}\n{one};\n#else\n{other}{length};\n#endif\n"
+            offset = f"offsetof(typeof({holder}), {member})"
+            rows += f'printf("{name}.{member} certain %zu\\n", {offset});\n'
+        size = f'printf("sizeof {name} certain %zu\\n", sizeof {holder});\n'
+        statements.append(f'puts("{kind} {name}");\n{rows}{size}')
+        return f"{kind} {{\n{members}}}"
+
+    for number in range(60):
+        name = f"t{number}"
+        header += f"typedef {define(name, f'(*({name} *) 0)')} {name}, *{name}p, {name}a[2];\n"
+        if number < 4:
+            types += [name, f"{name}p", f"{name}a"]
+    return header, f"#include <stddef.h>\n#include <stdio.h>\n{header}int main() {{{''.join(statements)}}}"
+
+
+def compare(printed, program, flags):
+    predicted = [line for line in words(printed.stdout) if line]
+    actual = words(run_c(program, flags))
+    wrong = [pair for pair in zip(predicted, actual) if pair[0] != pair[1]]
+    assert printed.returncode == 0 and predicted == actual, (flags, wrong[:5], printed.stderr, program)
+
+
 for flags, known in COMPILERS:
     investigate(flags)
     status = words(relic("status", "notebook").stdout)
@@ -86,7 +130,9 @@ for flags, known in COMPILERS:
         assert any(f"{line} ".startswith(f"{fact} ") for line in status), (flags, fact, status)
 
     declarations, program = random_records(random.Random(1))
-    predicted = [line for line in words(relic("predict", "notebook", declarations).stdout) if line]
-    actual = words(run_c(program, flags))
-    wrong = [pair for pair in zip(predicted, actual) if pair[0] != pair[1]]
-    assert predicted == actual, (flags, wrong[:5], declarations)
+    compare(relic("predict", "notebook", declarations), program, flags)
+
+    header, program = random_header(random.Random(1))
+    with open("random.h", "w") as file:
+        file.write(header)
+    compare(relic("header", "notebook", "random.h"), program, flags)
