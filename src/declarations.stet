@@ -71,6 +71,8 @@ pub fn Draft.add(edit self, take name: Text, member: Member, catalog: Catalog) {
 pub fn Draft.finish(take self) -> Checked {
   Draft { kind, name, members, names, taken, largest } = take self
   if taken.is_empty() { fail Refusal { reason: "{name} has no member with a name" } }
+
+  // allow(slow-guard): a union's members are looked over once more, which costs less than reading them.
   Checked { record: Record { kind, name, members, names }, largest }
 }
 
