@@ -10,6 +10,7 @@ put out/ on your PATH.
 | `relic status NOTEBOOK` | Which rules are settled, which are open, and which depend on each other |
 | `relic next NOTEBOOK` | A small record to try next. With `--program`, a C program that measures it |
 | `relic predict NOTEBOOK RECORD` | The layout of a record, given its name or its declaration |
+| `relic header NOTEBOOK FILE...` | The layout of every struct and union that these C headers define |
 
 Run each C program on the old machine, and add what it prints to the notebook, until `next` has
 nothing to propose. With gcc in the old compiler's place and `--bit-fields all`, a handful of
@@ -25,9 +26,9 @@ experiments narrow nearly 10 billion sets of rules to one.
 `next` uses at most 8 members (`--members N`), and only `unsigned` bit fields, as early compilers
 take no others. Pass `--bit-fields all` if yours takes every integer type, or `off` if it has none.
 
-The exit code is 1 for a contradiction, 2 for a mistake in the input, and 3 if `next` has nothing to
-propose. For a contradiction, relic lists the lines that clash, and what the rest of the notebook
-says each should be.
+The exit code is 1 for a contradiction, 2 for a mistake in the input or a record that `header` leaves
+out, and 3 if `next` has nothing to propose. For a contradiction, relic lists the lines that clash,
+and what the rest of the notebook says each should be.
 
 ## The notebook
 
@@ -55,8 +56,13 @@ record that has one. There are two kinds of pointer at most, and pointers of one
 alignment.
 
 Bit 0 is a char's lowest. Enter as much or as little of each record as you know. A member can be a
-basic type, a pointer, an earlier struct, an array or a bit field. Unions, enums, typedefs, function
-pointers and `#pragma` lines are refused.
+basic type, a pointer, an earlier struct or union, an array or a bit field. Enums, typedefs,
+function pointers and `#pragma` lines are refused.
+
+A union is declared and measured like a struct, but can't have a bit field of its own. Every member
+is at 0, and the size is the largest member's, plus trailing padding. Padding and alignment follow
+the same choices as for a struct. The two share one set of names, and the wrong keyword for a
+declared record is a mistake. `next` proposes no unions.
 
 A declaration may be repeated, here or for `predict`, if it has the same members, with the same
 names, in the same order. Spelling that can't affect a layout doesn't matter. So if you run an
@@ -64,6 +70,43 @@ experiment again, add its whole printout: the measurements after each copy belon
 
 Comments are as in C, except that `/*` inside a `/* … */` comment is a mistake, since a forgotten
 `*/` would hide measurements. That goes for the declarations given to `predict` too.
+
+## Headers
+
+`relic header` reads the files in order, and prints each record as `predict` would, in the order of
+the closing braces. One without a tag is printed under the first name that's declared with it. The
+headers' names for records are separate from the notebook's.
+
+It follows `typedef`, `#define`, `#undef`, `#if`, `#ifdef`, `#ifndef`, `#elif`, `#else` and
+`#endif`, and passes over other declarations. Lengths, widths and conditions may use decimal, octal
+and hexadecimal numbers, parentheses and C's integer operators. A comment may hold any bytes.
+
+- **`#include` is passed over,** so list the included files yourself, before those that need them.
+- **No macro is defined beforehand.** If the old compiler predefines any, such as `pdp11` or `unix`,
+  define them in a file of your own and list it first. An unknown name in a condition is 0, so
+  without them relic may read the wrong branch, and can't tell.
+- Define any macro that changes a layout, too. Without its definition, the `PACKED` in
+  `struct t { … } PACKED;` looks like a variable.
+- Arithmetic is exact, and doesn't wrap as the machine's might. An expression can't be worked out if
+  it needs more than 64 bits, divides by zero, has a cast or a character such as `'a'`, or has both
+  a negative value and a number such as `1u`.
+- Records and expressions may nest about 750 deep, and one use of a macro may lead to a million
+  tokens.
+
+A record is left out if it needs any of these:
+- an enum or a function pointer;
+- an unknown type name or length, or a type with no size in the notebook;
+- `sizeof`, or a macro with parameters;
+- an extension such as `__attribute__`, or anything else that a notebook would refuse.
+
+So is one that's defined inside a function, and any record that holds one that's left out, but not
+one that only points to it. Each is named on standard error, with its file, line and reason. The
+others are still printed, and the exit code is 2.
+
+These are mistakes, after which no record is printed: any other directive in a part that's read,
+such as `#pragma`; a condition that can't be worked out, as when it uses a macro with parameters; a
+brace or a conditional that isn't balanced within its file; a comment that never ends; and files
+that define no record.
 
 ## The family of rules
 
@@ -96,7 +139,7 @@ exhaustive, so a better record may exist, even when it finds none.
 
 On four cores, `next` takes about 4 seconds on a new notebook for a 64-bit machine, and up to 80
 seconds and 2 GB if all ten types have unrelated sizes. `status` reads 37,000 measurements in 0.1
-seconds.
+seconds, and `header` reads 40,000 short records in 0.4.
 
 The slow case is a long record with bit fields, while little is settled and only its size is known
 or it's being predicted. 100 members take 6 seconds, and 200 take 45 seconds and 2 GB, counting
@@ -119,13 +162,15 @@ running out of time or memory.
   number of survivors that give it, and no value is left out (`Prediction.is_right`).
 - The measurements count as a contradiction exactly when no set of rules explains them all. No set
   explains the ones that are blamed, and one does as soon as any of those is left out (`suspects`).
-  `status`, `next` and `predict` then print only the report of it, and exit with 1 unless the output
-  is lost (`main`).
-- No two named members of a record share a bit of memory, and none lies outside it. A bit field's
-  bits are counted from the position that's reported for it, under any packing and bit order
-  (`members_are_apart`).
-- An ordinary member goes on its first boundary past the room that's been given out. Which boundary
-  it has is only tested.
+  `status`, `next`, `predict` and `header` then print only the report of it, and exit with 1 unless
+  the output is lost (`main`).
+- No two named members of a struct share a bit of memory, and no member lies outside its struct or
+  union. A bit field's bits are counted from the position that's reported for it, under any packing
+  and bit order (`members_are_apart`).
+- Every member of a union is at 0 (`union_members_are_at_zero`), and the room that they take is the
+  largest one's. The padding after that is only tested.
+- A struct's ordinary member goes on its first boundary past the room that's been given out. Which
+  boundary it has is only tested.
 - No scored finalist leaves fewer survivors on average than the one that's picked. The scores are
   only tested.
 
@@ -140,7 +185,10 @@ running out of time or memory.
   plain model.
 - Reading the notebook, which includes noticing two sizes for one type, telling the two kinds of
   pointer apart, and noticing an unclosed comment or a repeated declaration.
-- That `predict` and `next` work from the survivors of the whole notebook, as `status` is proved to.
+- Reading headers. Random records that are disguised by typedefs, macros and conditionals have to
+  read back as they are plainly, or be left out if they were made hard. Records among random scraps
+  of C each have to be listed or named once. With gcc, a random header's layouts are compared too.
+- That `predict`, `header` and `next` work from the survivors of the whole notebook, as `status` is proved to.
 - The words, line numbers and percentages that are printed, that `predict` has a row for each named
   member and the size, the linked choices' combinations, and what the rest of a notebook gives for a
   blamed line. For random notebooks, these are compared with trying every set of rules on the model,
