@@ -2,16 +2,7 @@
 
 ## Open questions about the spec
 
-- **Is a record that's defined inside a function predicted?** Functions are passed over, but no
-  record may be dropped silently. So we name it as left out. The same goes for one in a parameter
-  list, an initializer or a length.
-- **Does a pointer to an unknown type name, an enum or a function pointer leave its record out?** We
-  say yes, even on a machine with one kind of pointer, as a notebook refuses all three.
-- **What if headers give one tag or typedef name two meanings?** We don't guess which is meant. The
-  second record with that tag is left out, and so is any later record that holds that tag or uses
-  that typedef name. A macro just takes its latest definition.
-- **Is `struct u *p` a mistake if `union u` is only declared further down?** We say no, as `u` wasn't
-  a declared record yet.
+None.
 
 ## Rules that must always hold
 
@@ -27,6 +18,8 @@
 8. Repeating a declaration changes no answer, apart from line numbers.
 9. Each record in a header either gets exactly what `predict` gives for it written out plainly, or
    is named as left out. None is guessed at or silently dropped.
+10. With `--inner`, every named member of every inner record has exactly one row for each path that
+    leads to it, and the other rows keep the values that they have without it.
 
 ## Other rules
 
@@ -65,9 +58,19 @@
 - A finalist that would take too much memory to score is dropped. If all are, `next` searches again
   with one member fewer.
 - A percentage in a prediction is a share of the survivors, and not a probability.
+- With `--inner`, offsets are added up under each survivor in turn. So a sum can be certain while
+  its parts are open, and a sum that no survivor gives is never listed.
 - A record that headers repeat is printed once. Records without tags are separate if they're in
   different records, or have different members, even when they're printed under one name.
 - A record with no tag and no name declared with it is left out.
+- A record that's defined inside a function, a parameter list, an initializer or a length is named
+  as left out.
+- A pointer to an unknown type name, an enum or a function pointer leaves its record out, even on a
+  machine with one kind of pointer.
+- If headers give one tag or typedef name two meanings, neither is guessed at. The second record
+  with that tag is left out, and so is any later record that holds that tag or uses that typedef
+  name. A macro just takes its latest definition.
+- `struct u *p` is no mistake if `union u` is only declared further down.
 - Each header has to balance its own braces and conditionals.
 - A line with only `#` does nothing, and words after `#else` or `#endif` are ignored.
 - As with `predict`, a mistake in the headers is reported before the measurements are solved. If
