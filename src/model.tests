@@ -194,6 +194,20 @@ pub fn random_records(edit rng: Rng, machine: Machine, count: Int, longest: Int)
   records
 }
 
+// The same, but each record also holds the one before it, alone or in an array.
+pub fn nested_records(edit rng: Rng, machine: Machine, count: Int, longest: Int) -> List<Record> {
+  var records = random_records(edit rng, machine, count, longest)
+  for id in 1..count {
+    var members = copy records[id].members
+    held = Element.record(id - 1)
+    member: Member = if rng.chance(0.3) { :array(held, rng.between(1, 3)) } else { :single(held) }
+    members.insert(rng.below(members.size + 1), member)
+    records[id] = numbered(id, members, records[id].kind)
+  }
+
+  records
+}
+
 // A record that can be laid out in a great many ways.
 pub fn long_record(edit rng: Rng, machine: Machine) -> List<Member> {
   var members: List<Member> = [:single(:scalar(:char))]
@@ -244,6 +258,40 @@ pub fn Compiled.readings(self) -> List<(Quantity, Int)> {
 
   readings.push((:size, @size))
   readings
+}
+
+// A row that `--inner` prints. Only a bit field has a bit.
+pub data Row { label: Text, chars: Int, bit: Int? = none }
+
+pub fn inner_rows(records: [Record], compiled: [Compiled], machine: Machine, id: Int) -> List<Row> {
+  rows = member_rows(records, compiled, machine, id)
+  rows.map(row => Row { ..row, label: "{records[id].name}.{row.label}" })
+    + [Row { label: "sizeof {records[id].name}", chars: compiled[id].size }]
+}
+
+fn member_rows(records: [Record], compiled: [Compiled], machine: Machine, id: Int) -> List<Row> {
+  var rows = List<Row>()
+  for index, member in records[id].members {
+    at = compiled[id].positions[index] else continue
+    name = records[id].names[index]
+    if member is :bits(_) {
+      rows.push(Row { label: name, chars: at / machine.char_bits, bit: at % machine.char_bits })
+      continue
+    }
+
+    rows.push(Row { label: name, chars: at })
+    (held, item) = match member {
+      :single(:record(held)) => (held, "")
+      :array(:record(held), _) => (held, "[0]")
+      else => continue
+    }
+
+    for row in member_rows(records, compiled, machine, held) {
+      rows.push(Row { ..row, label: "{name}{item}.{row.label}", chars: at + row.chars })
+    }
+  }
+
+  rows
 }
 
 // A machine whose family is small enough to try in full.

@@ -1,0 +1,67 @@
+// What a row of a prediction is about, which may be a member of an inner record.
+import ./notebook { Quantity }
+import ./record { Record, RecordId }
+
+// The indexes of members that lead into a record, from the outside in. Each one holds a record,
+// alone or in an array, and the next is a member of that.
+pub type Route = List<Size>
+
+// A quantity of the record at the end of a route. Only the outermost record's size is asked for.
+pub data Subject { route: Route = [], quantity: Quantity }
+
+// Lists a record's named members, each followed by those inside it, and then its size.
+pub fn with_inner_members(records: [Record], id: RecordId) -> List<Subject> {
+  // Records can nest more deeply than calls can, so this keeps its own stack.
+  var found = List<Subject>(), pending = List<Subject>()
+  push_members(edit pending, [], records[id])
+  while pending.pop() is some(subject) {
+    if subject.route_inside(records, id) is some(route) {
+      push_members(edit pending, route, records[follow(route, records, id)])
+    }
+
+    found.push(subject)
+  }
+
+  found.push(Subject { quantity: :size })
+  found
+}
+
+// The first member goes on top.
+fn push_members(edit pending: List<Subject>, route: [Size], record: Record) {
+  for index, member in reverse record.members {
+    if member.is_named() { pending.push(Subject { route, quantity: :position(index) }) }
+  }
+}
+
+// Returns the record that a route leads to, from the record `id`.
+pub fn follow(route: [Size], records: [Record], id: RecordId) -> RecordId {
+  var reached = id
+  for index in route { reached = held_by(records[reached], index) }
+  reached
+}
+
+fn held_by(record: Record, index: Size) -> RecordId {
+  record.members[index].inner() else panic("each member on a route holds a record")
+}
+
+// If this is a member that holds a record, returns the route to that record.
+pub fn Subject.route_inside(self, records: [Record], id: RecordId) -> Route? {
+  :position(index) = @quantity else return none
+  if records[follow(@route, records, id)].members[index].inner() is none { return none }
+  @route + [index]
+}
+
+// Returns a label such as `block.body.dir[0].name`.
+pub fn Subject.label(self, records: [Record], id: RecordId) -> Text {
+  if @route.is_empty() { return @quantity.label(records[id]) }
+  :position(last) = @quantity else panic("an inner record's size has no row")
+  var label = copy records[id].name, reached = id
+  for index in @route {
+    record = records[reached]
+    label.add(".{record.names[index]}")
+    if record.members[index] is :array(_, _) { label.add("[0]") }
+    reached = held_by(record, index)
+  }
+
+  label + ".{records[reached].names[last]}"
+}
