@@ -68,7 +68,7 @@ fn predicted_without(
   measurement = measurements[index]
   left = try solve(edit family, records, measurements[..index] + measurements[index + 1..])
   predict(edit family, left, records, measurement.record)
-    .first_where(it => it.quantity == measurement.quantity)
+    .first_where(it => it.subject.quantity == measurement.quantity)
 }
 
 // Each round finds the shortest prefix that contradicts the culprits so far. Its last measurement

@@ -122,7 +122,7 @@ fn predictions(book: Notebook, records: [Record], ids: [RecordId]) -> Text {
   left = solve(book, edit family)
   reports = ids.map(id => {
     found = prediction.predict(edit family, left, records, id)
-    report.predictions(records[id], found, book.machine)
+    report.predictions(records, id, found, book.machine)
   })
 
   reports.join("\n")

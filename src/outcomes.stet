@@ -10,6 +10,7 @@ import ./machine { Machine }
 import ./notebook { Quantity }
 import ./record { Kind, Member, Record, RecordId, is_closed }
 import ./rules { Rules }
+import ./subject { Subject }
 
 // The shapes that each inner record can have.
 type InnerShapes = Map<RecordId, Cases<Shape>>
@@ -124,7 +125,7 @@ pub fn each_quantity(
   start: Subset,
   records: [Record],
   id: RecordId,
-) -> List<(Quantity, Cases<Int>)> {
+) -> List<(Subject, Cases<Int>)> {
   proved require family.is_set(start)
   claim family.keeps(old family)
   claim if succeeds {
@@ -133,7 +134,7 @@ pub fn each_quantity(
 
   inner = inner_shapes(edit family, start, records, id)
   spec before = family
-  var cursors = first_cursors(start), found = List<(Quantity, Cases<Int>)>()
+  var cursors = first_cursors(start), found = List<(Subject, Cases<Int>)>()
   for index, member in records[id].members {
     invariant family.keeps(before) and are_cursors(family, cursors, records, id, index)
     invariant every item: Item {
@@ -167,16 +168,18 @@ pub fn each_quantity(
         }
       }
 
-      prove are_values(family, values, start, records, id, :position(index))
-      found.push((:position(index), values))
+      subject = Subject { quantity: :position(index) }
+      prove are_values(family, values, start, records, id, subject)
+      found.push((subject, values))
     }
   }
 
   values = sizes(edit family, cursors)
   prove every entry in found { are_values(family, entry.1, start, records, id, entry.0) }
 
-  prove are_values(family, values, start, records, id, :size)
-  found.push((:size, values))
+  size = Subject { quantity: :size }
+  prove are_values(family, values, start, records, id, size)
+  found.push((size, values))
   found
 }
 

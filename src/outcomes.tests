@@ -19,8 +19,8 @@ test "values and explanations match trying every set of rules in turn" {
   all_rules = model.small_family()
   readings = all_rules.map(rules => model.compile(records, family.machine, rules)[2].readings())
 
-  for index, (quantity, cases) in each_quantity(edit family, everything, records, 2) {
-    expect quantity == readings[0][index].0
+  for index, (subject, cases) in each_quantity(edit family, everything, records, 2) {
+    expect subject == Subject { quantity: readings[0][index].0 }
     var counts = Map<Int, Int>()
     for reading in readings { counts.increment(reading[index].1) }
     expect Map.of_pairs(cases.map((value, set) => (value, family.count(set)))) == counts

@@ -47,18 +47,18 @@ pub spec fn are_values(
   start: Subset,
   records: [Record],
   id: Int,
-  quantity: Quantity,
+  subject: Subject,
 ) -> Bool {
   family.are_cases(values)
     and family.is_set(start)
     and (every value: Int, item: Item {
       if family.is_in(values, value, item) {
-        family.has(start, item) and quantity.printed_by(family.compiler(records, item), id) == value
+        family.has(start, item) and subject.printed_by(family.compiler(records, item), id) == value
       }
     })
     and every item: Item {
       if family.has(start, item) {
-        quantity.printed_by(family.compiler(records, item), id) is some(value)
+        subject.printed_by(family.compiler(records, item), id) is some(value)
           and values.get(value) is some(set)
           and family.has(set, item)
       }
@@ -72,11 +72,11 @@ proof fn values_are_kept(
   start: Subset,
   records: [Record],
   id: Int,
-  quantity: Quantity,
+  subject: Subject,
 ) {
-  require later.keeps(earlier), are_values(earlier, values, start, records, id, quantity)
+  require later.keeps(earlier), are_values(earlier, values, start, records, id, subject)
 
-  claim are_values(later, values, start, records, id, quantity)
+  claim are_values(later, values, start, records, id, subject)
 }
 
 spec fn has_cursor(

@@ -3,16 +3,16 @@ part prediction_meaning
 
 import ./diagram { Item, Subset, agree_at }
 import ./family { Cases, Family }
-import ./notebook { Quantity }
 import ./outcomes { are_values }
 import ./record { Record, RecordId }
+import ./subject { Subject }
 import ./survivors { Group, Survivors, decide_layout, some_rules_survive }
 
 // A value, and how many survivors give it.
 pub data Share { value: Int, survivors: Int } where survivors > 0
 
 // The shares are in order of value, and account for all the survivors.
-pub data Prediction { quantity: Quantity, survivors: Int, shares: List<Share> }
+pub data Prediction { subject: Subject, survivors: Int, shares: List<Share> }
   where shares.sum(share => share.survivors) == survivors
 
 // Predicts each named member's position, and then the size.
@@ -29,14 +29,14 @@ pub fn predict(
   }
 
   start = survivors.concerning(edit family, records, id)
-  quantities = outcomes.each_quantity(edit family, start.set, records, id)
+  rows = outcomes.each_quantity(edit family, start.set, records, id)
   prove survivors.is_sound(family) and start.joins(family, survivors.groups)
   prove decide_layout(start.levels, family, records, id)
   var found = List<Prediction>()
-  for (quantity, cases) in quantities {
+  for (subject, cases) in rows {
     invariant every prediction in found { prediction.is_right(family, survivors, records, id) }
 
-    prediction = tally(family, survivors, start, quantity, cases)
+    prediction = tally(family, survivors, start, subject, cases)
     proof tally_is_right(family, survivors, start, records, id, cases, prediction)
     found.push(prediction)
   }
@@ -48,10 +48,10 @@ fn tally(
   family: Family,
   survivors: Survivors,
   start: Group,
-  quantity: Quantity,
+  subject: Subject,
   cases: Cases<Int>,
 ) -> Prediction {
-  claim result.quantity == quantity and result.tallies(family, survivors, start, cases)
+  claim result.subject == subject and result.tallies(family, survivors, start, cases)
 
   var shares = List<Share>()
   for value, set in cases {
@@ -64,7 +64,7 @@ fn tally(
   }
 
   shares.sort_by(share => share.value)
-  Prediction { quantity, survivors: survivors.count(family), shares }
+  Prediction { subject, survivors: survivors.count(family), shares }
 }
 
 // Returns the value, if it's certain.

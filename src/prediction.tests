@@ -14,7 +14,7 @@ test "a prediction counts the survivors that give each value, and is certain onl
 
   survivors = solve(edit family, records, measurements) else panic("nothing survived")
   predictions = predict(edit family, survivors, records, 2)
-  expect predictions.map(it => it.quantity) == readings[0].map(it => it.0)
+  expect predictions.map(it => it.subject) == readings[0].map(it => Subject { quantity: it.0 })
   for index, prediction in predictions {
     var counts = Map<Int, Int>()
     for reading in readings { counts.increment(reading[index].1) }

@@ -14,7 +14,7 @@ pub spec fn Prediction.is_right(
   // A value is certain exactly when every survivor would print it.
   (every value: Int {
     (@certain() == value) == every item: Item {
-      if survivors.has(family, item) { prints(family, item, records, id, @quantity, value) }
+      if survivors.has(family, item) { prints(family, item, records, id, @subject, value) }
     }
   })
     // Each share is the number of survivors that would print its value, and no value is left out.
@@ -22,12 +22,12 @@ pub spec fn Prediction.is_right(
     and (every share in @shares {
       share.survivors == items.count(
         item => survivors.has(family, item)
-          and prints(family, item, records, id, @quantity, share.value)
+          and prints(family, item, records, id, @subject, share.value)
       )
     })
     and every item: Item {
       if survivors.has(family, item) {
-        any share in @shares { prints(family, item, records, id, @quantity, share.value) }
+        any share in @shares { prints(family, item, records, id, @subject, share.value) }
       }
     }
 }
@@ -37,10 +37,10 @@ spec fn prints(
   item: Item,
   records: [Record],
   id: Int,
-  quantity: Quantity,
+  subject: Subject,
   value: Int,
 ) -> Bool {
-  quantity.printed_by(family.compiler(records, item), id) == value
+  subject.printed_by(family.compiler(records, item), id) == value
 }
 
 // Whether it has a share for each of the cases.
@@ -86,11 +86,11 @@ proof fn tally_is_right(
   cases: Cases<Int>,
   prediction: Prediction,
 ) {
-  spec quantity = prediction.quantity
+  spec subject = prediction.subject
 
   require survivors.is_sound(family), start.joins(family, survivors.groups)
   require decide_layout(start.levels, family, records, id)
-  require are_values(family, cases, start.set, records, id, quantity)
+  require are_values(family, cases, start.set, records, id, subject)
   require prediction.tallies(family, survivors, start, cases)
 
   claim prediction.is_right(family, survivors, records, id)
@@ -100,14 +100,13 @@ proof fn tally_is_right(
   prove every share in prediction.shares {
     share.survivors == items.count(
       item => survivors.has(family, item)
-        and prints(family, item, records, id, quantity, share.value)
+        and prints(family, item, records, id, subject, share.value)
     )
   } by {
     set = cases[share.value]
     prove every item: Item {
       family.has(set, item)
-        == (family.has(start.set, item)
-          and prints(family, item, records, id, quantity, share.value))
+        == (family.has(start.set, item) and prints(family, item, records, id, subject, share.value))
     }
 
     prove start.has_part(family, set)
@@ -115,20 +114,20 @@ proof fn tally_is_right(
       items,
       item => survivors.has(family, item) and family.has(set, item),
       item => survivors.has(family, item)
-        and prints(family, item, records, id, quantity, share.value),
+        and prints(family, item, records, id, subject, share.value),
     )
   }
 
   prove every item: Item {
     if survivors.has(family, item) {
-      any share in prediction.shares { prints(family, item, records, id, quantity, share.value) }
+      any share in prediction.shares { prints(family, item, records, id, subject, share.value) }
     }
   }
 
   some_rules_survive(family, survivors)
   prove every value: Int {
     if every item: Item {
-      if survivors.has(family, item) { prints(family, item, records, id, quantity, value) }
+      if survivors.has(family, item) { prints(family, item, records, id, subject, value) }
     } {
       prediction.certain() == value
     }

@@ -9,8 +9,9 @@ import ./headers { LeftOut }
 import ./machine { Machine }
 import ./notebook { Clash, Measurement, Notebook }
 import ./prediction { Prediction }
-import ./record { Record }
+import ./record { Record, RecordId }
 import ./search { Limits }
+import ./subject { follow }
 import ./survivors { Group, Survivors }
 import ./wording { describe, series, title }
 
@@ -54,13 +55,14 @@ fn linked(group: Group, edit family: Family) -> Text {
   heading + indented([titles] + rows)
 }
 
-pub fn predictions(record: Record, found: [Prediction], machine: Machine) -> Text {
+pub fn predictions(records: [Record], id: RecordId, found: [Prediction], machine: Machine) -> Text {
   rows: List<List<Text>> = found.map(prediction => {
     verdict = if prediction.certain() is none { "open" } else { "certain" }
-    [prediction.quantity.label(record), verdict, values(prediction, record, machine)]
+    owner = records[follow(prediction.subject.route, records, id)]
+    [prediction.subject.label(records, id), verdict, values(prediction, owner, machine)]
   })
 
-  "{record.kind.name} {record.name}\n{indented(rows)}"
+  "{records[id].kind.name} {records[id].name}\n{indented(rows)}"
 }
 
 pub fn left_out(it: LeftOut) -> Text {
@@ -68,8 +70,10 @@ pub fn left_out(it: LeftOut) -> Text {
   "{it.file}, line {it.line}: {it.subject} is left out: {it.reason}{cause}"
 }
 
-fn values(prediction: Prediction, record: Record, machine: Machine) -> Text {
-  shown = prediction.shares.map(share => prediction.quantity.show(share.value, record, machine))
+// `owner` is the record at the end of the subject's route.
+fn values(prediction: Prediction, owner: Record, machine: Machine) -> Text {
+  quantity = prediction.subject.quantity
+  shown = prediction.shares.map(share => quantity.show(share.value, owner, machine))
   if shown is [only] { return only }
   if shown.size > most_values {
     return "{shown.size.with_commas()} values from {shown[0]} to {shown[shown.size - 1]}"

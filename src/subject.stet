@@ -1,4 +1,7 @@
 // What a row of a prediction is about, which may be a member of an inner record.
+part subject_meaning
+
+import ./layout { Compiler }
 import ./notebook { Quantity }
 import ./record { Record, RecordId }
 

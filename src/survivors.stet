@@ -12,6 +12,7 @@ import ./notebook { Measurement, Quantity, explains }
 import ./outcomes
 import ./record { Record, RecordId, is_closed }
 import ./rules { Answer, Choice }
+import ./subject { Subject }
 
 // The set restricts only the choices at these levels, and isn't empty.
 pub data Group { levels: Levels, set: Subset }

@@ -43,10 +43,10 @@ pub spec fn Survivors.is_sound(self, family: Family) -> Bool {
 
 // Whether the choices at these levels decide all that can be measured of a record.
 pub spec fn decide_layout(levels: Levels, family: Family, records: [Record], id: RecordId) -> Bool {
-  every a: Item, b: Item, quantity: Quantity {
+  every a: Item, b: Item, subject: Subject {
     if agree_at(levels, a, b) {
-      quantity.printed_by(family.compiler(records, a), id)
-        == quantity.printed_by(family.compiler(records, b), id)
+      subject.printed_by(family.compiler(records, a), id)
+        == subject.printed_by(family.compiler(records, b), id)
     }
   }
 }

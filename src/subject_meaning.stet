@@ -1,0 +1,29 @@
+// What routes and subjects mean, for claims.
+part of subject
+
+// The record that a route leads to, or none if some member on it holds no record.
+pub spec fn destination(route: [Size], records: [Record], id: Int) -> Int? {
+  last = route.last() else return id
+  record = try records.get(try destination(route[..route.size - 1], records, id))
+  Int(try (try record.members.get(last)).inner())
+}
+
+// How many chars lie between the start of a record and the start of the one at the end of a route.
+pub spec fn offset_along(route: [Size], compiler: Compiler, id: Int) -> Int? {
+  last = route.last() else return 0
+  before = route[..route.size - 1]
+  holder = try destination(before, compiler.records, id)
+  (try offset_along(before, compiler, id))
+    + try Quantity.position(last).printed_by(compiler, holder)
+}
+
+// What a compiler would print for this subject, counting from the start of the record `id`.
+pub spec fn Subject.printed_by(self, compiler: Compiler, id: Int) -> Int? {
+  if @route.is_empty() { return @quantity.printed_by(compiler, id) }
+  owner = try destination(@route, compiler.records, id)
+  within = try @quantity.printed_by(compiler, owner)
+  chars = try offset_along(@route, compiler, id)
+  record = try compiler.records.get(owner)
+  is_field = @quantity is :position(index) and record.members.get(index) is some(:bits(_))
+  within + if is_field { chars * compiler.machine.char_bits } else { chars }
+}
