@@ -1,7 +1,7 @@
 // Lays out a record under a whole subset of the family at once. Rules that have reached the same
 // cursor are merged after each member, so the work depends on the number of different layouts in
 // progress, and not on the number of rules.
-part outcomes_meaning
+part outcomes_inner, outcomes_meaning
 
 import ./diagram { Item, Subset, nothing }
 import ./family { Cases, Family, gives, rules_of }
@@ -10,7 +10,7 @@ import ./machine { Machine }
 import ./notebook { Quantity }
 import ./record { Kind, Member, Record, RecordId, is_closed }
 import ./rules { Rules }
-import ./subject { Subject }
+import ./subject { Route, Subject, follow, with_inner_members }
 
 // The shapes that each inner record can have.
 type InnerShapes = Map<RecordId, Cases<Shape>>
@@ -133,6 +133,27 @@ pub fn each_quantity(
   }
 
   inner = inner_shapes(edit family, start, records, id)
+  own_values(edit family, start, records, id, inner)
+}
+
+// The same, once the shapes of the records that it holds are known.
+fn own_values(
+  edit family: Family,
+  start: Subset,
+  records: [Record],
+  id: RecordId,
+  inner: InnerShapes,
+) -> List<(Subject, Cases<Int>)> {
+  proved require family.is_set(start) and are_inner_shapes(family, inner, records)
+  proved require every item: Item {
+    if family.has(start, item) { has_inner_shapes(family, inner, records, item) }
+  }
+
+  claim family.keeps(old family)
+  claim if succeeds {
+    every entry in result { are_values(family, entry.1, start, records, id, entry.0) }
+  }
+
   spec before = family
   var cursors = first_cursors(start), found = List<(Subject, Cases<Int>)>()
   for index, member in records[id].members {

@@ -15,12 +15,14 @@ pub data Share { value: Int, survivors: Int } where survivors > 0
 pub data Prediction { subject: Subject, survivors: Int, shares: List<Share> }
   where shares.sum(share => share.survivors) == survivors
 
-// Predicts each named member's position, and then the size.
+// Predicts each named member's position, and then the size. With `shows_inner`, that includes the
+// members of the records inside it.
 pub fn predict(
   edit family: Family,
   survivors: Survivors,
   records: [Record],
   id: RecordId,
+  shows_inner: Bool = false,
 ) -> List<Prediction> {
   proved require survivors.is_sound(family)
   claim family.keeps(old family)
@@ -29,7 +31,12 @@ pub fn predict(
   }
 
   start = survivors.concerning(edit family, records, id)
-  rows = outcomes.each_quantity(edit family, start.set, records, id)
+  rows = if shows_inner {
+    outcomes.each_inner_quantity(edit family, start.set, records, id)
+  } else {
+    outcomes.each_quantity(edit family, start.set, records, id)
+  }
+
   prove survivors.is_sound(family) and start.joins(family, survivors.groups)
   prove decide_layout(start.levels, family, records, id)
   var found = List<Prediction>()
