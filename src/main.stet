@@ -23,11 +23,16 @@ const nothing_to_try_code = 3
 data Options { command: Command }
 
 type Command =
-  | start                                      // print a C program whose output begins a notebook
-  | status(notebook: cli.File)                 // show which rules are settled, and which are open
-  | next(notebook: cli.File, Next)             // propose a record to try
-  | predict(notebook: cli.File, record: Text)  // lay out a record, given its name or declaration
-  | header(notebook: cli.File, files: Files)   // lay out every record that C headers define
+  // print a C program whose output begins a notebook
+  | start
+  // show which rules are settled, and which are open
+  | status(notebook: cli.File)
+  // propose a record to try
+  | next(notebook: cli.File, Next)
+  // lay out a record, given its name or declaration
+  | predict(notebook: cli.File, record: Text, Rows)
+  // lay out every record that C headers define
+  | header(notebook: cli.File, files: Files, Rows)
 
 type Files = List<cli.File> where it.size > 0
 
@@ -37,7 +42,12 @@ data Next {
   bit_fields: FieldTypes = :int,       // the types of bit field that the compiler takes
 }
 
+data Rows {
+  inner: Bool,  // also show where each inner record's members are
+}
+
 Options is cli.Cli { command as "COMMAND" }
+Rows is cli.Cli { inner as "--inner" }
 
 Next is cli.Cli {
   program as "--program", members as "--members N", bit_fields as "--bit-fields"
@@ -111,24 +121,24 @@ fn named_or_declared(edit book: Notebook, text: Str) -> List<RecordId> {
   ids
 }
 
-fn predict(take book: Notebook, record: Str) -> Text {
+fn predict(take book: Notebook, record: Str, rows: Rows) -> Text {
   ids = named_or_declared(edit book, record)
-  predictions(book, book.catalog.records, ids)
+  predictions(book, book.catalog.records, ids, rows)
 }
 
 // The records needn't be the notebook's.
-fn predictions(book: Notebook, records: [Record], ids: [RecordId]) -> Text {
+fn predictions(book: Notebook, records: [Record], ids: [RecordId], rows: Rows) -> Text {
   var family = Family.new(book.machine)
   left = solve(book, edit family)
   reports = ids.map(id => {
-    found = prediction.predict(edit family, left, records, id)
+    found = prediction.predict(edit family, left, records, id, shows_inner: rows.inner)
     report.predictions(records, id, found, book.machine)
   })
 
   reports.join("\n")
 }
 
-fn header(book: Notebook, files: [cli.File]) -> Text {
+fn header(book: Notebook, files: [cli.File], rows: Rows) -> Text {
   var found = Headers.new(book.machine)
   for file in files {
     contents = io.read(file.path()) catch e { fail Failure.mistake("{e}") }
@@ -141,7 +151,7 @@ fn header(book: Notebook, files: [cli.File]) -> Text {
     fail Failure.mistake("no record is defined in {files.map(file => file.text()).join(", ")}")
   }
 
-  text = predictions(book, found.records(), found.listed)
+  text = predictions(book, found.records(), found.listed, rows)
   if found.left_out.is_empty() { return text }
   fail Failure.left_out(text, found.left_out.map(report.left_out))
 }
@@ -157,8 +167,8 @@ fn run(command: Command) -> Text {
     :start => probe.sizes_program
     :status(file) => status(read_notebook(file))
     :next(file, options) => next(read_notebook(file), options)
-    :predict(file, record) => predict(read_notebook(file), record)
-    :header(file, files) => header(read_notebook(file), files)
+    :predict(file, record, rows) => predict(read_notebook(file), record, rows)
+    :header(file, files, rows) => header(read_notebook(file), files, rows)
   } catch TooManyNodes(_) {
     panic("only the copy of a family that scores a record has a limit")
   }

@@ -422,10 +422,10 @@ test "a union's measurements count like any others" with scenarios {
   expect_run_on("predict book '{declarations}'", book, CommandResult { stdout })
 }
 
-fn expect_header(book: Str, headers: [(Str, Str)], expected: CommandResult) {
+fn expect_header(book: Str, headers: [(Str, Str)], expected: CommandResult, options: Str = "") {
   scenarios.run(main, autostart: false, files: [("book", book)], () => {
     for (name, contents) in headers { scenarios.write_file(name, contents) }
-    expect run_command("header book {headers.map(it => it.0).join(" ")}") == expected
+    expect run_command("header book {headers.map(it => it.0).join(" ")} {options}") == expected
   })
 }
 
@@ -701,4 +701,238 @@ test "a typedef's pointer has the kind of what it really points to" with scenari
 
     """
   expect_header(book, [("a.h", a_h)], CommandResult { stdout })
+}
+
+const measured = """
+  CHAR_BIT = 8
+  sizeof int = 2
+  sizeof long = 4
+  sizeof pointer = 2
+  struct s \{ char c; };
+  struct a \{ char c; int i; char d; long l; char e; char * p; char f; char v[2]; char g; char h; struct s x; };
+  struct b \{ unsigned int m:3; unsigned int n:9; unsigned int o:6; int i; };
+  sizeof s = 2
+  a.i = 2
+  a.d = 4
+  a.l = 6
+  a.e = 10
+  a.p = 12
+  a.f = 14
+  a.v = 15
+  a.g = 17
+  a.h = 18
+  a.x = 20
+  sizeof a = 22
+  b.m = 0 bit 0
+  b.n = 0 bit 3
+  b.o = 2 bit 0
+  b.i = 4
+  sizeof b = 6
+
+  """
+
+test "--inner follows a record with its members, and adds no row for anything else" with scenarios {
+  holding = """
+    struct a
+      a.c       certain  0
+      a.i       certain  2
+      a.d       certain  4
+      a.l       certain  6
+      a.e       certain  10
+      a.p       certain  12
+      a.f       certain  14
+      a.v       certain  15
+      a.g       certain  17
+      a.h       certain  18
+      a.x       certain  20
+      a.x.c     certain  20
+      sizeof a  certain  22
+
+    """
+  expect_run_on("predict book a --inner", measured, CommandResult { stdout: holding })
+  plain = """
+    struct b
+      b.m       certain  0 bit 0
+      b.n       certain  0 bit 3
+      b.o       certain  2 bit 0
+      b.i       certain  4
+      sizeof b  certain  6
+
+    """
+  expect_run_on("predict book b --inner", measured, CommandResult { stdout: plain })
+}
+
+test "--inner adds up offsets at any depth, and follows no pointer" with scenarios {
+  declarations = """
+    struct stamp \{ char zone; long secs; };
+    struct node \{ int mode; struct stamp made; long size; };
+    struct dump \{ char kind; struct node file; struct stamp when; struct node *next; };
+    """
+  stdout = """
+    struct stamp
+      stamp.zone    certain  0
+      stamp.secs    certain  2
+      sizeof stamp  certain  6
+
+    struct node
+      node.mode       certain  0
+      node.made       certain  2
+      node.made.zone  certain  2
+      node.made.secs  certain  4
+      node.size       certain  8
+      sizeof node     certain  12
+
+    struct dump
+      dump.kind            certain  0
+      dump.file            certain  2
+      dump.file.mode       certain  2
+      dump.file.made       certain  4
+      dump.file.made.zone  certain  4
+      dump.file.made.secs  certain  6
+      dump.file.size       certain  10
+      dump.when            certain  14
+      dump.when.zone       certain  14
+      dump.when.secs       certain  16
+      dump.next            certain  20
+      sizeof dump          certain  22
+
+    """
+  expect_run_on("predict book '{declarations}' --inner", measured, CommandResult { stdout })
+}
+
+test "--inner moves a bit field's char, and not its bit" with scenarios {
+  declarations = """
+    struct flags \{ unsigned on:1, :9, unit:4; int count; };
+    struct drive \{ long blocks; struct flags state; };
+    """
+  stdout = """
+    struct flags
+      flags.on      certain  0 bit 0
+      flags.unit    certain  1 bit 2
+      flags.count   certain  2
+      sizeof flags  certain  4
+
+    struct drive
+      drive.blocks       certain  0
+      drive.state        certain  4
+      drive.state.on     certain  4 bit 0
+      drive.state.unit   certain  5 bit 2
+      drive.state.count  certain  6
+      sizeof drive       certain  8
+
+    """
+  expect_run_on("predict book '{declarations}' --inner", measured, CommandResult { stdout })
+}
+
+test "header --inner shows the first item of an array of records" with scenarios {
+  a_h = """
+    #define DIRSIZ 14
+    typedef struct \{ int ino; char name[DIRSIZ]; } entry;
+    struct block \{
+    \tlong number;
+    \tunion \{ char raw[96]; entry dir[2][3]; } body;
+    \tint sum;
+    };
+
+    """
+  stdout = """
+    struct entry
+      entry.ino     certain  0
+      entry.name    certain  2
+      sizeof entry  certain  16
+
+    union body
+      body.raw          certain  0
+      body.dir          certain  0
+      body.dir[0].ino   certain  0
+      body.dir[0].name  certain  2
+      sizeof body       certain  96
+
+    struct block
+      block.number            certain  0
+      block.body              certain  4
+      block.body.raw          certain  4
+      block.body.dir          certain  4
+      block.body.dir[0].ino   certain  4
+      block.body.dir[0].name  certain  6
+      block.sum               certain  100
+      sizeof block            certain  102
+
+    """
+  expect_header(measured, [("a.h", a_h)], CommandResult { stdout }, "--inner")
+}
+
+test "header --inner leaves out the same records" with scenarios {
+  a_h = """
+    struct pos \{ char row, col; };
+    struct driver \{ struct pos at; int (*open)(); };
+    struct tty \{ char state; struct pos at; };
+
+    """
+  stdout = """
+    struct pos
+      pos.row     certain  0
+      pos.col     certain  1
+      sizeof pos  certain  2
+
+    struct tty
+      tty.state   certain  0
+      tty.at      certain  2
+      tty.at.row  certain  2
+      tty.at.col  certain  3
+      sizeof tty  certain  4
+
+    """
+  stderr = "relic: a.h, line 2: struct driver is left out: a function pointer's size is unknown\n"
+  expected = CommandResult { exit_code: 2, stdout, stderr }
+  expect_header(measured, [("a.h", a_h)], expected, "--inner")
+}
+
+test "--inner concludes nothing from a contradiction" with scenarios {
+  book = """
+    CHAR_BIT = 8
+    sizeof int = 2
+    struct s \{ char c; };
+    union u \{ struct s x; int i; };
+    u.x = 2
+
+    """
+  lines = """
+    No set of rules explains this line:
+      line 5  u.x = 2  the rest of the notebook gives 0
+
+    """
+  expected = CommandResult { exit_code: 1, stdout: lines + blame }
+  expect_run_on("predict book u --inner", book, expected)
+}
+
+// If int is aligned on 2, then v.n is at 6 and n.b is at 2. If it's on 1, they're at 4 and 1.
+test "--inner lists no sum of offsets that come from different survivors" with scenarios {
+  book = """
+    CHAR_BIT = 8
+    sizeof int = 2
+    struct x \{ char a; };
+    struct t \{ char a, b[1], c; struct x d; };
+    t.b = 1 t.d = 3 sizeof t = 4
+    struct n \{ char a; int b; };
+    struct v \{ char a; int i; char c; struct n n; };
+    """
+  stdout = """
+    struct v
+      v.a       certain  0
+      v.i       open     1 (50%) or 2 (50%)
+      v.c       open     3 (50%) or 4 (50%)
+      v.n       open     4 (50%) or 6 (50%)
+      v.n.a     open     4 (50%) or 6 (50%)
+      v.n.b     open     5 (50%) or 8 (50%)
+      sizeof v  open     7 (50%) or 10 (50%)
+
+    """
+  expect_run_on("predict book v --inner", book, CommandResult { stdout })
+}
+
+test "a notebook takes no path, even with --inner" with scenarios {
+  text = "struct n \{ char a; }; struct v \{ struct n n; };\nv.n.a = 0"
+  stderr = "relic: line 5, column 4: expected `=`\n"
+  expect_run("predict book v --inner", text, CommandResult { exit_code: 2, stderr })
 }

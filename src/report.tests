@@ -148,14 +148,19 @@ fn Study.prediction(self, left: [Rules], id: Int, quantity: Quantity) -> (Text, 
     }
   }
 
+  worded(counts, left.size, value => @show(id, quantity, value))
+}
+
+// The same, given how many of all the survivors give each value.
+fn worded(counts: Map<Int, Int>, total: Int, show: fn(Int) -> Text) -> (Text, Text) {
   found = counts.keys().sorted()
-  shown = found.map(value => @show(id, quantity, value))
+  shown = found.map(show)
   if shown.size == 1 { return ("certain", shown[0]) }
   if shown.size > 6 {
     return ("open", "{shown.size} values from {shown[0]} to {shown[shown.size - 1]}")
   }
 
-  ("open", either(found.map(it => "{@show(id, quantity, it)} ({percent(counts[it], left.size)})")))
+  ("open", either(found.map(it => "{show(it)} ({percent(counts[it], total)})")))
 }
 
 test "predict calls a value certain exactly when all the survivors give it" with scenarios {
@@ -176,6 +181,36 @@ test "predict calls a value certain exactly when all the survivors give it" with
     expect printed.exit_code == 0
     expect sections(printed.stdout) == [("{study.records[id].kind.name} r{id}", expected)]
   }
+}
+
+test "--inner prints a row for each path, with the sums that the survivors give" with scenarios {
+  var rng = random.new(each(0..4))
+  machine = each(model.small_machines())
+  family = model.combinations(model.choices(machine))
+  records = model.nested_records(edit rng, machine, 3, 3)
+  measurements = model.measure_some(edit rng, records[..1], machine, model.pick(edit rng, family))
+  study = Study { machine, records, measurements }
+  tables = study.survivors(family)
+    .map(rules => model.inner_rows(records, model.compile(records, machine, rules), machine, 2))
+
+  bits = machine.char_bits
+  var expected = List<List<Text>>()
+  for index, row in tables[0] {
+    var counts = Map<Int, Int>()
+    for rows in tables {
+      counts.increment(rows[index].chars * bits + (rows[index].bit else 0))
+    }
+
+    (verdict, shown) = worded(counts, tables.size, value => {
+      if row.bit is none { "{value / bits}" } else { "{value / bits} bit {value % bits}" }
+    })
+
+    expected.push([row.label, verdict, shown])
+  }
+
+  printed = study.run("predict book r2 --inner")
+  expect printed.exit_code == 0
+  expect sections(printed.stdout) == [("{records[2].kind.name} r2", expected)]
 }
 
 test "every command shows the lines that contradict each other, and nothing else" with scenarios {
