@@ -169,5 +169,7 @@ pub fn clash(found: Clash) -> Text {
 }
 
 fn indented(rows: [List<Text>]) -> Text {
-  unicode.format_table(rows, []).lines().map(line => "  {line.trim_end()}\n").join("")
+  var text = ""
+  for line in unicode.format_table(rows, []).lines() { text.add("  {line.trim_end()}\n") }
+  text
 }
