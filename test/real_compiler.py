@@ -122,6 +122,33 @@ def compare(printed, program, flags):
     assert printed.returncode == 0 and predicted == actual, (flags, wrong[:5], printed.stderr, program)
 
 
+# Asks gcc where each path leads. `keyword` makes a type of a record's name.
+def compare_paths(printed, declarations, keyword, flags):
+    rows = [line for line in words(printed.stdout) if re.match(r"[rt]\d+\.", line)]
+    assert printed.returncode == 0 and any("[0]." in row for row in rows), printed.stderr
+
+    # An array of the header's array types has one `[0]` in a path, where C needs two.
+    command = ["gcc", "-E", "-x", "c", "-"]
+    plain = subprocess.run(command, input=declarations, capture_output=True, text=True, check=True)
+    grids = re.findall(r"\bt\da (\w+\[)", plain.stdout)
+    statements = ""
+    for row in rows:
+        label = row.split()[0]
+        name, path = label.split(".", 1)
+        path = re.sub(r"\w+\[", lambda it: it[0] + "0][" * (it[0] in grids), path)
+        if " bit " in row:
+            statements += (
+                f"{{ static {keyword} {name} v; char *p = (char *) &v; int at = 0; "
+                f"v.{path} = 1; while (!p[at]) at++; "
+                f'printf("{label} certain %d bit %d\\n", at, __builtin_ctz(p[at])); }}\n'
+            )
+        else:
+            statements += f'printf("{label} certain %zu\\n", offsetof({keyword} {name}, {path}));\n'
+    program = f"#include <stddef.h>\n#include <stdio.h>\n{declarations}int main() {{{statements}}}"
+    actual = words(run_c(program, flags))
+    assert rows == actual, (flags, [pair for pair in zip(rows, actual) if pair[0] != pair[1]][:5])
+
+
 for flags, known in COMPILERS:
     investigate(flags)
     status = words(relic("status", "notebook").stdout)
@@ -131,8 +158,10 @@ for flags, known in COMPILERS:
 
     declarations, program = random_records(random.Random(1))
     compare(relic("predict", "notebook", declarations), program, flags)
+    compare_paths(relic("predict", "notebook", declarations, "--inner"), declarations, "struct", flags)
 
     header, program = random_header(random.Random(1))
     with open("random.h", "w") as file:
         file.write(header)
     compare(relic("header", "notebook", "random.h"), program, flags)
+    compare_paths(relic("header", "notebook", "random.h", "--inner"), header, "", flags)
