@@ -10,7 +10,7 @@ import ./machine { Machine }
 import ./notebook { Quantity }
 import ./record { Kind, Member, Record, RecordId, is_closed }
 import ./rules { Rules }
-import ./subject { Route, Subject, follow, with_inner_members }
+import ./subject { Route, Subject, destination, follow, offset_along, with_inner_members }
 
 // The shapes that each inner record can have.
 type InnerShapes = Map<RecordId, Cases<Shape>>
@@ -151,7 +151,9 @@ fn own_values(
 
   claim family.keeps(old family)
   claim if succeeds {
-    every entry in result { are_values(family, entry.1, start, records, id, entry.0) }
+    every entry in result {
+      entry.0.route.is_empty() and are_values(family, entry.1, start, records, id, entry.0)
+    }
   }
 
   spec before = family

@@ -65,6 +65,120 @@ pub spec fn are_values(
     }
 }
 
+spec fn are_own_values(family: Family, own: OwnValues, start: Subset, records: [Record]) -> Bool {
+  every key, values in own {
+    are_values(family, values, start, records, key.0, Subject { quantity: key.1 })
+  }
+}
+
+// Whether just the rules in `start` are filed, each under its offset for the end of a route.
+spec fn are_offsets(
+  family: Family,
+  offsets: Cases<Int>,
+  start: Subset,
+  records: [Record],
+  id: Int,
+  route: [Size],
+) -> Bool {
+  family.are_cases(offsets)
+    and (every offset: Int, item: Item {
+      if family.is_in(offsets, offset, item) {
+        family.has(start, item)
+          and offset_along(route, family.compiler(records, item), id) == offset
+      }
+    })
+    and every item: Item {
+      if family.has(start, item) {
+        offset_along(route, family.compiler(records, item), id) is some(offset)
+          and offsets.get(offset) is some(set)
+          and family.has(set, item)
+      }
+    }
+}
+
+// Whether each set of rules is filed under just the sums of the outcomes that it had earlier.
+spec fn are_sums(
+  earlier: Family,
+  offsets: Cases<Int>,
+  scale: Int,
+  within: Cases<Int>,
+  later: Family,
+  values: Cases<Int>,
+) -> Bool {
+  has_only_sums(earlier, offsets, scale, within, later, values)
+    and every offset: Int, position: Int, item: Item {
+      if earlier.is_in(offsets, offset, item) and earlier.is_in(within, position, item) {
+        has_value(later, values, offset * scale + position, item)
+      }
+    }
+}
+
+spec fn has_only_sums(
+  earlier: Family,
+  offsets: Cases<Int>,
+  scale: Int,
+  within: Cases<Int>,
+  later: Family,
+  values: Cases<Int>,
+) -> Bool {
+  every sum: Int, item: Item {
+    if later.is_in(values, sum, item) {
+      any offset: Int, position: Int {
+        earlier.is_in(offsets, offset, item)
+          and earlier.is_in(within, position, item)
+          and sum == offset * scale + position
+      }
+    }
+  }
+}
+
+// As `is_in`, for a number that may be too large to be filed.
+spec fn has_value(family: Family, values: Cases<Int>, value: Int, item: Item) -> Bool {
+  values.get(value) is some(set) and family.has(set, item)
+}
+
+proof fn sums_are_values(
+  earlier: Family,
+  later: Family,
+  start: Subset,
+  records: [Record],
+  id: RecordId,
+  subject: Subject,
+  owner: RecordId,
+  offsets: Cases<Int>,
+  scale: Int,
+  within: Cases<Int>,
+  values: Cases<Int>,
+) {
+  require later.keeps(earlier), later.are_cases(values)
+  require are_sums(earlier, offsets, scale, within, later, values)
+  require are_values(earlier, within, start, records, owner, Subject { quantity: subject.quantity })
+  require are_offsets(earlier, offsets, start, records, id, subject.route)
+  require every item: Item {
+    compiler = earlier.compiler(records, item)
+    if offset_along(subject.route, compiler, id) is some(offset)
+        and subject.quantity.printed_by(compiler, owner) is some(position) {
+      subject.printed_by(compiler, id) == offset * scale + position
+    }
+  }
+
+  claim are_values(later, values, start, records, id, subject)
+
+  prove every value: Int, item: Item {
+    if later.is_in(values, value, item) {
+      earlier.has(start, item) and subject.printed_by(earlier.compiler(records, item), id) == value
+    }
+  }
+
+  prove every item: Item {
+    if earlier.has(start, item) {
+      subject.printed_by(earlier.compiler(records, item), id) is some(value)
+        and values.get(value) is some(set)
+        and later.has(set, item)
+    }
+  }
+}
+
 proof fn values_are_kept(
   earlier: Family,
   later: Family,

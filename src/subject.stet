@@ -3,7 +3,7 @@ part subject_meaning
 
 import ./layout { Compiler }
 import ./notebook { Quantity }
-import ./record { Record, RecordId }
+import ./record { Record, RecordId, is_closed }
 
 // The indexes of members that lead into a record, from the outside in. Each one holds a record,
 // alone or in an array, and the next is a member of that.
@@ -38,8 +38,15 @@ fn push_members(edit pending: List<Subject>, route: [Size], record: Record) {
 
 // Returns the record that a route leads to, from the record `id`.
 pub fn follow(route: [Size], records: [Record], id: RecordId) -> RecordId {
+  claim destination(route, records, id) == Int(result)
+
   var reached = id
-  for index in route { reached = held_by(records[reached], index) }
+  for at, index in route {
+    invariant destination(route[..at], records, id) == Int(reached)
+
+    reached = held_by(records[reached], index)
+  }
+
   reached
 }
 
@@ -49,6 +56,13 @@ fn held_by(record: Record, index: Size) -> RecordId {
 
 // If this is a member that holds a record, returns the route to that record.
 pub fn Subject.route_inside(self, records: [Record], id: RecordId) -> Route? {
+  // That record begins where the member does.
+  claim every compiler: Compiler {
+    if result is some(route) and compiler.records == records {
+      offset_along(route, compiler, id) == @printed_by(compiler, id)
+    }
+  }
+
   :position(index) = @quantity else return none
   if records[follow(@route, records, id)].members[index].inner() is none { return none }
   @route + [index]

@@ -27,3 +27,33 @@ pub spec fn Subject.printed_by(self, compiler: Compiler, id: Int) -> Int? {
   is_field = @quantity is :position(index) and record.members.get(index) is some(:bits(_))
   within + if is_field { chars * compiler.machine.char_bits } else { chars }
 }
+
+// Two compilers that agree on a record and those inside it also agree on the sums.
+pub proof fn agree_on_subjects(
+  a: Compiler,
+  b: Compiler,
+  ids: [RecordId],
+  id: RecordId,
+  subject: Subject,
+) {
+  require a.records == b.records, a.machine == b.machine, is_closed(a.records, ids), ids.has(id)
+  require every each in ids, quantity: Quantity {
+    quantity.printed_by(a, each) == quantity.printed_by(b, each)
+  }
+
+  claim subject.printed_by(a, id) == subject.printed_by(b, id)
+
+  agree_on_offsets(a, b, ids, id, subject.route)
+}
+
+proof fn agree_on_offsets(a: Compiler, b: Compiler, ids: [RecordId], id: RecordId, route: [Size]) {
+  require a.records == b.records, is_closed(a.records, ids), ids.has(id)
+  require every each in ids, quantity: Quantity {
+    quantity.printed_by(a, each) == quantity.printed_by(b, each)
+  }
+
+  claim offset_along(route, a, id) == offset_along(route, b, id)
+  claim if destination(route, a.records, id) is some(reached) { ids.any(each => each == reached) }
+
+  if route.size > 0 { agree_on_offsets(a, b, ids, id, route[..route.size - 1]) }
+}

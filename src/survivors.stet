@@ -12,7 +12,7 @@ import ./notebook { Measurement, Quantity, explains }
 import ./outcomes
 import ./record { Record, RecordId, is_closed }
 import ./rules { Answer, Choice }
-import ./subject { Subject }
+import ./subject { Subject, agree_on_subjects }
 
 // The set restricts only the choices at these levels, and isn't empty.
 pub data Group { levels: Levels, set: Subset }
@@ -143,6 +143,7 @@ fn Survivors.narrow(
 
   prove after.is_sound(family) by {
     diagram.only_nothing_is_empty(family.sets, after.set)
+    own_quantities_are_decided(before.levels, joined, records, id)
     prove every a: Item, b: Item {
       if agree_at(before.levels, a, b) {
         outcomes.prints_all(joined.compiler(records, a), id, values)

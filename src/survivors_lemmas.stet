@@ -131,10 +131,10 @@ proof fn needed_levels_decide(
 
   claim decide_layout(levels, family, records, id)
 
-  prove every a: Item, b: Item, quantity: Quantity {
+  prove every a: Item, b: Item, subject: Subject {
     if agree_at(levels, a, b) {
-      quantity.printed_by(family.compiler(records, a), id)
-        == quantity.printed_by(family.compiler(records, b), id)
+      subject.printed_by(family.compiler(records, a), id)
+        == subject.printed_by(family.compiler(records, b), id)
     }
   } by {
     first = family.compiler(records, a)
@@ -148,8 +148,34 @@ proof fn needed_levels_decide(
     }
 
     prove first.rules.answer_to(:tail) == second.rules.answer_to(:tail)
-    count = if quantity is :position(member) { Int(member) } else { first.member_count(id) }
-    layout.unneeded_choices_are_irrelevant(first, second, ids, id, count)
+    prove every each in ids, quantity: Quantity {
+      quantity.printed_by(first, each) == quantity.printed_by(second, each)
+    } by {
+      count = if quantity is :position(member) { Int(member) } else { first.member_count(each) }
+      layout.unneeded_choices_are_irrelevant(first, second, ids, each, count)
+    }
+
+    agree_on_subjects(first, second, ids, id, subject)
+  }
+}
+
+proof fn own_quantities_are_decided(
+  levels: Levels,
+  family: Family,
+  records: [Record],
+  id: RecordId,
+) {
+  require decide_layout(levels, family, records, id)
+
+  claim every a: Item, b: Item, quantity: Quantity {
+    if agree_at(levels, a, b) {
+      quantity.printed_by(family.compiler(records, a), id)
+        == quantity.printed_by(family.compiler(records, b), id)
+    }
+  } by {
+    own = Subject { quantity }
+    prove own.printed_by(family.compiler(records, a), id)
+      == own.printed_by(family.compiler(records, b), id)
   }
 }
 
