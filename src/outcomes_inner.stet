@@ -17,11 +17,22 @@ pub fn each_inner_quantity(
     every entry in result { are_values(family, entry.1, start, records, id, entry.0) }
   }
 
+  claim every subject: Subject {
+    if succeeds {
+      result.count(entry => entry.0 == subject) == Int(subject.needs_row(records, id))
+    }
+  }
+
   own = all_own_values(edit family, start, records, id)
+  subjects = with_inner_members(records, id)
 
   // Where the record at the end of each route so far begins.
   var offsets = Map<Route, Cases<Int>>(), found = List<(Subject, Cases<Int>)>()
-  for subject in with_inner_members(records, id) {
+  for at, subject in subjects {
+    invariant every goal: Subject {
+      found.count(entry => entry.0 == goal) == subjects[..at].count(it => it == goal)
+    }
+
     invariant family.keeps(old family) and are_own_values(family, own, start, records)
     invariant every route, cases in offsets {
       are_offsets(family, cases, start, records, id, route)

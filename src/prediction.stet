@@ -30,6 +30,13 @@ pub fn predict(
     every prediction in result { prediction.is_right(family, survivors, records, id) }
   }
 
+  // Each path to a named member has exactly one row, and so has the size. Nothing else has any.
+  claim every subject: Subject {
+    if succeeds and shows_inner {
+      result.count(it => it.subject == subject) == Int(subject.needs_row(records, id))
+    }
+  }
+
   start = survivors.concerning(edit family, records, id)
   rows = if shows_inner {
     outcomes.each_inner_quantity(edit family, start.set, records, id)
@@ -40,7 +47,11 @@ pub fn predict(
   prove survivors.is_sound(family) and start.joins(family, survivors.groups)
   prove decide_layout(start.levels, family, records, id)
   var found = List<Prediction>()
-  for (subject, cases) in rows {
+  for at, (subject, cases) in rows {
+    invariant every goal: Subject {
+      found.count(it => it.subject == goal) == rows[..at].count(row => row.0 == goal)
+    }
+
     invariant every prediction in found { prediction.is_right(family, survivors, records, id) }
 
     prediction = tally(family, survivors, start, subject, cases)

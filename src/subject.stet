@@ -14,12 +14,44 @@ pub data Subject { route: Route = [], quantity: Quantity }
 
 // Lists a record's named members, each followed by those inside it, and then its size.
 pub fn with_inner_members(records: [Record], id: RecordId) -> List<Subject> {
+  claim every subject: Subject {
+    result.count(it => it == subject) == Int(subject.needs_row(records, id))
+  }
+
   // Records can nest more deeply than calls can, so this keeps its own stack.
   var found = List<Subject>(), pending = List<Subject>()
   push_members(edit pending, [], records[id])
+  prove every goal: Subject {
+    if goal.is_named_member(records, id) { leading_to(pending, goal) == 1 }
+  } by {
+    route_has_named_steps(goal, [], records, id)
+  }
+
   while pending.pop() is some(subject) {
+    invariant every it in found { it.is_named_member(records, id) }
+    invariant every it in pending { it.is_named_member(records, id) }
+
+    // Each member has been found, or else just one pending subject leads to it.
+    invariant every goal: Subject {
+      if goal.is_named_member(records, id) {
+        found.count(it => it == goal) + leading_to(pending, goal) == 1
+      }
+    }
+
+    spec rest = pending
     if subject.route_inside(records, id) is some(route) {
       push_members(edit pending, route, records[follow(route, records, id)])
+    }
+
+    prove every goal: Subject {
+      if goal.is_named_member(records, id) {
+        Int(subject == goal) + leading_to(pending, goal)
+          == Int(subject.leads_to(goal)) + leading_to(rest, goal)
+      }
+    } by {
+      if subject.quantity is :position(index) {
+        route_has_named_steps(goal, subject.route + [index], records, id)
+      }
     }
 
     found.push(subject)
@@ -31,7 +63,30 @@ pub fn with_inner_members(records: [Record], id: RecordId) -> List<Subject> {
 
 // The first member goes on top.
 fn push_members(edit pending: List<Subject>, route: [Size], record: Record) {
+  claim every it in pending {
+    (old pending).has(it)
+      or (it.route == route and it.quantity is :position(index) and is_named_in(record, index))
+  }
+
+  claim every goal: Subject {
+    leading_to(pending, goal)
+      == leading_to(old pending, goal)
+        + Int(goal.step_after(route) is some(step) and is_named_in(record, step))
+  }
+
   for index, member in reverse record.members {
+    invariant every it in pending {
+      (old pending).has(it)
+        or (it.route == route and it.quantity is :position(at) and is_named_in(record, at))
+    }
+
+    invariant every goal: Subject {
+      leading_to(pending, goal)
+        == leading_to(old pending, goal) + Int(
+          goal.step_after(route) is some(step) and step >= index and is_named_in(record, step)
+        )
+    }
+
     if member.is_named() { pending.push(Subject { route, quantity: :position(index) }) }
   }
 }

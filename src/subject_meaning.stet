@@ -28,6 +28,55 @@ pub spec fn Subject.printed_by(self, compiler: Compiler, id: Int) -> Int? {
   within + if is_field { chars * compiler.machine.char_bits } else { chars }
 }
 
+// Whether rule 10 of NOTES.md calls for a row about this subject.
+pub spec fn Subject.needs_row(self, records: [Record], id: Int) -> Bool {
+  @is_named_member(records, id) or (@quantity is :size and @route.is_empty())
+}
+
+spec fn Subject.is_named_member(self, records: [Record], id: Int) -> Bool {
+  @quantity is :position(index)
+    and destination(@route, records, id) is some(owner)
+    and records.get(owner) is some(record)
+    and is_named_in(record, index)
+}
+
+spec fn is_named_in(record: Record, index: Int) -> Bool {
+  record.members.get(index) is some(member) and member.is_named()
+}
+
+// The next member on the way to this subject, if the route is on the way too.
+spec fn Subject.step_after(self, route: [Size]) -> Size? {
+  if not route.is_prefix_of(@route) { return none }
+  if route.size < @route.size { return @route[route.size] }
+  if @quantity is :position(index) { index } else { none }
+}
+
+// Whether the goal is this member, or is inside it.
+spec fn Subject.leads_to(self, goal: Subject) -> Bool {
+  @quantity is :position(index) and goal.step_after(@route) == index
+}
+
+spec fn leading_to(subjects: [Subject], goal: Subject) -> Int {
+  subjects.count(it => it.leads_to(goal))
+}
+
+proof fn route_has_named_steps(goal: Subject, route: [Size], records: [Record], id: Int) {
+  decreases goal.route.size - route.size
+
+  claim if goal.is_named_member(records, id) and route.is_prefix_of(goal.route) {
+    destination(route, records, id) is some(owner)
+      and records.get(owner) is some(record)
+      and goal.step_after(route) is some(step)
+      and is_named_in(record, step)
+  }
+
+  if route.size < goal.route.size and route.is_prefix_of(goal.route) {
+    longer = goal.route[..route.size + 1]
+    route_has_named_steps(goal, longer, records, id)
+    prove longer[..route.size] == route
+  }
+}
+
 // Two compilers that agree on a record and those inside it also agree on the sums.
 pub proof fn agree_on_subjects(
   a: Compiler,
