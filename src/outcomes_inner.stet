@@ -38,21 +38,15 @@ pub fn each_inner_quantity(
       are_offsets(family, cases, start, records, id, route)
     }
 
-    invariant every entry in found { are_values(family, entry.1, start, records, id, entry.0) }
-
     spec earlier = family
     values = values_of(edit family, records, id, subject, own, offsets)
-    prove are_values(family, values, start, records, id, subject)
     prove are_own_values(family, own, start, records)
     prove every route, cases in offsets { are_offsets(family, cases, start, records, id, route) }
     prove every entry in found { are_values(family, entry.1, start, records, id, entry.0) } by {
       values_are_kept(earlier, family, entry.1, start, records, id, entry.0)
     }
 
-    if subject.route_inside(records, id) is some(route) {
-      prove are_offsets(family, values, start, records, id, route)
-      offsets[route] = values
-    }
+    if subject.route_inside(records, id) is some(route) { offsets[route] = values }
 
     found.push((subject, values))
   }

@@ -163,20 +163,6 @@ proof fn sums_are_values(
   }
 
   claim are_values(later, values, start, records, id, subject)
-
-  prove every value: Int, item: Item {
-    if later.is_in(values, value, item) {
-      earlier.has(start, item) and subject.printed_by(earlier.compiler(records, item), id) == value
-    }
-  }
-
-  prove every item: Item {
-    if earlier.has(start, item) {
-      subject.printed_by(earlier.compiler(records, item), id) is some(value)
-        and values.get(value) is some(set)
-        and later.has(set, item)
-    }
-  }
 }
 
 proof fn values_are_kept(

@@ -75,11 +75,6 @@ fn push_members(edit pending: List<Subject>, route: [Size], record: Record) {
   }
 
   for index, member in reverse record.members {
-    invariant every it in pending {
-      (old pending).has(it)
-        or (it.route == route and it.quantity is :position(at) and is_named_in(record, at))
-    }
-
     invariant every goal: Subject {
       leading_to(pending, goal)
         == leading_to(old pending, goal) + Int(

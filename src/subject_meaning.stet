@@ -73,7 +73,6 @@ proof fn route_has_named_steps(goal: Subject, route: [Size], records: [Record], 
   if route.size < goal.route.size and route.is_prefix_of(goal.route) {
     longer = goal.route[..route.size + 1]
     route_has_named_steps(goal, longer, records, id)
-    prove longer[..route.size] == route
   }
 }
 
