@@ -23,6 +23,8 @@ experiments narrow nearly 10 billion sets of rules to one.
       entry.value   open     6 (50%) or 8 (50%)
       sizeof entry  open     14 (50%) or 16 (50%)
 
+`predict` and `header` take `--inner`, which also shows where each inner record's members are.
+
 `next` uses at most 8 members (`--members N`), and only `unsigned` bit fields, as early compilers
 take no others. Pass `--bit-fields all` if yours takes every integer type, or `off` if it has none.
 
@@ -108,6 +110,29 @@ such as `#pragma`; a condition that can't be worked out, as when it uses a macro
 brace or a conditional that isn't balanced within its file; a comment that never ends; and files
 that define no record.
 
+## Inner records
+
+With `--inner`, `predict` and `header` follow the row of a struct or union member with a row for
+each of that record's named members, in order, at any depth.
+
+    $ relic predict examples/minicomputer.txt --inner \
+        'struct stamp { char zone; long secs; }; struct dump { long id; struct stamp when[2][3]; };'
+    …
+    struct dump
+      dump.id            certain  0
+      dump.when          open     4 (56%) or 8 (44%)
+      dump.when[0].zone  open     4 (56%) or 8 (44%)
+      dump.when[0].secs  open     6 (56%) or 10 (44%)
+      sizeof dump        open     40 (56%) or 48 (44%)
+
+Each offset counts from the start of the record in the heading. For a bit field, that changes the
+char and not the bit. The offsets are added up under each survivor, so only the sums that some
+survivor gives are listed.
+
+An array of records shows only its first item, with one `[0]` however many dimensions it has.
+Pointers aren't followed, and only the record in the heading has a `sizeof` row. A notebook doesn't
+take these paths.
+
 ## The family of rules
 
 A set of rules has one answer to each of these. "Settled" and "certain" assume that the compiler is
@@ -141,6 +166,9 @@ On four cores, `next` takes about 4 seconds on a new notebook for a 64-bit machi
 seconds and 2 GB if all ten types have unrelated sizes. `status` reads 37,000 measurements in 0.1
 seconds, and `header` reads 40,000 short records in 0.4.
 
+With `--inner`, the rows double with each level at which a record holds two of the one below. The
+whole report is kept in memory, and 3 million rows take 7 seconds and 2 GB.
+
 The slow case is a long record with bit fields, while little is settled and only its size is known
 or it's being predicted. 100 members take 6 seconds, and 200 take 45 seconds and 2 GB, counting
 those of the records inside it. A contradiction that involves such a record can be as slow in any
@@ -159,7 +187,10 @@ running out of time or memory.
 - A choice is settled exactly when all the survivors agree on it. An open one lists just the answers
   that some survivor gives (`Survivors.verdict`).
 - A predicted value is certain exactly when all the survivors give it. Each value's share is the
-  number of survivors that give it, and no value is left out (`Prediction.is_right`).
+  number of survivors that give it, and no value is left out (`Prediction.is_right`). That holds
+  for an inner record's members too, whose value is the sum of the offsets along their path.
+- With `--inner`, each path to a named member has exactly one prediction, and so has the record's
+  size. There are no others (`predict`). Their order and their labels are only tested.
 - The measurements count as a contradiction exactly when no set of rules explains them all. No set
   explains the ones that are blamed, and one does as soon as any of those is left out (`suspects`).
   `status`, `next`, `predict` and `header` then print only the report of it, and exit with 1 unless
@@ -189,14 +220,16 @@ running out of time or memory.
   read back as they are plainly, or be left out if they were made hard. Records among random scraps
   of C each have to be listed or named once. With gcc, a random header's layouts are compared too.
 - That `predict`, `header` and `next` work from the survivors of the whole notebook, as `status` is proved to.
-- The words, line numbers and percentages that are printed, that `predict` has a row for each named
-  member and the size, the linked choices' combinations, and what the rest of a notebook gives for a
-  blamed line. For random notebooks, these are compared with trying every set of rules on the model,
-  for three small machines. One has words of 3 chars, and one has three types. The survivors are
-  also compared there, and in random slices of six larger machines' families.
+- The words, line numbers and percentages that are printed, that `predict` without `--inner` has a
+  row for each named member and the size, the linked choices' combinations, and what the rest of a
+  notebook gives for a blamed line. For random notebooks, these are compared with trying every set
+  of rules on the model, for three small machines. One has words of 3 chars, and one has three
+  types. The survivors are also compared there, and in random slices of six larger machines'
+  families.
 - That `next` finds a record when there is one, and its scores. They're compared with the model on
   one small machine, and the search with short records on six larger ones.
 - The C programs. The statements that measure a record are run on the model, and one program with
   bit fields is compared with its expected text. The rest needs gcc on x86-64, and is skipped
   without it: whole investigations are played under four layout options, from `relic start` on, and
-  gcc's layouts of other records are then predicted. The programs have been run on no older compiler.
+  gcc's layouts of other records are then predicted, with and without `--inner`. The programs have
+  been run on no older compiler.
