@@ -176,9 +176,9 @@ notebook, since the blamed lines are tried without the others.
 
 ## What's proved, checked and tested
 
-The proofs start from the notebook as it was read, and stop at the values that a report is worded
-from. They take a layout to be what src/layout.stet gives, a member at a time, and the family to be
-the one that src/family.stet lists. They cover runs that finish: they don't rule out a panic, or
+The proofs start from the notebook and the headers as they were read, and stop at the values that a
+report is worded from. They take the family from src/family.stet, and what each set of rules does
+with a member from src/layout.stet. They cover runs that finish: they don't rule out a panic, or
 running out of time or memory.
 
 **Proved**
@@ -186,30 +186,33 @@ running out of time or memory.
   away wrongly, and their number is right (`solve` and `Survivors.count`).
 - A choice is settled exactly when all the survivors agree on it. An open one lists just the answers
   that some survivor gives (`Survivors.verdict`).
-- A predicted value is certain exactly when all the survivors give it. Each value's share is the
-  number of survivors that give it, and no value is left out (`Prediction.is_right`). That holds
-  for an inner record's members too, whose value is the sum of the offsets along their path.
+- A predicted value is certain exactly when all the survivors give it. Otherwise relic finds every
+  value that a survivor gives, and how many give it (`Prediction.is_right`), though it prints only
+  the range if there are more than six. That holds for an inner record's members too, whose value is
+  the sum of the offsets along their path.
 - With `--inner`, each path to a named member has exactly one prediction, and so has the record's
   size. There are no others (`predict`). Their order and their labels are only tested.
 - The measurements count as a contradiction exactly when no set of rules explains them all. No set
   explains the ones that are blamed, and one does as soon as any of those is left out (`suspects`).
-  `status`, `next`, `predict` and `header` then print only the report of it, and exit with 1 unless
-  the output is lost (`main`).
-- No two named members of a struct share a bit of memory, and no member lies outside its struct or
-  union. A bit field's bits are counted from the position that's reported for it, under any packing
-  and bit order (`members_are_apart`).
-- Every member of a union is at 0 (`union_members_are_at_zero`), and the room that they take is the
-  largest one's. The padding after that is only tested.
-- A struct's ordinary member goes on its first boundary past the room that's been given out. Which
-  boundary it has is only tested.
-- No scored finalist leaves fewer survivors on average than the one that's picked. The scores are
-  only tested.
+- If the measurements contradict each other, `status`, `next`, `predict` and `header` conclude
+  nothing from them. They print only the report of it and exit with 1, unless they stop first at a
+  mistake in the input, or the output is lost (`main`).
+- No two named members of a struct share a bit of memory, and no named member lies outside its
+  struct or union. That includes bit fields, at the positions that are reported for them, under any
+  packing and bit order (`members_are_apart`).
+- Every member of a union is at 0 (`union_members_are_at_zero`).
+- Given each member's size and alignment, a union takes the room of its largest member, before
+  trailing padding. A struct's member, unless it's a bit field, goes at the first multiple of its
+  alignment that's past the earlier members (`place_object`). That those sizes and alignments are
+  the right ones is only tested, and so is the amount of trailing padding.
+- Given the finalists' scores, none is better than the one that's picked (`best_of`). That a score
+  measures how many survivors would be left on average is only tested.
 
 **Checked on every call**
-- Before a record is proposed, two sets of rules are laid out directly, without the solver. Both
-  must explain the whole notebook, and they must disagree about the record.
+- Before a record is proposed, relic takes two sets of rules and works out their layouts directly,
+  without the solver. Both must explain the whole notebook, and they must disagree about the record.
 - A prediction's counts add up to the number of survivors.
-- The family asks no question twice and lists no answer twice.
+- The family lists no choice twice, and no answer twice.
 
 **Only tested**
 - That the family and its layouts are those in the table above. They're compared with a separate,
@@ -219,7 +222,8 @@ running out of time or memory.
 - Reading headers. Random records that are disguised by typedefs, macros and conditionals have to
   read back as they are plainly, or be left out if they were made hard. Records among random scraps
   of C each have to be listed or named once. With gcc, a random header's layouts are compared too.
-- That `predict`, `header` and `next` work from the survivors of the whole notebook, as `status` is proved to.
+- That `predict`, `header` and `next` work from the survivors of the whole notebook. For `status`,
+  that's proved.
 - The words, line numbers and percentages that are printed, that `predict` without `--inner` has a
   row for each named member and the size, the linked choices' combinations, and what the rest of a
   notebook gives for a blamed line. For random notebooks, these are compared with trying every set
