@@ -936,3 +936,58 @@ test "a notebook takes no path, even with --inner" with scenarios {
   stderr = "relic: line 5, column 4: expected `=`\n"
   expect_run("predict book v --inner", text, CommandResult { exit_code: 2, stderr })
 }
+
+test "a record with an #include in it is left out, even if that file is listed" with scenarios {
+  a_h = """
+    #include <sys/types.h>
+    struct inode \{
+    \tint i_mode;
+    #include "site.h"
+    \tlong i_size;
+    };
+    struct file \{ char f_flag; struct inode f_node; };
+    struct mount \{ char m_flag; struct inode *m_root; };
+
+    """
+  stdout = """
+    struct mount
+      mount.m_flag  certain  0
+      mount.m_root  certain  2
+      sizeof mount  certain  4
+
+    """
+  stderr = """
+    relic: a.h, line 2: struct inode is left out: the `#include` on line 4 may add to it
+    relic: a.h, line 7: struct file is left out: it holds struct inode, which is left out
+
+    """
+  expected = CommandResult { exit_code: 2, stdout, stderr }
+  expect_header(pdp11, [("site.h", "int i_site;\n"), ("a.h", a_h)], expected)
+}
+
+test "an #include or a _Pragma that no record reads is passed over" with scenarios {
+  a_h = """
+    int table[] = \{
+    #include "table.h"
+    };
+    #define PACK _Pragma("pack(1)")
+    struct buf \{
+    \tchar b_flags;
+    #ifdef KERNEL
+    #include "kbuf.h"
+    \t_Pragma("pack(1)")
+    #endif
+    \tlong b_blkno;
+    };
+    #include "more.h"
+
+    """
+  stdout = """
+    struct buf
+      buf.b_flags  certain  0
+      buf.b_blkno  certain  2
+      sizeof buf   certain  6
+
+    """
+  expect_header(pdp11, [("a.h", a_h)], CommandResult { stdout })
+}
