@@ -333,6 +333,68 @@ test "however a header writes its records, each is what it is plainly or is left
   expect headers.left_out.map(it => it.subject) == hard
 }
 
+// The positions of a declaration's first word, and of the `;` or `=` that it runs up to.
+data Span { tag: Text, first: Int, last: Int }
+
+// A random header, word by word. Its records only point to each other, so each can be left out
+// alone. They're in `spans` in the order of their closing braces.
+type Sketch { rng: Rng, words: List<Text> = [], spans: List<Span> = [] }
+
+fn Sketch.new(seed: u64) -> Sketch {
+  var sketch = Sketch { rng: random.new(seed) }
+  for _ in 0..3 {
+    sketch.add_one_of([
+      "",
+      "int t [ ] = \{ 1 , 2 } ;",
+      "f ( a ) int a ; \{ g ( ) ; }",
+      "int g ( int a ) \{ }",
+      "enum e \{ a , b } ;",
+      "typedef long n ;",
+    ])
+    sketch.declare(["", "typedef", "static", "extern const"], [";", "= \{ 0 , 0 } ;", "= 0 ;"], 2)
+  }
+
+  sketch
+}
+
+fn Sketch.add_one_of(edit self, choices: [Str]) {
+  for word in choices[@rng.below(choices.size)].words() { @words.push(word) }
+}
+
+fn Sketch.declare(edit self, fronts: [Str], endings: [Str], depth: Int) {
+  max_depth 8
+
+  first = @words.size
+  tag = "r{first}"
+  @add_one_of(fronts)
+  @add_one_of(["struct {tag} \{ int m ;", "union {tag} \{ char m [ 2 ] , * n ;"])
+  for _ in 0..@rng.below(depth + 1) { @declare(["", "const"], [";"], depth - 1) }
+  @add_one_of(["} * p{tag}", "} * p{tag} [ 2 ] , * q{tag}", "} ( * p{tag} )"])
+  @spans.push(Span { tag, first, last: @words.size })
+  @add_one_of(endings)
+}
+
+// Reads the header, with some more text before the word at `at`.
+fn Sketch.read_with(self, extra: Str, at: Int) -> Headers {
+  headers_of("{@words[..at].join(" ")} {extra} {@words[at..].join(" ")}")
+}
+
+fn Headers.listed_names(self) -> List<Text> { @listed.map(id => @records()[id].name) }
+
+test "an #include leaves out just the records whose declarations it's in" {
+  sketch = Sketch.new(u64(each(0..20)))
+  for at in 0..=sketch.words.size {
+    headers = sketch.read_with("\n#include <m.h>\n", at)
+    sound = sketch.spans.filter(it => not (it.first < at <= it.last))
+    expect headers.listed_names() == sound.map(it => it.tag)
+    expect headers.left_out.size == sketch.spans.size - sound.size
+    expect headers.left_out.all(it => it.reason.contains("`#include` on line 2"))
+
+    skipped = sketch.read_with("\n#if 0\n#include <m.h>\n#endif\n", at)
+    expect skipped.listed_names() == sketch.spans.map(it => it.tag) and skipped.left_out == []
+  }
+}
+
 const scraps: List<Text> = [
   "struct", "union", "enum", "typedef", "int", "char", "void", "const", "x", "t", "2", "sizeof",
   "*", "(", ")", "[", "]", ":", ",", ";", ";", "=", "'\n", "F(", "__attribute__", "int y;", "t z;",
