@@ -2,7 +2,11 @@
 
 ## Open questions about the spec
 
-None.
+- Is an `#include` "outside every record" if it's in a record's declaration, but not between its
+  braces, as in `struct s { … }`, an `#include` and then `;`? The file could hold an attribute, so
+  relic leaves the record out. That goes from the record's keyword, or a word such as `typedef` just
+  before it, up to the `;` or the initializer. An `#include` in the middle of a typedef that defines
+  no record is passed over, though it could change that type.
 
 ## Rules that must always hold
 
@@ -20,6 +24,7 @@ None.
    is named as left out. None is guessed at or silently dropped.
 10. With `--inner`, every named member of every inner record has exactly one row for each path that
     leads to it, and the other rows keep the values that they have without it.
+11. No record is laid out as if an `#include` in its declaration weren't there.
 
 ## Other rules
 

@@ -83,7 +83,9 @@ It follows `typedef`, `#define`, `#undef`, `#if`, `#ifdef`, `#ifndef`, `#elif`, 
 `#endif`, and passes over other declarations. Lengths, widths and conditions may use decimal, octal
 and hexadecimal numbers, parentheses and C's integer operators. A comment may hold any bytes.
 
-- **`#include` is passed over,** so list the included files yourself, before those that need them.
+- **`#include` isn't followed,** so list the included files yourself, before those that need them.
+  One that's in a record's declaration leaves that record out, even if the file is listed. Any other
+  is passed over, including one in an initializer or in the middle of a plain typedef.
 - **No macro is defined beforehand.** If the old compiler predefines any, such as `pdp11` or `unix`,
   define them in a file of your own and list it first. An unknown name in a condition is 0, so
   without them relic may read the wrong branch, and can't tell.

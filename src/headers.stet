@@ -35,7 +35,7 @@ pub fn Headers.new(machine: Machine) -> Headers {
   Headers {
     macros: Macros.new(),
     types: Types { machine, catalog: Catalog.new() },
-    source: Source.new([]) catch _ { panic("no braces are out of balance") },
+    source: Source.new([], []) catch _ { panic("no braces are out of balance") },
   }
 }
 
@@ -45,7 +45,8 @@ pub fn Headers.records(self) -> [Record] { @types.catalog.records }
 // Reads the next header. It only fails with a Mistake, after which nothing should be predicted.
 pub fn Headers.read(edit self, file: Str, contents: [u8]) {
   @file = file
-  @source = Source.new(preprocessor.preprocess(contents, edit @macros))
+  (tokens, includes) = preprocessor.preprocess(contents, edit @macros)
+  @source = Source.new(tokens, includes)
   for token in copy @source.tokens {
     if token.doubt == macros.too_long {
       @leave_out("any record in {token.text}", token.line, macros.too_long, token.line)

@@ -9,10 +9,11 @@ type Progress = reading | searching | finished
 
 type Conditional { line: Int, progress: Progress, has_else: Bool = false }
 
-// Returns the tokens of the parts that are read, with their macros replaced. The macros carry on
-// from one header to the next.
-pub fn preprocess(header: [u8], edit macros: Macros) -> List<Token> {
+// Returns the tokens of the parts that are read, with their macros replaced, and the line of each
+// `#include` there. The macros carry on from one header to the next.
+pub fn preprocess(header: [u8], edit macros: Macros) -> (List<Token>, List<Int>) {
   var output = List<Token>(), unexpanded = List<Token>(), open = List<Conditional>()
+  var includes = List<Int>()
   for line in take tokens.lines(header) {
     is_read = open.last()?.progress is none | some(:reading)
     if line[0].text != "#" {
@@ -47,7 +48,7 @@ pub fn preprocess(header: [u8], edit macros: Macros) -> List<Token> {
           macros.define(name, directive.rest[1..])
         }
       }
-      "include" => {}
+      "include" => if is_read { includes.push(directive.line) }
       else => if is_read {
         fail directive.mistake("isn't a directive that relic follows")
       }
@@ -58,7 +59,7 @@ pub fn preprocess(header: [u8], edit macros: Macros) -> List<Token> {
     fail Mistake { line: last.line, message: "this conditional has no `#endif`" }
   }
 
-  output + macros.expand(unexpanded, :declarations)
+  (output + macros.expand(unexpanded, :declarations), includes)
 }
 
 type Directive { line: Int, name: Str, rest: [Token] }

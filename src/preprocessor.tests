@@ -3,7 +3,7 @@ import random { Rng }
 // Returns what's read of a header whose lines are separated by `;`, or the mistake in it.
 fn read(header: Str) -> Text {
   var macros = Macros.new()
-  output = preprocess(header.replace(";", "\n"), edit macros) catch e {
+  (output, _) = preprocess(header.replace(";", "\n"), edit macros) catch e {
     return "{e.line}: {e.message}"
   }
 
@@ -19,7 +19,7 @@ test "an unused macro never matters" {
     == "a"
 }
 
-test "includes and empty directives are passed over" {
+test "includes and empty directives give no tokens" {
   expect read("#;#include <sys/types.h>;#include \"it's.h\";a") == "a"
 }
 

@@ -5,6 +5,7 @@ import ./tokens { Mistake, Token }
 pub type Source {
   pub readonly tokens: List<Token>,  // The last one is empty, and is never passed.
   ends: List<Size>,  // the position after each token, or after the bracket that closes it
+  includes: List<Int>,  // the line of each `#include`, in order
   pub readonly at: Size = 0,
   pub doubt: Text? = none,  // the first doubt on a token that was eaten since this was cleared
 }
@@ -17,7 +18,7 @@ pub data Heading {
   is_tagged: Bool,
   body: Size,   // the position after its opening brace
   close: Size,  // that of its closing brace
-  flaw: Text?,  // why what's around its braces rules it out
+  flaw: Text?,  // why it's ruled out, whatever its members are
 }
 
 // Other compilers take these where a variable's name could be, and change the layout.
@@ -25,12 +26,12 @@ const extensions: List<Text> = [
   "__attribute__", "__attribute", "__declspec", "_Packed", "__packed", "__aligned",
 ]
 
-// These can come between a record's closing brace and the first name that's declared with it.
-const before_name: List<Text> = ["*", "(", "const", "volatile", "typedef", "static", "extern"]
+// These can come before a record's keyword, or after its closing brace.
+const modifiers: List<Text> = ["const", "volatile", "typedef", "static", "extern"]
 
 // Fails if the braces don't balance. Any other bracket that isn't closed by the end of its
 // declaration is an ordinary token, so that it can't swallow the next ones.
-pub fn Source.new(take tokens: List<Token>) -> Source {
+pub fn Source.new(take tokens: List<Token>, take includes: List<Int>) -> Source {
   tokens.push(Token { text: "", line: tokens.last()?.line else 1 })
   var ends: List<Size> = List.filled_by(tokens.size, at => at + 1), open = List<Size>()
   for at, token in tokens {
@@ -52,7 +53,7 @@ pub fn Source.new(take tokens: List<Token>) -> Source {
     fail Mistake { line: tokens[last].line, message: "this `\{` is never closed" }
   }
 
-  Source { tokens, ends }
+  Source { tokens, ends, includes }
 }
 
 pub fn Source.next(self) -> read Token { @tokens[@at] }
@@ -104,7 +105,10 @@ fn Source.heading_at(self, keyword: Size) -> Heading? {
   is_tagged = brace > keyword + 1
 
   var declared = close + 1
-  while before_name.has(@tokens[declared].text) { declared += 1 }
+  while @tokens[declared].text is "*" | "(" or modifiers.has(@tokens[declared].text) {
+    declared += 1
+  }
+
   name = @tokens[if is_tagged { brace - 1 } else { declared }]
   Heading {
     kind,
@@ -134,6 +138,13 @@ fn Source.opening_brace(self, keyword: Size) -> Size? {
 
 // `declared` is the position of the first name after the closing brace, if there's one.
 fn Source.flaw(self, keyword: Size, brace: Size, declared: Size) -> Text? {
+  var start = keyword, end = @ends[brace]
+  while start > 0 and modifiers.has(@tokens[start - 1].text) { start -= 1 }
+  while @tokens[end].text is not ";" | "=" | "\{" | "}" | "" { end += 1 }
+  if @include_between(start, end) is some(line) {
+    return "the `#include` on line {line} may add to it"
+  }
+
   if @tokens[..keyword].last() is some(before) and extensions.has(before.text) {
     return doubt_on(before)
   }
@@ -146,6 +157,12 @@ fn Source.flaw(self, keyword: Size, brace: Size, declared: Size) -> Text? {
   first = @tokens[declared]
   if first.text == ";" or (first.is_word() and not @tokens[declared + 1].is_word()) { return none }
   "what follows its closing brace can't be read"
+}
+
+// Returns the line of the first `#include` that's between the tokens at these positions.
+fn Source.include_between(self, start: Size, end: Size) -> Int? {
+  line = try @includes.get(@includes.partition_point(it => it < @tokens[start].line))
+  if line < @tokens[end].line { line } else { none }
 }
 
 fn doubt_on(token: Token) -> Text? {

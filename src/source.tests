@@ -1,4 +1,4 @@
-fn source_of(text: Str) -> Source { Source.new(tokens.lines(text).flat_map(line => line)) }
+fn source_of(text: Str) -> Source { Source.new(tokens.lines(text).flat_map(line => line), []) }
 
 // Lists each record's name, with its flaw if it has one.
 fn records_in(text: Str) -> List<Text> {
