@@ -991,3 +991,48 @@ test "an #include or a _Pragma that no record reads is passed over" with scenari
     """
   expect_header(pdp11, [("a.h", a_h)], CommandResult { stdout })
 }
+
+test "a record without a tag isn't printed under the bare name of an array or a pointer"
+    with scenarios {
+  a_h = """
+    typedef struct \{ int r[1]; } *physadr;
+    struct \{ char c; int n; } tab[10][2], one;
+    union \{ char lo; int all; } word, words[4];
+    struct event \{ long when; } events[5];
+    struct disk \{ long size; struct \{ int start, count; } part[8]; };
+
+    """
+  stdout = """
+    struct physadr[0]
+      physadr[0].r       certain  0
+      sizeof physadr[0]  certain  2
+
+    struct tab[0][0]
+      tab[0][0].c       certain  0
+      tab[0][0].n       certain  2
+      sizeof tab[0][0]  certain  4
+
+    union word
+      word.lo      certain  0
+      word.all     certain  0
+      sizeof word  certain  2
+
+    struct event
+      event.when    certain  0
+      sizeof event  certain  4
+
+    struct part[0]
+      part[0].start   certain  0
+      part[0].count   certain  2
+      sizeof part[0]  certain  4
+
+    struct disk
+      disk.size           certain  0
+      disk.part           certain  4
+      disk.part[0].start  certain  4
+      disk.part[0].count  certain  6
+      sizeof disk         certain  36
+
+    """
+  expect_header(pdp11, [("a.h", a_h)], CommandResult { stdout }, "--inner")
+}
