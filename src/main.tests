@@ -1,5 +1,7 @@
 // These tests run the real main on a simulated machine.
+import random
 import server/scenarios { CommandResult, run_command }
+import ./model
 
 const sizes = "CHAR_BIT = 8\nsizeof int = 2\nsizeof long = 4\n"
 
@@ -1035,4 +1037,36 @@ test "a record without a tag isn't printed under the bare name of an array or a 
 
     """
   expect_header(pdp11, [("a.h", a_h)], CommandResult { stdout }, "--inner")
+}
+
+// Each type is built up from the name outward, so every step takes one `[0]` to undo.
+test "a record without a tag is printed as the expression that reaches it" with scenarios {
+  var rng = random.new(u64(each(0..60))), declarator = "v", label = "v"
+  for _ in 0..rng.below(5) {
+    if rng.chance(0.2) { declarator = "({declarator})" }
+    if rng.chance(0.5) {
+      declarator = "*{model.pick(edit rng, ["", "const "])}{declarator}"
+    } else {
+      if declarator.starts_with("*") { declarator = "({declarator})" }
+      declarator.add(model.pick(edit rng, ["[1]", "[2 * 3]", "[sizeof t[0]]", "[N]"]))
+    }
+
+    label.add("[0]")
+  }
+
+  (before, after) =
+    model.pick(edit rng, [("", ""), ("typedef", ", *w[2]"), ("static", " = \{ t[1] }")])
+  a_h = "struct n \{ int i; }; {before} union \{ struct n m; } {declarator}{after};"
+  stdout = """
+    struct n
+      n.i       certain  0
+      sizeof n  certain  2
+
+    union {label}
+      {label}.m       certain  0
+      {label}.m.i     certain  0
+      sizeof {label}  certain  2
+
+    """
+  expect_header(measured, [("a.h", a_h)], CommandResult { stdout }, "--inner")
 }
