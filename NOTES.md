@@ -67,6 +67,8 @@
   its parts are open, and a sum that no survivor gives is never listed.
 - A record that headers repeat is printed once. Records without tags are separate if they're in
   different records, or have different members, even when they're printed under one name.
+- A function's name gets no `[0]`, so the record in `struct { … } *f();` is printed as `f`. Nor does
+  a name in the message about a record that's left out.
 - A record with no tag and no name declared with it is left out.
 - A record that's defined inside a function, a parameter list, an initializer or a length is named
   as left out.

@@ -76,8 +76,10 @@ Comments are as in C, except that `/*` inside a `/* … */` comment is a mistake
 ## Headers
 
 `relic header` reads the files in order, and prints each record as `predict` would, in the order of
-the closing braces. One without a tag is printed under the first name that's declared with it. The
-headers' names for records are separate from the notebook's.
+the closing braces. One without a tag is printed under the first name that's declared with it. If
+that's an array or a pointer, it gets `[0]` for each dimension and each `*`, so
+`struct { … } tab[10];` has the rows `tab[0].n` and `sizeof tab[0]`. The headers' names for records
+are separate from the notebook's.
 
 It follows `typedef`, `#define`, `#undef`, `#if`, `#ifdef`, `#ifndef`, `#elif`, `#else` and
 `#endif`, and passes over other declarations. Lengths, widths and conditions may use decimal, octal

@@ -13,17 +13,21 @@ import ./types { Count, Tag, Type, Types }
 // `cause` is the line that the reason is about.
 pub data LeftOut { file: Text, line: Int, subject: Text, reason: Text, cause: Int }
 
+// A record to predict, and the name to print it under, such as `tab[0]`. That isn't the record's
+// own name, since `tab[6]` and `tab[2][3]` have to stay the same in a repeated declaration.
+pub data Listed { id: RecordId, name: Text }
+
 pub type Headers {
   macros: Macros,
   types: Types,
-  pub readonly listed: List<RecordId> = [],  // the records to predict, by their closing braces
+  pub readonly listed: List<Listed> = [],  // in the order of their closing braces
   pub readonly left_out: List<LeftOut> = [],
 
   // Equal records share an id, so that those that hold them are equal too.
   ids: Map<Record, RecordId> = Map(),
 
-  // The records that an equal one would repeat, and whether each has a tag.
-  declared: Set<(RecordId, Bool)> = Set(),
+  // The records that an equal one would repeat, with whether each has a tag, and its subscripts.
+  declared: Set<(RecordId, Bool, Int)> = Set(),
 
   // The header that's being read.
   file: Text = "",
@@ -151,11 +155,11 @@ fn Headers.list(edit self, heading: Heading, is_inner: Bool) -> RecordId {
   name = copy checked.record.name
   known = @ids.get(checked.record)
   if known is some(id)
-      and @declared.has((id, heading.is_tagged))
+      and @declared.has((id, heading.is_tagged, heading.subscripts))
       and (heading.is_tagged or not is_inner) {
     // The records without tags inside it are repeats too.
     inside = @listed.split_off(listed_before)
-    @listed.append(inside.filter(inner => inner >= records_before))
+    @listed.append(inside.filter(inner => inner.id >= records_before))
     return id
   }
 
@@ -165,8 +169,11 @@ fn Headers.list(edit self, heading: Heading, is_inner: Bool) -> RecordId {
 
   id = known else @types.catalog.add(checked)
   @ids[@records()[id]] = id
-  if heading.is_tagged or not is_inner { @declared.add((id, heading.is_tagged)) }
-  @listed.push(id)
+  if heading.is_tagged or not is_inner {
+    @declared.add((id, heading.is_tagged, heading.subscripts))
+  }
+
+  @listed.push(Listed { id, name: name + "[0]".repeat(heading.subscripts) })
   id
 }
 

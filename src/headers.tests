@@ -17,7 +17,7 @@ fn headers_of(text: Str) -> Headers {
 fn plain(text: Str) -> List<Text> {
   headers = headers_of(text)
   records = headers.records()
-  headers.listed.map(id => declaration(records[id], records))
+  headers.listed.map(it => declaration(records[it.id], records))
     + headers.left_out.map(it => "{it.subject}: {it.reason}")
 }
 
@@ -108,7 +108,7 @@ test "whatever a notebook would refuse is left out" {
   var catalog = Catalog.new()
   expect catalog.read_all(first + text, word_machine()) fails scan.ParseError { .. }
   headers = headers_of(first + text)
-  expect headers.listed == [0] and headers.left_out.size == 1
+  expect headers.listed.map(it => it.id) == [0] and headers.left_out.size == 1
 }
 
 test "a record that's only made by a macro with parameters, or is in a function, is still named" {
@@ -239,6 +239,29 @@ test "equal records without tags aren't repeats if they're in different records"
   ]
 }
 
+test "a name has no subscripts for a function's parameters, or if it's a function itself" {
+  (declarator, name) = each(
+    (`*f(char *p, int a[2])`, "f"),
+    (`(*(f)())[2]`, "f"),
+    (`(*f)(char *p, int a[2])`, "f[0]"),
+    (`*(*f[2])()`, "f[0][0][0]"),
+    (`t[] { 1, 2 }`, "t[0]"),
+  )
+  expect headers_of("struct \{ int x; } {declarator};").listed_names() == [name]
+}
+
+test "subscripts don't stop a record that holds one from being a repeat" {
+  (one, other) = each(("u[6]", "u[2][3]"), ("*u", "**u"))
+  text = "struct a \{ struct \{ int x; } {one}; };"
+  headers = headers_of(text + text.replace(one, other))
+  expect headers.listed_names() == ["u[0]", "a"] and headers.left_out == []
+}
+
+test "equal records are each listed if they're printed under different names" {
+  text = `struct { int x; } v; struct { int x; } v[2];`
+  expect headers_of(text + text).listed_names() == ["v", "v[0]"]
+}
+
 test "once a tag has two meanings, nothing that holds it is guessed at" {
   (first, second) = (`struct a { int x; };`, `struct a { long x; };`)
   expect plain(first + second + first + `struct b { struct a x; }; struct c { struct a *p; };`) == [
@@ -329,7 +352,7 @@ test "however a header writes its records, each is what it is plainly or is left
   }
 
   found = headers.records()
-  expect headers.listed.map(id => declaration(found[id], found)) == sound
+  expect headers.listed.map(it => declaration(found[it.id], found)) == sound
   expect headers.left_out.map(it => it.subject) == hard
 }
 
@@ -379,7 +402,7 @@ fn Sketch.read_with(self, extra: Str, at: Int) -> Headers {
   headers_of("{@words[..at].join(" ")} {extra} {@words[at..].join(" ")}")
 }
 
-fn Headers.listed_names(self) -> List<Text> { @listed.map(id => @records()[id].name) }
+fn Headers.listed_names(self) -> List<Text> { @listed.map(it => it.name) }
 
 test "an #include leaves out just the records whose declarations it's in" {
   sketch = Sketch.new(u64(each(0..20)))
@@ -423,8 +446,7 @@ fn scrambled(edit rng: Rng, depth: Int, edit tags: List<Text>) -> Text {
 test "whatever surrounds a record, it's listed or named as left out, once" (seed: u64) {
   var rng = random.new(seed), tags = List<Text>()
   headers = headers_of(each("", "#define F(...) __VA_ARGS__\n") + scrambled(edit rng, 3, edit tags))
-  named = headers.listed.map(id => "struct {headers.records()[id].name}")
-    + headers.left_out.map(it => it.subject)
+  named = headers.listed.map(it => "struct {it.name}") + headers.left_out.map(it => it.subject)
   expect tags.all(tag => named.count(it => it == "struct {tag}") == 1)
 }
 

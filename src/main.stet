@@ -6,7 +6,7 @@ import system
 import ./conflict
 import ./experiment
 import ./family { Family, TooManyNodes }
-import ./headers { Headers }
+import ./headers { Headers, Listed }
 import ./notebook { Clash, Notebook }
 import ./prediction
 import ./probe
@@ -123,16 +123,17 @@ fn named_or_declared(edit book: Notebook, text: Str) -> List<RecordId> {
 
 fn predict(take book: Notebook, record: Str, rows: Rows) -> Text {
   ids = named_or_declared(edit book, record)
-  predictions(book, book.catalog.records, ids, rows)
+  records = book.catalog.records
+  predictions(book, records, ids.map(id => Listed { id, name: records[id].name }), rows)
 }
 
 // The records needn't be the notebook's.
-fn predictions(book: Notebook, records: [Record], ids: [RecordId], rows: Rows) -> Text {
+fn predictions(book: Notebook, records: [Record], listed: [Listed], rows: Rows) -> Text {
   var family = Family.new(book.machine)
   left = solve(book, edit family)
-  reports = ids.map(id => {
-    found = prediction.predict(edit family, left, records, id, shows_inner: rows.inner)
-    report.predictions(records, id, found, book.machine)
+  reports = listed.map(it => {
+    found = prediction.predict(edit family, left, records, it.id, shows_inner: rows.inner)
+    report.predictions(records, it, found, book.machine)
   })
 
   reports.join("\n")

@@ -41,7 +41,8 @@ test "an inner member's offsets are added up under each survivor in turn" {
 
   survivors = solve(edit family, records, measurements) else panic("nothing survived")
   predictions = predict(edit family, survivors, records, 2, shows_inner: true)
-  expect predictions.map(it => it.subject.label(records, 2)) == tables[0].map(row => row.label)
+  expect predictions.map(it => it.subject.label("r2", records, 2))
+    == tables[0].map(row => row.label)
   for index, prediction in predictions {
     var counts = Map<Int, Int>()
     for rows in tables {

@@ -5,11 +5,11 @@ import ./declarations { declaration }
 import ./diagram { everything }
 import ./experiment { Experiment }
 import ./family { Family }
-import ./headers { LeftOut }
+import ./headers { LeftOut, Listed }
 import ./machine { Machine }
 import ./notebook { Clash, Measurement, Notebook }
 import ./prediction { Prediction }
-import ./record { Record, RecordId }
+import ./record { Record }
 import ./search { Limits }
 import ./subject { follow }
 import ./survivors { Group, Survivors }
@@ -55,14 +55,14 @@ fn linked(group: Group, edit family: Family) -> Text {
   heading + indented([titles] + rows)
 }
 
-pub fn predictions(records: [Record], id: RecordId, found: [Prediction], machine: Machine) -> Text {
+pub fn predictions(records: [Record], it: Listed, found: [Prediction], machine: Machine) -> Text {
   rows: List<List<Text>> = found.map(prediction => {
     verdict = if prediction.certain() is none { "open" } else { "certain" }
-    owner = records[follow(prediction.subject.route, records, id)]
-    [prediction.subject.label(records, id), verdict, values(prediction, owner, machine)]
+    owner = records[follow(prediction.subject.route, records, it.id)]
+    [prediction.subject.label(it.name, records, it.id), verdict, values(prediction, owner, machine)]
   })
 
-  "{records[id].kind.name} {records[id].name}\n{indented(rows)}"
+  "{records[it.id].kind.name} {it.name}\n{indented(rows)}"
 }
 
 pub fn left_out(it: LeftOut) -> Text {

@@ -16,9 +16,10 @@ pub data Heading {
   line: Int,
   name: Text?,  // its tag, or else the first name that's declared with it
   is_tagged: Bool,
-  body: Size,   // the position after its opening brace
-  close: Size,  // that of its closing brace
-  flaw: Text?,  // why it's ruled out, whatever its members are
+  subscripts: Int,  // how many times `[0]` has to follow that name, to reach the record
+  body: Size,       // the position after its opening brace
+  close: Size,      // that of its closing brace
+  flaw: Text?,      // why it's ruled out, whatever its members are
 }
 
 // Other compilers take these where a variable's name could be, and change the layout.
@@ -115,10 +116,29 @@ fn Source.heading_at(self, keyword: Size) -> Heading? {
     line: @tokens[keyword].line,
     name: if is_plain_word(name) { name.text } else { none },
     is_tagged,
+    subscripts: if is_tagged or not is_plain_word(name) { 0 } else { @subscripts(close, declared) },
     body: brace + 1,
     close,
     flaw: @flaw(keyword, brace, declared),
   }
+}
+
+// Counts the dimensions and stars around the name at `declared`, from the name outward. A function
+// has none, as it's neither an array nor a pointer.
+fn Source.subscripts(self, close: Size, declared: Size) -> Int {
+  var count = 0, after = declared + 1
+  for before in reverse close..declared {
+    while @tokens[after].text is "[" | "(" {
+      if @tokens[after].text == "[" { count += 1 }
+      if count == 0 { return 0 }
+      after = @ends[after]
+    }
+
+    if @tokens[before].text == "*" { count += 1 }
+    if (@tokens[before].text, @tokens[after].text) is ("(", ")") { after += 1 }
+  }
+
+  count
 }
 
 // Finds the brace after `struct`, if that defines a record. It also finds that of an odd heading,

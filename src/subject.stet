@@ -118,11 +118,14 @@ pub fn Subject.route_inside(self, records: [Record], id: RecordId) -> Route? {
   @route + [index]
 }
 
-// Returns a label such as `block.body.dir[0].name`.
-pub fn Subject.label(self, records: [Record], id: RecordId) -> Text {
-  if @route.is_empty() { return @quantity.label(records[id]) }
-  :position(last) = @quantity else panic("an inner record's size has no row")
-  var label = copy records[id].name, reached = id
+// Returns a label such as `block.body.dir[0].name`, where the record `id` is printed as `block`.
+pub fn Subject.label(self, name: Str, records: [Record], id: RecordId) -> Text {
+  :position(last) = @quantity else {
+    if not @route.is_empty() { panic("an inner record's size has no row") }
+    return "sizeof {name}"
+  }
+
+  var label = copy name, reached = id
   for index in @route {
     record = records[reached]
     label.add(".{record.names[index]}")

@@ -8,7 +8,8 @@ fn labels(declarations: Str) -> List<Text> {
   var catalog = Catalog.new()
   ids = catalog.read_all(declarations, Machine.new(8, [(:int, 2), (:pointer, 2)]))
   id = ids[ids.size - 1]
-  with_inner_members(catalog.records, id).map(it => it.label(catalog.records, id))
+  with_inner_members(catalog.records, id)
+    .map(it => it.label(catalog.records[id].name, catalog.records, id))
 }
 
 test "a record's members follow each member that holds it, at any depth" {
@@ -43,6 +44,6 @@ test "the rows of drawn records are the model's" {
   machine = model.random_machine(edit rng)
   records = model.nested_records(edit rng, machine, 5, 4)
   compiled = model.compile(records, machine, model.random_rules(edit rng, machine))
-  expect with_inner_members(records, 4).map(it => it.label(records, 4))
+  expect with_inner_members(records, 4).map(it => it.label("r4", records, 4))
     == model.inner_rows(records, compiled, machine, 4).map(row => row.label)
 }
