@@ -1070,3 +1070,42 @@ test "a record without a tag is printed as the expression that reaches it" with 
     """
   expect_header(measured, [("a.h", a_h)], CommandResult { stdout }, "--inner")
 }
+
+test "an extension at the front leaves out its own declaration's records" with scenarios {
+  a_h = """
+    __packed typedef struct \{ char a; int b; } tape;
+    __declspec(align(16)) struct page \{ char a; };
+    __attribute__((aligned(16))) typedef int wide;
+    struct slot \{ char a; wide b; };
+    __declspec(dllimport) int open();
+    EXTERN struct plain \{ char a; int b; } one;
+
+    """
+  stdout = """
+    struct plain
+      plain.a       certain  0
+      plain.b       certain  2
+      sizeof plain  certain  4
+
+    """
+  stderr = """
+    relic: a.h, line 1: struct tape is left out: __packed may change a layout
+    relic: a.h, line 2: struct page is left out: __declspec may change a layout
+    relic: a.h, line 4: struct slot is left out: __attribute__ may change a layout
+
+    """
+  expect_header(pdp11, [("a.h", a_h)], CommandResult { exit_code: 2, stdout, stderr })
+}
+
+test "after a _Pragma in any header, no record is printed" with scenarios {
+  a_h = "struct b \{ char c; int i; };\n"
+  packed_h = """
+    /* On tape. */
+    _Pragma("pack(1)")
+    struct c \{ char c; int i; };
+
+    """
+  stderr = "relic: packed.h, line 2: `_Pragma` isn't an operator that relic follows\n"
+  expected = CommandResult { exit_code: 2, stderr }
+  expect_header(pdp11, [("a.h", a_h), ("packed.h", packed_h)], expected)
+}
