@@ -2,6 +2,7 @@ import random { Rng }
 import ./declarations { declaration, member_declaration }
 import ./model
 import ./record { Member }
+import ./tokens
 
 fn word_machine() -> Machine {
   Machine.new(8, [(:short, 2), (:int, 2), (:long, 4), (:pointer, 6), (:word_pointer, 4)])
@@ -415,6 +416,58 @@ test "an #include leaves out just the records whose declarations it's in" {
 
     skipped = sketch.read_with("\n#if 0\n#include <m.h>\n#endif\n", at)
     expect skipped.listed_names() == sketch.spans.map(it => it.tag) and skipped.left_out == []
+  }
+}
+
+const extensions: List<Text> = [
+  "__packed",
+  "_Packed EXTERN",
+  "EXTERN __aligned(8)",
+  "__attribute((packed))",
+  "__declspec(align(16)) API(1)",
+  "__attribute__((aligned(sizeof(struct \{ long x; }))))",
+]
+
+test "no record is listed with an extension in its declaration, and the others all are" {
+  sketch = Sketch.new(u64(each(0..6)))
+  extension = each(extensions)
+  for at in 0..=sketch.words.size {
+    listed = sketch.read_with(extension, at).listed_names()
+    touched = sketch.spans.filter(it => it.first <= at <= it.last)
+    if touched.first() is some(innermost) { expect not listed.has(innermost.tag) }
+
+    // A record that points to that one, or is inside the same declaration, may still be sound.
+    apart =
+      sketch.spans.filter(it => not touched.any(outer => outer.first <= it.first < outer.last))
+    expect apart.all(it => listed.has(it.tag))
+  }
+}
+
+test "an extension anywhere in a typedef leaves out what uses its name, and nothing else" {
+  words = each(
+    `typedef int t ;`,
+    `const long typedef * u , t [ 2 ] ;`,
+    `EXTERN typedef struct { int x ; } t ;`,
+    `typedef struct other t ;`,
+  )
+    .words()
+    .list()
+  at = each(0..words.size)
+  typedef = "{words[..at].join(" ")} {each(extensions)} {words[at..].join(" ")}"
+  users = `typedef int n; struct a { t x; }; struct b { n x; };`
+  headers = headers_of("struct other \{ int x; }; {typedef} {users}")
+  expect headers.left_out.any(it => it.subject == "struct a")
+  expect headers.listed_names() == ["other", "b"]
+}
+
+test "a _Pragma is a mistake just where a #pragma is" {
+  sketch = Sketch.new(u64(each(0..3)))
+  macros = "\n#define PACK _Pragma(\"pack(1)\")\n#define DO(x) _Pragma(#x)\n"
+  pragma = each("#pragma pack(1)", `_Pragma("pack(1)")`, "PACK", "DO(pack(1))")
+  for at in 0..=sketch.words.size {
+    expect sketch.read_with("{macros}{pragma}\n", at) fails tokens.Mistake { line: 4, .. }
+    skipped = sketch.read_with("{macros}#if 0\n{pragma}\n#endif\n", at)
+    expect skipped.listed_names() == sketch.spans.map(it => it.tag)
   }
 }
 
