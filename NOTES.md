@@ -24,7 +24,7 @@
    is named as left out. None is guessed at or silently dropped.
 10. With `--inner`, every named member of every inner record has exactly one row for each path that
     leads to it, and the other rows keep the values that they have without it.
-11. No record is laid out as if an `#include` in its declaration weren't there.
+11. No record is laid out as if an `#include` or an extension in its declaration weren't there.
 
 ## Other rules
 
@@ -72,6 +72,10 @@
 - A record with no tag and no name declared with it is left out.
 - A record that's defined inside a function, a parameter list, an initializer or a length is named
   as left out.
+- An extension leaves out the record that its declaration defines even if it follows one of the
+  variables, as in `struct s { … } a, b __packed;`. A pointer to a typedef name that has an extension
+  leaves its record out too.
+- Defining `_Pragma` or an extension as a macro with parameters doesn't make it harmless.
 - A pointer to an unknown type name, an enum or a function pointer leaves its record out, even on a
   machine with one kind of pointer.
 - If headers give one tag or typedef name two meanings, neither is guessed at. The second record

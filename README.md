@@ -103,16 +103,19 @@ A record is left out if it needs any of these:
 - an enum or a function pointer;
 - an unknown type name or length, or a type with no size in the notebook;
 - `sizeof`, or a macro with parameters;
-- an extension such as `__attribute__`, or anything else that a notebook would refuse.
+- an extension, even at the front of its declaration or of a typedef that it uses. These are
+  `__attribute__`, `__attribute`, `__declspec`, `_Packed`, `__packed` and `__aligned`. Any other
+  unknown word at the front, such as `EXTERN`, is passed over;
+- anything else that a notebook would refuse.
 
 So is one that's defined inside a function, and any record that holds one that's left out, but not
 one that only points to it. Each is named on standard error, with its file, line and reason. The
 others are still printed, and the exit code is 2.
 
 These are mistakes, after which no record is printed: any other directive in a part that's read,
-such as `#pragma`; a condition that can't be worked out, as when it uses a macro with parameters; a
-brace or a conditional that isn't balanced within its file; a comment that never ends; and files
-that define no record.
+such as `#pragma`; a `_Pragma` there, unless it's in a macro that's never used; a condition that
+can't be worked out, as when it uses a macro with parameters; a brace or a conditional that isn't
+balanced within its file; a comment that never ends; and files that define no record.
 
 ## Inner records
 

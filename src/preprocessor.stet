@@ -1,6 +1,6 @@
 // Carries out a header's directives.
 import ./constants
-import ./macros { Macros }
+import ./macros { Context, Macros }
 import ./tokens { Mistake, Token }
 
 // Whether a conditional is in the branch that it takes, or that one is still to come or is over.
@@ -40,7 +40,7 @@ pub fn preprocess(header: [u8], edit macros: Macros) -> (List<Token>, List<Int>)
       }
       "endif" => _ = open.pop() else fail directive.mistake("has no `#if`")
       "define" | "undef" if is_read => {
-        output.append(macros.expand(replace(edit unexpanded, []), :declarations))
+        output.append(expand(replace(edit unexpanded, []), macros, :declarations))
         name = directive.macro_name()
         if directive.name == "undef" {
           macros.undefine(name)
@@ -59,7 +59,18 @@ pub fn preprocess(header: [u8], edit macros: Macros) -> (List<Token>, List<Int>)
     fail Mistake { line: last.line, message: "this conditional has no `#endif`" }
   }
 
-  (output + macros.expand(unexpanded, :declarations), includes)
+  (output + expand(unexpanded, macros, :declarations), includes)
+}
+
+// Replaces the macros in tokens that are read. Only then can a `_Pragma` be told from an unused
+// one.
+fn expand(source: [Token], macros: Macros, context: Context) -> List<Token> {
+  expanded = macros.expand(source, context)
+  if expanded.first_where(it => it.text == "_Pragma") is some(pragma) {
+    fail Mistake { line: pragma.line, message: "`_Pragma` isn't an operator that relic follows" }
+  }
+
+  expanded
 }
 
 type Directive { line: Int, name: Str, rest: [Token] }
@@ -86,7 +97,7 @@ fn Directive.progress(self, macros: Macros) -> Progress {
 }
 
 fn Directive.condition(self, macros: Macros) -> Int {
-  var expanded = macros.expand(@rest, :condition)
+  var expanded = expand(@rest, macros, :condition)
   for edit token in expanded {
     if token.is_word() and token.text is not "defined" | "sizeof" { token.text = "0" }
   }

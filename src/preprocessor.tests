@@ -37,6 +37,8 @@ test "nothing matters in a part that isn't read, except its conditionals and com
 test "mistakes" {
   unworkable = "has a condition that can't be worked out"
   expect read("a;#pragma pack(1)") == "2: `#pragma` isn't a directive that relic follows"
+  expect read("#if _Pragma;#endif") == "1: `_Pragma` isn't an operator that relic follows"
+  expect read("#ifdef _Pragma;#elif defined _Pragma;#endif;\"_Pragma\"") == "\"_Pragma\""
   expect read("# 1 \"a.h\"") == "1: `#1` isn't a directive that relic follows"
   expect read("#if 0;#elif 1/0;#endif") == "2: `#elif` {unworkable}: 1 / 0 has no value in 64 bits"
   expect read("#define F(x) x;#if F(1);#endif")

@@ -54,7 +54,22 @@ pub fn Source.new(take tokens: List<Token>, take includes: List<Int>) -> Source 
     fail Mistake { line: tokens[last].line, message: "this `\{` is never closed" }
   }
 
+  doubt_after_extensions(edit tokens, ends)
   Source { tokens, ends, includes }
+}
+
+// An extension bears on the rest of its declaration, so it puts in doubt any `typedef` there, and
+// the first opening brace.
+fn doubt_after_extensions(edit tokens: [Token], ends: [Size]) {
+  var at = 0
+  while tokens[at..].find_where(is_extension) is some(distance) {
+    at += distance
+    doubt = doubt_on(tokens[at])
+    while tokens[at].text is not ";" | "\{" | "}" | "" {
+      at = ends[at]
+      if tokens[at].text is "typedef" | "\{" { tokens[at].doubt = doubt }
+    }
+  }
 }
 
 pub fn Source.next(self) -> read Token { @tokens[@at] }
@@ -165,18 +180,17 @@ fn Source.flaw(self, keyword: Size, brace: Size, declared: Size) -> Text? {
     return "the `#include` on line {line} may add to it"
   }
 
-  if @tokens[..keyword].last() is some(before) and extensions.has(before.text) {
-    return doubt_on(before)
-  }
-
   for token in @tokens[keyword..=brace] + @tokens[@ends[brace] - 1..=declared] {
     if doubt_on(token) is some(doubt) { return doubt }
   }
 
   if brace > keyword + 2 { return "it has more than a tag before its brace" }
   first = @tokens[declared]
-  if first.text == ";" or (first.is_word() and not @tokens[declared + 1].is_word()) { return none }
-  "what follows its closing brace can't be read"
+  if first.text != ";" and (not first.is_word() or @tokens[declared + 1].is_word()) {
+    return "what follows its closing brace can't be read"
+  }
+
+  doubt_on(try @tokens[declared..end].first_where(is_extension))
 }
 
 // Returns the line of the first `#include` that's between the tokens at these positions.
@@ -185,6 +199,8 @@ fn Source.include_between(self, start: Size, end: Size) -> Int? {
   if line < @tokens[end].line { line } else { none }
 }
 
+fn is_extension(token: Token) -> Bool { extensions.has(token.text) }
+
 fn doubt_on(token: Token) -> Text? {
-  if extensions.has(token.text) { "{token.text} may change a layout" } else { token.doubt }
+  if is_extension(token) { "{token.text} may change a layout" } else { token.doubt }
 }
