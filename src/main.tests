@@ -1109,3 +1109,42 @@ test "after a _Pragma in any header, no record is printed" with scenarios {
   expected = CommandResult { exit_code: 2, stderr }
   expect_header(pdp11, [("a.h", a_h), ("packed.h", packed_h)], expected)
 }
+
+test "header reads trigraphs" with scenarios {
+  a_h = """
+    ??=define N (1 ??! ??/
+    \t2)
+    ??=ifdef vax
+    ??=pragma pack(1)
+    ??=define WORD long
+    ??=else
+    ??=define WORD int
+    ??=endif
+    struct card ??< char text??(N??); WORD seq; ??>; /* why??? */
+
+    """
+  stdout = """
+    struct card
+      card.text    certain  0
+      card.seq     certain  4
+      sizeof card  certain  6
+
+    """
+  expect_header(pdp11, [("a.h", a_h)], CommandResult { stdout })
+
+  stderr = "relic: a.h, line 1: `#pragma` isn't a directive that relic follows\n"
+  packed = "??=pragma pack(1)\nstruct s \{ char a; int b; };"
+  expect_header(pdp11, [("a.h", packed)], CommandResult { exit_code: 2, stderr })
+}
+
+test "a notebook and predict take no trigraphs" with scenarios {
+  expect_run("status book", "struct s ??< int a; ??>;", CommandResult {
+    exit_code: 2,
+    stderr: "relic: line 4, column 10: expected `\{`\n",
+  })
+
+  expect_run("predict book 'struct s \{ int a??(2??); };'", "", CommandResult {
+    exit_code: 2,
+    stderr: "relic: the declaration, line 1, column 17: expected `;`\n",
+  })
+}
