@@ -1,3 +1,6 @@
+import random
+import ./model
+
 // Shows each token with its line's number.
 fn shown(header: [u8]) -> List<Text> {
   lines(header).map(tokens => tokens.map(token => "{token.line}:{token.text}").join(" "))
@@ -33,4 +36,46 @@ test "a comment that never ends is reported where it began" {
     line: 2,
     message: "this comment never ends",
   }
+}
+
+// These are from section 2.2.1.1 of the ANSI standard.
+const spellings: List<(Text, Text)> = [
+  ("#", "??="),
+  ("[", "??("),
+  ("\\", "??/"),
+  ("]", "??)"),
+  ("^", "??'"),
+  ("\{", "??<"),
+  ("|", "??!"),
+  ("}", "??>"),
+  ("~", "??-"),
+]
+
+const others: List<Text> = ["?", "??", "a", " ", "\n", "\r\n", "\r", "\"", "'", "/", "*", "=", "é"]
+
+// Everything else that's read of a header comes from these lines.
+test "a header has the same lines whether or not it's spelled with trigraphs" (seed: u64) {
+  var rng = random.new(seed), plain = "", spelled = ""
+  for _ in 0..rng.below(60) {
+    other = model.pick(edit rng, others)
+    (char, trigraph) = if rng.chance(0.4) {
+      model.pick(edit rng, spellings)
+    } else {
+      (other, other)
+    }
+
+    plain.add(char)
+    spelled.add(if rng.chance(0.7) { trigraph } else { char })
+  }
+
+  expect lines("{spelled} */") == lines("{plain} */")
+}
+
+test "just nine trigraphs are read, before lines are joined" {
+  byte = u8(each(0..256))
+  if spellings.all(it => it.1[2] != byte) {
+    expect shown(concat(["??", [byte]]))[0].starts_with("1:? 1:?")
+  }
+
+  expect shown("???= ?\\\n?= a??/\nb ??") == ["1:? 1:# 1:? 2:? 2:= 2:ab 3:? 3:?"]
 }
