@@ -25,6 +25,7 @@
 10. With `--inner`, every named member of every inner record has exactly one row for each path that
     leads to it, and the other rows keep the values that they have without it.
 11. No record is laid out as if an `#include` or an extension in its declaration weren't there.
+12. A header gives the same answers whether or not it's spelled with trigraphs.
 
 ## Other rules
 

@@ -88,6 +88,9 @@ and hexadecimal numbers, parentheses and C's integer operators. A comment may ho
 - **`#include` isn't followed,** so list the included files yourself, before those that need them.
   One that's in a record's declaration leaves that record out, even if the file is listed. Any other
   is passed over, including one in an initializer or in the middle of a plain typedef.
+- **Trigraphs are always read,** though a compiler from before ANSI C wouldn't. All nine, such as
+  `??=` for `#`, are replaced before anything else, even in comments and skipped parts. Notebooks and
+  `predict` don't take them.
 - **No macro is defined beforehand.** If the old compiler predefines any, such as `pdp11` or `unix`,
   define them in a file of your own and list it first. An unknown name in a condition is 0, so
   without them relic may read the wrong branch, and can't tell.

@@ -22,7 +22,7 @@ pub fn Token.is_word(self) -> Bool {
 // Returns the lines that have any tokens. A line runs on past a backslash at its end, or a line
 // break inside a comment, but each token has the number of the line that it's written on.
 pub fn lines(header: [u8]) -> List<List<Token>> {
-  (text, breaks) = spliced(header.strip_prefix("\u{feff}") else header)
+  (text, breaks) = spliced(without_trigraphs(header.strip_prefix("\u{feff}") else header))
   var found = List<List<Token>>(), tokens = List<Token>(), at = 0, line = 1, follows_space = true
   while at < text.size {
     while line <= breaks.size and breaks[line - 1] <= at { line += 1 }
@@ -42,6 +42,37 @@ pub fn lines(header: [u8]) -> List<List<Token>> {
 
   if not tokens.is_empty() { found.push(tokens) }
   found
+}
+
+// The character that `??` and this one stand for.
+table trigraph(third: u8) -> u8? {
+  '='  => '#'
+  '('  => '['
+  '/'  => '\\'
+  ')'  => ']'
+  '\'' => '^'
+  '<'  => '{'
+  '!'  => '|'
+  '>'  => '}'
+  '-'  => '~'
+  else => none
+}
+
+fn without_trigraphs(header: [u8]) -> List<u8> {
+  var text = List<u8>(), rest = header
+  while rest.find_bytes("??") is some(at) {
+    text.extend(rest[..at])
+    if rest.get(at + 2) is some(third) and trigraph(third) is some(meaning) {
+      text.push(meaning)
+      rest = rest[at + 3..]
+    } else {
+      text.push('?')  // The second may still begin one, as in `???=`.
+      rest = rest[at + 1..]
+    }
+  }
+
+  text.extend(rest)
+  text
 }
 
 // Joins the lines that end with a backslash, and ends the others with LF. Also returns where in the

@@ -26,7 +26,7 @@ test "quotes hide braces and comments, but only to the end of their line" {
 }
 
 test "a comment may hold any bytes" (inside: List<u8>) {
-  if inside.contains("*/") or inside.contains("*\\") { return }  // These would end it.
+  if ["*/", "*\\", "*??/"].any(it => inside.contains(it)) { return }  // These would end it.
   header = concat(["a/* /* ' \" ", [0xff, 0], inside, " */b"])
   expect lines(header).map(tokens => tokens.map(it => it.text)) == [["a", "b"]]
 }
