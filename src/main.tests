@@ -1148,3 +1148,37 @@ test "a notebook and predict take no trigraphs" with scenarios {
     stderr: "relic: the declaration, line 1, column 17: expected `;`\n",
   })
 }
+
+const two_readings = "may be this bit field's name, or a part of its type\n"
+
+test "a bit field that may be called signed is a mistake, in a notebook or for predict"
+    with scenarios {
+  text = "struct b \{ char c; unsigned signed:1; };"
+  expect_run_on("predict book '{text}'", pdp11, CommandResult {
+    exit_code: 2,
+    stderr: "relic: the declaration, line 1, column 29: `signed` {two_readings}",
+  })
+
+  expect_run("status book", text, CommandResult {
+    exit_code: 2,
+    stderr: "relic: line 4, column 29: `signed` {two_readings}",
+  })
+}
+
+test "a bit field that may be called volatile leaves its record out of a header" with scenarios {
+  a_h = """
+    struct sym \{ char class; unsigned used:1; unsigned volatile:1; };
+    struct ref \{ struct sym *to; signed char kind; int const line; };
+
+    """
+  stdout = """
+    struct ref
+      ref.to      certain  0
+      ref.kind    certain  2
+      ref.line    certain  4
+      sizeof ref  certain  6
+
+    """
+  stderr = "relic: a.h, line 1: struct sym is left out: `volatile` {two_readings}"
+  expect_header(pdp11, [("a.h", a_h)], CommandResult { exit_code: 2, stdout, stderr })
+}
