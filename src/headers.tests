@@ -112,6 +112,40 @@ test "whatever a notebook would refuse is left out" {
   expect headers.listed.map(it => it.id) == [0] and headers.left_out.size == 1
 }
 
+// Returns what `predict` and `header` each make of a record: its declaration, or why it's refused.
+fn both_readings(text: Str) -> List<Text> {
+  var catalog = Catalog.new()
+  in_notebook = {
+    ids = catalog.read_all(text, word_machine())
+    declaration(catalog.records[ids[0]], catalog.records)
+  } catch e {
+    e.message
+  }
+
+  [in_notebook] + plain(text)
+}
+
+// The first compilers had no `signed`, `const` or `volatile`, so to them these are all names.
+test "a bit field with a name keeps it, or is refused with a message that gives it" {
+  name = each("x", "sign", "constant", "signed", "const", "volatile")
+  before = each("unsigned", "int", "unsigned long", "char", "signed int", "int y:1,", "int y,")
+  gap = each("", " ", " /* : */\n")
+  for reading in both_readings("struct a \{ char c; {before} {gap}{name}{gap}:1, z:1; };") {
+    if name is "signed" | "const" | "volatile" {
+      expect reading.contains("`{name}` may be this bit field's name")
+    } else {
+      expect reading.contains(" {name}:1;")
+    }
+  }
+}
+
+test "a bit field has no name only if its last word can't be one" {
+  words = each("signed", "signed int", "const unsigned", "unsigned volatile int")
+  read = `struct a { char c; unsigned :1; unsigned :2; };`
+  expect both_readings("struct a \{ char c; {words} :1, :2; };") == [read, read]
+  expect both_readings(`struct a { char c; const signed :1; };`).all(it => it.contains("`signed`"))
+}
+
 test "a record that's only made by a macro with parameters, or is in a function, is still named" {
   expect plain("#define LIST(t) struct t##_list \{ int n; };\nLIST(disk) struct a \{ int x; };")
     == [`struct a { int x; };`, "struct disk_list: LIST is a macro with parameters"]
