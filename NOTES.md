@@ -53,6 +53,8 @@
   was also given above that record. So the printout from `start` can be added again.
 - In a repeated declaration, `int a[2][3]` is the same as `int a[6]`, and any two pointers of one
   kind are the same. Two basic types or two records differ even if their sizes are equal.
+- A bit field that may be called `signed`, `const` or `volatile` is refused after a comma too, as in
+  `unsigned a:1, const:1;`.
 - A measurement may be repeated. Two different values for it are a contradiction.
 - One contradiction is reported at a time, on standard output in place of the command's report.
   Every line in it is needed, though a smaller one may exist. That holds whatever it costs, which

@@ -61,6 +61,10 @@ Bit 0 is a char's lowest. Enter as much or as little of each record as you know.
 basic type, a pointer, an earlier struct or union, an array or a bit field. Enums, typedefs,
 function pointers and `#pragma` lines are refused.
 
+A bit field is refused if `signed`, `const` or `volatile` comes just before its colon and after
+another word, as in `unsigned signed:1`. That's its name before ANSI C, and part of its type since,
+so rename it or reorder the words. `signed :1` and `signed int :1` are fields with no name.
+
 A union is declared and measured like a struct, but can't have a bit field of its own. Every member
 is at 0, and the size is the largest member's, plus trailing padding. Padding and alignment follow
 the same choices as for a struct. The two share one set of names, and the wrong keyword for a

@@ -132,6 +132,7 @@ pub fn Catalog.read(edit self, edit input: Scanner, machine: Machine) -> RecordI
   kind = read_kind(edit input) else fail input.error("expected `struct` or `union`")
   at = token_offset(edit input)
   name = read_name(edit input)
+  check_bit_fields(input)
   if @find(name) is some(id) {
     // A body that can't be read isn't a repeat either.
     is_repeat = (@read_body(edit input, kind, name, at, machine).record == @records[id]) catch _ {
@@ -183,6 +184,31 @@ fn Catalog.read_body(
 
   input.expect_token(";")
   draft.finish() catch e { fail input.error_at(at, e.reason) }
+}
+
+// Takes the word before a bit field's colon, unless that's the first of its declaration. These
+// three were ordinary names before ANSI C, and there's no telling which C was meant.
+pub fn check_word_before_colon(word: Str) {
+  if word is "signed" | "const" | "volatile" {
+    fail Refusal { reason: "`{word}` may be this bit field's name, or a part of its type" }
+  }
+}
+
+// Looks through a record's body for such a word, which `read_body` would take as part of a type.
+fn check_bit_fields(take input: Scanner) {
+  if not input.eat_token("\{") { return }
+  var may_be_name = false
+  while input.skip_to_token() is some(first) and first != '}' {
+    at = input.offset()
+    word = input.eat_word(word_chars)
+    if word.is_empty() {
+      _ = input.next()
+    } else if may_be_name and input.skip_to_token() == ':' {
+      check_word_before_colon(word) catch e { fail input.error_at(at, e.reason) }
+    }
+
+    may_be_name = first == ',' or not word.is_empty()
+  }
 }
 
 fn Catalog.largest_size(self, member: Member) -> i128 {

@@ -42,6 +42,11 @@ test "mistakes in a declaration" {
   expect rewritten("struct int \{ int x; };") == "8: expected a name, and not `int`"
 }
 
+test "a bit field that may have a keyword for its name is refused by that name, even in a repeat" {
+  expect rewritten("struct a \{ int x, :1; }; struct a \{ int x; const signed :1; };")
+    == "50: `signed` may be this bit field's name, or a part of its type"
+}
+
 test "a union is declared like a struct, but has no bit fields of its own" {
   text = "struct s \{ unsigned x:3; };\nunion u \{ struct s a; char b[3]; };\nstruct t \{ union u c[2]; };"
   expect rewritten(text) == text

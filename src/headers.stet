@@ -203,6 +203,7 @@ fn Headers.read_members(edit self, heading: Heading) -> Checked {
 }
 
 fn Headers.read_member(edit self, base: Type, edit draft: Draft) {
+  if @source.word_before_colon() is some(word) { declarations.check_word_before_colon(word) }
   (name, declared) = if @source.next().text == ":" { ("", base) } else { @read_declarator(base) }
   member = if @source.eat(":") {
     start = @source.at

@@ -244,7 +244,8 @@ fn respelled(edit rng: Rng, record: Record, records: [Record]) -> Text {
     text.add(";")
   }
 
-  text + "};"
+  // `const signed :1` is refused, as `signed` could be the field's name.
+  text.replace(" signed :", " signed int :") + "};"
 }
 
 test "a notebook with repeated declarations reads as it would with blank lines for them" (

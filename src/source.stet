@@ -97,6 +97,16 @@ pub fn Source.eat_word(edit self) -> Text? {
 
 fn is_plain_word(token: Token) -> Bool { token.is_word() and Kind.from_name(token.text) is none }
 
+// If the member that's being read is a bit field, returns what's just before its colon, so long as
+// that follows a word or a comma.
+pub fn Source.word_before_colon(self) -> Text? {
+  var colon = @at
+  while @tokens[colon].is_word() { colon += 1 }
+  if @tokens[colon].text != ":" { return none }
+  earlier = @tokens[colon - 2]
+  if earlier.is_word() or earlier.text == "," { @tokens[colon - 1].text } else { none }
+}
+
 // Passes the next token, or all that it brackets, and returns the records that begin there.
 pub fn Source.pass_over(edit self) -> List<Heading> {
   require not @is_at_end()
