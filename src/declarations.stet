@@ -132,7 +132,25 @@ pub fn Catalog.read(edit self, edit input: Scanner, machine: Machine) -> RecordI
   kind = read_kind(edit input) else fail input.error("expected `struct` or `union`")
   at = token_offset(edit input)
   name = read_name(edit input)
-  check_bit_fields(input)
+  body = input
+  id = @read_new_or_repeat(edit input, kind, name, at, machine) catch e {
+    check_bit_fields(body)
+    fail e
+  }
+
+  // A record that was taken can only have lost a name if it has a field with none.
+  if not @records[id].members.all(it => it.is_named()) { check_bit_fields(body) }
+  id
+}
+
+fn Catalog.read_new_or_repeat(
+  edit self,
+  edit input: Scanner,
+  kind: Kind,
+  name: Str,
+  at: Size,
+  machine: Machine,
+) -> RecordId {
   if @find(name) is some(id) {
     // A body that can't be read isn't a repeat either.
     is_repeat = (@read_body(edit input, kind, name, at, machine).record == @records[id]) catch _ {

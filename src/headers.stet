@@ -50,13 +50,13 @@ pub fn Headers.records(self) -> [Record] { @types.catalog.records }
 pub fn Headers.read(edit self, file: Str, contents: [u8]) {
   @file = file
   (tokens, includes) = preprocessor.preprocess(contents, edit @macros)
-  @source = Source.new(tokens, includes)
-  for token in copy @source.tokens {
+  for token in tokens {
     if token.doubt == macros.too_long {
       @leave_out("any record in {token.text}", token.line, macros.too_long, token.line)
     }
   }
 
+  @source = Source.new(tokens, includes)
   while not @source.is_at_end() {
     word = @source.next().text
     if word is "typedef" | "struct" | "union" or is_type_word(word) {

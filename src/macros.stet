@@ -35,9 +35,10 @@ pub fn Macros.define(edit self, name: Str, rest: [Token]) {
 
 pub fn Macros.undefine(edit self, name: Str) { _ = @by_name.swap_remove(name) }
 
-// Replaces every macro. Its tokens get the line where it was used.
-pub fn Macros.expand(self, source: [Token], context: Context) -> List<Token> {
-  var input = Input { source, pending: [], active: Set() }, output = List<Token>()
+// Adds the source to the output, with every macro replaced. Its tokens get the line where it was
+// used.
+pub fn Macros.expand(self, source: [Token], context: Context, edit output: List<Token>) {
+  var input = Input { source, pending: [], active: Set() }
   while input.source.first() is some(first) {
     start = output.size
     input.added = 0
@@ -55,8 +56,6 @@ pub fn Macros.expand(self, source: [Token], context: Context) -> List<Token> {
       if input.pending.is_empty() { break }
     }
   }
-
-  output
 }
 
 fn Macros.replace(

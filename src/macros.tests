@@ -3,7 +3,8 @@ fn expanded(text: Str, context: Context = :declarations) -> Text {
   lines = tokens.lines(text)
   var macros = Macros.new()
   for line in lines[..lines.size - 1] { macros.define(line[0].text, line[1..]) }
-  output = macros.expand(lines[lines.size - 1], context)
+  var output = List<Token>()
+  macros.expand(lines[lines.size - 1], context, edit output)
   expect output.all(token => token.line == lines.size)
   output.map(token => if token.doubt is none { token.text } else { "{token.text}?" }).join(" ")
 }

@@ -40,7 +40,7 @@ pub fn preprocess(header: [u8], edit macros: Macros) -> (List<Token>, List<Int>)
       }
       "endif" => _ = open.pop() else fail directive.mistake("has no `#if`")
       "define" | "undef" if is_read => {
-        output.append(expand(replace(edit unexpanded, []), macros, :declarations))
+        expand(replace(edit unexpanded, []), macros, :declarations, edit output)
         name = directive.macro_name()
         if directive.name == "undef" {
           macros.undefine(name)
@@ -59,18 +59,18 @@ pub fn preprocess(header: [u8], edit macros: Macros) -> (List<Token>, List<Int>)
     fail Mistake { line: last.line, message: "this conditional has no `#endif`" }
   }
 
-  (output + expand(unexpanded, macros, :declarations), includes)
+  expand(unexpanded, macros, :declarations, edit output)
+  (output, includes)
 }
 
 // Replaces the macros in tokens that are read. Only then can a `_Pragma` be told from an unused
 // one.
-fn expand(source: [Token], macros: Macros, context: Context) -> List<Token> {
-  expanded = macros.expand(source, context)
-  if expanded.first_where(it => it.text == "_Pragma") is some(pragma) {
+fn expand(source: [Token], macros: Macros, context: Context, edit output: List<Token>) {
+  start = output.size
+  macros.expand(source, context, edit output)
+  if output[start..].first_where(it => it.text == "_Pragma") is some(pragma) {
     fail Mistake { line: pragma.line, message: "`_Pragma` isn't an operator that relic follows" }
   }
-
-  expanded
 }
 
 type Directive { line: Int, name: Str, rest: [Token] }
@@ -97,7 +97,8 @@ fn Directive.progress(self, macros: Macros) -> Progress {
 }
 
 fn Directive.condition(self, macros: Macros) -> Int {
-  var expanded = expand(@rest, macros, :condition)
+  var expanded = List<Token>()
+  expand(@rest, macros, :condition, edit expanded)
   for edit token in expanded {
     if token.is_word() and token.text is not "defined" | "sizeof" { token.text = "0" }
   }

@@ -190,8 +190,10 @@ fn Source.flaw(self, keyword: Size, brace: Size, declared: Size) -> Text? {
     return "the `#include` on line {line} may add to it"
   }
 
-  for token in @tokens[keyword..=brace] + @tokens[@ends[brace] - 1..=declared] {
-    if doubt_on(token) is some(doubt) { return doubt }
+  for part in [@tokens[keyword..=brace], @tokens[@ends[brace] - 1..=declared]] {
+    for token in part {
+      if doubt_on(token) is some(doubt) { return doubt }
+    }
   }
 
   if brace > keyword + 2 { return "it has more than a tag before its brace" }
