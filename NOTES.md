@@ -7,6 +7,9 @@
   relic leaves the record out. That goes from the record's keyword, or a word such as `typedef` just
   before it, up to the `;` or the initializer. An `#include` in the middle of a typedef that defines
   no record is passed over, though it could change that type.
+- Should an extension that follows a variable leave out the record that's defined with it, as in
+  `struct { … } tab[] __attribute__((unused)) = …`? It may only be about the variable, but it's in
+  the record's declaration (rule 11), so relic leaves the record out.
 
 ## Rules that must always hold
 
@@ -70,14 +73,11 @@
   its parts are open, and a sum that no survivor gives is never listed.
 - A record that headers repeat is printed once. Records without tags are separate if they're in
   different records, or have different members, even when they're printed under one name.
-- A function's name gets no `[0]`, so the record in `struct { … } *f();` is printed as `f`. Nor does
-  a name in the message about a record that's left out.
+- The message about a record that's left out gives its name without any `[0]`.
 - A record with no tag and no name declared with it is left out.
 - A record that's defined inside a function, a parameter list, an initializer or a length is named
   as left out.
-- An extension leaves out the record that its declaration defines even if it follows one of the
-  variables, as in `struct s { … } a, b __packed;`. A pointer to a typedef name that has an extension
-  leaves its record out too.
+- A pointer to a typedef name that has an extension leaves its record out.
 - Defining `_Pragma` or an extension as a macro with parameters doesn't make it harmless.
 - A pointer to an unknown type name, an enum or a function pointer leaves its record out, even on a
   machine with one kind of pointer.

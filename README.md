@@ -28,9 +28,9 @@ experiments narrow nearly 10 billion sets of rules to one.
 `next` uses at most 8 members (`--members N`), and only `unsigned` bit fields, as early compilers
 take no others. Pass `--bit-fields all` if yours takes every integer type, or `off` if it has none.
 
-The exit code is 1 for a contradiction, 2 for a mistake in the input or a record that `header` leaves
-out, and 3 if `next` has nothing to propose. For a contradiction, relic lists the lines that clash,
-and what the rest of the notebook says each should be.
+The exit code is 1 for a contradiction, 2 for a mistake in the input or a record that `header`
+leaves out, and 3 if `next` has nothing to propose. For a contradiction, relic lists the lines that
+clash, and what the rest of the notebook says each should be.
 
 ## The notebook
 
@@ -93,8 +93,8 @@ and hexadecimal numbers, parentheses and C's integer operators. A comment may ho
   One that's in a record's declaration leaves that record out, even if the file is listed. Any other
   is passed over, including one in an initializer or in the middle of a plain typedef.
 - **Trigraphs are always read,** though a compiler from before ANSI C wouldn't. All nine, such as
-  `??=` for `#`, are replaced before anything else, even in comments and skipped parts. Notebooks and
-  `predict` don't take them.
+  `??=` for `#`, are replaced before anything else, even in comments and skipped parts. Notebooks
+  and `predict` don't take them.
 - **No macro is defined beforehand.** If the old compiler predefines any, such as `pdp11` or `unix`,
   define them in a file of your own and list it first. An unknown name in a condition is 0, so
   without them relic may read the wrong branch, and can't tell.
@@ -124,6 +124,21 @@ such as `#pragma`; a `_Pragma` there, unless it's in a macro that's never used; 
 can't be worked out, as when it uses a macro with parameters; a brace or a conditional that isn't
 balanced within its file; a comment that never ends; and files that define no record.
 
+These uncommon things can mislead, with no warning:
+- `//` always begins a comment, though it didn't before C99. So `64//* halves */2` is 64, not 32.
+- An apostrophe doesn't hide a later `/*` on its line. So in a skipped part, prose such as
+  `we don't scan /dev/* any more` begins a comment, which can swallow the `#else`.
+- In a skipped part, an unknown directive is ignored, even one such as `#elifdef` that would end it.
+- C95's digraphs aren't read, so `%:pragma` is passed over, and so is `struct s <% … %>`.
+- A typedef name that's defined again keeps its first meaning if the second has an unknown word
+  among its type's, as in `typedef unsigned __int64 off;` or `typedef char far *addr;`.
+- A record that's defined among an old-style function's parameters is printed, and takes the place
+  of a later one with its tag.
+- A name ends at its first letter that isn't ASCII, so `#define GRÜN` makes `#ifdef GRÖSSE` true.
+- A record can be dropped if it has something odd before its brace: such a letter, a no-break space,
+  `[[gnu::packed]]`, or two unknown words and no tag, as in `struct PACKED ALIGN(4) { … }`.
+- A function's name gets no `[0]`, so for `struct { … } *f();`, `sizeof f` is the record's size.
+
 ## Inner records
 
 With `--inner`, `predict` and `header` follow the row of a struct or union member with a row for
@@ -150,8 +165,9 @@ take these paths.
 ## The family of rules
 
 A set of rules has one answer to each of these. "Settled" and "certain" assume that the compiler is
-in this family. A *boundary* is any number that divides the size of one of the notebook's types, so
-words of 3 or 6 chars work too.
+in this family. One that isn't, such as gcc with `-fpack-struct`, can get wrong values called
+certain for several experiments before a contradiction shows. A *boundary* is any number that
+divides the size of one of the notebook's types, so words of 3 or 6 chars work too.
 
 | Choice | Answers |
 |-|-|
@@ -186,7 +202,9 @@ whole report is kept in memory, and 3 million rows take 7 seconds and 2 GB.
 The slow case is a long record with bit fields, while little is settled and only its size is known
 or it's being predicted. 100 members take 6 seconds, and 200 take 45 seconds and 2 GB, counting
 those of the records inside it. A contradiction that involves such a record can be as slow in any
-notebook, since the blamed lines are tried without the others.
+notebook, since the blamed lines are tried without the others. Arrays of inner records are slower
+still: with nothing measured, six nested records with 48 members in all took 17 seconds, or 38 with
+`--inner`.
 
 ## What's proved, checked and tested
 
@@ -232,10 +250,14 @@ running out of time or memory.
 - That the family and its layouts are those in the table above. They're compared with a separate,
   plain model.
 - Reading the notebook, which includes noticing two sizes for one type, telling the two kinds of
-  pointer apart, and noticing an unclosed comment or a repeated declaration.
+  pointer apart, and noticing an unclosed comment, a repeated declaration or a bit field that may be
+  called `signed`.
 - Reading headers. Random records that are disguised by typedefs, macros and conditionals have to
   read back as they are plainly, or be left out if they were made hard. Records among random scraps
   of C each have to be listed or named once. With gcc, a random header's layouts are compared too.
+  An `#include`, an extension and a `_Pragma` are each tried between every two words of random
+  headers. Random text has to give the same tokens with trigraphs as without, and a record without a
+  tag has to get the right number of `[0]` for random stars and dimensions.
 - That `predict`, `header` and `next` work from the survivors of the whole notebook. For `status`,
   that's proved.
 - The words, line numbers and percentages that are printed, that `predict` without `--inner` has a
