@@ -45,9 +45,11 @@ It's a text file that relic only reads. See examples/minicomputer.txt.
     t.c = 6 bit 0       // the char and the bit that change when c goes from 0 to 1
     sizeof t = 10
 
-Give the size of every type that the compiler has, even if no record uses it. The family of rules
-comes from those sizes, so leaving one out can make a wrong value look certain. The program from
-`relic start` only prints `long long` and `long double` if you define `NEWER_TYPES`.
+Give the size of every type that the compiler has, even if no record uses it. Those sizes and
+`CHAR_BIT` are facts that relic never infers. The family of rules comes from them, so leaving one out
+can make a wrong value look certain. With only `sizeof int = 2`, a record of 3 chars whose size is 4
+makes `struct t { char a; }` certainly take 2, but once you add `sizeof long = 4` it may take 2 or 4.
+The program from `relic start` only prints `long long` and `long double` if you define `NEWER_TYPES`.
 
 `sizeof pointer` is measured on `char *`. After it, you may give `sizeof word pointer`, which is
 measured on `int *`. If that line is missing or the sizes are equal, all pointers are one type. So
@@ -82,8 +84,8 @@ Comments are as in C, except that `/*` inside a `/* … */` comment is a mistake
 `relic header` reads the files in order, and prints each record as `predict` would, in the order of
 the closing braces. One without a tag is printed under the first name that's declared with it. If
 that's an array or a pointer, it gets `[0]` for each dimension and each `*`, so
-`struct { … } tab[10];` has the rows `tab[0].n` and `sizeof tab[0]`. The headers' names for records
-are separate from the notebook's.
+`struct { … } tab[10];` has the rows `tab[0].n` and `sizeof tab[0]`. A message about a record that's
+left out has the bare name. The headers' names for records are separate from the notebook's.
 
 It follows `typedef`, `#define`, `#undef`, `#if`, `#ifdef`, `#ifndef`, `#elif`, `#else` and
 `#endif`, and passes over other declarations. Lengths, widths and conditions may use decimal, octal
@@ -123,6 +125,8 @@ These are mistakes, after which no record is printed: any other directive in a p
 such as `#pragma`; a `_Pragma` there, unless it's in a macro that's never used; a condition that
 can't be worked out, as when it uses a macro with parameters; a brace or a conditional that isn't
 balanced within its file; a comment that never ends; and files that define no record.
+
+### What can mislead in a header
 
 These uncommon things can mislead, with no warning:
 - `//` always begins a comment, though it didn't before C99. So `64//* halves */2` is 64, not 32.
