@@ -8,15 +8,15 @@ fn word_machine() -> Machine {
   Machine.new(8, [(:short, 2), (:int, 2), (:long, 4), (:pointer, 6), (:word_pointer, 4)])
 }
 
-fn headers_of(text: Str) -> Headers {
-  var headers = Headers.new(word_machine())
+fn headers_of(text: Str, machine: Machine = word_machine()) -> Headers {
+  var headers = Headers.new(machine)
   headers.read("a.h", text)
   headers
 }
 
 // Returns the plain declaration of each record that's listed, and then each that's left out.
-fn plain(text: Str) -> List<Text> {
-  headers = headers_of(text)
+fn plain(text: Str, machine: Machine = word_machine()) -> List<Text> {
+  headers = headers_of(text, machine)
   records = headers.records()
   headers.listed.map(it => declaration(records[it.id], records))
     + headers.left_out.map(it => "{it.subject}: {it.reason}")
@@ -113,16 +113,34 @@ test "whatever a notebook would refuse is left out" {
 }
 
 // Returns what `predict` and `header` each make of a record: its declaration, or why it's refused.
-fn both_readings(text: Str) -> List<Text> {
+fn both_readings(text: Str, machine: Machine = word_machine()) -> List<Text> {
   var catalog = Catalog.new()
   in_notebook = {
-    ids = catalog.read_all(text, word_machine())
+    ids = catalog.read_all(text, machine)
     declaration(catalog.records[ids[0]], catalog.records)
   } catch e {
     e.message
   }
 
-  [in_notebook] + plain(text)
+  [in_notebook] + plain(text, machine)
+}
+
+test "a notebook and a header each have their own words for a missing size and a wrong width" {
+  expect both_readings(`struct a { double x; };`) == [
+    "give `sizeof double` before using that type",
+    "struct a: the notebook doesn't give `sizeof double`",
+  ]
+
+  wide = Machine.new(64, [(:int, 16)])
+  expect both_readings(`struct a { int x:0; };`, wide)
+    == ["expected a width from 1 to 1,024", "struct a: expected a width from 1 to 1024"]
+}
+
+test "a bit field that may be called signed is a notebook's first complaint, but not a header's" {
+  expect both_readings(`struct a { void x; unsigned signed:1; };`) == [
+    "`signed` may be this bit field's name, or a part of its type",
+    "struct a: a member can't be void",
+  ]
 }
 
 // The first compilers had no `signed`, `const` or `volatile`, so to them these are all names.

@@ -44,7 +44,10 @@ test "status shows what's settled, open and linked" with scenarios {
       2              2
 
     """
-  text = "struct t \{ char a, b, c; int d; long e; }; t.b = 1 t.e = 6"
+  text = each(
+    "struct t \{ char a, b, c; int d; long e; }; t.b = 1 t.e = 6",
+    "struct t \{ char a; char b; char c; int d; long e; };\nt.b = 1\nt.e = 6\n",
+  )
   expect_run("status book", text, CommandResult { stdout })
 }
 
@@ -1181,4 +1184,135 @@ test "a bit field that may be called volatile leaves its record out of a header"
     """
   stderr = "relic: a.h, line 1: struct sym is left out: `volatile` {two_readings}"
   expect_header(pdp11, [("a.h", a_h)], CommandResult { exit_code: 2, stdout, stderr })
+}
+
+// Of the choices that aren't about bit fields, this only leaves long's alignment open.
+const first_afternoon = """
+  struct x \{ char x; };
+  struct t \{ char a; char b[1]; char c; struct x d; char e; int f; char g; };
+  sizeof x = 1
+  t.b = 1
+  t.d = 3
+  t.f = 6
+  sizeof t = 9
+
+  """
+
+test "next has nothing more to propose once its record has been measured" with scenarios {
+  proposal = """
+    Measure the size of try1, and where each of its named members is:
+
+      struct try1 \{ char a; long b; };
+
+    The 1,350 survivors lay it out in 3 ways.
+    It will leave 450.0 on average, and at most 450.
+    For example, one says try1.b = 1, and another 2.
+
+    """
+  expect_run("next book --bit-fields off", first_afternoon, CommandResult { stdout: proposal })
+
+  printout = "struct try1 \{ char a; long b; };\ntry1.a = 0\ntry1.b = 2\nsizeof try1 = 6\n"
+  stdout = """
+    Found no record that separates the 450 survivors.
+    If the compiler takes bit fields of every integer type, try --bit-fields all.
+
+    """
+  expect_run("next book --bit-fields off", first_afternoon + printout, CommandResult {
+    exit_code: 3,
+    stdout,
+  })
+}
+
+test "an unsigned type's size has to be the same as its signed twin's" with scenarios {
+  text = "struct t \{ char a; long b; };\nt.b = 2\nsizeof unsigned long = 8\n"
+  stdout =
+    "These lines contradict each other:\n  line 3  sizeof long = 4\n  line 6  sizeof long = 8\n"
+  expect_run("next book", text, CommandResult { exit_code: 1, stdout })
+}
+
+test "a header that's listed twice has each of its records printed once" with scenarios {
+  a_h = """
+    typedef struct \{ union \{ char c[3]; int i; } u; long l; } cell, *cellp;
+    struct \{ char c; } one;
+
+    """
+  stdout = """
+    union u
+      u.c       certain  0
+      u.i       certain  0
+      sizeof u  certain  4
+
+    struct cell
+      cell.u       certain  0
+      cell.l       certain  4
+      sizeof cell  certain  8
+
+    struct one
+      one.c       certain  0
+      sizeof one  certain  2
+
+    """
+  expect_header(pdp11, [("a.h", a_h), ("a.h", a_h)], CommandResult { stdout })
+}
+
+test "a tag with two meanings can be pointed to, but not held" with scenarios {
+  a_h = """
+    struct pos \{ int at; };
+    struct pos \{ long at; };
+    struct mark \{ struct pos p; };
+    struct link \{ char kind; struct pos *p; };
+
+    """
+  stdout = """
+    struct pos
+      pos.at      certain  0
+      sizeof pos  certain  2
+
+    struct link
+      link.kind    certain  0
+      link.p       certain  2
+      sizeof link  certain  4
+
+    """
+  stderr = """
+    relic: a.h, line 2: struct pos is left out: there's already a record called pos
+    relic: a.h, line 3: struct mark is left out: the tag pos has two meanings
+
+    """
+  expect_header(pdp11, [("a.h", a_h)], CommandResult { exit_code: 2, stdout, stderr })
+}
+
+test "what follows a record's brace can leave it out, but an #include in a plain typedef can't"
+    with scenarios {
+  a_h = """
+    struct head \{ char c; long l; }
+    #include "attr.h"
+    ;
+    struct \{ int n; } tab[2] __attribute__((unused));
+    typedef
+    #include "empty.h"
+    long off;
+    struct tail \{ char c; off at; };
+
+    """
+  stdout = """
+    struct tail
+      tail.c       certain  0
+      tail.at      certain  2
+      sizeof tail  certain  6
+
+    """
+  stderr = """
+    relic: a.h, line 1: struct head is left out: the `#include` on line 2 may add to it
+    relic: a.h, line 4: struct tab is left out: __attribute__ may change a layout
+
+    """
+  expect_header(pdp11, [("a.h", a_h)], CommandResult { exit_code: 2, stdout, stderr })
+}
+
+test "a bit field that may be called const is a mistake after a comma too" with scenarios {
+  expect_run("status book", "struct t \{ char c; unsigned a:1, const:1; };\n", CommandResult {
+    exit_code: 2,
+    stderr: "relic: line 4, column 34: `const` {two_readings}",
+  })
 }
