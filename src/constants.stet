@@ -12,7 +12,7 @@ type Reader { tokens: [Token], at: Size = 0, has_unsigned: Bool }
 // The tokens' macros have already been replaced.
 pub fn evaluate(tokens: [Token]) -> Int {
   for token in tokens {
-    if token.doubt is some(reason) { fail Unworkable { reason } }
+    if token.doubt is some(doubt) { fail Unworkable { reason: doubt.reason() } }
   }
 
   has_unsigned = tokens.any(it => it.text[0].is_digit() and it.text.lower_ascii().has('u'))

@@ -51,8 +51,8 @@ pub fn Headers.read(edit self, file: Str, contents: [u8]) {
   @file = file
   (tokens, includes) = preprocessor.preprocess(contents, edit @macros)
   for token in tokens {
-    if token.doubt == macros.too_long {
-      @leave_out("any record in {token.text}", token.line, macros.too_long, token.line)
+    if token.doubt is some(doubt) and doubt is :long_macro(_) {
+      @leave_out("any record in {token.text}", token.line, doubt.reason(), token.line)
     }
   }
 
@@ -79,7 +79,7 @@ fn Headers.read_declaration(edit self) {
     @types.define_name(
       name,
       if @source.doubt is some(doubt) {
-        :unknown(doubt)
+        :unknown(doubt.reason())
       } else if is_readable {
         declared
       } else {
@@ -179,7 +179,7 @@ fn Headers.list(edit self, heading: Heading, is_inner: Bool) -> RecordId {
 
 // Reads up to the closing brace, or fails at the first thing that rules the record out.
 fn Headers.read_members(edit self, heading: Heading) -> Checked {
-  if heading.flaw is some(reason) { fail Refusal { reason } }
+  if @source.doubt_around(heading) is some(doubt) { fail Refusal { reason: doubt.reason() } }
   name = heading.name else fail Refusal { reason: "it has no tag, and no name is declared with it" }
   check_name(name)
   var draft = Draft.new(heading.kind, name)
@@ -188,17 +188,17 @@ fn Headers.read_members(edit self, heading: Heading) -> Checked {
     if is_typedef { fail Refusal { reason: "a member can't be a typedef" } }
     loop {
       @read_member(base, edit draft) catch e {
-        fail Refusal { reason: @source.doubt else e.reason }
+        fail Refusal { reason: @source.doubt?.reason() else e.reason }
       }
 
-      if @source.doubt is some(reason) { fail Refusal { reason } }
+      if @source.doubt is some(doubt) { fail Refusal { reason: doubt.reason() } }
       if not @source.eat(",") { break }
     }
 
     @expect_token(";")
   }
 
-  if @source.doubt is some(reason) { fail Refusal { reason } }
+  if @source.doubt is some(doubt) { fail Refusal { reason: doubt.reason() } }
   draft.finish()
 }
 
@@ -330,5 +330,5 @@ fn Headers.expect_token(edit self, text: Str) {
 
 fn Headers.unexpected(self, expected: Str) -> Refusal {
   next = @source.next()
-  Refusal { reason: next.doubt else "expected {expected}, and not `{next.text}`" }
+  Refusal { reason: next.doubt?.reason() else "expected {expected}, and not `{next.text}`" }
 }

@@ -8,9 +8,6 @@ import ./tokens { Token }
 // would otherwise fill any memory.
 pub const max_expansion = 1_000_000
 
-// This is the doubt on a macro's name if its text was dropped.
-pub const too_long = "a macro's text has more than {max_expansion.with_commas()} tokens"
-
 type Macro { parameters: List<Text>?, body: List<Token> }
 
 pub type Macros { by_name: Map<Text, Macro> }
@@ -47,7 +44,7 @@ pub fn Macros.expand(self, source: [Token], context: Context, edit output: List<
       @replace(token, edit input, edit output, context)
       if input.added > max_expansion {
         output.truncate(start)
-        output.push(Token { ..first, doubt: too_long })
+        output.push(Token { ..first, doubt: :long_macro(max_expansion) })
         input.pending.clear()
         input.active = Set()
       }
@@ -74,7 +71,7 @@ fn Macros.replace(
   parameters = macro.parameters else return input.insert(token, macro.body)
   if input.peek() != "(" { return output.push(token) }
 
-  token.doubt = "{token.text} is a macro with parameters"
+  token.doubt = :macro_with_parameters(token.text)
   output.push(token)
   arguments = input.read_arguments() else return
   input.insert(token, substituted(macro.body, parameters, arguments))

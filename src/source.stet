@@ -1,4 +1,7 @@
 // A position in a header's tokens, which knows where each bracket closes and each record begins.
+part source_doubts
+
+import ./doubt { Doubt }
 import ./record { Kind }
 import ./tokens { Mistake, Token }
 
@@ -7,7 +10,7 @@ pub type Source {
   ends: List<Size>,  // the position after each token, or after the bracket that closes it
   includes: List<Int>,  // the line of each `#include`, in order
   pub readonly at: Size = 0,
-  pub doubt: Text? = none,  // the first doubt on a token that was eaten since this was cleared
+  pub doubt: Doubt? = none,  // the first doubt on a token that was eaten since this was cleared
 }
 
 // The start of a record's definition, up to its opening brace.
@@ -17,15 +20,11 @@ pub data Heading {
   name: Text?,  // its tag, or else the first name that's declared with it
   is_tagged: Bool,
   subscripts: Int,  // how many times `[0]` has to follow that name, to reach the record
+  keyword: Size,    // the position of its `struct` or `union`
   body: Size,       // the position after its opening brace
   close: Size,      // that of its closing brace
-  flaw: Text?,      // why it's ruled out, whatever its members are
+  declared: Size,   // that of the first name after the closing brace, if there's one
 }
-
-// Other compilers take these where a variable's name could be, and change the layout.
-const extensions: List<Text> = [
-  "__attribute__", "__attribute", "__declspec", "_Packed", "__packed", "__aligned",
-]
 
 // These can come before a record's keyword, or after its closing brace.
 const modifiers: List<Text> = ["const", "volatile", "typedef", "static", "extern"]
@@ -54,22 +53,8 @@ pub fn Source.new(take tokens: List<Token>, take includes: List<Int>) -> Source 
     fail Mistake { line: tokens[last].line, message: "this `\{` is never closed" }
   }
 
-  doubt_after_extensions(edit tokens, ends)
+  carry_extensions_forward(edit tokens, ends)
   Source { tokens, ends, includes }
-}
-
-// An extension bears on the rest of its declaration, so it puts in doubt any `typedef` there, and
-// the first opening brace.
-fn doubt_after_extensions(edit tokens: [Token], ends: [Size]) {
-  var at = 0
-  while tokens[at..].find_where(is_extension) is some(distance) {
-    at += distance
-    doubt = doubt_on(tokens[at])
-    while tokens[at].text is not ";" | "\{" | "}" | "" {
-      at = ends[at]
-      if tokens[at].text is "typedef" | "\{" { tokens[at].doubt = doubt }
-    }
-  }
 }
 
 pub fn Source.next(self) -> read Token { @tokens[@at] }
@@ -142,9 +127,10 @@ fn Source.heading_at(self, keyword: Size) -> Heading? {
     name: if is_plain_word(name) { name.text } else { none },
     is_tagged,
     subscripts: if is_tagged or not is_plain_word(name) { 0 } else { @subscripts(close, declared) },
+    keyword,
     body: brace + 1,
     close,
-    flaw: @flaw(keyword, brace, declared),
+    declared,
   }
 }
 
@@ -173,46 +159,10 @@ fn Source.opening_brace(self, keyword: Size) -> Size? {
   while @tokens[brace].text == "(" or is_plain_word(@tokens[brace]) { brace = @ends[brace] }
 
   if @tokens[brace].text != "\{" { return none }
-  if brace <= keyword + 2 or doubt_on(@tokens[keyword + 1]) is not none { return brace }
+  if brace <= keyword + 2 or is_suspect(@tokens[keyword + 1]) { return brace }
 
   // These are `struct tag f() { … }`, and `struct tag v { 1, 2 }` as the first compilers had it.
   is_function = @tokens[brace - 1].text == ")" and @ends[keyword + 2] != brace
   is_variable = not @tokens[brace..@ends[brace]].any(token => token.text == ";")
   if is_function or is_variable { none } else { brace }
-}
-
-// `declared` is the position of the first name after the closing brace, if there's one.
-fn Source.flaw(self, keyword: Size, brace: Size, declared: Size) -> Text? {
-  var start = keyword, end = @ends[brace]
-  while start > 0 and modifiers.has(@tokens[start - 1].text) { start -= 1 }
-  while @tokens[end].text is not ";" | "=" | "\{" | "}" | "" { end += 1 }
-  if @include_between(start, end) is some(line) {
-    return "the `#include` on line {line} may add to it"
-  }
-
-  for part in [@tokens[keyword..=brace], @tokens[@ends[brace] - 1..=declared]] {
-    for token in part {
-      if doubt_on(token) is some(doubt) { return doubt }
-    }
-  }
-
-  if brace > keyword + 2 { return "it has more than a tag before its brace" }
-  first = @tokens[declared]
-  if first.text != ";" and (not first.is_word() or @tokens[declared + 1].is_word()) {
-    return "what follows its closing brace can't be read"
-  }
-
-  doubt_on(try @tokens[declared..end].first_where(is_extension))
-}
-
-// Returns the line of the first `#include` that's between the tokens at these positions.
-fn Source.include_between(self, start: Size, end: Size) -> Int? {
-  line = try @includes.get(@includes.partition_point(it => it < @tokens[start].line))
-  if line < @tokens[end].line { line } else { none }
-}
-
-fn is_extension(token: Token) -> Bool { extensions.has(token.text) }
-
-fn doubt_on(token: Token) -> Text? {
-  if is_extension(token) { "{token.text} may change a layout" } else { token.doubt }
 }

@@ -1,10 +1,13 @@
 fn source_of(text: Str) -> Source { Source.new(tokens.lines(text).flat_map(line => line), []) }
 
-// Lists each record's name, with its flaw if it has one.
+// Lists each record's name, with the doubt around it if there is one.
 fn records_in(text: Str) -> List<Text> {
   var source = source_of(text), found = List<Heading>()
   while not source.is_at_end() { found.append(source.pass_over()) }
-  found.map(it => "{it.kind.name} {it.name else "?"}{it.flaw.map(flaw => ": {flaw}") else ""}")
+  found.map(it => {
+    remark = source.doubt_around(it).map(doubt => ": {doubt.reason()}") else ""
+    "{it.kind.name} {it.name else "?"}{remark}"
+  })
 }
 
 test "braces have to balance" {

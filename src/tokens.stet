@@ -1,8 +1,9 @@
 // Splits a header into lines of C tokens, without its comments.
+import ./doubt { Doubt }
 
-// A token with a doubt came from something that relic doesn't follow, which the doubt names. No
-// record that needs such a token is laid out.
-pub data Token { text: Text, line: Int, follows_space: Bool = true, doubt: Text? = none }
+// A token with a doubt came from something that relic doesn't follow. No record that needs such a
+// token is laid out.
+pub data Token { text: Text, line: Int, follows_space: Bool = true, doubt: Doubt? = none }
 
 // Something that stops a whole header from being read.
 pub data Mistake { line: Int, message: Text }
