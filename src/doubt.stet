@@ -2,7 +2,8 @@
 //
 // A doubt is always found in one of two ways:
 // - It's on a token that's read for a member or a typedef. macros.stet puts it there, or else
-//   `carry_extensions_forward` does. A length or a width is checked by `constants.evaluate`.
+//   `carry_extensions_forward` does. A TokenReader keeps the first one that it eats, and
+//   `constants.evaluate` looks for those in a length or a width.
 // - It's in the rest of a record's declaration, which `Source.doubt_around` goes through.
 
 pub type Doubt =

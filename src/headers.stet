@@ -3,11 +3,14 @@
 import scan
 import ./constants { max_nesting }
 import ./declarations { Catalog, Checked, Draft, Refusal, is_name, is_type_word }
+import ./doubt { Doubt }
 import ./machine { Machine }
 import ./macros { Macros }
 import ./preprocessor
-import ./record { Kind, Record, RecordId }
+import ./record { Kind, Member, Record, RecordId }
 import ./source { Heading, Source }
+import ./token_reader { TokenReader }
+import ./tokens { Token }
 import ./types { Count, Tag, Type, Types }
 
 // `cause` is the line that the reason is about.
@@ -31,16 +34,11 @@ pub type Headers {
 
   // The header that's being read.
   file: Text = "",
-  source: Source,
   is_in_record: Bool = false,
 }
 
 pub fn Headers.new(machine: Machine) -> Headers {
-  Headers {
-    macros: Macros.new(),
-    types: Types { machine, catalog: Catalog.new() },
-    source: Source.new([], []) catch _ { panic("no braces are out of balance") },
-  }
+  Headers { macros: Macros.new(), types: Types { machine, catalog: Catalog.new() } }
 }
 
 // These are apart from the notebook's, and have their own ids.
@@ -56,29 +54,34 @@ pub fn Headers.read(edit self, file: Str, contents: [u8]) {
     }
   }
 
-  @source = Source.new(tokens, includes)
-  while not @source.is_at_end() {
-    word = @source.next().text
+  source = Source.new(tokens, includes)
+  var at: Size = 0
+  while at < source.end() {
+    var input = TokenReader.new(source, at)
+    word = source.tokens[at].text
     if word is "typedef" | "struct" | "union" or is_type_word(word) {
-      @read_declaration() catch TooDeep(_) { panic("the outermost record isn't inside any") }
+      @read_declaration(edit input) catch TooDeep(_) {
+        panic("the outermost record isn't inside any")
+      }
     } else {
-      @pass_over()
+      @pass_over(edit input)
     }
+
+    at = input.at
   }
 }
 
 // Reads a declaration's type, and if it's a typedef, the names that it defines. It stops at
 // anything that it can't read, and leaves that to be passed over.
-fn Headers.read_declaration(edit self) {
-  @source.doubt = none
-  (base, is_typedef) = @read_specifiers()
+fn Headers.read_declaration(edit self, edit input: TokenReader) {
+  (base, is_typedef) = @read_specifiers(edit input)
   if not is_typedef { return }
   loop {
-    (name, declared) = @read_declarator(base) catch _ { return }
-    is_readable = @source.next().text is "," | ";"
+    (name, declared) = @read_declarator(edit input, base) catch _ { return }
+    is_readable = input.next().text is "," | ";"
     @types.define_name(
       name,
-      if @source.doubt is some(doubt) {
+      if input.doubt is some(doubt) {
         :unknown(doubt.reason())
       } else if is_readable {
         declared
@@ -87,12 +90,12 @@ fn Headers.read_declaration(edit self) {
       },
     )
 
-    if not @source.eat(",") { return }
+    if not input.eat(",") { return }
   }
 }
 
-fn Headers.pass_over(edit self) {
-  for heading in @source.pass_over() {
+fn Headers.pass_over(edit self, edit input: TokenReader) {
+  for heading in input.pass_over() {
     reason = "it's inside a part that's passed over"
     @leave_out(title(heading), heading.line, reason, heading.line)
   }
@@ -106,42 +109,40 @@ fn title(heading: Heading) -> Text {
   if heading.name is some(name) { "{heading.kind.name} {name}" } else { "a {heading.kind.name}" }
 }
 
-// Reads a record from its keyword to its closing brace, and returns its type.
-fn Headers.read_record(edit self, heading: Heading) -> Type {
+// Reads a record's definition, and returns its type.
+fn Headers.read_record(edit self, edit outer: TokenReader, heading: Heading) -> Type {
   max_depth max_nesting
 
-  outer_doubt = @source.doubt.take()
   is_inner = replace(edit @is_in_record, true)
   tag = if heading.is_tagged { heading.name } else { none }
   if tag is some(name) {
     _ = @types.tags.get_or_insert(name, Tag { kind: heading.kind })
   }
 
-  @source.enter(heading)
-  meaning = Type.element(:record(@list(heading, is_inner))) catch e {
+  var input = TokenReader.new(outer.source, heading.body)
+  meaning = Type.element(:record(@list(edit input, heading, is_inner))) catch e {
     reason = match e {
       Refusal(refusal) => refusal.reason
       TooDeep(_) => "records are nested too deeply"
     }
 
-    is_in_body = heading.body < @source.at < heading.close
-    cause = if is_in_body { @source.next().line } else { heading.line }
+    is_in_body = heading.body < input.at < heading.close
+    cause = if is_in_body { input.next().line } else { heading.line }
     @leave_out(title(heading), heading.line, reason, cause)
     Type.unsized("it holds {title(heading)}, which is left out")
   }
 
   // The records inside one that's left out may still be sound.
-  while @source.at < heading.close {
-    inner = @source.heading() else {
-      @pass_over()
+  while input.at < heading.close {
+    inner = input.heading() else {
+      @pass_over(edit input)
       continue
     }
 
-    _ = @read_record(inner) catch TooDeep(_) { @pass_over() }
+    _ = @read_record(edit input, inner) catch TooDeep(_) { @pass_over(edit input) }
   }
 
-  _ = @source.advance()
-  @source.doubt = outer_doubt
+  outer.skip(heading)
   @is_in_record = is_inner
   name = tag else return meaning
   @types.define_tag(heading.kind, name, meaning)
@@ -149,9 +150,9 @@ fn Headers.read_record(edit self, heading: Heading) -> Type {
 }
 
 // Reads a record's members, and lists it unless it repeats an earlier record.
-fn Headers.list(edit self, heading: Heading, is_inner: Bool) -> RecordId {
+fn Headers.list(edit self, edit input: TokenReader, heading: Heading, is_inner: Bool) -> RecordId {
   (listed_before, records_before) = (@listed.size, @records().size)
-  checked = @read_members(heading)
+  checked = @read_members(edit input, heading)
   name = copy checked.record.name
   known = @ids.get(checked.record)
   if known is some(id)
@@ -178,43 +179,63 @@ fn Headers.list(edit self, heading: Heading, is_inner: Bool) -> RecordId {
 }
 
 // Reads up to the closing brace, or fails at the first thing that rules the record out.
-fn Headers.read_members(edit self, heading: Heading) -> Checked {
-  if @source.doubt_around(heading) is some(doubt) { fail Refusal { reason: doubt.reason() } }
+fn Headers.read_members(edit self, edit input: TokenReader, heading: Heading) -> Checked {
+  refuse_for(input.source.doubt_around(heading))
   name = heading.name else fail Refusal { reason: "it has no tag, and no name is declared with it" }
   check_name(name)
   var draft = Draft.new(heading.kind, name)
-  while @source.at < heading.close {
-    (base, is_typedef) = @read_specifiers()
+  while input.at < heading.close {
+    (base, is_typedef) = @read_specifiers(edit input)
     if is_typedef { fail Refusal { reason: "a member can't be a typedef" } }
     loop {
-      @read_member(base, edit draft) catch e {
-        fail Refusal { reason: @source.doubt?.reason() else e.reason }
-      }
-
-      if @source.doubt is some(doubt) { fail Refusal { reason: doubt.reason() } }
-      if not @source.eat(",") { break }
+      // A doubt comes first, as it may be why the member couldn't be read.
+      refusal = @add_member(edit input, base, edit draft)
+      refuse_for(input.doubt)
+      if refusal is some(it) { fail it }
+      if not input.eat(",") { break }
     }
 
-    @expect_token(";")
+    expect_token(edit input, ";")
   }
 
-  if @source.doubt is some(doubt) { fail Refusal { reason: doubt.reason() } }
+  refuse_for(input.doubt)  // The last `;` may have one.
   draft.finish()
 }
 
-fn Headers.read_member(edit self, base: Type, edit draft: Draft) {
-  if @source.word_before_colon() is some(word) { declarations.check_word_before_colon(word) }
-  (name, declared) = if @source.next().text == ":" { ("", base) } else { @read_declarator(base) }
-  member = if @source.eat(":") {
-    start = @source.at
-    while @source.next().text is not "," | ";" | "}" { @pass_over() }
-    @types.bit_field(declared, @count(start, @source.at), name != "")
+fn refuse_for(doubt: Doubt?) {
+  if doubt is some(it) { fail Refusal { reason: it.reason() } }
+}
+
+// Reads a member into the draft, or returns why it can't be there.
+fn Headers.add_member(
+  edit self,
+  edit input: TokenReader,
+  base: Type,
+  edit draft: Draft,
+) -> Refusal? {
+  (name, member) = @read_member(edit input, base) catch e { return e }
+  draft.add(name, member, @types.catalog) catch e { return e }
+  none
+}
+
+fn Headers.read_member(edit self, edit input: TokenReader, base: Type) -> (Text, Member) {
+  if input.word_before_colon() is some(word) { declarations.check_word_before_colon(word) }
+  (name, declared) = if input.next().text == ":" {
+    ("", base)
+  } else {
+    @read_declarator(edit input, base)
+  }
+
+  member = if input.eat(":") {
+    start = input.at
+    while input.next().text is not "," | ";" | "}" { @pass_over(edit input) }
+    @types.bit_field(declared, count_of(input.source.tokens[start..input.at]), name != "")
   } else {
     @types.member(declared)
   }
 
   if name != "" { check_name(name) }
-  draft.add(name, member, @types.catalog)
+  (name, member)
 }
 
 fn check_name(word: Str) {
@@ -222,22 +243,22 @@ fn check_name(word: Str) {
 }
 
 // Reads the type that a declaration begins with, and whether it says `typedef`.
-fn Headers.read_specifiers(edit self) -> (Type, Bool) {
+fn Headers.read_specifiers(edit self, edit input: TokenReader) -> (Type, Bool) {
   var words = List<Text>(), named = List<Type>(), is_typedef = false
   loop {
-    word = copy @source.next().text
+    word = copy input.next().text
     has_type = not (words.is_empty() and named.is_empty())
 
     // For a compiler without `void`, headers say `typedef int void`.
     is_basic =
       is_type_word(word) and not (word == "void" and (has_type or @types.typedefs.has(word)))
     if word is "struct" | "union" | "enum" {
-      named.push(@read_tagged())
+      named.push(@read_tagged(edit input))
     } else if word is "const" | "volatile" | "typedef" {
-      if @source.advance() == "typedef" { is_typedef = true }
+      if input.advance() == "typedef" { is_typedef = true }
     } else if is_basic {
-      words.push(@source.advance())
-    } else if not has_type and @source.eat_word() is some(name) {
+      words.push(input.advance())
+    } else if not has_type and input.eat_word() is some(name) {
       named.push(@types.typedefs.get(name) else :unknown("the type name {name} is unknown"))
     } else {
       return (combined(words, named), is_typedef)
@@ -260,12 +281,12 @@ fn basic_type(spelling: Str) -> Type? {
 }
 
 // Reads a type that begins with `struct`, `union` or `enum`.
-fn Headers.read_tagged(edit self) -> Type {
-  if @source.heading() is some(heading) { return @read_record(heading) }
-  keyword = @source.advance()
-  tag = @source.eat_word() else ""
+fn Headers.read_tagged(edit self, edit input: TokenReader) -> Type {
+  if input.heading() is some(heading) { return @read_record(edit input, heading) }
+  keyword = input.advance()
+  tag = input.eat_word() else ""
   kind = Kind.from_name(keyword) else {
-    if @source.next().text == "\{" { @pass_over() }
+    if input.next().text == "\{" { @pass_over(edit input) }
     return :unknown("an enum's size is unknown")
   }
 
@@ -275,26 +296,26 @@ fn Headers.read_tagged(edit self) -> Type {
 type Step = pointer | array(Count) | function
 
 // Reads a name with the stars and brackets around it, and returns it with its type.
-fn Headers.read_declarator(edit self, base: Type) -> (Text, Type) {
+fn Headers.read_declarator(edit self, edit input: TokenReader, base: Type) -> (Text, Type) {
   var stars: List<Int> = [0]  // for each parenthesis that's open, and the outside
   loop {
-    if @source.eat("*") {
+    if input.eat("*") {
       stars[stars.size - 1] += 1
-    } else if @source.eat("(") {
+    } else if input.eat("(") {
       stars.push(0)
-    } else if not (@source.eat("const") or @source.eat("volatile")) {
+    } else if not (input.eat("const") or input.eat("volatile")) {
       break
     }
   }
 
-  name = @source.eat_word() else fail @unexpected("a name")
+  name = input.eat_word() else fail unexpected(input, "a name")
 
   // These lead outward from the name.
   var steps = List<Step>()
   while stars.pop() is some(count) {
-    while @source.next().text is "[" | "(" { steps.push(@read_suffix()) }
+    while input.next().text is "[" | "(" { steps.push(@read_suffix(edit input)) }
     steps.grow_by(count, :pointer)
-    if not stars.is_empty() { @expect_token(")") }
+    if not stars.is_empty() { expect_token(edit input, ")") }
   }
 
   var declared = base
@@ -309,26 +330,26 @@ fn Headers.read_declarator(edit self, base: Type) -> (Text, Type) {
   (name, declared)
 }
 
-fn Headers.read_suffix(edit self) -> Step {
-  start = @source.at
-  @pass_over()
-  if @source.at == start + 1 { fail Refusal { reason: "a bracket is never closed" } }
-  if @source.tokens[start].text == "(" {
+fn Headers.read_suffix(edit self, edit input: TokenReader) -> Step {
+  start = input.at
+  @pass_over(edit input)
+  if input.at == start + 1 { fail Refusal { reason: "a bracket is never closed" } }
+  if input.source.tokens[start].text == "(" {
     :function
   } else {
-    :array(@count(start + 1, @source.at - 1))
+    :array(count_of(input.source.tokens[start + 1..input.at - 1]))
   }
 }
 
-fn Headers.count(self, from: Size, to: Size) -> Count {
-  Count.known(constants.evaluate(@source.tokens[from..to])) catch e { Count.unknown(e.reason) }
+fn count_of(expression: [Token]) -> Count {
+  Count.known(constants.evaluate(expression)) catch e { Count.unknown(e.reason) }
 }
 
-fn Headers.expect_token(edit self, text: Str) {
-  if not @source.eat(text) { fail @unexpected("`{text}`") }
+fn expect_token(edit input: TokenReader, text: Str) {
+  if not input.eat(text) { fail unexpected(input, "`{text}`") }
 }
 
-fn Headers.unexpected(self, expected: Str) -> Refusal {
-  next = @source.next()
+fn unexpected(input: TokenReader, expected: Str) -> Refusal {
+  next = input.next()
   Refusal { reason: next.doubt?.reason() else "expected {expected}, and not `{next.text}`" }
 }

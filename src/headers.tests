@@ -58,12 +58,14 @@ test "a hard record is left out, with those that hold it but not those that poin
     (`int x:F(1);`, "F is a macro with parameters"),
     (`F(int) x;`, "F is a macro with parameters"),
     (`int x; F()`, "F is a macro with parameters"),
+    (`int (*x)[END()`, "END is a macro with parameters"),
     (`int x F();`, "F is a macro with parameters"),
     (`char x[2;`, "a bracket is never closed"),
     (`char far *x;`, "expected `;`, and not `*`"),
   )
   others = `struct holder { struct a x[2]; }; struct link { struct a *p; struct holder *q; };`
-  expect plain("#define F(x) x\nstruct a \{ int before; {members} }; {others}") == [
+  macros = "#define F(x) x\n#define END() ];\n"
+  expect plain("{macros}struct a \{ int before; {members} }; {others}") == [
     `struct link { int *p; int *q; };`,
     "struct a: {reason}",
     "struct holder: it holds struct a, which is left out",

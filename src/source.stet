@@ -1,4 +1,4 @@
-// A position in a header's tokens, which knows where each bracket closes and each record begins.
+// A header's tokens, with where each bracket closes and each record begins.
 part source_doubts
 
 import ./doubt { Doubt }
@@ -9,8 +9,6 @@ pub type Source {
   pub readonly tokens: List<Token>,  // The last one is empty, and is never passed.
   ends: List<Size>,  // the position after each token, or after the bracket that closes it
   includes: List<Int>,  // the line of each `#include`, in order
-  pub readonly at: Size = 0,
-  pub doubt: Doubt? = none,  // the first doubt on a token that was eaten since this was cleared
 }
 
 // The start of a record's definition, up to its opening brace.
@@ -57,59 +55,19 @@ pub fn Source.new(take tokens: List<Token>, take includes: List<Int>) -> Source 
   Source { tokens, ends, includes }
 }
 
-pub fn Source.next(self) -> read Token { @tokens[@at] }
+// The position of the empty token that comes last.
+pub fn Source.end(self) -> Size { @tokens.size - 1 }
 
-pub fn Source.is_at_end(self) -> Bool { @at == @tokens.size - 1 }
+// Returns the position after a token, or after the bracket that closes it.
+pub fn Source.after(self, at: Size) -> Size { @ends[at] }
 
-pub fn Source.advance(edit self) -> Text {
-  require not @is_at_end()
-
-  if @doubt is none { @doubt = @tokens[@at].doubt }
-  @at += 1
-  @tokens[@at - 1].text
+// Whether it's a word other than `struct` and `union`.
+pub fn is_plain_word(token: Token) -> Bool {
+  token.is_word() and Kind.from_name(token.text) is none
 }
 
-pub fn Source.eat(edit self, text: Str) -> Bool {
-  if @next().text != text { return false }
-  _ = @advance()
-  true
-}
-
-// Eats any word but `struct` and `union`, which may begin a record.
-pub fn Source.eat_word(edit self) -> Text? {
-  if is_plain_word(@next()) { @advance() } else { none }
-}
-
-fn is_plain_word(token: Token) -> Bool { token.is_word() and Kind.from_name(token.text) is none }
-
-// If the member that's being read is a bit field, returns what's just before its colon, so long as
-// that follows a word or a comma.
-pub fn Source.word_before_colon(self) -> Text? {
-  var colon = @at
-  while @tokens[colon].is_word() { colon += 1 }
-  if @tokens[colon].text != ":" { return none }
-  earlier = @tokens[colon - 2]
-  if earlier.is_word() or earlier.text == "," { @tokens[colon - 1].text } else { none }
-}
-
-// Passes the next token, or all that it brackets, and returns the records that begin there.
-pub fn Source.pass_over(edit self) -> List<Heading> {
-  require not @is_at_end()
-
-  var passed = List<Heading>()
-  for at in @at..@ends[@at] {
-    if @heading_at(at) is some(heading) { passed.push(heading) }
-  }
-
-  @at = @ends[@at]
-  passed
-}
-
-pub fn Source.enter(edit self, heading: Heading) { @at = heading.body }
-
-pub fn Source.heading(self) -> Heading? { @heading_at(@at) }
-
-fn Source.heading_at(self, keyword: Size) -> Heading? {
+// Returns the record whose definition begins here.
+pub fn Source.heading_at(self, keyword: Size) -> Heading? {
   kind = try Kind.from_name(@tokens[keyword].text)
   brace = try @opening_brace(keyword)
   close = @ends[brace] - 1

@@ -1,9 +1,12 @@
+import ./token_reader { TokenReader }
+
 fn source_of(text: Str) -> Source { Source.new(tokens.lines(text).flat_map(line => line), []) }
 
 // Lists each record's name, with the doubt around it if there is one.
 fn records_in(text: Str) -> List<Text> {
-  var source = source_of(text), found = List<Heading>()
-  while not source.is_at_end() { found.append(source.pass_over()) }
+  source = source_of(text)
+  var input = TokenReader.new(source, 0), found = List<Heading>()
+  while input.at < source.end() { found.append(input.pass_over()) }
   found.map(it => {
     remark = source.doubt_around(it).map(doubt => ": {doubt.reason()}") else ""
     "{it.kind.name} {it.name else "?"}{remark}"
@@ -18,9 +21,10 @@ test "braces have to balance" {
 test "a bracket is passed over with all that it holds, unless it's left open" {
   (text, next) =
     each(("(a[1]) b", "b"), ("\{ for (;;) \{} } b", "b"), ("(a; b)", "a"), ("[a) b", "a"))
-  var source = source_of(text)
-  _ = source.pass_over()
-  expect source.next().text == next
+  source = source_of(text)
+  var input = TokenReader.new(source, 0)
+  _ = input.pass_over()
+  expect input.next().text == next
 }
 
 test "a record is named by its tag, or by the first name that's declared with it" {
