@@ -1,16 +1,15 @@
-// Reads and writes the C declarations of records.
+// Reads the C declarations of records.
 import scan { Scanner }
+import ./keywords { scalar_named, word_chars }
 import ./machine { Machine, Scalar, max_scalar_size }
 import ./record { BitField, Element, Kind, Member, Record, RecordId }
+import ./scanning {
+  eat_keyword, read_kind, read_name, read_number, read_type_words, scanner, token_offset,
+  with_lf_endings,
+}
 
 // No record may be able to exceed this many chars, so that its bits can be counted in an Int.
 pub const max_record_size = 1 << 40
-
-const word_chars = ascii_set_where(c => c is 'a'..='z' | 'A'..='Z' | '0'..='9' | '_')
-const type_words: List<Text> = ["char", "short", "int", "long", "float", "double", "void"]
-const sign_words: List<Text> = ["signed", "unsigned"]
-const qualifiers: List<Text> = ["const", "volatile"]
-const other_keywords: List<Text> = ["struct", "union", "enum", "typedef", "sizeof", "CHAR_BIT"]
 
 // The records that have been declared, in order.
 pub type Catalog {
@@ -74,44 +73,6 @@ pub fn Draft.finish(take self) -> Checked {
 
   // allow(slow-guard): a union's members are looked over once more, which costs less than reading them.
   Checked { record: Record { kind, name, members, names }, largest }
-}
-
-// As in C, a line may end with LF, CR LF or CR alone.
-pub fn with_lf_endings(text: Str) -> Text {
-  claim not result.bytes.has('\r')
-
-  text.replace("\r\n", "\n").replace("\r", "\n")
-}
-
-pub fn scanner(text: Str) -> Scanner {
-  // A scanner only ends a line at LF, so a comment would run on past any other ending.
-  proved require not text.bytes.has('\r')
-
-  input = scan.new(text, scan.Comments { line: "//", open: "/*", close: "*/" })
-  check_comments(input)
-  input
-}
-
-// Fails if a comment has `/*` inside it. If a `*/` is forgotten, that's the only sign that the
-// scanner would skip everything up to the end of the next comment.
-fn check_comments(take input: Scanner) {
-  loop {
-    _ = input.eat_until('/')
-    start = input.offset()
-    if input.eat("/*") {
-      inside = input.eat_until_text("*/")
-      if not input.eat("*/") { return }  // The scanner stops at a comment that never ends.
-
-      // A comment that begins `/*/` would end this one. But `//*/` only ends a row of slashes.
-      if inside.contains("/*") or (inside.ends_with("/") and not inside.ends_with("//")) {
-        fail input.error_at(start, "this comment has `/*` inside it, so it may be missing its `*/`")
-      }
-    } else if input.eat("//") {
-      _ = input.eat_until('\n')
-    } else if not input.eat("/") {
-      return
-    }
-  }
 }
 
 pub fn Catalog.new() -> Catalog { Catalog { records: [], ids: Map(), largest_sizes: [] } }
@@ -320,118 +281,8 @@ fn read_bit_field(
   if width == 0 { :zero_width(scalar) } else { :bits(BitField { scalar, width, is_named }) }
 }
 
-// Reads the words of a basic type, and returns them sorted, without any that don't affect layout.
-// It returns an empty text if there are none.
-pub fn read_type_words(edit input: Scanner) -> Text {
-  var words = List<Text>(), has_sign = false
-  loop {
-    var ahead = input
-    word = copy ahead.eat_word(word_chars)
-    if not (type_words.has(word) or sign_words.has(word) or qualifiers.has(word)) { break }
-    if type_words.has(word) { words.push(word) }
-    if sign_words.has(word) { has_sign = true }
-    input = ahead
-  }
-
-  if has_sign and words.is_empty() { return "int" }
-  words.sorted().join(" ")
-}
-
-pub table scalar_named(sorted_words: Str) -> Scalar? {
-  "char"                         => :char
-  "short" or "int short"         => :short
-  "int"                          => :int
-  "long" or "int long"           => :long
-  "long long" or "int long long" => :long_long
-  "float"                        => :float
-  "double" or "float long"       => :double
-  "double long"                  => :long_double
-  else                           => none
-}
-
-pub fn read_kind(edit input: Scanner) -> Kind? {
-  if eat_keyword(edit input, "struct") { return :struct }
-  if eat_keyword(edit input, "union") { :union } else { none }
-}
-
 pub fn wrong_keyword(used: Kind, name: Str) -> Text { "{name} wasn't declared as a {used.name}" }
 
 fn skip_qualifiers(edit input: Scanner) {
   while eat_keyword(edit input, "const") or eat_keyword(edit input, "volatile") {}
-}
-
-pub fn eat_keyword(edit input: Scanner, keyword: Str) -> Bool {
-  input.eat_keyword(keyword, word_chars)
-}
-
-pub fn token_offset(edit input: Scanner) -> Size {
-  _ = input.skip_to_token()
-  input.offset()
-}
-
-pub fn read_name(edit input: Scanner) -> Text {
-  at = token_offset(edit input)
-  name = copy input.eat_word(word_chars)
-  if name.is_empty() or name[0].is_digit() { fail input.error_at(at, "expected a name") }
-  if is_keyword(name) { fail input.error_at(at, "expected a name, and not `{name}`") }
-  name
-}
-
-// Whether `read_name` would take this word.
-pub fn is_name(word: Str) -> Bool {
-  word.get(0) is some(first)
-    and not first.is_digit()
-    and word.skip(0, word_chars) == word.size
-    and not is_keyword(word)
-}
-
-fn is_keyword(word: Str) -> Bool {
-  is_type_word(word) or qualifiers.has(word) or other_keywords.has(word)
-}
-
-pub fn is_type_word(word: Str) -> Bool { type_words.has(word) or sign_words.has(word) }
-
-pub fn read_number(edit input: Scanner, what: Str, low: Int, high: Int) -> Int {
-  at = token_offset(edit input)
-  digits = copy input.eat_word(word_chars)
-
-  // C would read 010 as eight, and someone copying a printout might mean ten.
-  if digits.size > 1 and digits[0] == '0' {
-    fail input.error_at(at, "write numbers in decimal, with no leading zero")
-  }
-
-  if digits.to_int() is some(number) and low <= number <= high { return number }
-  fail input.error_at(at, "expected {what} from {low.with_commas()} to {high.with_commas()}")
-}
-
-// Writes a record on one line, in a form that the first C compilers would accept.
-pub fn declaration(record: Record, records: [Record]) -> Text {
-  var text = "{record.kind.name} {record.name} \{"
-  for index, member in record.members {
-    text.add(" {member_declaration(member, record.names[index], records)};")
-  }
-
-  text + " };"
-}
-
-pub fn member_declaration(member: Member, name: Str, records: [Record]) -> Text {
-  match member {
-    :single(element) => "{element_prefix(element, records)}{name}"
-    :array(element, length) => "{element_prefix(element, records)}{name}[{length}]"
-    :bits(field) => "{unsigned_type(field.scalar)} {name}:{field.width}"
-    :zero_width(scalar) => "{unsigned_type(scalar)} :0"
-  }
-}
-
-fn element_prefix(element: Element, records: [Record]) -> Text {
-  match element {
-    :scalar(:pointer) => "char *"
-    :scalar(:word_pointer) => "int *"
-    :scalar(scalar) => "{scalar.title} "
-    :record(id) => "{records[id].kind.name} {records[id].name} "
-  }
-}
-
-fn unsigned_type(scalar: Scalar) -> Text {
-  if scalar is :int { "unsigned" } else { "unsigned {scalar.title}" }
 }

@@ -1,5 +1,6 @@
 import random
 import ./model
+import ./writer { declaration }
 
 fn pdp11() -> Machine {
   Machine.new(8, [(:int, 2), (:long, 4), (:double, 8), (:pointer, 2)])

@@ -1,7 +1,6 @@
 // Chooses the next record to try on the machine.
 import parallel
 import random
-import ./declarations { declaration }
 import ./diagram { nothing }
 import ./family { Family }
 import ./layout { Compiler }
@@ -12,6 +11,7 @@ import ./record { Member, Record }
 import ./rules { Rules }
 import ./search { Limits, Search }
 import ./survivors { Survivors }
+import ./writer { declaration }
 
 const sample_size = 2048
 

@@ -1,5 +1,6 @@
 import ./model
 import ./notebook { Measurement }
+import ./scanning
 import ./survivors { solve }
 
 fn small_notebook() -> Notebook { notebook.parse("CHAR_BIT = 4 sizeof int = 2") }
@@ -11,8 +12,8 @@ fn readings(records: [Record], rules: Rules) -> List<(Quantity, Int)> {
 // Plays the volunteers' part: declares the records, and enters what a compiler prints for the last.
 fn run_on(truth: Rules, records: [Record], edit book: Notebook) {
   for each in records {
-    text = declarations.declaration(each, records)
-    var input = declarations.scanner(text)
+    text = declaration(each, records)
+    var input = scanning.scanner(text)
     _ = book.catalog.read(edit input, book.machine)
   }
 
@@ -81,7 +82,7 @@ test "an experiment's names are new" {
     helpers,
     unused_name(book),
   )
-  expect records.map(it => declarations.declaration(it, records)) == [
+  expect records.map(it => declaration(it, records)) == [
     "struct try3s \{ char s; };",
     "struct try3 \{ unsigned :0; struct try3s a; struct try3s b[2]; };",
   ]

@@ -2,12 +2,14 @@
 // passed over by `pass_over`, and both ways end with it being listed or named as left out.
 import scan
 import ./constants { max_nesting }
-import ./declarations { Catalog, Checked, Draft, Refusal, is_name, is_type_word }
+import ./declarations { Catalog, Checked, Draft, Refusal }
 import ./doubt { Doubt }
+import ./keywords { is_name, is_type_word }
 import ./machine { Machine }
 import ./macros { Macros }
 import ./preprocessor
 import ./record { Kind, Member, Record, RecordId }
+import ./scanning
 import ./source { Heading, Source }
 import ./token_reader { TokenReader }
 import ./tokens { Token }
@@ -276,8 +278,8 @@ fn combined(words: [Text], named: [Type]) -> Type {
 
 fn basic_type(spelling: Str) -> Type? {
   var input = scan.new(spelling)
-  words = declarations.read_type_words(edit input)
-  if words == "void" { :void } else { :element(:scalar(try declarations.scalar_named(words))) }
+  words = scanning.read_type_words(edit input)
+  if words == "void" { :void } else { :element(:scalar(try keywords.scalar_named(words))) }
 }
 
 // Reads a type that begins with `struct`, `union` or `enum`.

@@ -1,8 +1,8 @@
 import random { Rng }
-import ./declarations { declaration, member_declaration }
 import ./model
 import ./record { Member }
 import ./tokens
+import ./writer { declaration, member_declaration }
 
 fn word_machine() -> Machine {
   Machine.new(8, [(:short, 2), (:int, 2), (:long, 4), (:pointer, 6), (:word_pointer, 4)])

@@ -7,13 +7,12 @@
 //   t.c = 4 bit 0
 //   sizeof t = 6
 import scan { Scanner }
-import ./declarations {
-  Catalog, eat_keyword, max_record_size, read_kind, read_name, read_number, token_offset,
-  wrong_keyword,
-}
+import ./declarations { Catalog, max_record_size, wrong_keyword }
+import ./keywords
 import ./layout { Compiler, Layout }
 import ./machine { Machine, Scalar, max_char_bits, max_scalar_size }
 import ./record { Record, RecordId }
+import ./scanning { eat_keyword, read_kind, read_name, read_number, token_offset }
 
 pub type Quantity = position(member: Size) | size
 
@@ -30,8 +29,8 @@ pub data Reading { value: Int, line: Int }
 type Parser { notebook: Notebook, facts: Map<Text, Reading> }
 
 pub fn parse(text: Str) -> Notebook {
-  source = declarations.with_lf_endings(text.trim_prefix("\u{feff}"))
-  var input = declarations.scanner(source)
+  source = scanning.with_lf_endings(text.trim_prefix("\u{feff}"))
+  var input = scanning.scanner(source)
   lines = scan.LineIndex.new(input.text)
   start = token_offset(edit input)
   var ahead = copy input
@@ -151,9 +150,9 @@ fn read_scalar(edit input: Scanner) -> Scalar? {
   }
 
   at = token_offset(edit input)
-  words = declarations.read_type_words(edit input)
+  words = scanning.read_type_words(edit input)
   if words.is_empty() { return none }
-  declarations.scalar_named(words) else fail input.error_at(at, "expected a basic type or a record")
+  keywords.scalar_named(words) else fail input.error_at(at, "expected a basic type or a record")
 }
 
 fn read_value(edit input: Scanner, what: Str, low: Int, high: Int) -> Int {

@@ -1,7 +1,7 @@
 import random { Rng }
-import ./declarations { declaration, member_declaration }
 import ./model
 import ./record { Member }
+import ./writer { declaration, member_declaration }
 
 const header = "CHAR_BIT = 9\nsizeof int = 4\nstruct t \{ char a; int b:3; };\n"
 

@@ -1,7 +1,7 @@
 // The C programs to run on the machine. Each prints lines that go into the notebook as they are.
 // They keep to what both a compiler of the 1970s and one of today will take.
-import ./declarations { declaration }
 import ./record { Record }
+import ./writer { declaration }
 
 pub const sizes_program = """
   /* Prints the first lines of a notebook. Delete any type that the compiler lacks. */

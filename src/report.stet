@@ -1,7 +1,6 @@
 // The text that each command prints.
 import unicode
 import ./conflict { Suspect }
-import ./declarations { declaration }
 import ./diagram { everything }
 import ./experiment { Experiment }
 import ./family { Family }
@@ -14,6 +13,7 @@ import ./search { Limits }
 import ./subject { follow }
 import ./survivors { Group, Survivors }
 import ./wording { describe, series, title }
+import ./writer { declaration }
 
 // Longer lists than these are only summarized.
 const most_combinations = 12
