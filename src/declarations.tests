@@ -10,7 +10,7 @@ fn pdp11() -> Machine {
 fn rewritten(text: Str) -> Text {
   var catalog = Catalog.new(), input = scanner(text)
   while input.skip_to_token() is not none {
-    _ = catalog.read(edit input, pdp11()) catch e { return "{e.column}: {e.message}" }
+    _ = read_one(edit catalog, edit input, pdp11()) catch e { return "{e.column}: {e.message}" }
   }
 
   catalog.records.map(record => declaration(record, catalog.records)).join("\n")
@@ -84,7 +84,7 @@ test "what's written reads back the same" (seed: u64) {
   for id, record in model.random_records(edit rng, machine, 3, 6) {
     text = declaration(record, catalog.records)
     var input = scanner(text)
-    expect catalog.read(edit input, machine) == id
+    expect read_one(edit catalog, edit input, machine) == id
     expect catalog.records[id] == record
   }
 }

@@ -1,3 +1,4 @@
+import ./declarations
 import ./model
 import ./notebook { Measurement }
 import ./scanning
@@ -14,7 +15,7 @@ fn run_on(truth: Rules, records: [Record], edit book: Notebook) {
   for each in records {
     text = declaration(each, records)
     var input = scanning.scanner(text)
-    _ = book.catalog.read(edit input, book.machine)
+    _ = declarations.read_one(edit book.catalog, edit input, book.machine)
   }
 
   record = book.catalog.records.size - 1

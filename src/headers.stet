@@ -1,8 +1,9 @@
 // Reads the records in the machine's own headers. Each record's braces are either read here, or
 // passed over by `pass_over`, and both ways end with it being listed or named as left out.
 import scan
+import ./catalog { Catalog, Checked, Draft, Refusal }
 import ./constants { max_nesting }
-import ./declarations { Catalog, Checked, Draft, Refusal }
+import ./declarations
 import ./doubt { Doubt }
 import ./keywords { is_name, is_type_word }
 import ./machine { Machine }

@@ -109,7 +109,10 @@ test "whatever a notebook would refuse is left out" {
   )
   first = `struct s { int x; };`
   var catalog = Catalog.new()
-  expect catalog.read_all(first + text, word_machine()) fails scan.ParseError { .. }
+  expect declarations.read_all(edit catalog, first + text, word_machine()) fails scan.ParseError {
+    ..,
+  }
+
   headers = headers_of(first + text)
   expect headers.listed.map(it => it.id) == [0] and headers.left_out.size == 1
 }
@@ -118,7 +121,7 @@ test "whatever a notebook would refuse is left out" {
 fn both_readings(text: Str, machine: Machine = word_machine()) -> List<Text> {
   var catalog = Catalog.new()
   in_notebook = {
-    ids = catalog.read_all(text, machine)
+    ids = declarations.read_all(edit catalog, text, machine)
     declaration(catalog.records[ids[0]], catalog.records)
   } catch e {
     e.message

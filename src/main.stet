@@ -4,6 +4,7 @@ import io
 import scan
 import system
 import ./conflict
+import ./declarations
 import ./experiment
 import ./family { Family, TooManyNodes }
 import ./headers { Headers, Listed }
@@ -110,7 +111,7 @@ fn named_or_declared(edit book: Notebook, text: Str) -> List<RecordId> {
     ]
   }
 
-  ids = book.catalog.read_all(text, book.machine) catch at {
+  ids = declarations.read_all(edit book.catalog, text, book.machine) catch at {
     fail Failure.mistake("the declaration, line {at.line}, column {at.column}: {at.message}")
   }
 

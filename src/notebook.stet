@@ -7,7 +7,8 @@
 //   t.c = 4 bit 0
 //   sizeof t = 6
 import scan { Scanner }
-import ./declarations { Catalog, max_record_size, wrong_keyword }
+import ./catalog { Catalog, max_record_size, wrong_keyword }
+import ./declarations
 import ./keywords
 import ./layout { Compiler, Layout }
 import ./machine { Machine, Scalar, max_char_bits, max_scalar_size }
@@ -61,7 +62,7 @@ pub fn parse(text: Str) -> Notebook {
 fn Parser.read_entry(edit self, edit input: Scanner, line: Int) {
   var ahead = copy input
   if read_kind(edit ahead) is not none {
-    _ = @notebook.catalog.read(edit input, @notebook.machine)
+    _ = declarations.read_one(edit @notebook.catalog, edit input, @notebook.machine)
   } else if eat_keyword(edit input, "CHAR_BIT") {
     @note_fact("CHAR_BIT", read_value(edit input, "a number of bits", 1, max_char_bits), line)
   } else if eat_keyword(edit input, "sizeof") {

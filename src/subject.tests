@@ -1,12 +1,13 @@
 import random
-import ./declarations { Catalog }
+import ./catalog { Catalog }
+import ./declarations { read_all }
 import ./machine { Machine }
 import ./model
 
 // Returns the labels for the last of these records.
 fn labels(declarations: Str) -> List<Text> {
   var catalog = Catalog.new()
-  ids = catalog.read_all(declarations, Machine.new(8, [(:int, 2), (:pointer, 2)]))
+  ids = read_all(edit catalog, declarations, Machine.new(8, [(:int, 2), (:pointer, 2)]))
   id = ids[ids.size - 1]
   with_inner_members(catalog.records, id)
     .map(it => it.label(catalog.records[id].name, catalog.records, id))

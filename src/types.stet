@@ -1,5 +1,5 @@
 // What a header's types mean for a layout.
-import ./declarations { Catalog, Refusal, max_record_size, wrong_keyword }
+import ./catalog { Catalog, Refusal, max_record_size, wrong_keyword }
 import ./machine { Machine }
 import ./record { BitField, Element, Kind, Length, Member }
 
