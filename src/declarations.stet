@@ -1,16 +1,14 @@
 // Reads the declarations of records in a notebook, and those that `predict` is given.
 import scan { Scanner }
-import ./catalog { Catalog, Checked, Draft, Refusal, max_record_size, wrong_keyword }
+import ./catalog { Catalog, Checked, Draft, Refusal, wrong_keyword }
 import ./keywords { scalar_named, word_chars }
 import ./machine { Machine }
-import ./record { BitField, Element, Kind, Member, RecordId }
+import ./members { Count, Type }
+import ./record { Kind, Member, RecordId }
 import ./scanning {
-  eat_keyword, read_kind, read_name, read_number, read_type_words, scanner, token_offset,
+  eat_keyword, read_decimal, read_kind, read_name, read_type_words, scanner, token_offset,
   with_lf_endings,
 }
-
-// The type at the start of a declaration. Only a pointer can be made from the last two.
-type Base = element(Element) | void | undeclared(Kind, name: Text)
 
 // Reads a text that has only declarations, and returns each of their records once.
 pub fn read_all(edit catalog: Catalog, text: Str, machine: Machine) -> List<RecordId> {
@@ -116,17 +114,17 @@ fn check_bit_fields(take input: Scanner) {
 }
 
 // Reads the type of some members of the record `outer`.
-fn read_base(catalog: Catalog, edit input: Scanner, outer_kind: Kind, outer: Str) -> Base {
+fn read_base(catalog: Catalog, edit input: Scanner, outer_kind: Kind, outer: Str) -> Type {
   skip_qualifiers(edit input)
   at = token_offset(edit input)
   if read_kind(edit input) is some(kind) {
     name = read_name(edit input)
     if name == outer and kind != outer_kind { fail input.error_at(at, wrong_keyword(kind, name)) }
-    id = catalog.find(name) else return :undeclared(kind, name)
+    id = catalog.find(name) else return :tagged(kind, name)
     if catalog.records[id].kind == kind { return :element(:record(id)) }
 
     // A repeat is read as its first copy was, before the later records were declared.
-    if catalog.find(outer) is some(first) and first < id { return :undeclared(kind, name) }
+    if catalog.find(outer) is some(first) and first < id { return :tagged(kind, name) }
     fail input.error_at(at, wrong_keyword(kind, name))
   }
 
@@ -141,56 +139,52 @@ fn read_base(catalog: Catalog, edit input: Scanner, outer_kind: Kind, outer: Str
 fn read_member(
   edit catalog: Catalog,
   edit input: Scanner,
-  base: Base,
+  base: Type,
   machine: Machine,
 ) -> (Text, Member) {
   at = token_offset(edit input)
-  var pointed = base
+  var declared = base
   skip_qualifiers(edit input)
   while input.eat_token("*") {
-    is_to_chars = pointed is :void | :element(:scalar(:char))
-    pointed = :element(:scalar(catalog.pointer(is_to_chars, machine)))
+    declared = declared.pointer(edit catalog, machine)
     skip_qualifiers(edit input)
   }
 
-  element = match pointed {
-    :element(element) => element
-    :void => fail input.error_at(at, "a member can't be void")
-    :undeclared(kind, name) =>
-      fail input.error_at(at, "{kind.name} {name} has to be declared before it's used")
-  }
-
-  if element is :scalar(scalar) and not machine.has(scalar) {
-    fail input.error_at(at, "give `sizeof {scalar.title}` before using that type")
-  }
-
+  // A wrong type is reported before anything that follows it.
+  plain = declared.member(machine, :notebook) catch e { fail input.error_at(at, e.reason) }
   name = if input.skip_to_token() == ':' { "" } else { read_name(edit input) }
   if input.eat_token(":") {
-    return (name, read_bit_field(edit input, element, name != "", machine))
+    return (name, read_bit_field(edit input, plain, name != "", machine))
   }
 
-  if input.skip_to_token() != '[' { return (name, :single(element)) }
+  if input.skip_to_token() != '[' { return (name, plain) }
 
-  var length = 1
+  array = read_dimensions(edit input, declared)
+  (name, array.member(machine, :notebook) catch e { fail input.error_at(at, e.reason) })
+}
+
+fn read_dimensions(edit input: Scanner, take declared: Type) -> Type {
   while input.eat_token("[") {
-    factor = read_number(edit input, "a length", 1, max_record_size / length)
-    length *= factor
+    (at, length) = read_count(edit input)
+    declared = declared.repeated(length) catch e { fail input.error_at(at, e.reason) }
     input.expect_token("]")
   }
 
-  (name, :array(element, length))
+  declared
 }
 
-fn read_bit_field(
-  edit input: Scanner,
-  element: Element,
-  is_named: Bool,
-  machine: Machine,
-) -> Member {
-  :scalar(scalar) = element else fail input.error("a bit field needs an integer type")
-  if not scalar.is_integer { fail input.error("a bit field needs an integer type") }
-  width = read_number(edit input, "a width", Int(is_named), machine.bits_in(scalar))
-  if width == 0 { :zero_width(scalar) } else { :bits(BitField { scalar, width, is_named }) }
+fn read_bit_field(edit input: Scanner, plain: Member, is_named: Bool, machine: Machine) -> Member {
+  scalar = members.field_type(plain) catch e { fail input.error(e.reason) }
+  (at, width) = read_count(edit input)
+  members.bit_field(scalar, width, is_named, machine, :notebook) catch e {
+    fail input.error_at(at, e.reason)
+  }
+}
+
+// Reads a length or a width, and returns it after its offset.
+fn read_count(edit input: Scanner) -> (Size, Count) {
+  at = token_offset(edit input)
+  (at, if read_decimal(edit input) is some(number) { :known(number) } else { :not_a_number })
 }
 
 fn skip_qualifiers(edit input: Scanner) {

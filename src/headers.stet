@@ -8,13 +8,14 @@ import ./doubt { Doubt }
 import ./keywords { is_name, is_type_word }
 import ./machine { Machine }
 import ./macros { Macros }
+import ./members { Count, Type }
 import ./preprocessor
 import ./record { Kind, Member, Record, RecordId }
 import ./scanning
 import ./source { Heading, Source }
 import ./token_reader { TokenReader }
 import ./tokens { Token }
-import ./types { Count, Tag, Type, Types }
+import ./types { Tag, Types }
 
 // `cause` is the line that the reason is about.
 pub data LeftOut { file: Text, line: Int, subject: Text, reason: Text, cause: Int }
@@ -232,7 +233,9 @@ fn Headers.read_member(edit self, edit input: TokenReader, base: Type) -> (Text,
   member = if input.eat(":") {
     start = input.at
     while input.next().text is not "," | ";" | "}" { @pass_over(edit input) }
-    @types.bit_field(declared, count_of(input.source.tokens[start..input.at]), name != "")
+    width = count_of(input.source.tokens[start..input.at])
+    scalar = members.field_type(@types.member(declared))
+    members.bit_field(scalar, width, name != "", @types.machine, :header)
   } else {
     @types.member(declared)
   }

@@ -60,6 +60,13 @@ pub fn read_name(edit input: Scanner) -> Text {
 
 pub fn read_number(edit input: Scanner, what: Str, low: Int, high: Int) -> Int {
   at = token_offset(edit input)
+  if read_decimal(edit input) is some(number) and low <= number <= high { return number }
+  fail input.error_at(at, "expected {what} from {low.with_commas()} to {high.with_commas()}")
+}
+
+// Reads a word, and returns none if it isn't a number that fits in an Int.
+pub fn read_decimal(edit input: Scanner) -> Int? {
+  at = token_offset(edit input)
   digits = copy input.eat_word(word_chars)
 
   // C would read 010 as eight, and someone copying a printout might mean ten.
@@ -67,8 +74,7 @@ pub fn read_number(edit input: Scanner, what: Str, low: Int, high: Int) -> Int {
     fail input.error_at(at, "write numbers in decimal, with no leading zero")
   }
 
-  if digits.to_int() is some(number) and low <= number <= high { return number }
-  fail input.error_at(at, "expected {what} from {low.with_commas()} to {high.with_commas()}")
+  digits.to_int()
 }
 
 pub fn read_kind(edit input: Scanner) -> Kind? {
