@@ -1,12 +1,12 @@
 // Reads the declarations of records in a notebook, and those that `predict` is given.
 import scan { Scanner }
 import ./catalog { Catalog, Checked, Draft, Refusal, wrong_keyword }
-import ./keywords { scalar_named, word_chars }
+import ./keywords { word_chars }
 import ./machine { Machine }
 import ./members { Count, Type }
 import ./record { Kind, Member, RecordId }
 import ./scanning {
-  eat_keyword, read_decimal, read_kind, read_name, read_type_words, scanner, token_offset,
+  eat_keyword, read_decimal, read_kind, read_name, read_spelling, scanner, token_offset,
   with_lf_endings,
 }
 
@@ -128,11 +128,8 @@ fn read_base(catalog: Catalog, edit input: Scanner, outer_kind: Kind, outer: Str
     fail input.error_at(at, wrong_keyword(kind, name))
   }
 
-  words = read_type_words(edit input)
-  if words == "void" { return :void }
-  :element(
-    :scalar(scalar_named(words) else fail input.error_at(at, "expected a basic type or a struct"))
-  )
+  read_spelling(edit input).basic_type()
+    else fail input.error_at(at, "expected a basic type or a struct")
 }
 
 // Reads what follows the type: `name`, `*name`, `name[2][3]`, `name : 3` or `: 3`.

@@ -1,17 +1,15 @@
 // Reads the records in the machine's own headers. Each record's braces are either read here, or
 // passed over by `pass_over`, and both ways end with it being listed or named as left out.
-import scan
 import ./catalog { Catalog, Checked, Draft, Refusal }
 import ./constants { max_nesting }
 import ./declarations
 import ./doubt { Doubt }
-import ./keywords { is_name, is_type_word }
+import ./keywords { Spelling, TypeWord, is_name, is_qualifier, is_type_word }
 import ./machine { Machine }
 import ./macros { Macros }
 import ./members { Count, Type }
 import ./preprocessor
 import ./record { Kind, Member, Record, RecordId }
-import ./scanning
 import ./source { Heading, Source }
 import ./token_reader { TokenReader }
 import ./tokens { Token }
@@ -250,40 +248,34 @@ fn check_name(word: Str) {
 
 // Reads the type that a declaration begins with, and whether it says `typedef`.
 fn Headers.read_specifiers(edit self, edit input: TokenReader) -> (Type, Bool) {
-  var words = List<Text>(), named = List<Type>(), is_typedef = false
+  var spelling = Spelling.new(), named = List<Type>(), is_typedef = false
   loop {
     word = copy input.next().text
-    has_type = not (words.is_empty() and named.is_empty())
+    has_type = not (spelling.is_empty and named.is_empty())
 
     // For a compiler without `void`, headers say `typedef int void`.
-    is_basic =
-      is_type_word(word) and not (word == "void" and (has_type or @types.typedefs.has(word)))
+    is_void_as_name = word == "void" and (has_type or @types.typedefs.has(word))
     if word is "struct" | "union" | "enum" {
       named.push(@read_tagged(edit input))
-    } else if word is "const" | "volatile" | "typedef" {
+    } else if is_qualifier(word) or word == "typedef" {
       if input.advance() == "typedef" { is_typedef = true }
-    } else if is_basic {
-      words.push(input.advance())
+    } else if TypeWord.from_name(word) is some(basic) and not is_void_as_name {
+      spelling.add(basic)
+      _ = input.advance()
     } else if not has_type and input.eat_word() is some(name) {
       named.push(@types.typedefs.get(name) else :unknown("the type name {name} is unknown"))
     } else {
-      return (combined(words, named), is_typedef)
+      return (combined(spelling, named), is_typedef)
     }
   }
 }
 
 // Returns the type that some words of basic types, and some other types, make together.
-fn combined(words: [Text], named: [Type]) -> Type {
+fn combined(spelling: Spelling, named: [Type]) -> Type {
   if named.first_where(it => it is :unknown(_)) is some(unknown) { return unknown }
-  if named is [only] and words.is_empty() { return only }
-  if named.is_empty() and basic_type(words.join(" ")) is some(basic) { return basic }
+  if named is [only] and spelling.is_empty { return only }
+  if named.is_empty() and spelling.basic_type() is some(basic) { return basic }
   :unknown("expected a basic type, a record or a typedef name")
-}
-
-fn basic_type(spelling: Str) -> Type? {
-  var input = scan.new(spelling)
-  words = scanning.read_type_words(edit input)
-  if words == "void" { :void } else { :element(:scalar(try keywords.scalar_named(words))) }
 }
 
 // Reads a type that begins with `struct`, `union` or `enum`.

@@ -1,4 +1,5 @@
 import random { Rng }
+import scan
 import ./model
 import ./record { Member }
 import ./tokens

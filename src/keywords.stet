@@ -1,11 +1,20 @@
 // The words of C that both notebooks and headers have, and the basic types that they spell.
-import ./machine { Scalar }
+import ./members { Type }
 
 pub const word_chars = ascii_set_where(c => c is 'a'..='z' | 'A'..='Z' | '0'..='9' | '_')
-pub const type_words: List<Text> = ["char", "short", "int", "long", "float", "double", "void"]
-pub const sign_words: List<Text> = ["signed", "unsigned"]
-pub const qualifiers: List<Text> = ["const", "volatile"]
-const other_keywords: List<Text> = ["struct", "union", "enum", "typedef", "sizeof", "CHAR_BIT"]
+
+// Each case's name is its keyword.
+pub type TypeWord = char | short | int | long | float | double | void | signed | unsigned
+
+pub fn is_type_word(word: Str) -> Bool { TypeWord.from_name(word) is not none }
+
+pub fn is_qualifier(word: Str) -> Bool { word is "const" | "volatile" }
+
+pub fn is_keyword(word: Str) -> Bool {
+  is_type_word(word)
+    or is_qualifier(word)
+    or word is "struct" | "union" | "enum" | "typedef" | "sizeof" | "CHAR_BIT"
+}
 
 // Whether a record or a member can be called this.
 pub fn is_name(word: Str) -> Bool {
@@ -15,20 +24,45 @@ pub fn is_name(word: Str) -> Bool {
     and not is_keyword(word)
 }
 
-pub fn is_keyword(word: Str) -> Bool {
-  is_type_word(word) or qualifiers.has(word) or other_keywords.has(word)
+// The words of a basic type, which may come in any order. A noun is one that isn't a sign, `short`
+// or `long`.
+pub type Spelling {
+  pub readonly is_empty: Bool = true,
+  shorts: Int = 0,
+  longs: Int = 0,
+  nouns: Int = 0,
+  noun: TypeWord = :int,
 }
 
-pub fn is_type_word(word: Str) -> Bool { type_words.has(word) or sign_words.has(word) }
+pub fn Spelling.new() -> Spelling { Spelling {} }
 
-pub table scalar_named(sorted_words: Str) -> Scalar? {
-  "char"                         => :char
-  "short" or "int short"         => :short
-  "int"                          => :int
-  "long" or "int long"           => :long
-  "long long" or "int long long" => :long_long
-  "float"                        => :float
-  "double" or "float long"       => :double
-  "double long"                  => :long_double
-  else                           => none
+pub fn Spelling.add(edit self, word: TypeWord) {
+  @is_empty = false
+  match word {
+    :signed | :unsigned => {}  // A sign never affects a layout.
+    :short => @shorts += 1
+    :long => @longs += 1
+    :char | :int | :float | :double | :void => {
+      @nouns += 1
+      @noun = word
+    }
+  }
+}
+
+pub fn Spelling.basic_type(self) -> Type? {
+  if @is_empty or @nouns > 1 { none } else { type_spelled(@noun, @shorts, @longs) }
+}
+
+table type_spelled(noun: TypeWord, shorts: Int, longs: Int) -> Type? {
+  :void   | 0 | 0 => :void
+  :char   | 0 | 0 => :element(:scalar(:char))
+  :int    | 1 | 0 => :element(:scalar(:short))
+  :int    | 0 | 0 => :element(:scalar(:int))
+  :int    | 0 | 1 => :element(:scalar(:long))
+  :int    | 0 | 2 => :element(:scalar(:long_long))
+  :float  | 0 | 0 => :element(:scalar(:float))
+  :float  | 0 | 1 => :element(:scalar(:double))
+  :double | 0 | 0 => :element(:scalar(:double))
+  :double | 0 | 1 => :element(:scalar(:long_double))
+  _       | _ | _ => none
 }

@@ -9,7 +9,6 @@
 import scan { Scanner }
 import ./catalog { Catalog, max_record_size, wrong_keyword }
 import ./declarations
-import ./keywords
 import ./layout { Compiler, Layout }
 import ./machine { Machine, Scalar, max_char_bits, max_scalar_size }
 import ./record { Record, RecordId }
@@ -151,9 +150,10 @@ fn read_scalar(edit input: Scanner) -> Scalar? {
   }
 
   at = token_offset(edit input)
-  words = scanning.read_type_words(edit input)
-  if words.is_empty() { return none }
-  keywords.scalar_named(words) else fail input.error_at(at, "expected a basic type or a record")
+  spelling = scanning.read_spelling(edit input)
+  if spelling.is_empty { return none }
+  if spelling.basic_type() is some(:element(:scalar(scalar))) { return scalar }
+  fail input.error_at(at, "expected a basic type or a record")
 }
 
 fn read_value(edit input: Scanner, what: Str, low: Int, high: Int) -> Int {

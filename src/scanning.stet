@@ -1,6 +1,6 @@
 // Reads the comments, words and numbers of a notebook, or of the declarations given to `predict`.
 import scan { Scanner }
-import ./keywords { is_keyword, qualifiers, sign_words, type_words, word_chars }
+import ./keywords { Spelling, TypeWord, is_keyword, is_qualifier, word_chars }
 import ./record { Kind }
 
 // As in C, a line may end with LF, CR LF or CR alone.
@@ -82,19 +82,18 @@ pub fn read_kind(edit input: Scanner) -> Kind? {
   if eat_keyword(edit input, "union") { :union } else { none }
 }
 
-// Reads the words of a basic type, and returns them sorted, without any that don't affect layout.
-// It returns an empty text if there are none.
-pub fn read_type_words(edit input: Scanner) -> Text {
-  var words = List<Text>(), has_sign = false
+// Reads the words of a basic type, and any qualifiers among them.
+pub fn read_spelling(edit input: Scanner) -> Spelling {
+  var spelling = Spelling.new()
   loop {
     var ahead = input
-    word = copy ahead.eat_word(word_chars)
-    if not (type_words.has(word) or sign_words.has(word) or qualifiers.has(word)) { break }
-    if type_words.has(word) { words.push(word) }
-    if sign_words.has(word) { has_sign = true }
+    word = ahead.eat_word(word_chars)
+    if TypeWord.from_name(word) is some(found) {
+      spelling.add(found)
+    } else if not is_qualifier(word) {
+      return spelling
+    }
+
     input = ahead
   }
-
-  if has_sign and words.is_empty() { return "int" }
-  words.sorted().join(" ")
 }
