@@ -1,12 +1,12 @@
 // Reads the declarations of records in a notebook, and those that `predict` is given.
 import scan { Scanner }
-import ./catalog { Catalog, Checked, Draft, Refusal, wrong_keyword }
+import ./catalog { Catalog, Checked, Draft, wrong_keyword }
 import ./keywords { word_chars }
 import ./machine { Machine }
 import ./members { Count, Type }
 import ./record { Kind, Member, RecordId }
 import ./scanning {
-  eat_keyword, read_decimal, read_kind, read_name, read_spelling, scanner, token_offset,
+  eat_keyword, peek_token, read_decimal, read_kind, read_name, read_spelling, scanner, token_offset,
   with_lf_endings,
 }
 
@@ -14,7 +14,7 @@ import ./scanning {
 pub fn read_all(edit catalog: Catalog, text: Str, machine: Machine) -> List<RecordId> {
   source = with_lf_endings(text)
   var input = scanner(source), ids = Set<RecordId>()
-  while input.skip_to_token() is not none { ids.add(read_one(edit catalog, edit input, machine)) }
+  while peek_token(edit input) is not none { ids.add(read_one(edit catalog, edit input, machine)) }
   ids.keys()
 }
 
@@ -24,25 +24,7 @@ pub fn read_one(edit catalog: Catalog, edit input: Scanner, machine: Machine) ->
   kind = read_kind(edit input) else fail input.error("expected `struct` or `union`")
   at = token_offset(edit input)
   name = read_name(edit input)
-  body = input
-  id = read_new_or_repeat(edit catalog, edit input, kind, name, at, machine) catch e {
-    check_bit_fields(body)
-    fail e
-  }
-
-  // A record that was taken can only have lost a name if it has a field with none.
-  if not catalog.records[id].members.all(it => it.is_named()) { check_bit_fields(body) }
-  id
-}
-
-fn read_new_or_repeat(
-  edit catalog: Catalog,
-  edit input: Scanner,
-  kind: Kind,
-  name: Str,
-  at: Size,
-  machine: Machine,
-) -> RecordId {
+  check_field_names(input)
   if catalog.find(name) is some(id) {
     // A body that can't be read isn't a repeat either.
     is_repeat = (read_body(edit catalog, edit input, kind, name, at, machine).record
@@ -59,6 +41,25 @@ fn read_new_or_repeat(
 
   checked = read_body(edit catalog, edit input, kind, name, at, machine)
   catalog.add_by_name(checked)
+}
+
+// Looks ahead through a record's body for a bit field that may be called `signed` or the like. That
+// is reported before any other mistake in the record, even an earlier one or a differing repeat,
+// so it can't wait until its member is read.
+fn check_field_names(take input: Scanner) {
+  if not input.eat_token("\{") { return }
+  var may_be_name = false
+  while peek_token(edit input) is some(first) and first != '}' {
+    at = input.offset()
+    word = input.eat_while(word_chars)
+    if word.is_empty() {
+      _ = input.next()
+    } else if may_be_name and peek_token(edit input) == ':' {
+      members.check_field_name(word) catch e { fail input.error_at(at, e.reason) }
+    }
+
+    may_be_name = first == ',' or not word.is_empty()
+  }
 }
 
 // Reads the `{ … };` after the name at `at`.
@@ -86,31 +87,6 @@ fn read_body(
 
   input.expect_token(";")
   draft.finish() catch e { fail input.error_at(at, e.reason) }
-}
-
-// Takes the word before a bit field's colon, unless that's the first of its declaration. These
-// three were ordinary names before ANSI C, and there's no telling which C was meant.
-pub fn check_word_before_colon(word: Str) {
-  if word is "signed" | "const" | "volatile" {
-    fail Refusal { reason: "`{word}` may be this bit field's name, or a part of its type" }
-  }
-}
-
-// Looks through a record's body for such a word, which `read_body` would take as part of a type.
-fn check_bit_fields(take input: Scanner) {
-  if not input.eat_token("\{") { return }
-  var may_be_name = false
-  while input.skip_to_token() is some(first) and first != '}' {
-    at = input.offset()
-    word = input.eat_word(word_chars)
-    if word.is_empty() {
-      _ = input.next()
-    } else if may_be_name and input.skip_to_token() == ':' {
-      check_word_before_colon(word) catch e { fail input.error_at(at, e.reason) }
-    }
-
-    may_be_name = first == ',' or not word.is_empty()
-  }
 }
 
 // Reads the type of some members of the record `outer`.
@@ -149,12 +125,12 @@ fn read_member(
 
   // A wrong type is reported before anything that follows it.
   plain = declared.member(machine, :notebook) catch e { fail input.error_at(at, e.reason) }
-  name = if input.skip_to_token() == ':' { "" } else { read_name(edit input) }
+  name = if peek_token(edit input) == ':' { "" } else { read_name(edit input) }
   if input.eat_token(":") {
     return (name, read_bit_field(edit input, plain, name != "", machine))
   }
 
-  if input.skip_to_token() != '[' { return (name, plain) }
+  if peek_token(edit input) != '[' { return (name, plain) }
 
   array = read_dimensions(edit input, declared)
   (name, array.member(machine, :notebook) catch e { fail input.error_at(at, e.reason) })

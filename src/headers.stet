@@ -2,7 +2,6 @@
 // passed over by `pass_over`, and both ways end with it being listed or named as left out.
 import ./catalog { Catalog, Checked, Draft, Refusal }
 import ./constants { max_nesting }
-import ./declarations
 import ./doubt { Doubt }
 import ./keywords { Spelling, TypeWord, is_name, is_qualifier, is_type_word }
 import ./machine { Machine }
@@ -187,11 +186,12 @@ fn Headers.read_members(edit self, edit input: TokenReader, heading: Heading) ->
   check_name(name)
   var draft = Draft.new(heading.kind, name)
   while input.at < heading.close {
+    start = input.at
     (base, is_typedef) = @read_specifiers(edit input)
     if is_typedef { fail Refusal { reason: "a member can't be a typedef" } }
     loop {
       // A doubt comes first, as it may be why the member couldn't be read.
-      refusal = @add_member(edit input, base, edit draft)
+      refusal = @add_member(edit input, start, base, edit draft)
       refuse_for(input.doubt)
       if refusal is some(it) { fail it }
       if not input.eat(",") { break }
@@ -212,16 +212,27 @@ fn refuse_for(doubt: Doubt?) {
 fn Headers.add_member(
   edit self,
   edit input: TokenReader,
+  start: Size,
   base: Type,
   edit draft: Draft,
 ) -> Refusal? {
-  (name, member) = @read_member(edit input, base) catch e { return e }
+  (name, member) = @read_member(edit input, start, base) catch e { return e }
   draft.add(name, member, @types.catalog) catch e { return e }
   none
 }
 
-fn Headers.read_member(edit self, edit input: TokenReader, base: Type) -> (Text, Member) {
-  if input.word_before_colon() is some(word) { declarations.check_word_before_colon(word) }
+// The member's declaration begins at `start`, and has been read as far as its type or a comma.
+fn Headers.read_member(
+  edit self,
+  edit input: TokenReader,
+  start: Size,
+  base: Type,
+) -> (Text, Member) {
+  if input.up_to_colon(start) is some([.., previous, word])
+      and (previous.is_word() or previous.text == ",") {
+    members.check_field_name(word.text)
+  }
+
   (name, declared) = if input.next().text == ":" {
     ("", base)
   } else {
@@ -229,9 +240,7 @@ fn Headers.read_member(edit self, edit input: TokenReader, base: Type) -> (Text,
   }
 
   member = if input.eat(":") {
-    start = input.at
-    while input.next().text is not "," | ";" | "}" { @pass_over(edit input) }
-    width = count_of(input.source.tokens[start..input.at])
+    width = @read_width(edit input)
     scalar = members.field_type(@types.member(declared))
     members.bit_field(scalar, width, name != "", @types.machine, :header)
   } else {
@@ -240,6 +249,12 @@ fn Headers.read_member(edit self, edit input: TokenReader, base: Type) -> (Text,
 
   if name != "" { check_name(name) }
   (name, member)
+}
+
+fn Headers.read_width(edit self, edit input: TokenReader) -> Count {
+  start = input.at
+  while input.next().text is not "," | ";" | "}" { @pass_over(edit input) }
+  count_of(input.source.tokens[start..input.at])
 }
 
 fn check_name(word: Str) {

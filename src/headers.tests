@@ -4,6 +4,7 @@ import ./model
 import ./record { Member }
 import ./tokens
 import ./writer { declaration, member_declaration }
+import ./declarations
 
 fn word_machine() -> Machine {
   Machine.new(8, [(:short, 2), (:int, 2), (:long, 4), (:pointer, 6), (:word_pointer, 4)])

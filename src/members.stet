@@ -64,6 +64,15 @@ fn Type.items(self) -> (Element, Length) {
   }
 }
 
+// Takes the word in the place of a bit field's name: just before its colon, and after another word
+// or a comma. These three were ordinary names before ANSI C and have been parts of a type since,
+// and there's no telling which C was meant.
+pub fn check_field_name(word: Str) {
+  if word is "signed" | "const" | "volatile" {
+    fail Refusal { reason: "`{word}` may be this bit field's name, or a part of its type" }
+  }
+}
+
 // Returns a bit field's type, given what the member would be without its width.
 pub fn field_type(plain: Member) -> Integer {
   if plain is :single(:scalar(scalar)) and scalar.is_integer { return scalar }

@@ -45,14 +45,21 @@ pub fn eat_keyword(edit input: Scanner, keyword: Str) -> Bool {
   input.eat_keyword(keyword, word_chars)
 }
 
+// The same as `skip_to_token`, but much quicker if there's at most a run of spaces to skip.
+pub fn peek_token(edit input: Scanner) -> u8? {
+  input.skip_while(" ")
+  if input.peek_byte() is some(first) and first > ' ' and first != '/' { return first }
+  input.skip_to_token()
+}
+
 pub fn token_offset(edit input: Scanner) -> Size {
-  _ = input.skip_to_token()
+  _ = peek_token(edit input)
   input.offset()
 }
 
 pub fn read_name(edit input: Scanner) -> Text {
   at = token_offset(edit input)
-  name = copy input.eat_word(word_chars)
+  name = copy input.eat_while(word_chars)
   if name.is_empty() or name[0].is_digit() { fail input.error_at(at, "expected a name") }
   if is_keyword(name) { fail input.error_at(at, "expected a name, and not `{name}`") }
   name
@@ -67,7 +74,7 @@ pub fn read_number(edit input: Scanner, what: Str, low: Int, high: Int) -> Int {
 // Reads a word, and returns none if it isn't a number that fits in an Int.
 pub fn read_decimal(edit input: Scanner) -> Int? {
   at = token_offset(edit input)
-  digits = copy input.eat_word(word_chars)
+  digits = copy input.eat_while(word_chars)
 
   // C would read 010 as eight, and someone copying a printout might mean ten.
   if digits.size > 1 and digits[0] == '0' {

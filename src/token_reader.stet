@@ -36,15 +36,11 @@ pub fn TokenReader.eat_word(edit self) -> Text? {
   if is_plain_word(@next()) { @advance() } else { none }
 }
 
-// If the member that's being read is a bit field, returns what's just before its colon, so long as
-// that follows a word or a comma.
-pub fn TokenReader.word_before_colon(self) -> Text? {
-  tokens = @source.tokens
-  var colon = @at
-  while tokens[colon].is_word() { colon += 1 }
-  if tokens[colon].text != ":" { return none }
-  earlier = tokens[colon - 2]
-  if earlier.is_word() or earlier.text == "," { tokens[colon - 1].text } else { none }
+// If there are only words between here and a colon, returns the tokens from `start` up to it.
+pub fn TokenReader.up_to_colon(self, start: Size) -> [Token]? {
+  var end = @at
+  while @source.tokens[end].is_word() { end += 1 }
+  if @source.tokens[end].text == ":" { @source.tokens[start..end] } else { none }
 }
 
 // Returns the record that begins at the next token.
