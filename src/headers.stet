@@ -4,11 +4,12 @@ import ./catalog { Catalog, Checked, Draft, Refusal }
 import ./constants { max_nesting }
 import ./doubt { Doubt }
 import ./keywords { Spelling, TypeWord, is_name, is_qualifier, is_type_word }
+import ./listing { Listing, Outcome }
 import ./machine { Machine }
 import ./macros { Macros }
 import ./members { Count, Type }
 import ./preprocessor
-import ./record { Kind, Member, Record, RecordId }
+import ./record { Kind, Listed, Member, Record, RecordId }
 import ./source { Heading, Source }
 import ./token_reader { TokenReader }
 import ./tokens { Token }
@@ -17,33 +18,30 @@ import ./types { Tag, Types }
 // `cause` is the line that the reason is about.
 pub data LeftOut { file: Text, line: Int, subject: Text, reason: Text, cause: Int }
 
-// A record to predict, and the name to print it under, such as `tab[0]`. That isn't the record's
-// own name, since `tab[6]` and `tab[2][3]` have to stay the same in a repeated declaration.
-pub data Listed { id: RecordId, name: Text }
-
 pub type Headers {
   macros: Macros,
   types: Types,
-  pub readonly listed: List<Listed> = [],  // in the order of their closing braces
+  listing: Listing,
   pub readonly left_out: List<LeftOut> = [],
 
   // Equal records share an id, so that those that hold them are equal too.
   ids: Map<Record, RecordId> = Map(),
 
-  // The records that an equal one would repeat, with whether each has a tag, and its subscripts.
-  declared: Set<(RecordId, Bool, Int)> = Set(),
-
-  // The header that's being read.
-  file: Text = "",
-  is_in_record: Bool = false,
+  file: Text = "",  // the header that's being read
 }
 
 pub fn Headers.new(machine: Machine) -> Headers {
-  Headers { macros: Macros.new(), types: Types { machine, catalog: Catalog.new() } }
+  Headers {
+    macros: Macros.new(),
+    types: Types { machine, catalog: Catalog.new() },
+    listing: Listing.new(),
+  }
 }
 
 // These are apart from the notebook's, and have their own ids.
 pub fn Headers.records(self) -> [Record] { @types.catalog.records }
+
+pub fn Headers.listed(self) -> [Listed] { @listing.listed }
 
 // Reads the next header. It only fails with a Mistake, after which nothing should be predicted.
 pub fn Headers.read(edit self, file: Str, contents: [u8]) {
@@ -114,14 +112,14 @@ fn title(heading: Heading) -> Text {
 fn Headers.read_record(edit self, edit outer: TokenReader, heading: Heading) -> Type {
   max_depth max_nesting
 
-  is_inner = replace(edit @is_in_record, true)
   tag = if heading.is_tagged { heading.name } else { none }
   if tag is some(name) {
     _ = @types.tags.get_or_insert(name, Tag { kind: heading.kind })
   }
 
   var input = TokenReader.new(outer.source, heading.body)
-  meaning = Type.element(:record(@list(edit input, heading, is_inner))) catch e {
+  @listing.begin(@records().size)
+  outcome = @define(edit input, heading) catch e {
     reason = match e {
       Refusal(refusal) => refusal.reason
       TooDeep(_) => "records are nested too deeply"
@@ -130,7 +128,7 @@ fn Headers.read_record(edit self, edit outer: TokenReader, heading: Heading) -> 
     is_in_body = heading.body < input.at < heading.close
     cause = if is_in_body { input.next().line } else { heading.line }
     @leave_out(title(heading), heading.line, reason, cause)
-    Type.unsized("it holds {title(heading)}, which is left out")
+    Outcome.left_out
   }
 
   // The records inside one that's left out may still be sound.
@@ -144,39 +142,31 @@ fn Headers.read_record(edit self, edit outer: TokenReader, heading: Heading) -> 
   }
 
   outer.skip(heading)
-  @is_in_record = is_inner
+  @listing.end(heading, outcome)
+  meaning: Type = match outcome {
+    :fresh(id, _) | :repeat(id) => :element(:record(id))
+    :left_out => :unsized("it holds {title(heading)}, which is left out")
+  }
+
   name = tag else return meaning
   @types.define_tag(heading.kind, name, meaning)
   :tagged(heading.kind, name)
 }
 
-// Reads a record's members, and lists it unless it repeats an earlier record.
-fn Headers.list(edit self, edit input: TokenReader, heading: Heading, is_inner: Bool) -> RecordId {
-  (listed_before, records_before) = (@listed.size, @records().size)
+// Reads a record's members, and gives it an id.
+fn Headers.define(edit self, edit input: TokenReader, heading: Heading) -> Outcome {
   checked = @read_members(edit input, heading)
-  name = copy checked.record.name
   known = @ids.get(checked.record)
-  if known is some(id)
-      and @declared.has((id, heading.is_tagged, heading.subscripts))
-      and (heading.is_tagged or not is_inner) {
-    // The records without tags inside it are repeats too.
-    inside = @listed.split_off(listed_before)
-    @listed.append(inside.filter(inner => inner.id >= records_before))
-    return id
-  }
+  if known is some(id) and @listing.is_repeat(id, heading) { return :repeat(id) }
 
+  name = copy checked.record.name
   if heading.is_tagged and @types.tags[name].meaning is not none {
     fail Refusal { reason: "there's already a record called {name}" }
   }
 
   id = known else @types.catalog.add(checked)
   @ids[@records()[id]] = id
-  if heading.is_tagged or not is_inner {
-    @declared.add((id, heading.is_tagged, heading.subscripts))
-  }
-
-  @listed.push(Listed { id, name: name + "[0]".repeat(heading.subscripts) })
-  id
+  :fresh(id, name)
 }
 
 // Reads up to the closing brace, or fails at the first thing that rules the record out.

@@ -20,7 +20,7 @@ fn headers_of(text: Str, machine: Machine = word_machine()) -> Headers {
 fn plain(text: Str, machine: Machine = word_machine()) -> List<Text> {
   headers = headers_of(text, machine)
   records = headers.records()
-  headers.listed.map(it => declaration(records[it.id], records))
+  headers.listed().map(it => declaration(records[it.id], records))
     + headers.left_out.map(it => "{it.subject}: {it.reason}")
 }
 
@@ -116,7 +116,7 @@ test "whatever a notebook would refuse is left out" {
   }
 
   headers = headers_of(first + text)
-  expect headers.listed.map(it => it.id) == [0] and headers.left_out.size == 1
+  expect headers.listed().map(it => it.id) == [0] and headers.left_out.size == 1
 }
 
 // Returns what `predict` and `header` each make of a record: its declaration, or why it's refused.
@@ -271,7 +271,7 @@ test "a record and one inside it are each left out only if they have to be" {
 test "records that are nested too deeply are left out, and never overflow the stack" {
   depth = each(max_nesting, max_nesting + 5)
   headers = headers_of("struct \{ ".repeat(depth) + "int x;" + " } x;".repeat(depth))
-  expect (headers.listed.size, headers.left_out.size)
+  expect (headers.listed().size, headers.left_out.size)
     == if depth == max_nesting { (depth, 0) } else { (0, depth) }
 }
 
@@ -286,6 +286,12 @@ test "a record that's repeated is listed once, with the records inside it" {
   expect headers_of(text + text).left_out == []
   expect plain(`typedef struct a t; typedef struct a { int x; } t; struct b { t y; };`)
     == [`struct a { int x; };`, `struct b { struct a y; };`]
+}
+
+test "a repeat may define a new record that it points to" {
+  text = `struct a { struct { int x; } *p; };`
+  expect plain(text + text.replace("int", "long"))
+    == [`struct p { int x; };`, `struct a { int *p; };`, `struct p { long x; };`]
 }
 
 test "equal records without tags aren't repeats if they're in different records" {
@@ -412,7 +418,7 @@ test "however a header writes its records, each is what it is plainly or is left
   }
 
   found = headers.records()
-  expect headers.listed.map(it => declaration(found[it.id], found)) == sound
+  expect headers.listed().map(it => declaration(found[it.id], found)) == sound
   expect headers.left_out.map(it => it.subject) == hard
 }
 
@@ -462,7 +468,7 @@ fn Sketch.read_with(self, extra: Str, at: Int) -> Headers {
   headers_of("{@words[..at].join(" ")} {extra} {@words[at..].join(" ")}")
 }
 
-fn Headers.listed_names(self) -> List<Text> { @listed.map(it => it.name) }
+fn Headers.listed_names(self) -> List<Text> { @listed().map(it => it.name) }
 
 test "an #include leaves out just the records whose declarations it's in" {
   sketch = Sketch.new(u64(each(0..20)))
@@ -558,7 +564,7 @@ fn scrambled(edit rng: Rng, depth: Int, edit tags: List<Text>) -> Text {
 test "whatever surrounds a record, it's listed or named as left out, once" (seed: u64) {
   var rng = random.new(seed), tags = List<Text>()
   headers = headers_of(each("", "#define F(...) __VA_ARGS__\n") + scrambled(edit rng, 3, edit tags))
-  named = headers.listed.map(it => "struct {it.name}") + headers.left_out.map(it => it.subject)
+  named = headers.listed().map(it => "struct {it.name}") + headers.left_out.map(it => it.subject)
   expect tags.all(tag => named.count(it => it == "struct {tag}") == 1)
 }
 

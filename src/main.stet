@@ -7,11 +7,11 @@ import ./conflict
 import ./declarations
 import ./experiment
 import ./family { Family, TooManyNodes }
-import ./headers { Headers, Listed }
+import ./headers { Headers }
 import ./notebook { Clash, Notebook }
 import ./prediction
 import ./probe
-import ./record { Record, RecordId }
+import ./record { Listed, Record, RecordId }
 import ./report
 import ./search { FieldTypes, Limits, MemberLimit, max_members }
 import ./survivors { Survivors, is_explicable }
@@ -149,11 +149,11 @@ fn header(book: Notebook, files: [cli.File], rows: Rows) -> Text {
     }
   }
 
-  if found.listed.is_empty() and found.left_out.is_empty() {
+  if found.listed().is_empty() and found.left_out.is_empty() {
     fail Failure.mistake("no record is defined in {files.map(file => file.text()).join(", ")}")
   }
 
-  text = predictions(book, found.records(), found.listed, rows)
+  text = predictions(book, found.records(), found.listed(), rows)
   if found.left_out.is_empty() { return text }
   fail Failure.left_out(text, found.left_out.map(report.left_out))
 }

@@ -40,6 +40,10 @@ pub data Record { kind: Kind = :struct, name: Text, members: List<Member>, names
   where members.size == names.size
     and (kind is :struct or every member in members { not member.is_bit_field() })
 
+// A record to predict, and the name to print it under, such as `tab[0]`. That isn't the record's
+// own name, since `tab[6]` and `tab[2][3]` have to stay the same in a repeated declaration.
+pub data Listed { id: RecordId, name: Text }
+
 // Whether some of the records include every record that they hold.
 pub spec fn is_closed(records: [Record], ids: [RecordId]) -> Bool {
   every id in ids {

@@ -4,11 +4,11 @@ import ./conflict { Suspect }
 import ./diagram { everything }
 import ./experiment { Experiment }
 import ./family { Family }
-import ./headers { LeftOut, Listed }
+import ./headers { LeftOut }
 import ./machine { Machine }
 import ./notebook { Clash, Measurement, Notebook }
 import ./prediction { Prediction }
-import ./record { Record }
+import ./record { Listed, Record }
 import ./search { Limits }
 import ./subject { follow }
 import ./survivors { Group, Survivors }
