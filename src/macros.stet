@@ -2,6 +2,7 @@
 //
 // No layout is based on a macro with parameters. But it may hold a brace or a whole record, which
 // has to be named as left out. So it's replaced too, by its name and then its text, all in doubt.
+import ./doubt { Doubt }
 import ./tokens { Token }
 
 // One use of a macro may lead to this many tokens. Forty macros that each use the last one twice
@@ -44,7 +45,7 @@ pub fn Macros.expand(self, source: [Token], context: Context, edit output: List<
       @replace(token, edit input, edit output, context)
       if input.added > max_expansion {
         output.truncate(start)
-        output.push(Token { ..first, doubt: :long_macro(max_expansion) })
+        output.push(Token { ..first, doubt: Frozen.of(Doubt.long_macro(max_expansion)) })
         input.pending.clear()
         input.active = Set()
       }
@@ -71,7 +72,7 @@ fn Macros.replace(
   parameters = macro.parameters else return input.insert(token, macro.body)
   if input.peek() != "(" { return output.push(token) }
 
-  token.doubt = :macro_with_parameters(token.text)
+  token.doubt = Frozen.of(Doubt.macro_with_parameters(token.text))
   output.push(token)
   arguments = input.read_arguments() else return
   input.insert(token, substituted(macro.body, parameters, arguments))

@@ -56,7 +56,7 @@ fn carry_extensions_forward(edit tokens: [Token], ends: [Size]) {
   var at = 0
   while tokens[at..].find_where(is_extension) is some(distance) {
     at += distance
-    doubt = Doubt.extension(tokens[at].text)
+    doubt = Frozen.of(Doubt.extension(tokens[at].text))
     while tokens[at].text is not ";" | "\{" | "}" | "" {
       at = ends[at]
       if tokens[at].text is "typedef" | "\{" { tokens[at].doubt = doubt }
@@ -66,7 +66,7 @@ fn carry_extensions_forward(edit tokens: [Token], ends: [Size]) {
 
 fn first_doubt(tokens: [Token]) -> Doubt? {
   token = try tokens.first_where(is_suspect)
-  if is_extension(token) { :extension(token.text) } else { token.doubt }
+  if is_extension(token) { :extension(token.text) } else { try token.doubt }
 }
 
 fn first_extension(tokens: [Token]) -> Doubt? {

@@ -20,7 +20,7 @@ pub fn TokenReader.advance(edit self) -> Str {
   require @at < @source.end()
 
   token = @source.tokens[@at]
-  if @doubt is none { @doubt = token.doubt }
+  if @doubt is none and token.doubt is some(doubt) { @doubt = doubt }
   @at += 1
   token.text
 }

@@ -2,8 +2,8 @@
 import ./doubt { Doubt }
 
 // A token with a doubt came from something that relic doesn't follow. No record that needs such a
-// token is laid out.
-pub data Token { text: Text, line: Int, follows_space: Bool = true, doubt: Doubt? = none }
+// token is laid out. Few tokens have one, so it's behind a pointer, which keeps them all small.
+pub data Token { text: Text, line: Int, follows_space: Bool = true, doubt: Frozen<Doubt>? = none }
 
 // Something that stops a whole header from being read.
 pub data Mistake { line: Int, message: Text }
