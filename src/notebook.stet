@@ -191,11 +191,11 @@ pub spec fn explains(compiler: Compiler, measurements: [Measurement]) -> Bool {
   every it in measurements { it.quantity.printed_by(compiler, it.record) == it.value }
 }
 
-// Returns what a quantity is called in a notebook.
-pub fn Quantity.label(self, record: Record) -> Text {
+// Returns what a quantity is called, where `path` is the name or the expression for its record.
+pub fn Quantity.label(self, take path: Text, record: Record) -> Text {
   match self {
-    :position(member) => "{record.name}.{record.names[member]}"
-    :size => "sizeof {record.name}"
+    :position(member) => path + "." + record.names[member]
+    :size => "sizeof {path}"
   }
 }
 

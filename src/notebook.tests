@@ -23,7 +23,7 @@ test "a notebook has sizes, declarations and measurements" {
   ]
 
   record = notebook.catalog.records[0]
-  expect Quantity.position(1).label(record) == "t.b"
+  expect Quantity.position(1).label("t", record) == "t.b"
   expect Quantity.position(1).show(17, record, notebook.machine) == "1 bit 8"
 }
 

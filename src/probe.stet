@@ -1,5 +1,6 @@
 // The C programs to run on the machine. Each prints lines that go into the notebook as they are.
 // They keep to what both a compiler of the 1970s and one of today will take.
+import ./notebook { Quantity }
 import ./record { Record }
 import ./writer { declaration }
 
@@ -64,7 +65,7 @@ pub fn measuring_program(records: [Record]) -> Text {
 
   for index, member in record.members {
     if not member.is_named() { continue }
-    label = "{record.name}.{record.names[index]}"
+    label = Quantity.position(index).label(record.name, record)
     place = "v.{record.names[index]}"
     if member is :bits(_) {
       text.add("    printf(\"{label} = \"); {place} = 1; show(); {place} = 0;\n")
@@ -74,5 +75,6 @@ pub fn measuring_program(records: [Record]) -> Text {
     }
   }
 
-  text + "    printf(\"sizeof {record.name} = %d\\n\", (int) sizeof(v));\n    return 0;\n}\n"
+  label = Quantity.size.label(record.name, record)
+  text + "    printf(\"{label} = %d\\n\", (int) sizeof(v));\n    return 0;\n}\n"
 }

@@ -114,7 +114,7 @@ pub fn proposal(found: Experiment, survivors: Int, machine: Machine) -> Text {
   )
   text.add("It will leave {average} on average, and at most {division.largest.with_commas()}.\n")
   text.add(
-    "For example, one says {quantity.label(record)} = {quantity.show(one, record, machine)}, "
+    "For example, one says {quantity.label(record.name, record)} = {quantity.show(one, record, machine)}, "
   )
   text + "and another {quantity.show(other, record, machine)}.\n"
 }
@@ -147,7 +147,7 @@ pub fn contradiction(suspects: [Suspect], notebook: Notebook) -> Text {
 
     [
       "line {line}",
-      "{quantity.label(record)} = {quantity.show(value, record, notebook.machine)}",
+      "{quantity.label(record.name, record)} = {quantity.show(value, record, notebook.machine)}",
       advice,
     ]
   })

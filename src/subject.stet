@@ -120,18 +120,15 @@ pub fn Subject.route_inside(self, records: [Record], id: RecordId) -> Route? {
 
 // Returns a label such as `block.body.dir[0].name`, where the record `id` is printed as `block`.
 pub fn Subject.label(self, name: Str, records: [Record], id: RecordId) -> Text {
-  :position(last) = @quantity else {
-    if not @route.is_empty() { panic("an inner record's size has no row") }
-    return "sizeof {name}"
-  }
+  if @quantity is :size and not @route.is_empty() { panic("an inner record's size has no row") }
 
-  var label = copy name, reached = id
+  var path = copy name, reached = id
   for index in @route {
     record = records[reached]
-    label.add(".{record.names[index]}")
-    if record.members[index] is :array(_, _) { label.add("[0]") }
+    path = Quantity.position(index).label(path, record)
+    if record.members[index] is :array(_, _) { path.add("[0]") }
     reached = held_by(record, index)
   }
 
-  label + ".{records[reached].names[last]}"
+  @quantity.label(path, records[reached])
 }
