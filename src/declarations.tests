@@ -2,7 +2,7 @@ import random
 import ./model
 import ./writer { declaration }
 
-fn pdp11() -> Machine {
+fn one_pointer_machine() -> Machine {
   Machine.new(8, [(:int, 2), (:long, 4), (:double, 8), (:pointer, 2)])
 }
 
@@ -10,7 +10,9 @@ fn pdp11() -> Machine {
 fn rewritten(text: Str) -> Text {
   var catalog = Catalog.new(), input = scanner(text)
   while input.skip_to_token() is not none {
-    _ = read_one(edit catalog, edit input, pdp11()) catch e { return "{e.column}: {e.message}" }
+    _ = read_one(edit catalog, edit input, one_pointer_machine()) catch e {
+      return "{e.column}: {e.message}"
+    }
   }
 
   catalog.records.map(record => declaration(record, catalog.records)).join("\n")

@@ -236,7 +236,7 @@ fn place_bits(cursor: Cursor, field: BitField, machine: Machine, rules: Rules) -
     and cursor.run is some(previous)
     and previous.unit_size != unit.size
   (start, end, run) = allocate(cursor, field.width, unit, packing, is_apart, machine.char_bits)
-  boundary = record_boundary(cursor, unit, field.is_named, rules)
+  boundary = boundary_with_field(cursor, unit, field.is_named, rules)
   next = Cursor { end, boundary, run }
   if not field.is_named { return Placed { position: none, next } }
 
@@ -319,7 +319,7 @@ fn end_run(cursor: Cursor, scalar: Scalar, machine: Machine, rules: Rules) -> Cu
   unit = storage_unit(scalar, 1, machine, rules)
   Cursor {
     end: (cursor.run?.unit_end else cursor.end).round_up(unit.boundary),
-    boundary: record_boundary(cursor, unit, false, rules),
+    boundary: boundary_with_field(cursor, unit, false, rules),
   }
 }
 
@@ -333,7 +333,12 @@ fn storage_unit(declared: Scalar, width: Width, machine: Machine, rules: Rules) 
 }
 
 // Returns the record's boundary once it has a bit field in this unit.
-fn record_boundary(cursor: Cursor, unit: StorageUnit, is_named: Bool, rules: Rules) -> Boundary {
+fn boundary_with_field(
+  cursor: Cursor,
+  unit: StorageUnit,
+  is_named: Bool,
+  rules: Rules,
+) -> Boundary {
   if unit.boundary <= cursor.boundary { return cursor.boundary }
   counts = match rules.aligning else fail Choice.aligning {
     :named => is_named

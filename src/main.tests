@@ -221,7 +221,7 @@ test "a bit-field unit of int's size needn't have int's alignment" with scenario
   expect_run("predict book v", text, CommandResult { stdout })
 }
 
-const word_machine = "CHAR_BIT = 8\nsizeof int = 2\nsizeof pointer = 6\nsizeof word pointer = 4\n"
+const word_notebook = "CHAR_BIT = 8\nsizeof int = 2\nsizeof pointer = 6\nsizeof word pointer = 4\n"
 
 test "on a machine that addresses words, each pointer is laid out as its own kind" with scenarios {
   text = """
@@ -243,7 +243,7 @@ test "on a machine that addresses words, each pointer is laid out as its own kin
       sizeof node  open     22 (75%) or 24 (25%)
 
     """
-  expect_run_on("predict book '{node}'", word_machine + text, CommandResult { stdout })
+  expect_run_on("predict book '{node}'", word_notebook + text, CommandResult { stdout })
 }
 
 test "a word pointer has its own alignment, and its size gives boundaries" with scenarios {
@@ -266,7 +266,7 @@ test "a word pointer has its own alignment, and its size gives boundaries" with 
       fields that align       named, all or none
 
     """
-  expect_run_on("status book", word_machine, CommandResult { stdout })
+  expect_run_on("status book", word_notebook, CommandResult { stdout })
 }
 
 test "pointers of one size are one type, however late the notebook says so" with scenarios {
@@ -317,7 +317,7 @@ test "next uses a word pointer to settle its alignment" with scenarios {
     For example, one says try1.b = 1, and another 2.
 
     """
-  expect_run_on("next book --bit-fields off", word_machine + text, CommandResult { stdout })
+  expect_run_on("next book --bit-fields off", word_notebook + text, CommandResult { stdout })
 }
 
 const forgotten_end = "this comment has `/*` inside it, so it may be missing its `*/`\n"
@@ -434,7 +434,7 @@ fn expect_header(book: Str, headers: [(Str, Str)], expected: CommandResult, opti
   })
 }
 
-const pdp11 = """
+const pdp11_notebook = """
   CHAR_BIT = 8
   sizeof short = 2
   sizeof int = 2
@@ -497,7 +497,7 @@ test "header follows macros and conditionals from one file to the next" with sce
       sizeof b  certain  32
 
     """
-  expect_header(pdp11, [("site.h", site_h), ("a.h", a_h)], CommandResult { stdout })
+  expect_header(pdp11_notebook, [("site.h", site_h), ("a.h", a_h)], CommandResult { stdout })
 }
 
 test "header names each record that it leaves out, and prints the others" with scenarios {
@@ -526,7 +526,7 @@ test "header names each record that it leaves out, and prints the others" with s
     relic: a.h, line 6: struct gauge is left out: the notebook doesn't give `sizeof double`
 
     """
-  expect_header(pdp11, [("a.h", a_h)], CommandResult { exit_code: 2, stdout, stderr })
+  expect_header(pdp11_notebook, [("a.h", a_h)], CommandResult { exit_code: 2, stdout, stderr })
 }
 
 test "after a mistake in any header, no record is printed" with scenarios {
@@ -544,7 +544,7 @@ test "after a mistake in any header, no record is printed" with scenarios {
     relic: packed.h, line 2: `#pragma` isn't a directive that relic follows
 
     """
-  expect_header(pdp11, [("a.h", a_h), ("packed.h", packed_h)], CommandResult {
+  expect_header(pdp11_notebook, [("a.h", a_h), ("packed.h", packed_h)], CommandResult {
     exit_code: 2,
     stderr,
   })
@@ -630,7 +630,7 @@ test "header reads typedefs from one file to the next, and has its own names for
       sizeof a  certain  34
 
     """
-  expect_header(pdp11, [("types.h", types_h), ("dir.h", dir_h)], CommandResult { stdout })
+  expect_header(pdp11_notebook, [("types.h", types_h), ("dir.h", dir_h)], CommandResult { stdout })
 }
 
 test "header prints inner records first, and one without a tag under its first name"
@@ -671,7 +671,7 @@ test "header prints inner records first, and one without a tag under its first n
       sizeof block  open     14 (67%) or 16 (33%)
 
     """
-  expect_header(pdp11, [("a.h", a_h)], CommandResult { stdout })
+  expect_header(pdp11_notebook, [("a.h", a_h)], CommandResult { stdout })
 }
 
 test "a typedef's pointer has the kind of what it really points to" with scenarios {
@@ -967,7 +967,7 @@ test "a record with an #include in it is left out, even if that file is listed" 
 
     """
   expected = CommandResult { exit_code: 2, stdout, stderr }
-  expect_header(pdp11, [("site.h", "int i_site;\n"), ("a.h", a_h)], expected)
+  expect_header(pdp11_notebook, [("site.h", "int i_site;\n"), ("a.h", a_h)], expected)
 }
 
 test "an #include or a _Pragma that no record reads is passed over" with scenarios {
@@ -994,7 +994,7 @@ test "an #include or a _Pragma that no record reads is passed over" with scenari
       sizeof buf   certain  6
 
     """
-  expect_header(pdp11, [("a.h", a_h)], CommandResult { stdout })
+  expect_header(pdp11_notebook, [("a.h", a_h)], CommandResult { stdout })
 }
 
 test "a record without a tag isn't printed under the bare name of an array or a pointer"
@@ -1039,7 +1039,7 @@ test "a record without a tag isn't printed under the bare name of an array or a 
       sizeof disk         certain  36
 
     """
-  expect_header(pdp11, [("a.h", a_h)], CommandResult { stdout }, "--inner")
+  expect_header(pdp11_notebook, [("a.h", a_h)], CommandResult { stdout }, "--inner")
 }
 
 // Each type is built up from the name outward, so every step takes one `[0]` to undo.
@@ -1097,7 +1097,7 @@ test "an extension at the front leaves out its own declaration's records" with s
     relic: a.h, line 4: struct slot is left out: __attribute__ may change a layout
 
     """
-  expect_header(pdp11, [("a.h", a_h)], CommandResult { exit_code: 2, stdout, stderr })
+  expect_header(pdp11_notebook, [("a.h", a_h)], CommandResult { exit_code: 2, stdout, stderr })
 }
 
 test "after a _Pragma in any header, no record is printed" with scenarios {
@@ -1110,7 +1110,7 @@ test "after a _Pragma in any header, no record is printed" with scenarios {
     """
   stderr = "relic: packed.h, line 2: `_Pragma` isn't an operator that relic follows\n"
   expected = CommandResult { exit_code: 2, stderr }
-  expect_header(pdp11, [("a.h", a_h), ("packed.h", packed_h)], expected)
+  expect_header(pdp11_notebook, [("a.h", a_h), ("packed.h", packed_h)], expected)
 }
 
 test "header reads trigraphs" with scenarios {
@@ -1133,11 +1133,11 @@ test "header reads trigraphs" with scenarios {
       sizeof card  certain  6
 
     """
-  expect_header(pdp11, [("a.h", a_h)], CommandResult { stdout })
+  expect_header(pdp11_notebook, [("a.h", a_h)], CommandResult { stdout })
 
   stderr = "relic: a.h, line 1: `#pragma` isn't a directive that relic follows\n"
   packed = "??=pragma pack(1)\nstruct s \{ char a; int b; };"
-  expect_header(pdp11, [("a.h", packed)], CommandResult { exit_code: 2, stderr })
+  expect_header(pdp11_notebook, [("a.h", packed)], CommandResult { exit_code: 2, stderr })
 }
 
 test "a notebook and predict take no trigraphs" with scenarios {
@@ -1157,7 +1157,7 @@ const two_readings = "may be this bit field's name, or a part of its type\n"
 test "a bit field that may be called signed is a mistake, in a notebook or for predict"
     with scenarios {
   text = "struct b \{ char c; unsigned signed:1; };"
-  expect_run_on("predict book '{text}'", pdp11, CommandResult {
+  expect_run_on("predict book '{text}'", pdp11_notebook, CommandResult {
     exit_code: 2,
     stderr: "relic: the declaration, line 1, column 29: `signed` {two_readings}",
   })
@@ -1183,7 +1183,7 @@ test "a bit field that may be called volatile leaves its record out of a header"
 
     """
   stderr = "relic: a.h, line 1: struct sym is left out: `volatile` {two_readings}"
-  expect_header(pdp11, [("a.h", a_h)], CommandResult { exit_code: 2, stdout, stderr })
+  expect_header(pdp11_notebook, [("a.h", a_h)], CommandResult { exit_code: 2, stdout, stderr })
 }
 
 // Of the choices that aren't about bit fields, this only leaves long's alignment open.
@@ -1252,7 +1252,7 @@ test "a header that's listed twice has each of its records printed once" with sc
       sizeof one  certain  2
 
     """
-  expect_header(pdp11, [("a.h", a_h), ("a.h", a_h)], CommandResult { stdout })
+  expect_header(pdp11_notebook, [("a.h", a_h), ("a.h", a_h)], CommandResult { stdout })
 }
 
 test "a tag with two meanings can be pointed to, but not held" with scenarios {
@@ -1279,7 +1279,7 @@ test "a tag with two meanings can be pointed to, but not held" with scenarios {
     relic: a.h, line 3: struct mark is left out: the tag pos has two meanings
 
     """
-  expect_header(pdp11, [("a.h", a_h)], CommandResult { exit_code: 2, stdout, stderr })
+  expect_header(pdp11_notebook, [("a.h", a_h)], CommandResult { exit_code: 2, stdout, stderr })
 }
 
 test "what follows a record's brace can leave it out, but an #include in a plain typedef can't"
@@ -1307,7 +1307,7 @@ test "what follows a record's brace can leave it out, but an #include in a plain
     relic: a.h, line 4: struct tab is left out: __attribute__ may change a layout
 
     """
-  expect_header(pdp11, [("a.h", a_h)], CommandResult { exit_code: 2, stdout, stderr })
+  expect_header(pdp11_notebook, [("a.h", a_h)], CommandResult { exit_code: 2, stdout, stderr })
 }
 
 test "a bit field that may be called const is a mistake after a comma too" with scenarios {

@@ -19,13 +19,13 @@ pub type MemberLimit = Int where 1 <= it <= max_members
 
 pub data Limits { members: MemberLimit, bit_fields: FieldTypes }
 
-// A set of rules, and the helpers' shapes under it.
-type Compiler { rules: Rules, shapes: List<Shape> }
+// A survivor's rules, and the helpers' shapes under them.
+type Sampled { rules: Rules, shapes: List<Shape> }
 
 pub type Search {
   machine: Machine,
   limits: Limits,
-  sample: List<Compiler>,
+  sample: List<Sampled>,
   field_types: List<Integer>,
   pub readonly helpers: List<List<Member>>,  // the records that a candidate may hold
 }
@@ -39,12 +39,12 @@ pub fn Search.new(machine: Machine, limits: Limits, sample: [Rules]) -> Search {
 
   helpers = helpers_for(machine, field_types)
   records = helpers.map(members => Record { name: "", members, names: members.map(_ => "") })
-  compilers = sample.map(rules => Compiler {
+  sampled = sample.map(rules => Sampled {
     rules,
     shapes: layout.lay_out_all(records, machine, rules).map(it => it.shape),
   })
 
-  Search { machine, limits, sample: compilers, field_types, helpers }
+  Search { machine, limits, sample: sampled, field_types, helpers }
 }
 
 // There's a helper for each basic type, starting with char.
@@ -148,8 +148,8 @@ fn Search.all_tied(self) -> Int { @sample.size * (@sample.size - 1) / 2 }
 fn Search.ties(self, members: [Member]) -> Int {
   if not members.any(member => member.is_named()) { return @all_tied() }  // C doesn't allow it.
   var seen = Map<u64, Int>(), ties = 0
-  for compiler in @sample {
-    hash = @hash_layout(members, compiler) catch _ { panic("a survivor makes every choice") }
+  for survivor in @sample {
+    hash = @hash_layout(members, survivor) catch _ { panic("a survivor makes every choice") }
     edit alike = seen.get_or_insert(hash, 0)
     ties += alike
     alike += 1
@@ -158,16 +158,16 @@ fn Search.ties(self, members: [Member]) -> Int {
   ties
 }
 
-fn Search.hash_layout(self, members: [Member], compiler: Compiler) -> u64 {
+fn Search.hash_layout(self, members: [Member], survivor: Sampled) -> u64 {
   var cursor = Cursor {}, hash = u64(0)
   for member in members {
-    inner = member.inner().map(id => compiler.shapes[id])
-    placed = layout.place(cursor, :struct, member, inner, @machine, compiler.rules)
+    inner = member.inner().map(id => survivor.shapes[id])
+    placed = layout.place(cursor, :struct, member, inner, @machine, survivor.rules)
     if placed.position is some(position) { hash = mix(hash, position) }
     cursor = placed.next
   }
 
-  mix(hash, layout.finish(cursor, compiler.rules).size)
+  mix(hash, layout.finish(cursor, survivor.rules).size)
 }
 
 fn mix(hash: u64, value: Int) -> u64 {
