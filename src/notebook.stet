@@ -192,11 +192,11 @@ pub spec fn explains(compiler: Compiler, measurements: [Measurement]) -> Bool {
 }
 
 // Returns what a quantity is called, where `path` is the name or the expression for its record.
-pub fn Quantity.label(self, take path: Text, record: Record) -> Text {
-  match self {
-    :position(member) => path + "." + record.names[member]
-    :size => "sizeof {path}"
-  }
+// It's inline because `--inner` calls it for each step to each of its rows.
+pub inline fn Quantity.label(self, take path: Text, record: Record) -> Text {
+  :position(member) = self else return "sizeof {path}"
+  path.add(".{record.names[member]}")
+  path
 }
 
 // Returns a quantity's value as it's written in a notebook.
