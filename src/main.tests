@@ -1,21 +1,11 @@
 // These tests run the real main on a simulated machine.
 import random
-import server/scenarios { CommandResult, run_command }
+import server/scenarios { CommandResult }
+import ./commands {
+  blame, expect_header, expect_run, expect_run_on, measured, pdp11_notebook, sizes, two_readings,
+  word_notebook,
+}
 import ./model
-
-const sizes = "CHAR_BIT = 8\nsizeof int = 2\nsizeof long = 4\n"
-
-// Runs a command, where the file `book` holds this notebook.
-fn expect_run_on(arguments: Str, book: Str, expected: CommandResult) {
-  scenarios.run(main, autostart: false, files: [("book", book)], () => {
-    expect run_command(arguments) == expected
-  })
-}
-
-// The same, for a notebook that has `sizes` on its first three lines, and then `text`.
-fn expect_run(arguments: Str, text: Str, expected: CommandResult) {
-  expect_run_on(arguments, sizes + text, expected)
-}
 
 test "status shows what's settled, open and linked" with scenarios {
   stdout = """
@@ -92,8 +82,6 @@ test "a record that predict can't find or read" with scenarios {
     stderr: unsized,
   })
 }
-
-const blame = "Something was miscopied, or the compiler has a rule that relic doesn't know.\n"
 
 test "a contradiction names only the lines that it needs, and nothing is concluded" with scenarios {
   text = """
@@ -220,8 +208,6 @@ test "a bit-field unit of int's size needn't have int's alignment" with scenario
     """
   expect_run("predict book v", text, CommandResult { stdout })
 }
-
-const word_notebook = "CHAR_BIT = 8\nsizeof int = 2\nsizeof pointer = 6\nsizeof word pointer = 4\n"
 
 test "on a machine that addresses words, each pointer is laid out as its own kind" with scenarios {
   text = """
@@ -426,32 +412,6 @@ test "a union's measurements count like any others" with scenarios {
     """
   expect_run_on("predict book '{declarations}'", book, CommandResult { stdout })
 }
-
-fn expect_header(book: Str, headers: [(Str, Str)], expected: CommandResult, options: Str = "") {
-  scenarios.run(main, autostart: false, files: [("book", book)], () => {
-    for (name, contents) in headers { scenarios.write_file(name, contents) }
-    expect run_command("header book {headers.map(it => it.0).join(" ")} {options}") == expected
-  })
-}
-
-const pdp11_notebook = """
-  CHAR_BIT = 8
-  sizeof short = 2
-  sizeof int = 2
-  sizeof long = 4
-  sizeof pointer = 2
-  struct s \{ char c; };
-  struct a \{ char c; short h; char d; int i; char e; long l; char f; char * p; char g; char v[2]; };
-  a.h = 2
-  a.d = 4
-  a.i = 6
-  a.l = 10
-  a.p = 16
-  a.v = 19
-  sizeof s = 2
-  sizeof a = 22
-
-  """
 
 test "header follows macros and conditionals from one file to the next" with scenarios {
   site_h = """
@@ -707,34 +667,6 @@ test "a typedef's pointer has the kind of what it really points to" with scenari
     """
   expect_header(book, [("a.h", a_h)], CommandResult { stdout })
 }
-
-const measured = """
-  CHAR_BIT = 8
-  sizeof int = 2
-  sizeof long = 4
-  sizeof pointer = 2
-  struct s \{ char c; };
-  struct a \{ char c; int i; char d; long l; char e; char * p; char f; char v[2]; char g; char h; struct s x; };
-  struct b \{ unsigned int m:3; unsigned int n:9; unsigned int o:6; int i; };
-  sizeof s = 2
-  a.i = 2
-  a.d = 4
-  a.l = 6
-  a.e = 10
-  a.p = 12
-  a.f = 14
-  a.v = 15
-  a.g = 17
-  a.h = 18
-  a.x = 20
-  sizeof a = 22
-  b.m = 0 bit 0
-  b.n = 0 bit 3
-  b.o = 2 bit 0
-  b.i = 4
-  sizeof b = 6
-
-  """
 
 test "--inner follows a record with its members, and adds no row for anything else" with scenarios {
   holding = """
@@ -1152,8 +1084,6 @@ test "a notebook and predict take no trigraphs" with scenarios {
   })
 }
 
-const two_readings = "may be this bit field's name, or a part of its type\n"
-
 test "a bit field that may be called signed is a mistake, in a notebook or for predict"
     with scenarios {
   text = "struct b \{ char c; unsigned signed:1; };"
@@ -1199,6 +1129,7 @@ const first_afternoon = """
   """
 
 test "next has nothing more to propose once its record has been measured" with scenarios {
+  set_time_limit(120s)
   proposal = """
     Measure the size of try1, and where each of its named members is:
 

@@ -2,10 +2,7 @@ import random
 import ./diagram { everything }
 import ./model
 import ./rules { Rules }
-
-fn rules_in(family: Family, set: Subset) -> Set<Rules> {
-  Set.of(List.filled_by(family.count(set), index => family.rules_at(set, index)))
-}
+import ./subsets { rules_in }
 
 test "the family has each set of rules once" {
   family = Family.new(model.small_machine())

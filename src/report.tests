@@ -1,8 +1,8 @@
 // These tests read what the real commands print for random notebooks, and compare it with trying
 // every set of rules on the model. They take README.md's words, and none of wording.stet's.
 import random { Rng }
-import server/scenarios { CommandResult, run_command }
-import ./main
+import server/scenarios { CommandResult }
+import ./commands
 import ./model
 import ./notebook { Quantity }
 import ./rules { Answer, Rules }
@@ -43,13 +43,7 @@ fn Study.run(self, arguments: Str) -> CommandResult {
   var text =
     model.sizes_line(@machine) + "{@records.map(it => declaration(it, @records)).join(" ")}\n"
   for measurement in @measurements { text.add("{@entry(measurement)}\n") }
-
-  var ended = CommandResult {}
-  scenarios.run(main.main, autostart: false, files: [("book", text)], () => {
-    ended = run_command(arguments)
-  })
-
-  ended
+  commands.run_on(arguments, text)
 }
 
 // Splits a table's rows into cells, which are at least two spaces apart.

@@ -2,10 +2,7 @@ import random
 import ./machine { Machine }
 import ./model
 import ./rules { Choice, Rules }
-
-fn rules_in(family: Family, set: Subset) -> Set<Rules> {
-  Set.of(List.filled_by(family.count(set), index => family.rules_at(set, index)))
-}
+import ./subsets { rules_in }
 
 test "the survivors are exactly the rules that explain the measurements" {
   machine = each(model.small_machines())
