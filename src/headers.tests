@@ -1,20 +1,9 @@
-import random { Rng }
+// Plain examples. Random headers are in headers_disguised.tests, headers_sketched.tests and
+// headers_scrambled.tests.
 import scan
-import ./model
-import ./record { Member }
-import ./tokens
-import ./writer { declaration, member_declaration }
 import ./declarations
-
-fn word_machine() -> Machine {
-  Machine.new(8, [(:short, 2), (:int, 2), (:long, 4), (:pointer, 6), (:word_pointer, 4)])
-}
-
-fn headers_of(text: Str, machine: Machine = word_machine()) -> Headers {
-  var headers = Headers.new(machine)
-  headers.read("a.h", text)
-  headers
-}
+import ./header_helpers { headers_of, listed_names, word_machine }
+import ./writer { declaration }
 
 // Returns the plain declaration of each record that's listed, and then each that's left out.
 fn plain(text: Str, machine: Machine = word_machine()) -> List<Text> {
@@ -313,19 +302,19 @@ test "a name has no subscripts for a function's parameters, or if it's a functio
     (`*(*f[2])()`, "f[0][0][0]"),
     (`t[] { 1, 2 }`, "t[0]"),
   )
-  expect headers_of("struct \{ int x; } {declarator};").listed_names() == [name]
+  expect listed_names(headers_of("struct \{ int x; } {declarator};")) == [name]
 }
 
 test "subscripts don't stop a record that holds one from being a repeat" {
   (one, other) = each(("u[6]", "u[2][3]"), ("*u", "**u"))
   text = "struct a \{ struct \{ int x; } {one}; };"
   headers = headers_of(text + text.replace(one, other))
-  expect headers.listed_names() == ["u[0]", "a"] and headers.left_out == []
+  expect listed_names(headers) == ["u[0]", "a"] and headers.left_out == []
 }
 
 test "equal records are each listed if they're printed under different names" {
   text = `struct { int x; } v; struct { int x; } v[2];`
-  expect headers_of(text + text).listed_names() == ["v", "v[0]"]
+  expect listed_names(headers_of(text + text)) == ["v", "v[0]"]
 }
 
 test "once a tag has two meanings, nothing that holds it is guessed at" {
@@ -339,245 +328,4 @@ test "once a tag has two meanings, nothing that holds it is guessed at" {
 
   expect plain(`struct a { foo x; };` + first)
     == ["struct a: the type name foo is unknown", "struct a: there's already a record called a"]
-}
-
-// Writes records in the many ways that a header might. Macros and typedefs go in `above`.
-type Disguise { rng: Rng, records: List<Record>, above: Text = "", names: Int = 0 }
-
-fn Disguise.new_name(edit self) -> Text {
-  @names += 1
-  "n{@names}"
-}
-
-fn Disguise.number(edit self, n: Int) -> Text {
-  plain = model.pick(edit @rng, [
-    "{n}",
-    "0{n.to_radix(8, 1)}",
-    "0x{n.hex(1)}",
-    "({n} << 2) / 4",
-    "{n + 3} - 3",
-  ])
-  if @rng.chance(0.5) { return plain }
-  name = @new_name()
-  @above.add("#ifndef {name}\n#define {name} \\\n {plain} /* \{ */\n#else\n#pragma no\n#endif\n")
-  name
-}
-
-// Writes a member, with its type either in place or in a chain of typedefs.
-fn Disguise.member(edit self, member: Member, name: Str) -> Text {
-  var start = copy member_declaration(member, "@", @records).cut('@').0.cut(':').0
-  for _ in 0..@rng.below(3) {
-    alias = @new_name()
-    @above.add("typedef {start}{alias};\n")
-    start = "{alias} "
-  }
-
-  match member {
-    :single(_) => "{start}{name};"
-    :array(_, length) if @rng.chance(0.5) => "{start}({name})[1][{@number(length)}];"
-    :array(_, length) => {
-      (alias, count) = (@new_name(), @number(length))
-      @above.add("typedef {start}{alias}[{count}];\n")
-      "{alias} {name};"
-    }
-    :bits(field) => "{start}{name} : {@number(field.width)};"
-    :zero_width(_) => "{start}: {@number(0)};"
-  }
-}
-
-test "however a header writes its records, each is what it is plainly or is left out" (seed: u64) {
-  var rng = random.new(seed)
-  machine = model.random_machine(edit rng)
-  records = model.random_records(edit rng, machine, 6, 5)
-  var disguise = Disguise { rng: random.new(seed), records }
-  var headers = Headers.new(machine), sound = List<Text>(), hard = List<Text>()
-  for record in records {
-    var body =
-      List.filled_by(record.members.size, i => disguise.member(record.members[i], record.names[i]))
-    is_hard = rng.chance(0.15)
-    if is_hard {
-      obstacle = model.pick(edit rng, ["enum e z;", "int (*z)();", "foo z;", "int z[sizeof(int)];"])
-      body.insert(rng.below(body.size + 1), obstacle)
-    }
-
-    titles = record.members.filter_map(it => it.inner()).map(id => "{records[id].kind.name} r{id}")
-    if is_hard or titles.any(it => hard.has(it)) {
-      hard.push("{record.kind.name} {record.name}")
-    } else {
-      sound.push(declaration(record, records))
-    }
-
-    (before, after) = model.pick(edit rng, [
-      ("", ""),
-      ("static ", " v[2]"),
-      ("typedef ", " *p"),
-      ("f() \{ ; } ", " *g()"),
-    ])
-    definition = "{before}{record.kind.name} {record.name}\n\{{body.join("\n")}}{after};"
-    headers.read("a.h", replace(edit disguise.above, "") + definition)
-  }
-
-  found = headers.records()
-  expect headers.listed().map(it => declaration(found[it.id], found)) == sound
-  expect headers.left_out.map(it => it.subject) == hard
-}
-
-// The positions of a declaration's first word, and of the `;` or `=` that it runs up to.
-data Span { tag: Text, first: Int, last: Int }
-
-// A random header, word by word. Its records only point to each other, so each can be left out
-// alone. They're in `spans` in the order of their closing braces.
-type Sketch { rng: Rng, words: List<Text> = [], spans: List<Span> = [] }
-
-fn Sketch.new(seed: u64) -> Sketch {
-  var sketch = Sketch { rng: random.new(seed) }
-  for _ in 0..3 {
-    sketch.add_one_of([
-      "",
-      "int t [ ] = \{ 1 , 2 } ;",
-      "f ( a ) int a ; \{ g ( ) ; }",
-      "int g ( int a ) \{ }",
-      "enum e \{ a , b } ;",
-      "typedef long n ;",
-    ])
-    sketch.declare(["", "typedef", "static", "extern const"], [";", "= \{ 0 , 0 } ;", "= 0 ;"], 2)
-  }
-
-  sketch
-}
-
-fn Sketch.add_one_of(edit self, choices: [Str]) {
-  for word in choices[@rng.below(choices.size)].words() { @words.push(word) }
-}
-
-fn Sketch.declare(edit self, fronts: [Str], endings: [Str], depth: Int) {
-  max_depth 8
-
-  first = @words.size
-  tag = "r{first}"
-  @add_one_of(fronts)
-  @add_one_of(["struct {tag} \{ int m ;", "union {tag} \{ char m [ 2 ] , * n ;"])
-  for _ in 0..@rng.below(depth + 1) { @declare(["", "const"], [";"], depth - 1) }
-  @add_one_of(["} * p{tag}", "} * p{tag} [ 2 ] , * q{tag}", "} ( * p{tag} )"])
-  @spans.push(Span { tag, first, last: @words.size })
-  @add_one_of(endings)
-}
-
-// Reads the header, with some more text before the word at `at`.
-fn Sketch.read_with(self, extra: Str, at: Int) -> Headers {
-  headers_of("{@words[..at].join(" ")} {extra} {@words[at..].join(" ")}")
-}
-
-fn Headers.listed_names(self) -> List<Text> { @listed().map(it => it.name) }
-
-test "an #include leaves out just the records whose declarations it's in" {
-  sketch = Sketch.new(u64(each(0..20)))
-  for at in 0..=sketch.words.size {
-    headers = sketch.read_with("\n#include <m.h>\n", at)
-    sound = sketch.spans.filter(it => not (it.first < at <= it.last))
-    expect headers.listed_names() == sound.map(it => it.tag)
-    expect headers.left_out.size == sketch.spans.size - sound.size
-    expect headers.left_out.all(it => it.reason.contains("`#include` on line 2"))
-
-    skipped = sketch.read_with("\n#if 0\n#include <m.h>\n#endif\n", at)
-    expect skipped.listed_names() == sketch.spans.map(it => it.tag) and skipped.left_out == []
-  }
-}
-
-const extensions: List<Text> = [
-  "__packed",
-  "_Packed EXTERN",
-  "EXTERN __aligned(8)",
-  "__attribute((packed))",
-  "__declspec(align(16)) API(1)",
-  "__attribute__((aligned(sizeof(struct \{ long x; }))))",
-]
-
-test "no record is listed with an extension in its declaration, and the others all are" {
-  sketch = Sketch.new(u64(each(0..6)))
-  extension = each(extensions)
-  for at in 0..=sketch.words.size {
-    listed = sketch.read_with(extension, at).listed_names()
-    touched = sketch.spans.filter(it => it.first <= at <= it.last)
-    if touched.first() is some(innermost) { expect not listed.has(innermost.tag) }
-
-    // A record that points to that one, or is inside the same declaration, may still be sound.
-    apart =
-      sketch.spans.filter(it => not touched.any(outer => outer.first <= it.first < outer.last))
-    expect apart.all(it => listed.has(it.tag))
-  }
-}
-
-test "an extension anywhere in a typedef leaves out what uses its name, and nothing else" {
-  words = each(
-    `typedef int t ;`,
-    `const long typedef * u , t [ 2 ] ;`,
-    `EXTERN typedef struct { int x ; } t ;`,
-    `typedef struct other t ;`,
-  )
-    .words()
-    .list()
-  at = each(0..words.size)
-  typedef = "{words[..at].join(" ")} {each(extensions)} {words[at..].join(" ")}"
-  users = `typedef int n; struct a { t x; }; struct b { n x; };`
-  headers = headers_of("struct other \{ int x; }; {typedef} {users}")
-  expect headers.left_out.any(it => it.subject == "struct a")
-  expect headers.listed_names() == ["other", "b"]
-}
-
-test "a _Pragma is a mistake just where a #pragma is" {
-  sketch = Sketch.new(u64(each(0..3)))
-  macros = "\n#define PACK _Pragma(\"pack(1)\")\n#define DO(x) _Pragma(#x)\n"
-  pragma = each("#pragma pack(1)", `_Pragma("pack(1)")`, "PACK", "DO(pack(1))")
-  for at in 0..=sketch.words.size {
-    expect sketch.read_with("{macros}{pragma}\n", at) fails tokens.Mistake { line: 4, .. }
-    skipped = sketch.read_with("{macros}#if 0\n{pragma}\n#endif\n", at)
-    expect skipped.listed_names() == sketch.spans.map(it => it.tag)
-  }
-}
-
-const scraps: List<Text> = [
-  "struct", "union", "enum", "typedef", "int", "char", "void", "const", "x", "t", "2", "sizeof",
-  "*", "(", ")", "[", "]", ":", ",", ";", ";", "=", "'\n", "F(", "__attribute__", "int y;", "t z;",
-]
-
-// Returns random scraps of C, with braces that balance. Each record's tag goes in `tags`.
-fn scrambled(edit rng: Rng, depth: Int, edit tags: List<Text>) -> Text {
-  max_depth 8
-
-  var text = ""
-  for _ in 0..rng.below(7) {
-    if depth == 0 or rng.chance(0.6) {
-      text.add("{model.pick(edit rng, scraps)} ")
-    } else if rng.chance(0.2) {
-      text.add("\{ {scrambled(edit rng, depth - 1, edit tags)}} ")
-    } else {
-      tag = "r{tags.size}"
-      tags.push(tag)
-      text.add("struct {tag} \{ int m; {scrambled(edit rng, rng.below(depth), edit tags)}} {tag}; ")
-    }
-  }
-
-  text
-}
-
-test "whatever surrounds a record, it's listed or named as left out, once" (seed: u64) {
-  var rng = random.new(seed), tags = List<Text>()
-  headers = headers_of(each("", "#define F(...) __VA_ARGS__\n") + scrambled(edit rng, 3, edit tags))
-  named = headers.listed().map(it => "struct {it.name}") + headers.left_out.map(it => it.subject)
-  expect tags.all(tag => named.count(it => it == "struct {tag}") == 1)
-}
-
-test "a damaged header is read or refused, and never panics" (changes: List<(u16, u8)>) {
-  var text = copy (
-    "#define F(a) a##1\n#define N (2+3)\n#if defined N && N\n"
-      + `typedef struct a { union { int x[N]; } *u; int b:3, (*f)(); } t; /* c */ F(t) v = "s";`
-      + "\n#endif\n"
-  ).bytes
-  for (position, byte) in changes.first_items(3) {
-    text[Int(position) % text.size] = if byte < 128 { text[Int(byte) % text.size] } else { byte }
-  }
-
-  var headers = Headers.new(word_machine())
-  headers.read("a.h", text) catch _ { return }
 }
